@@ -1,0 +1,34 @@
+// The routes for floods. Each has its own reports, so one flood's counts never reach another's
+// total.
+import json { Json }
+import server/http { Request, Response, SignedIn, Staff }
+import server/verbs { Verbs }
+import ./names { Code, Name }
+import ./state { database, Flood, Hours }
+
+pub fn add_routes(edit router: http.Router<Text>) {
+  router.read("GET /floods", list)
+  router.write("PUT /floods/:code", put)
+}
+
+data FloodInput is Json { name: Name, stale_after_hours: Hours = 24 }
+data FloodView is Json { code: Text, name: Text, stale_after_hours: Int }
+data FloodList is Json { floods: List<FloodView> }
+
+fn view(code: Str, flood: Flood) -> FloodView {
+  FloodView { code, name: flood.name, stale_after_hours: flood.stale_after_hours }
+}
+
+fn list(_: SignedIn<Text>, request: Request) -> FloodList {
+  database.read(request, state => {
+    FloodList { floods: state.floods.all().map(row => view(row.key(), row.value())) }
+  })
+}
+
+fn put(caller: Staff<Text>, request: Request, code: Code, input: FloodInput) -> Response {
+  database.write(request, caller, (state, _) => {
+    flood = Flood { name: input.name, stale_after_hours: input.stale_after_hours }
+    state.floods.put(code, flood)
+    http.json_of(200, view(code, flood))
+  })
+}
