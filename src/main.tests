@@ -1,5 +1,6 @@
 // These tests run the real server on a simulated network, disk and clock.
-import server/scenarios { TestClient, anonymous, as_user, kill, start }
+import json
+import server/scenarios { Reply, TestClient, anonymous, as_user, kill, start }
 
 fn with_server(scene: fn()) {
   scenarios.run(main, settings: ["ADMIN_NAME=admin", "ADMIN_PASSWORD=admin password"], scene)
@@ -21,5 +22,38 @@ test "a flood is saved, and survives a crash" with scenarios {
     start([])
     expect admin.get("/floods").json_at("floods")
       == `[{"code":"may","name":"May","stale_after_hours":24}]`
+  })
+}
+
+fn add_areas(coordinator: TestClient, paths: [Str]) -> Reply {
+  areas = paths.map(path => json.object().put("area", path).put("name", "Name of {path}").finish())
+  coordinator.post("/areas", "\{\"areas\":[{areas.join(",")}]}")
+}
+
+test "areas are added in any order, but only inside known areas" with scenarios {
+  with_server(() => {
+    admin = log_in("admin")
+    expect add_areas(admin, ["lk.a.x.p", "lk.a", "lk.a.x"]).status() == 204
+    expect add_areas(admin, ["lk.b", "lk.c.x"]).text_at("error") == "unknown_parent"
+    expect add_areas(admin, ["lk"]).text_at("error") == "unknown_parent"
+    expect add_areas(admin, ["lk.b", "lk.b"]).text_at("error") == "repeated_area"
+    expect admin.get("/areas/lk").json_at("inside") == `[{"area":"lk.a","name":"Name of lk.a"}]`
+    expect admin.get("/areas/lk.b").status() == 404
+
+    expect admin.post("/areas", `{"areas":[{"area":"lk.a","name":"රත්නපුර"}]}`).status() == 204
+    expect admin.get("/areas/lk.a").text_at("name") == "රත්නපුර"
+    expect admin.get("/areas/lk.a").text_at("inside.0.area") == "lk.a.x"
+  })
+}
+
+test "an area can be removed once it has no places inside it" with scenarios {
+  with_server(() => {
+    admin = log_in("admin")
+    _ = add_areas(admin, ["lk.a", "lk.a.x"])
+    expect admin.delete("/areas/lk.a").status() == 409
+    expect admin.delete("/areas/lk.a.x").status() == 204
+    expect admin.delete("/areas/lk.a").status() == 204
+    expect admin.delete("/areas/lk.a").status() == 404
+    expect admin.delete("/areas/lk").status() == 404
   })
 }

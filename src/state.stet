@@ -1,6 +1,7 @@
 // The stored data, and the rules that every change to it follows.
 import server/saved_state { Tx }
 import server/store
+import ./area { Area }
 import ./names { Name }
 
 // From an hour to a year.
@@ -8,8 +9,37 @@ pub type Hours = Int where 1 <= it <= 8_784
 
 pub data Flood { name: Name, stale_after_hours: Hours }
 
-pub type State { pub floods: store.Table<Text, Flood> = store.Table() }
+pub data AreaRow { name: Name }
+pub data AreaIndexes { parent: store.Index<Area> }
+
+pub AreaIndexes is store.Indexes<Area, AreaRow> {
+  fn add_keys(edit self, area: Area, _row: AreaRow) {
+    if area.parent() is some(parent) { @parent.add(parent) }
+  }
+}
+
+pub type State {
+  pub floods: store.Table<Text, Flood> = store.Table(),
+
+  // The nation always exists, and has no row.
+  pub areas: store.Table<Area, AreaRow, store.InMemory, AreaIndexes> = store.Table(),
+}
+
 pub State is store.Tables
+
+pub fn State.has_area(self, area: Area) -> Bool { area.level() is :nation or @areas.has(area) }
+
+// Returns none if there's no such area.
+pub fn State.area_name(self, area: Area) -> Text? {
+  if area.level() is :nation { "Sri Lanka" } else { @areas.get(area)?.name }
+}
+
+// Returns the areas that are directly inside this one, in order.
+pub fn State.areas_inside(self, area: Area) -> List<(Area, AreaRow)> {
+  @areas.all_with_key(it => it.parent, area).to_list()
+}
+
+pub fn State.is_area_in_use(self, area: Area) -> Bool { @areas.count_by(it => it.parent, area) > 0 }
 
 pub const database = saved_state.Database<State>.new()
 
@@ -21,10 +51,19 @@ pub State is saved_state.Stored {
 
   fn rules(before: State, after: State, edit tx: Tx) {
     // A new table won't compile until it's listed here.
-    State { floods } = after
+    State { floods, areas } = after
 
     is_coordinator = tx.role >= coordinator_role
     set_up_by_coordinator = floods.all_changes(before.floods, (_, _, _) => is_coordinator)
+      and areas.all_changes(before.areas, (_, _, _) => is_coordinator)
     tx.guard_rule("only coordinators set things up", set_up_by_coordinator)
+
+    // Totals are worked out from the nation down, so they'd miss whatever was cut off from it.
+    areas_are_connected = areas.all_changes(before.areas, (area, _, row) => match row {
+      some(_) => area.parent() is some(parent) and after.has_area(parent)
+      none => not after.is_area_in_use(area)
+    })
+
+    tx.guard_rule("every area that's in use is connected to the nation", areas_are_connected)
   }
 }
