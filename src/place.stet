@@ -1,0 +1,49 @@
+// An area with all that's known about it, and the choice between its own figure and its places'.
+import ./area { Area }
+import ./figure { best_of, Figure }
+import ./total { Total }
+
+pub type Place {
+  pub readonly area: Area,
+  pub readonly name: Text,
+  pub readonly figures: List<Frozen<Figure>>,  // Each source's current figure for the whole area.
+  pub readonly inside: List<Place>,
+  pub readonly from_inside: Total,       // The sum of the best totals of the places inside.
+  pub readonly chosen: Frozen<Figure>?,  // Its own figure, if that's used in place of the sum.
+}
+
+// `inside` has every place that's directly inside the area, in order.
+pub fn Place.new(
+  area: Area,
+  name: Str,
+  take figures: List<Frozen<Figure>>,
+  take inside: List<Place>,
+) -> Place {
+  require every figure in figures { figure.area == area }
+
+  from_inside = total.of_parts(area, inside.map(place => place.best()))
+  var chosen = best_of(figures)
+  if chosen is some(own) and is_overruled(own, inside, from_inside) { chosen = none }
+  Place { area, name, figures, inside, from_inside, chosen }
+}
+
+pub fn Place.best(self) -> Total {
+  if @chosen is some(figure) { total.of_figure(figure) } else { @from_inside }
+}
+
+// A sum that leaves places out is only a lower bound, so it can show that a figure is too low but
+// never that it's too high.
+fn is_overruled(own: Figure, inside: [Place], from_inside: Total) -> Bool {
+  is_all_better =
+    from_inside.is_complete() and from_inside.figures.all(figure => figure.outranks(own))
+  is_all_better or families_outranking(own, inside) > own.families
+}
+
+// Returns how many families in these places are vouched for by figures that outrank `rival`. It
+// looks beneath a division's weaker figure, which would otherwise hide its villages' better ones.
+fn families_outranking(rival: Figure, places: [Place]) -> Int {
+  places.sum(place => match place.chosen {
+    some(figure) if figure.outranks(rival) => figure.families
+    else => families_outranking(rival, place.inside)
+  })
+}
