@@ -11,6 +11,7 @@ import server/saved_state
 import ./accounts
 import ./floods
 import ./gazetteer
+import ./sources
 import ./state { coordinator_role, database }
 
 // The first account outranks the coordinators, so that it can shut one of them out.
@@ -19,6 +20,7 @@ const admin_role = coordinator_role + 1
 fn add_routes(edit router: http.Router<Text>) {
   accounts.add_routes(edit router)
   floods.add_routes(edit router)
+  sources.add_routes(edit router)
   gazetteer.add_routes(edit router)
   router.health("/healthz", () => true)
 }

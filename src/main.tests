@@ -57,3 +57,13 @@ test "an area can be removed once it has no places inside it" with scenarios {
     expect admin.delete("/areas/lk").status() == 404
   })
 }
+
+test "a source's priority can be changed" with scenarios {
+  with_server(() => {
+    admin = log_in("admin")
+    expect admin.put("/sources/dmc", `{"name":"DMC","priority":0}`).status() == 400
+    expect admin.put("/sources/dmc", `{"name":"DMC","priority":2}`).status() == 200
+    expect admin.put("/sources/dmc", `{"name":"DMC","priority":1}`).status() == 200
+    expect admin.get("/sources").json_at("sources") == `[{"code":"dmc","name":"DMC","priority":1}]`
+  })
+}

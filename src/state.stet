@@ -2,12 +2,15 @@
 import server/saved_state { Tx }
 import server/store
 import ./area { Area }
+import ./figure { Priority }
 import ./names { Name }
 
 // From an hour to a year.
 pub type Hours = Int where 1 <= it <= 8_784
 
 pub data Flood { name: Name, stale_after_hours: Hours }
+
+pub data Source { name: Name, priority: Priority }
 
 pub data AreaRow { name: Name }
 pub data AreaIndexes { parent: store.Index<Area> }
@@ -20,6 +23,7 @@ pub AreaIndexes is store.Indexes<Area, AreaRow> {
 
 pub type State {
   pub floods: store.Table<Text, Flood> = store.Table(),
+  pub sources: store.Table<Text, Source> = store.Table(),
 
   // The nation always exists, and has no row.
   pub areas: store.Table<Area, AreaRow, store.InMemory, AreaIndexes> = store.Table(),
@@ -51,10 +55,11 @@ pub State is saved_state.Stored {
 
   fn rules(before: State, after: State, edit tx: Tx) {
     // A new table won't compile until it's listed here.
-    State { floods, areas } = after
+    State { floods, sources, areas } = after
 
     is_coordinator = tx.role >= coordinator_role
     set_up_by_coordinator = floods.all_changes(before.floods, (_, _, _) => is_coordinator)
+      and sources.all_changes(before.sources, (_, _, _) => is_coordinator)
       and areas.all_changes(before.areas, (_, _, _) => is_coordinator)
     tx.guard_rule("only coordinators set things up", set_up_by_coordinator)
 
