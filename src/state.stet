@@ -3,7 +3,7 @@ import server/saved_state { Tx }
 import server/store
 import ./area { Area }
 import ./figure { Priority }
-import ./names { Name }
+import ./names { Code, Name }
 
 // From an hour to a year.
 pub type Hours = Int where 1 <= it <= 8_784
@@ -21,12 +21,25 @@ pub AreaIndexes is store.Indexes<Area, AreaRow> {
   }
 }
 
+// The agency that an officer reports for, and where. Each area includes the places inside it.
+pub data Posting { source: Code, areas: List<Area> }
+pub data PostingIndexes { area: store.Index<Area> }
+
+pub PostingIndexes is store.Indexes<Text, Posting> {
+  fn add_keys(edit self, _member_id: Text, posting: Posting) {
+    for area in posting.areas { @area.add(area) }
+  }
+}
+
 pub type State {
   pub floods: store.Table<Text, Flood> = store.Table(),
   pub sources: store.Table<Text, Source> = store.Table(),
 
   // The nation always exists, and has no row.
   pub areas: store.Table<Area, AreaRow, store.InMemory, AreaIndexes> = store.Table(),
+
+  // By the officer's member id.
+  pub postings: store.Table<Text, Posting, store.InMemory, PostingIndexes> = store.Table(),
 }
 
 pub State is store.Tables
@@ -43,7 +56,9 @@ pub fn State.areas_inside(self, area: Area) -> List<(Area, AreaRow)> {
   @areas.all_with_key(it => it.parent, area).to_list()
 }
 
-pub fn State.is_area_in_use(self, area: Area) -> Bool { @areas.count_by(it => it.parent, area) > 0 }
+pub fn State.is_area_in_use(self, area: Area) -> Bool {
+  @areas.count_by(it => it.parent, area) > 0 or @postings.count_by(it => it.area, area) > 0
+}
 
 pub const database = saved_state.Database<State>.new()
 
@@ -55,12 +70,13 @@ pub State is saved_state.Stored {
 
   fn rules(before: State, after: State, edit tx: Tx) {
     // A new table won't compile until it's listed here.
-    State { floods, sources, areas } = after
+    State { floods, sources, areas, postings } = after
 
     is_coordinator = tx.role >= coordinator_role
     set_up_by_coordinator = floods.all_changes(before.floods, (_, _, _) => is_coordinator)
       and sources.all_changes(before.sources, (_, _, _) => is_coordinator)
       and areas.all_changes(before.areas, (_, _, _) => is_coordinator)
+      and postings.all_changes(before.postings, (_, _, _) => is_coordinator)
     tx.guard_rule("only coordinators set things up", set_up_by_coordinator)
 
     // Totals are worked out from the nation down, so they'd miss whatever was cut off from it.
