@@ -11,6 +11,7 @@ import server/saved_state
 import ./accounts
 import ./floods
 import ./gazetteer
+import ./reports
 import ./sources
 import ./state { coordinator_role, database }
 
@@ -22,6 +23,7 @@ fn add_routes(edit router: http.Router<Text>) {
   floods.add_routes(edit router)
   sources.add_routes(edit router)
   gazetteer.add_routes(edit router)
+  reports.add_routes(edit router)
   router.health("/healthz", () => true)
 }
 

@@ -126,3 +126,81 @@ test "a new password ends the old sessions" with scenarios {
     expect as_user("nimal").with_login(reply).get("/me").status() == 200
   })
 }
+
+// Nimal reports for the DMC in district a, and Ravi for a less trusted NGO anywhere.
+data Team { admin: TestClient, nimal: TestClient, ravi: TestClient }
+
+fn set_up_team() -> Team {
+  admin = log_in("admin")
+  _ = admin.put("/floods/may", `{"name":"May"}`)
+  _ = admin.put("/sources/dmc", `{"name":"DMC","priority":1}`)
+  _ = admin.put("/sources/ngo", `{"name":"NGO","priority":2}`)
+  _ = add_areas(admin, ["lk.a", "lk.a.x", "lk.a.x.p", "lk.a.x.q", "lk.a.y", "lk.b", "lk.b.x"])
+  (nimal, ravi) = (add_account(admin, "nimal", "officer"), add_account(admin, "ravi", "officer"))
+  _ = set_posting(admin, "nimal", "dmc", "lk.a")
+  _ = set_posting(admin, "ravi", "ngo", "lk")
+  Team { admin, nimal, ravi }
+}
+
+fn count(officer: TestClient, area: Str, families: Int, age: Duration? = none) -> Reply {
+  body = json.object().put("area", area).put("families", families)
+  officer.post("/floods/may/reports", with_age(body, age))
+}
+
+fn with_age(take body: json.Writer, age: Duration?) -> Text {
+  if age is some(time) {
+    body.put("observed_at", "{Clock.now() - time}").finish()
+  } else {
+    body.finish()
+  }
+}
+
+// Returns the numbers in the area's current reports, from the last that was received.
+fn current_numbers(client: TestClient, area: Str) -> List<Int> {
+  page = json.parse(client.get("/floods/may/areas/{area}/reports").body)
+  current = page.at("reports").items().filter(report => report.at("is_current").bool())
+  current.map(report => report.at("families").int())
+}
+
+test "officers report and read only in their own areas, for their own agency" with scenarios {
+  with_server(() => {
+    Team { admin, nimal, ravi } = set_up_team()
+    reply = count(nimal, "lk.a.x.p", 10)
+    expect reply.status() == 201
+    expect reply.text_at("source") == "dmc" and reply.text_at("officer") == "nimal"
+
+    expect count(nimal, "lk.b.x", 10).status() == 403
+    expect count(admin, "lk.a", 10).status() == 403
+    expect nimal.get("/floods/may/areas/lk.b/reports").status() == 403
+    expect count(ravi, "lk", 10).text_at("error") == "unknown_area"
+    expect count(ravi, "lk.c", 10).text_at("error") == "unknown_area"
+
+    _ = set_posting(admin, "nimal", "dmc", "lk.a.x")
+    expect count(nimal, "lk.a", 10).status() == 403
+    expect admin.delete("/areas/lk.a.x.p").status() == 409
+  })
+}
+
+test "the full count that was observed last is current, whenever it arrives" with scenarios {
+  with_server(() => {
+    Team { nimal, .. } = set_up_team()
+    _ = count(nimal, "lk.a", 100, 3h)
+    expect count(nimal, "lk.a", 80, 1h).json_at("is_current") == "true"
+    expect count(nimal, "lk.a", 90, 2h).json_at("is_current") == "false"
+    expect current_numbers(nimal, "lk.a") == [80]
+  })
+}
+
+test "impossible counts and times are refused" with scenarios {
+  with_server(() => {
+    Team { nimal, .. } = set_up_team()
+    expect count(nimal, "lk.a", -1).status() == 400
+    expect count(nimal, "lk.a", 10_000_001).status() == 400
+    expect count(nimal, "lk.a", 1, -6m).text_at("error") == "future_time"
+
+    // A clock that's a little fast doesn't keep the next count from replacing this one.
+    expect count(nimal, "lk.a", 10_000_000, -4m).status() == 201
+    _ = count(nimal, "lk.a", 2)
+    expect current_numbers(nimal, "lk.a") == [2]
+  })
+}

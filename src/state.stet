@@ -4,6 +4,7 @@ import server/store
 import ./area { Area }
 import ./figure { Priority }
 import ./names { Code, Name }
+import ./report { Report }
 
 // From an hour to a year.
 pub type Hours = Int where 1 <= it <= 8_784
@@ -31,6 +32,23 @@ pub PostingIndexes is store.Indexes<Text, Posting> {
   }
 }
 
+pub data Filed { flood: Text, officer: Text, received_at: Moment, report: Report }
+
+pub data ReportIndexes {
+  history: store.Index<(Area, Text)>,               // By area and flood.
+  author: store.Index<(Text, Text)>,                // By flood and officer.
+  counts: store.Index<(Text, Area, Text, Moment)>,  // Full counts, by flood, area, source and time.
+}
+
+pub ReportIndexes is store.Indexes<Text, Filed> {
+  fn add_keys(edit self, _id: Text, filed: Filed) {
+    report = filed.report
+    @history.add((report.area, filed.flood))
+    @author.add((filed.flood, filed.officer))
+    @counts.add((filed.flood, report.area, report.source, report.observed_at))
+  }
+}
+
 pub type State {
   pub floods: store.Table<Text, Flood> = store.Table(),
   pub sources: store.Table<Text, Source> = store.Table(),
@@ -40,6 +58,8 @@ pub type State {
 
   // By the officer's member id.
   pub postings: store.Table<Text, Posting, store.InMemory, PostingIndexes> = store.Table(),
+
+  pub reports: store.Table<Text, Filed, store.InMemory, ReportIndexes> = store.Table(),
 }
 
 pub State is store.Tables
@@ -57,7 +77,15 @@ pub fn State.areas_inside(self, area: Area) -> List<(Area, AreaRow)> {
 }
 
 pub fn State.is_area_in_use(self, area: Area) -> Bool {
-  @areas.count_by(it => it.parent, area) > 0 or @postings.count_by(it => it.area, area) > 0
+  @areas.count_by(it => it.parent, area) > 0
+    or @postings.count_by(it => it.area, area) > 0
+    or @reports.all_by(it => it.history).under(area).limit(1).count() > 0
+}
+
+// Returns the source that this member reports for in the area, or none if it isn't one of theirs.
+pub fn State.source_for(self, member_id: Str, area: Area) -> Text? {
+  posting = try @postings.get(member_id)
+  if posting.areas.any(own => own.covers(area)) { posting.source } else { none }
 }
 
 pub const database = saved_state.Database<State>.new()
@@ -70,7 +98,7 @@ pub State is saved_state.Stored {
 
   fn rules(before: State, after: State, edit tx: Tx) {
     // A new table won't compile until it's listed here.
-    State { floods, sources, areas, postings } = after
+    State { floods, sources, areas, postings, reports } = after
 
     is_coordinator = tx.role >= coordinator_role
     set_up_by_coordinator = floods.all_changes(before.floods, (_, _, _) => is_coordinator)
@@ -86,5 +114,33 @@ pub State is saved_state.Stored {
     })
 
     tx.guard_rule("every area that's in use is connected to the nation", areas_are_connected)
+
+    reports_are_kept = reports.all_old_rows(before.reports, _ => false)
+    tx.guard_rule("a report is never altered or removed", reports_are_kept)
+
+    from_own_area = reports.all_new_values(
+      before.reports,
+      filed => filed.report,
+      report => before.source_for(tx.user_id, report.area) == report.source,
+    )
+    tx.guard_rule("officers report only for their own areas and agency", from_own_area)
+
+    references_exist = reports.all_changes(before.reports, (_, _, row) => {
+      filed = row else return true
+      floods.has(filed.flood) and areas.has(filed.report.area) and sources.has(filed.report.source)
+    })
+
+    tx.guard_rule("a report's flood, area and source exist", references_exist)
+
+    within_quota = reports.all_new_values(
+      before.reports,
+      filed => (filed.flood, filed.officer),
+      key => reports.count_by(it => it.author, key) <= 100_000,
+    )
+    tx.guard_rule(
+      "an officer files at most 100,000 reports in a flood",
+      within_quota,
+      message: "You have filed too many reports in this flood.",
+    )
   }
 }
