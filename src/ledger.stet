@@ -1,11 +1,14 @@
 // Filing reports, and finding the ones that make up each source's current figure.
 import error
 import ./area { Area }
-import ./report { Entry, Report }
+import ./report { Entry, max_families, Report }
 import ./state { Filed, State }
 
 // How far ahead a device's clock may be.
 const clock_tolerance = 5m
+
+// The most changes that may rest on one full count.
+const max_changes = 1_000
 
 // Returns the time to record for a report. None may lie in the future, since it would stay fresh
 // for too long, and later counts couldn't replace it.
@@ -19,9 +22,61 @@ pub fn observation_time(stated: Moment?, now: Moment) -> Moment {
 pub data Filing { id: Text, flood: Text, officer: Text, now: Moment }
 
 pub fn file(edit state: State, filing: Filing, report: Report) -> Filed {
-  filed = Filed { flood: filing.flood, officer: filing.officer, received_at: filing.now, report }
+  count_id = if report.since is some(since) {
+    check_change(state, filing.flood, report, since)
+  } else {
+    filing.id
+  }
+
+  filed = Filed {
+    flood: filing.flood,
+    officer: filing.officer,
+    received_at: filing.now,
+    report,
+    count_id,
+  }
+
   state.reports.insert(filing.id, filed)
   filed
+}
+
+// Fails unless the change can be applied to the report that it names. Returns the id of the full
+// count that they both rest on.
+fn check_change(state: State, flood: Str, change: Report, since: Str) -> Text {
+  earlier = state.reports.get(since) else fail bad_since()
+  if earlier.flood != flood or not change.follows(Entry { id: since, report: earlier.report }) {
+    fail bad_since()
+  }
+
+  if current_count(state, flood, change.area, change.source) != earlier.count_id {
+    fail error.conflict("that report has been replaced by a newer full count", code: "replaced")
+  }
+
+  if changes_on(state, earlier.count_id) >= max_changes {
+    fail error.conflict(
+      "there have been too many changes, so send a full count",
+      code: "too_many_changes",
+    )
+  }
+
+  families = reports_through(state, since).sum(entry => entry.report.families) + change.families
+  error.check(
+    0 <= families <= max_families,
+    "that would leave {families} families",
+    code: "out_of_range",
+  )
+  earlier.count_id
+}
+
+fn bad_since() -> error.Error {
+  error.bad_request(
+    "since must be an earlier report by your agency, for the same flood and area",
+    code: "bad_since",
+  )
+}
+
+fn changes_on(state: State, count_id: Str) -> Int {
+  state.reports.all_by(it => it.changes).under(count_id).count()
 }
 
 // Returns the id of the source's newest full count for the area, which has replaced all the others.
@@ -30,10 +85,24 @@ fn current_count(state: State, flood: Str, area: Area, source: Str) -> Text? {
   counts.reversed().limit(1).keys().first()
 }
 
+// Returns the reports that lead from a full count to this one. Two changes since the same report
+// are never both among them, so a change that's sent twice isn't applied twice.
+fn reports_through(state: State, last_id: Str) -> List<Entry> {
+  var entries = List<Entry>(), next: Text? = last_id
+  while next is some(id) {
+    filed = state.reports.get(id) else panic("reports are never removed")
+    entries.push(Entry { id, report: filed.report })
+    next = filed.report.since
+  }
+
+  entries.reverse()
+  entries
+}
+
 // Returns the reports that make up the source's current figure for the area, oldest first. There
 // are none if it has no figure.
 pub fn current_reports(state: State, flood: Str, area: Area, source: Str) -> List<Entry> {
-  id = current_count(state, flood, area, source) else return []
-  filed = state.reports.get(id) else panic("an index has a report that isn't stored")
-  [Entry { id, report: filed.report }]
+  count_id = current_count(state, flood, area, source) else return []
+  newest_change = state.reports.all_by(it => it.changes).under(count_id).reversed().limit(1).keys()
+  reports_through(state, newest_change.first() else count_id)
 }

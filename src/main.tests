@@ -143,8 +143,16 @@ fn set_up_team() -> Team {
 }
 
 fn count(officer: TestClient, area: Str, families: Int, age: Duration? = none) -> Reply {
-  body = json.object().put("area", area).put("families", families)
+  body = json.object().put("area", area).put("kind", "full").put("families", families)
   officer.post("/floods/may/reports", with_age(body, age))
+}
+
+fn change(officer: TestClient, since: Reply, families: Int, age: Duration? = none) -> Reply {
+  body = json.object().put("area", since.text_at("area")).put("kind", "change")
+  officer.post(
+    "/floods/may/reports",
+    with_age(body.put("since", since.text_at("id")).put("families", families), age),
+  )
 }
 
 fn with_age(take body: json.Writer, age: Duration?) -> Text {
@@ -202,5 +210,66 @@ test "impossible counts and times are refused" with scenarios {
     expect count(nimal, "lk.a", 10_000_000, -4m).status() == 201
     _ = count(nimal, "lk.a", 2)
     expect current_numbers(nimal, "lk.a") == [2]
+  })
+}
+
+test "a change applies to the report that it names, so sending it twice adds it once"
+    with scenarios {
+  with_server(() => {
+    Team { nimal, .. } = set_up_team()
+    morning = count(nimal, "lk.a", 100)
+    _ = change(nimal, morning, 20)
+    noon = change(nimal, morning, 20)
+    expect current_numbers(nimal, "lk.a") == [20, 100]
+    _ = change(nimal, noon, -5)
+    expect current_numbers(nimal, "lk.a") == [-5, 20, 100]
+    _ = change(nimal, morning, 40)
+    expect current_numbers(nimal, "lk.a") == [40, 100]
+  })
+}
+
+test "a new full count replaces the previous one and its changes" with scenarios {
+  with_server(() => {
+    Team { nimal, .. } = set_up_team()
+    first = count(nimal, "lk.a", 100, 3h)
+    rise = change(nimal, first, 20, 1h)
+    _ = count(nimal, "lk.a", 70, 2h)
+    expect current_numbers(nimal, "lk.a") == [70]
+    expect change(nimal, first, 1).text_at("error") == "replaced"
+    expect change(nimal, rise, 1).text_at("error") == "replaced"
+  })
+}
+
+test "a change has to follow its agency's report for the same flood and area" with scenarios {
+  with_server(() => {
+    Team { admin, nimal, ravi } = set_up_team()
+    _ = admin.put("/floods/june", `{"name":"June"}`)
+    first = count(nimal, "lk.a", 100, 1h)
+    expect change(ravi, first, 1).text_at("error") == "bad_since"
+    expect change(nimal, first, 1, 2h).text_at("error") == "bad_since"
+
+    since = `"since":` + first.json_at("id")
+    for (flood, fields) in [
+      ("may", `"area":"lk.a.x","kind":"change",` + since),
+      ("june", `"area":"lk.a","kind":"change",` + since),
+      ("may", `"area":"lk.a","kind":"full",` + since),
+      ("may", `"area":"lk.a","kind":"change","since":"nothing"`),
+    ] {
+      reply = nimal.post("/floods/{flood}/reports", `{"families":1,` + fields + `}`)
+      expect reply.text_at("error") == "bad_since"
+    }
+
+    no_since = nimal.post("/floods/may/reports", `{"area":"lk.a","kind":"change","families":1}`)
+    expect no_since.text_at("error") == "bad_since"
+  })
+}
+
+test "a change can't take a figure below zero or over the limit" with scenarios {
+  with_server(() => {
+    Team { nimal, .. } = set_up_team()
+    fall = change(nimal, count(nimal, "lk.a", 100), -60)
+    expect change(nimal, fall, -41).text_at("error") == "out_of_range"
+    expect change(nimal, fall, 9_999_961).text_at("error") == "out_of_range"
+    expect change(nimal, fall, -40).status() == 201
   })
 }

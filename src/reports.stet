@@ -19,6 +19,7 @@ data ReportView is Json {
   area: Area,
   source: Text,
   kind: Kind,
+  since: Text?,
   families: Int,
   observed_at: Moment,
   received_at: Moment,
@@ -34,6 +35,7 @@ fn view(state: State, id: Str, filed: Filed) -> ReportView {
     area: report.area,
     source: report.source,
     kind: report.kind(),
+    since: report.since,
     families: report.families,
     observed_at: report.observed_at,
     received_at: filed.received_at,
@@ -51,10 +53,27 @@ fn author(tx: Tx) -> Text {
   tx.members.get(tx.user_id)?.name else panic("the caller has no account")
 }
 
-data NewReport is Json { area: Area, families: Amount, observed_at: Moment? }
+data NewReport is Json {
+  area: Area,
+  kind: Kind,
+  since: Text?,
+  families: Amount,
+  observed_at: Moment?,
+}
+
+// The officer states the kind, so that a change with no `since` isn't taken for a full count.
+fn NewReport.check_kind(self) {
+  match @kind {
+    :full => {
+      error.check(@since is none, "a full count has no since", code: "bad_since")
+      error.check(@families >= 0, "a full count can't be negative", code: "out_of_range")
+    }
+    :change => error.check(@since is not none, "a change needs since", code: "bad_since")
+  }
+}
 
 fn create(caller: SignedIn<Text>, request: Request, flood: Str, new: NewReport) -> Response {
-  error.check(new.families >= 0, "a full count can't be negative", code: "below_zero")
+  new.check_kind()
   database.write(request, caller, (state, tx) => {
     if not state.floods.has(flood) { fail error.not_found() }
     source = state.source_for(tx.user_id, new.area) else fail not_your_area()
@@ -65,7 +84,14 @@ fn create(caller: SignedIn<Text>, request: Request, flood: Str, new: NewReport) 
     )
 
     observed_at = ledger.observation_time(new.observed_at, tx.now)
-    report = Report { area: new.area, source, observed_at, since: none, families: new.families }
+    report = Report {
+      area: new.area,
+      source,
+      observed_at,
+      since: new.since,
+      families: new.families,
+    }
+
     filing = Filing { id: tx.new_id(), flood, officer: author(tx), now: tx.now }
     filed = ledger.file(edit state, filing, report)
     Created(view(state, filing.id, filed)).respond()

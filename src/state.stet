@@ -4,7 +4,7 @@ import server/store
 import ./area { Area }
 import ./figure { Priority }
 import ./names { Code, Name }
-import ./report { Report }
+import ./report { Entry, Report }
 
 // From an hour to a year.
 pub type Hours = Int where 1 <= it <= 8_784
@@ -32,12 +32,19 @@ pub PostingIndexes is store.Indexes<Text, Posting> {
   }
 }
 
-pub data Filed { flood: Text, officer: Text, received_at: Moment, report: Report }
+pub data Filed {
+  flood: Text,
+  officer: Text,
+  received_at: Moment,
+  report: Report,
+  count_id: Text,  // The full count that it rests on, which may be itself.
+}
 
 pub data ReportIndexes {
-  history: store.Index<(Area, Text)>,               // By area and flood.
-  author: store.Index<(Text, Text)>,                // By flood and officer.
+  history: store.Index<(Area, Text)>,  // By area and flood.
+  author: store.Index<(Text, Text)>,  // By flood and officer.
   counts: store.Index<(Text, Area, Text, Moment)>,  // Full counts, by flood, area, source and time.
+  changes: store.Index<(Text, Moment)>,  // By the full count that they rest on, and time.
 }
 
 pub ReportIndexes is store.Indexes<Text, Filed> {
@@ -45,7 +52,10 @@ pub ReportIndexes is store.Indexes<Text, Filed> {
     report = filed.report
     @history.add((report.area, filed.flood))
     @author.add((filed.flood, filed.officer))
-    @counts.add((filed.flood, report.area, report.source, report.observed_at))
+    match report.kind() {
+      :full => @counts.add((filed.flood, report.area, report.source, report.observed_at))
+      :change => @changes.add((filed.count_id, report.observed_at))
+    }
   }
 }
 
@@ -131,6 +141,17 @@ pub State is saved_state.Stored {
     })
 
     tx.guard_rule("a report's flood, area and source exist", references_exist)
+
+    changes_are_linked = reports.all_changes(before.reports, (id, _, row) => {
+      filed = row else return true
+      since = filed.report.since else return filed.count_id == id
+      earlier = before.reports.get(since) else return false
+      filed.report.follows(Entry { id: since, report: earlier.report })
+        and filed.flood == earlier.flood
+        and filed.count_id == earlier.count_id
+    })
+
+    tx.guard_rule("a change follows the report that it names", changes_are_linked)
 
     within_quota = reports.all_new_values(
       before.reports,
