@@ -1,6 +1,8 @@
 // Filing reports, and finding the ones that make up each source's current figure.
 import error
 import ./area { Area }
+import ./figure { Figure, Freshness }
+import ./place { Place }
 import ./report { Entry, max_families, Report }
 import ./state { Filed, State }
 
@@ -105,4 +107,30 @@ pub fn current_reports(state: State, flood: Str, area: Area, source: Str) -> Lis
   count_id = current_count(state, flood, area, source) else return []
   newest_change = state.reports.all_by(it => it.changes).under(count_id).reversed().limit(1).keys()
   reports_through(state, newest_change.first() else count_id)
+}
+
+// Returns the current figure of each source that has reported on the area.
+fn current_figures(
+  state: State,
+  flood: Str,
+  area: Area,
+  freshness: Freshness,
+) -> List<Frozen<Figure>> {
+  var figures = List<Frozen<Figure>>(), source = ""
+  loop {
+    // This jumps to the next source, so replaced counts cost nothing.
+    later = state.reports.all_by(it => it.counts).under((flood, area)).after((flood, area, source))
+    source = later.limit(1).values().first()?.report.source else return figures
+    priority = state.sources.get(source)?.priority else panic("sources are never removed")
+    figures.push(
+      Frozen.of(Figure(current_reports(state, flood, area, source), priority, freshness))
+    )
+  }
+}
+
+// Returns all that's known about the area and the places inside it.
+pub fn survey(state: State, flood: Str, area: Area, name: Str, freshness: Freshness) -> Place {
+  inside =
+    state.areas_inside(area).map(((place, row)) => survey(state, flood, place, row.name, freshness))
+  Place(area, name, current_figures(state, flood, area, freshness), inside)
 }

@@ -1,6 +1,6 @@
 // These tests run the real server on a simulated network, disk and clock.
 import json
-import server/scenarios { Reply, TestClient, anonymous, as_user, kill, start }
+import server/scenarios { Reply, TestClient, anonymous, as_user, kill, start, wait }
 
 fn with_server(scene: fn()) {
   scenarios.run(main, settings: ["ADMIN_NAME=admin", "ADMIN_PASSWORD=admin password"], scene)
@@ -271,5 +271,67 @@ test "a change can't take a figure below zero or over the limit" with scenarios 
     expect change(nimal, fall, -41).text_at("error") == "out_of_range"
     expect change(nimal, fall, 9_999_961).text_at("error") == "out_of_range"
     expect change(nimal, fall, -40).status() == 201
+  })
+}
+
+fn situation(coordinator: TestClient, area: Str = "lk") -> Reply {
+  coordinator.get("/floods/may/areas/{area}")
+}
+
+test "overlapping reports give one national total, which lists its reports" with scenarios {
+  with_server(() => {
+    Team { admin, nimal, ravi } = set_up_team()
+    expect situation(admin).json_at("total.families") == "null"
+    expect situation(admin).text_at("total.status") == "unknown"
+
+    _ = count(nimal, "lk.a.x.p", 40)
+    _ = count(ravi, "lk.a", 300)
+    district = count(nimal, "lk.a", 100)
+    rise = change(nimal, district, 20)
+    expect situation(admin).json_at("total.missing") == `["lk.b"]`
+    division = count(ravi, "lk.b.x", 7)
+
+    nation = situation(admin)
+    expect nation.int_at("total.families") == 127 and nation.json_at("total.missing") == "[]"
+    expect nation.json_at("total.sources")
+      == `[{"source":"dmc","families":120},{"source":"ngo","families":7}]`
+    expect nation.text_at("total.figures.0.reports.0.id") == district.text_at("id")
+    expect nation.text_at("total.figures.0.reports.1.id") == rise.text_at("id")
+    expect nation.text_at("places.1.reports.0") == division.text_at("id")
+    expect situation(admin, "lk.a.x").int_at("total.families") == 40
+
+    expect situation(nimal).status() == 403
+    expect situation(admin, "lk.c").status() == 404
+  })
+}
+
+test "one flood's reports stay out of another's total" with scenarios {
+  with_server(() => {
+    Team { admin, nimal, .. } = set_up_team()
+    _ = count(nimal, "lk.a", 100)
+    expect admin.get("/floods/may-2/areas/lk").status() == 404
+    _ = admin.put("/floods/may-2", `{"name":"Later in May"}`)
+    expect admin.get("/floods/may-2/areas/lk").text_at("total.status") == "unknown"
+  })
+}
+
+test "as time passes, a figure gives way to a fresher one, which then goes stale" with scenarios {
+  with_server(() => {
+    Team { admin, nimal, ravi } = set_up_team()
+    _ = count(nimal, "lk.a", 100)
+    wait(12h)
+    _ = count(ravi, "lk.a", 150)
+    expect situation(admin).int_at("total.families") == 100
+
+    wait(13h)
+    expect situation(admin).int_at("total.families") == 150
+    expect situation(admin).text_at("total.status") == "fresh"
+
+    wait(12h)
+    expect situation(admin).int_at("total.stale_families") == 150
+    expect situation(admin).text_at("total.status") == "stale"
+
+    _ = admin.put("/floods/may", `{"name":"May","stale_after_hours":48}`)
+    expect situation(admin).int_at("total.families") == 100
   })
 }

@@ -1,0 +1,49 @@
+// The route that tells coordinators how things stand in an area.
+import error
+import json { Json }
+import server/http { Request, Staff }
+import server/verbs { Verbs }
+import ./area { Area }
+import ./figure { Freshness }
+import ./ledger
+import ./state { database }
+import ./views { Subtotal, TotalView }
+
+pub fn add_routes(edit router: http.Router<Text>) {
+  // The nation's situation takes in every source's figure for every village.
+  router.with(
+    http.Options { cpu: 10s, memory: 1 << 30 },
+    group => group.read("GET /floods/:flood/areas/:area", show),
+  )
+}
+
+// All of it is worked out from the data as it was at one moment.
+data Situation is Json {
+  flood: Text,
+  area: Area,
+  name: Text,
+  as_of: Moment,
+  total: TotalView,
+  places: List<Subtotal>,
+}
+
+fn show(_: Staff<Text>, request: Request, flood: Str, area: Area) -> Situation {
+  now = Clock.now()
+  database.read(request, state => {
+    freshness = Freshness {
+      now,
+      lasts: 1h * error.found(state.floods.get(flood)).stale_after_hours,
+    }
+
+    name = error.found(state.area_name(area))
+    place = ledger.survey(state, flood, area, name, freshness)
+    Situation {
+      flood,
+      area,
+      name,
+      as_of: now,
+      total: views.in_full(place.best()),
+      places: place.inside.map(inner => views.in_brief(inner.best())),
+    }
+  })
+}

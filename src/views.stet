@@ -1,0 +1,95 @@
+// Totals as coordinators are sent them. Each lists the reports that add up to it.
+import json { Json }
+import ./area { Area }
+import ./figure { Figure }
+import ./report { Entry, Kind }
+import ./total { Status, Total }
+
+pub data ReportLine { id: Text, kind: Kind, since: Text?, families: Int, observed_at: Moment }
+pub ReportLine is Json
+
+pub data FigureView {
+  area: Area,
+  source: Text,
+  families: Int,
+  observed_at: Moment,
+  is_stale: Bool,
+  reports: List<ReportLine>,
+}
+
+pub data SourceShare { source: Text, families: Int }
+
+pub data TotalView {
+  families: Int?,
+  status: Status,
+  stale_families: Int,
+  missing: List<Area>,
+  sources: List<SourceShare>,
+  figures: List<FigureView>,
+}
+
+pub TotalView is Json { writes_null = true }
+
+// A lesser total, which only gives its reports' ids.
+pub data Subtotal {
+  area: Area,
+  families: Int?,
+  status: Status,
+  is_complete: Bool,
+  sources: List<SourceShare>,
+  reports: List<Text>,
+}
+
+pub Subtotal is Json { writes_null = true }
+
+pub fn in_full(total: Total) -> TotalView {
+  TotalView {
+    families: total.families(),
+    status: total.status(),
+    stale_families: total.figures.sum(figure => if figure.is_stale { figure.families } else { 0 }),
+    missing: total.missing,
+    sources: shares(total),
+    figures: total.figures.map(figure => figure_view(figure)),
+  }
+}
+
+pub fn in_brief(total: Total) -> Subtotal {
+  Subtotal {
+    area: total.area,
+    families: total.families(),
+    status: total.status(),
+    is_complete: total.is_complete(),
+    sources: shares(total),
+    reports: total.figures.flat_map(figure => figure.entries.map(entry => entry.id)),
+  }
+}
+
+fn figure_view(figure: Figure) -> FigureView {
+  FigureView {
+    area: figure.area,
+    source: figure.source,
+    families: figure.families,
+    observed_at: figure.observed_at,
+    is_stale: figure.is_stale,
+    reports: figure.entries.map(entry => report_line(entry)),
+  }
+}
+
+fn report_line(entry: Entry) -> ReportLine {
+  ReportLine {
+    id: entry.id,
+    kind: entry.report.kind(),
+    since: entry.report.since,
+    families: entry.report.families,
+    observed_at: entry.report.observed_at,
+  }
+}
+
+// Returns how much of the total comes from each source, in the order of their codes.
+fn shares(total: Total) -> List<SourceShare> {
+  var by_source = Map<Text, Int>()
+  for figure in total.figures { by_source.get_or_insert(figure.source, 0) += figure.families }
+  by_source
+    .map((source, families) => SourceShare { source, families })
+    .sorted_by(share => share.source[..])
+}
