@@ -335,3 +335,20 @@ test "as time passes, a figure gives way to a fresher one, which then goes stale
     expect situation(admin).int_at("total.families") == 100
   })
 }
+
+test "coordinators see the claims that disagree, and their reports" with scenarios {
+  with_server(() => {
+    Team { admin, nimal, ravi } = set_up_team()
+    _ = count(nimal, "lk.a", 100)
+    rival = count(ravi, "lk.a", 300)
+    village = count(ravi, "lk.a.x.p", 140)
+
+    nation = situation(admin)
+    expect nation.int_at("conflicts.size") == 1 and nation.text_at("conflicts.0.area") == "lk.a"
+    expect nation.int_at("conflicts.0.chosen.families") == 100
+    expect nation.text_at("conflicts.0.rejected.0.basis") == "own_figure"
+    expect nation.text_at("conflicts.0.rejected.0.reports.0") == rival.text_at("id")
+    expect nation.text_at("conflicts.0.rejected.1.basis") == "places_inside"
+    expect nation.text_at("conflicts.0.rejected.1.reports.0") == village.text_at("id")
+  })
+}

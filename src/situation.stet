@@ -4,6 +4,7 @@ import json { Json }
 import server/http { Request, Staff }
 import server/verbs { Verbs }
 import ./area { Area }
+import ./conflicts { Conflict }
 import ./figure { Freshness }
 import ./ledger
 import ./state { database }
@@ -25,6 +26,18 @@ data Situation is Json {
   as_of: Moment,
   total: TotalView,
   places: List<Subtotal>,
+  conflicts: List<ConflictView>,
+}
+
+data ConflictView { area: Area, name: Text, chosen: Subtotal, rejected: List<Subtotal> }
+
+fn conflict_view(conflict: Conflict) -> ConflictView {
+  ConflictView {
+    area: conflict.chosen.area,
+    name: conflict.name,
+    chosen: views.in_brief(conflict.chosen),
+    rejected: conflict.rejected.map(other => views.in_brief(other)),
+  }
 }
 
 fn show(_: Staff<Text>, request: Request, flood: Str, area: Area) -> Situation {
@@ -44,6 +57,7 @@ fn show(_: Staff<Text>, request: Request, flood: Str, area: Area) -> Situation {
       as_of: now,
       total: views.in_full(place.best()),
       places: place.inside.map(inner => views.in_brief(inner.best())),
+      conflicts: conflicts.find(place).map(conflict => conflict_view(conflict)),
     }
   })
 }

@@ -19,8 +19,11 @@ pub data FigureView {
 
 pub data SourceShare { source: Text, families: Int }
 
+pub type Basis = own_figure | places_inside
+
 pub data TotalView {
   families: Int?,
+  basis: Basis?,
   status: Status,
   stale_families: Int,
   missing: List<Area>,
@@ -34,6 +37,7 @@ pub TotalView is Json { writes_null = true }
 pub data Subtotal {
   area: Area,
   families: Int?,
+  basis: Basis?,
   status: Status,
   is_complete: Bool,
   sources: List<SourceShare>,
@@ -45,6 +49,7 @@ pub Subtotal is Json { writes_null = true }
 pub fn in_full(total: Total) -> TotalView {
   TotalView {
     families: total.families(),
+    basis: basis(total),
     status: total.status(),
     stale_families: total.figures.sum(figure => if figure.is_stale { figure.families } else { 0 }),
     missing: total.missing,
@@ -57,11 +62,18 @@ pub fn in_brief(total: Total) -> Subtotal {
   Subtotal {
     area: total.area,
     families: total.families(),
+    basis: basis(total),
     status: total.status(),
     is_complete: total.is_complete(),
     sources: shares(total),
     reports: total.figures.flat_map(figure => figure.entries.map(entry => entry.id)),
   }
+}
+
+// Returns none if the total is unknown.
+fn basis(total: Total) -> Basis? {
+  first = try total.figures.first()
+  if first.area == total.area { :own_figure } else { :places_inside }
 }
 
 fn figure_view(figure: Figure) -> FigureView {
