@@ -352,3 +352,20 @@ test "coordinators see the claims that disagree, and their reports" with scenari
     expect nation.text_at("conflicts.0.rejected.1.reports.0") == village.text_at("id")
   })
 }
+
+test "silent areas are shown as stale or unknown" with scenarios {
+  with_server(() => {
+    Team { admin, nimal, .. } = set_up_team()
+    _ = count(nimal, "lk.a.x.p", 5)
+    last = count(nimal, "lk.a.y", 9, 25h)
+
+    nation = situation(admin)
+    expect nation.int_at("quiet.size") == 3
+    expect nation.json_at("quiet.0")
+      == `{"area":"lk.a.x.q","name":"Name of lk.a.x.q","status":"unknown","last_heard":null,"covered_by":null}`
+    expect nation.text_at("quiet.1.area") == "lk.a.y"
+      and nation.text_at("quiet.1.status") == "stale"
+    expect nation.text_at("quiet.1.last_heard") == last.text_at("observed_at")
+    expect nation.text_at("quiet.2.area") == "lk.b"
+  })
+}

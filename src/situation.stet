@@ -7,6 +7,7 @@ import ./area { Area }
 import ./conflicts { Conflict }
 import ./figure { Freshness }
 import ./ledger
+import ./quiet { QuietArea }
 import ./state { database }
 import ./views { Subtotal, TotalView }
 
@@ -27,6 +28,7 @@ data Situation is Json {
   total: TotalView,
   places: List<Subtotal>,
   conflicts: List<ConflictView>,
+  quiet: List<QuietArea>,
 }
 
 data ConflictView { area: Area, name: Text, chosen: Subtotal, rejected: List<Subtotal> }
@@ -58,6 +60,7 @@ fn show(_: Staff<Text>, request: Request, flood: Str, area: Area) -> Situation {
       total: views.in_full(place.best()),
       places: place.inside.map(inner => views.in_brief(inner.best())),
       conflicts: conflicts.find(place).map(conflict => conflict_view(conflict)),
+      quiet: quiet.find(place, freshness),
     }
   })
 }
