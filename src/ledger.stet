@@ -4,7 +4,7 @@ import ./area { Area }
 import ./figure { Figure, Freshness }
 import ./place { Place }
 import ./report { Entry, max_families, Report }
-import ./state { Filed, State }
+import ./state { Filed, State, Withdrawal }
 
 // How far ahead a device's clock may be.
 const clock_tolerance = 5m
@@ -50,6 +50,7 @@ fn check_change(state: State, flood: Str, change: Report, since: Str) -> Text {
     fail bad_since()
   }
 
+  if earlier.withdrawal is not none { fail withdrawn() }
   if current_count(state, flood, change.area, change.source) != earlier.count_id {
     fail error.conflict("that report has been replaced by a newer full count", code: "replaced")
   }
@@ -75,6 +76,24 @@ fn bad_since() -> error.Error {
     "since must be an earlier report by your agency, for the same flood and area",
     code: "bad_since",
   )
+}
+
+fn withdrawn() -> error.Error {
+  error.conflict("that report has been withdrawn", code: "withdrawn")
+}
+
+// Withdraws a report, and the changes that build on it. Returns all of their ids.
+pub fn withdraw(edit state: State, id: Str, withdrawal: Withdrawal) -> List<Text> {
+  if error.found(state.reports.get(id)).withdrawal is not none { fail withdrawn() }
+
+  var ids = List<Text>(), pending: List<Text> = [id]
+  while pending.pop() is some(next) {
+    pending.append(state.reports.all_with_key(it => it.since, next).keys())
+    _ = state.reports.update(next, filed => { filed.withdrawal = withdrawal })
+    ids.push(next)
+  }
+
+  ids
 }
 
 fn changes_on(state: State, count_id: Str) -> Int {

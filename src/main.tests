@@ -369,3 +369,36 @@ test "silent areas are shown as stale or unknown" with scenarios {
     expect nation.text_at("quiet.2.area") == "lk.b"
   })
 }
+
+fn withdraw(client: TestClient, report: Reply) -> Reply {
+  client.post("/reports/{report.text_at("id")}/withdrawal", `{"reason":"wrong area"}`)
+}
+
+test "a withdrawn report and its changes stop counting, but stay on record" with scenarios {
+  with_server(() => {
+    Team { admin, nimal, ravi } = set_up_team()
+    first = count(nimal, "lk.a", 100)
+    mistake = count(nimal, "lk.a", 9_000)
+    rise = change(nimal, change(nimal, mistake, 5), 5)
+    expect withdraw(ravi, mistake).status() == 403
+    expect withdraw(nimal, mistake).int_at("withdrawn.size") == 3
+    expect situation(admin).int_at("total.families") == 100
+    expect withdraw(nimal, rise).text_at("error") == "withdrawn"
+    expect change(nimal, rise, 1).text_at("error") == "withdrawn"
+    expect admin.get("/reports/{rise.text_at("id")}").text_at("withdrawal.by") == "nimal"
+
+    expect withdraw(admin, change(nimal, first, 30)).status() == 200
+    expect situation(admin).int_at("total.families") == 100
+    expect withdraw(admin, first).status() == 200
+    expect situation(admin).text_at("total.status") == "unknown"
+  })
+}
+
+test "an officer can't look up or withdraw a report from another area" with scenarios {
+  with_server(() => {
+    Team { nimal, ravi, .. } = set_up_team()
+    report = count(ravi, "lk.b", 1)
+    expect nimal.get("/reports/{report.text_at("id")}").status() == 403
+    expect withdraw(nimal, report).status() == 403
+  })
+}

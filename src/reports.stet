@@ -7,11 +7,13 @@ import server/verbs { Verbs }
 import ./area { Area }
 import ./ledger { Filing }
 import ./report { Amount, Kind, Report }
-import ./state { coordinator_role, database, Filed, State }
+import ./state { coordinator_role, database, Filed, State, Withdrawal }
 
 pub fn add_routes(edit router: http.Router<Text>) {
   router.write("POST /floods/:flood/reports", create)
   router.read("GET /floods/:flood/areas/:area/reports", list)
+  router.read("GET /reports/:id", show)
+  router.write("POST /reports/:id/withdrawal", withdraw)
 }
 
 data ReportView is Json {
@@ -25,7 +27,10 @@ data ReportView is Json {
   received_at: Moment,
   officer: Text,
   is_current: Bool,  // Whether it's part of its source's current figure.
+  withdrawal: WithdrawalView?,
 }
+
+data WithdrawalView { by: Text, at: Moment, reason: Text }
 
 fn view(state: State, id: Str, filed: Filed) -> ReportView {
   report = filed.report
@@ -41,11 +46,22 @@ fn view(state: State, id: Str, filed: Filed) -> ReportView {
     received_at: filed.received_at,
     officer: filed.officer,
     is_current: current.any(entry => entry.id == id),
+    withdrawal: filed.withdrawal.map(it => WithdrawalView {
+      by: it.by,
+      at: it.at,
+      reason: it.reason,
+    }),
   }
 }
 
 fn not_your_area() -> error.Error {
   error.forbidden("that isn't one of your areas", code: "not_your_area")
+}
+
+fn check_may_read(state: State, caller: SignedIn<Text>, area: Area) {
+  if caller.role < coordinator_role and state.source_for(caller.id, area) is none {
+    fail not_your_area()
+  }
 }
 
 // Accounts are never renamed or removed, so a name is enough to say who did something.
@@ -113,14 +129,36 @@ fn list(
   wanted: Wanted,
 ) -> ReportPage {
   database.read(request, state => {
-    if caller.role < coordinator_role and state.source_for(caller.id, area) is none {
-      fail not_your_area()
-    }
-
+    check_may_read(state, caller, area)
     if not (state.floods.has(flood) and state.has_area(area)) { fail error.not_found() }
 
     rows = state.reports.all_with_key(it => it.history, (area, flood)).reversed()
     page = rows.page(wanted.from, wanted.limit, (id, filed) => view(state, id, filed))
     ReportPage { reports: page.items, next: page.next }
+  })
+}
+
+fn show(caller: SignedIn<Text>, request: Request, id: Str) -> ReportView {
+  database.read(request, state => {
+    filed = error.found(state.reports.get(id))
+    check_may_read(state, caller, filed.report.area)
+    view(state, id, filed)
+  })
+}
+
+type Reason = Text where 1 <= it.char_count() <= 500, "must be 1 to 500 characters"
+data NewWithdrawal is Json { reason: Reason }
+data Withdrawn is Json { withdrawn: List<Text> }
+
+// A wrong number can be put right by a new count, but a report about the wrong area can't.
+fn withdraw(caller: SignedIn<Text>, request: Request, id: Str, new: NewWithdrawal) -> Response {
+  database.write(request, caller, (state, tx) => {
+    report = error.found(state.reports.get(id)).report
+    if tx.role < coordinator_role and state.source_for(tx.user_id, report.area) != report.source {
+      fail error.forbidden("that isn't your agency's report in your area", code: "not_your_report")
+    }
+
+    withdrawal = Withdrawal { by: author(tx), at: tx.now, reason: new.reason }
+    http.json_of(200, Withdrawn { withdrawn: ledger.withdraw(edit state, id, withdrawal) })
   })
 }

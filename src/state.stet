@@ -32,19 +32,25 @@ pub PostingIndexes is store.Indexes<Text, Posting> {
   }
 }
 
+pub data Withdrawal { by: Text, at: Moment, reason: Text }
+
 pub data Filed {
   flood: Text,
   officer: Text,
   received_at: Moment,
   report: Report,
   count_id: Text,  // The full count that it rests on, which may be itself.
+  withdrawal: Withdrawal? = none,
 }
 
 pub data ReportIndexes {
   history: store.Index<(Area, Text)>,  // By area and flood.
-  author: store.Index<(Text, Text)>,  // By flood and officer.
+  author: store.Index<(Text, Text)>,   // By flood and officer.
+
+  // These leave out the reports that were withdrawn.
   counts: store.Index<(Text, Area, Text, Moment)>,  // Full counts, by flood, area, source and time.
   changes: store.Index<(Text, Moment)>,  // By the full count that they rest on, and time.
+  since: store.Index<Text>,  // Changes, by the report that they name.
 }
 
 pub ReportIndexes is store.Indexes<Text, Filed> {
@@ -52,9 +58,13 @@ pub ReportIndexes is store.Indexes<Text, Filed> {
     report = filed.report
     @history.add((report.area, filed.flood))
     @author.add((filed.flood, filed.officer))
-    match report.kind() {
-      :full => @counts.add((filed.flood, report.area, report.source, report.observed_at))
-      :change => @changes.add((filed.count_id, report.observed_at))
+    if filed.withdrawal is not none { return }
+
+    if report.since is some(since) {
+      @changes.add((filed.count_id, report.observed_at))
+      @since.add(since)
+    } else {
+      @counts.add((filed.flood, report.area, report.source, report.observed_at))
     }
   }
 }
@@ -125,8 +135,31 @@ pub State is saved_state.Stored {
 
     tx.guard_rule("every area that's in use is connected to the nation", areas_are_connected)
 
-    reports_are_kept = reports.all_old_rows(before.reports, _ => false)
-    tx.guard_rule("a report is never altered or removed", reports_are_kept)
+    reports_are_kept = reports.all_changes(before.reports, (_, old_row, new_row) => {
+      was = old_row else return true
+      new_row is some(filed) and was == Filed { ..filed, withdrawal: none }
+    })
+
+    tx.guard_rule(
+      "a report may be withdrawn once, and is never altered or removed",
+      reports_are_kept,
+    )
+
+    withdrawn_by_owner = is_coordinator
+      or reports.all_old_rows(
+        before.reports,
+        filed => before.source_for(tx.user_id, filed.report.area) == filed.report.source,
+      )
+    tx.guard_rule("officers withdraw only their own agency's reports", withdrawn_by_owner)
+
+    none_left_hanging = reports.all_changes(before.reports, (id, _, row) => {
+      filed = row else return true
+      if filed.withdrawal is not none { return reports.count_by(it => it.since, id) == 0 }
+      since = filed.report.since else return true
+      reports.get(since)?.withdrawal is none
+    })
+
+    tx.guard_rule("no change rests on a report that was withdrawn", none_left_hanging)
 
     from_own_area = reports.all_new_values(
       before.reports,
