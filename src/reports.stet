@@ -154,7 +154,7 @@ data Withdrawn is Json { withdrawn: List<Text> }
 fn withdraw(caller: SignedIn<Text>, request: Request, id: Str, new: NewWithdrawal) -> Response {
   database.write(request, caller, (state, tx) => {
     report = error.found(state.reports.get(id)).report
-    if tx.role < coordinator_role and state.source_for(tx.user_id, report.area) != report.source {
+    if tx.role < coordinator_role and not state.speaks_for(tx.user_id, report) {
       fail error.forbidden("that isn't your agency's report in your area", code: "not_your_report")
     }
 

@@ -108,6 +108,11 @@ pub fn State.source_for(self, member_id: Str, area: Area) -> Text? {
   if posting.areas.any(own => own.covers(area)) { posting.source } else { none }
 }
 
+// Returns true if the report is from this member's agency, and is about one of their areas.
+pub fn State.speaks_for(self, member_id: Str, report: Report) -> Bool {
+  @source_for(member_id, report.area) == report.source
+}
+
 pub const database = saved_state.Database<State>.new()
 
 // The least role of a member who may see totals and set things up.
@@ -135,56 +140,25 @@ pub State is saved_state.Stored {
 
     tx.guard_rule("every area that's in use is connected to the nation", areas_are_connected)
 
-    reports_are_kept = reports.all_changes(before.reports, (_, old_row, new_row) => {
-      was = old_row else return true
-      new_row is some(filed) and was == Filed { ..filed, withdrawal: none }
-    })
-
-    tx.guard_rule(
-      "a report may be withdrawn once, and is never altered or removed",
-      reports_are_kept,
-    )
-
-    withdrawn_by_owner = is_coordinator
-      or reports.all_old_rows(
-        before.reports,
-        filed => before.source_for(tx.user_id, filed.report.area) == filed.report.source,
-      )
-    tx.guard_rule("officers withdraw only their own agency's reports", withdrawn_by_owner)
-
-    none_left_hanging = reports.all_changes(before.reports, (id, _, row) => {
-      filed = row else return true
-      if filed.withdrawal is not none { return reports.count_by(it => it.since, id) == 0 }
-      since = filed.report.since else return true
-      reports.get(since)?.withdrawal is none
-    })
-
-    tx.guard_rule("no change rests on a report that was withdrawn", none_left_hanging)
-
-    from_own_area = reports.all_new_values(
+    filed_by_owner = reports.all_new_values(
       before.reports,
       filed => filed.report,
-      report => before.source_for(tx.user_id, report.area) == report.source,
+      report => before.speaks_for(tx.user_id, report),
     )
-    tx.guard_rule("officers report only for their own areas and agency", from_own_area)
+    tx.guard_rule("officers report only for their own areas and agency", filed_by_owner)
 
-    references_exist = reports.all_changes(before.reports, (_, _, row) => {
-      filed = row else return true
-      floods.has(filed.flood) and areas.has(filed.report.area) and sources.has(filed.report.source)
+    withdrawn_by_owner = is_coordinator
+      or reports.all_old_rows(before.reports, filed => before.speaks_for(tx.user_id, filed.report))
+    tx.guard_rule("officers withdraw only their own agency's reports", withdrawn_by_owner)
+
+    reports_are_kept = reports.all_changes(before.reports, (_, was, now) => is_kept(was, now))
+    tx.guard_rule("a report is never altered or removed", reports_are_kept)
+
+    reports_fit = reports.all_changes(before.reports, (id, _, row) => {
+      row is some(filed) and after.fits(id, filed)
     })
 
-    tx.guard_rule("a report's flood, area and source exist", references_exist)
-
-    changes_are_linked = reports.all_changes(before.reports, (id, _, row) => {
-      filed = row else return true
-      since = filed.report.since else return filed.count_id == id
-      earlier = before.reports.get(since) else return false
-      filed.report.follows(Entry { id: since, report: earlier.report })
-        and filed.flood == earlier.flood
-        and filed.count_id == earlier.count_id
-    })
-
-    tx.guard_rule("a change follows the report that it names", changes_are_linked)
+    tx.guard_rule("a report fits the rows that it refers to", reports_fit)
 
     within_quota = reports.all_new_values(
       before.reports,
@@ -197,4 +171,25 @@ pub State is saved_state.Stored {
       message: "You have filed too many reports in this flood.",
     )
   }
+}
+
+// The only edit that a stored report may get is one withdrawal.
+fn is_kept(old_row: Filed?, new_row: Filed?) -> Bool {
+  was = old_row else return true
+  new_row is some(filed) and was == Filed { ..filed, withdrawal: none }
+}
+
+fn State.fits(self, id: Str, filed: Filed) -> Bool {
+  report = filed.report
+  if not (@floods.has(filed.flood) and @areas.has(report.area) and @sources.has(report.source)) {
+    return false
+  }
+
+  if filed.withdrawal is not none { return @reports.count_by(it => it.since, id) == 0 }
+
+  since = report.since else return filed.count_id == id
+  earlier = @reports.get(since) else return false
+  report.follows(Entry { id: since, report: earlier.report })
+    and (filed.flood, filed.count_id) == (earlier.flood, earlier.count_id)
+    and earlier.withdrawal is none
 }
