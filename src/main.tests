@@ -1,5 +1,8 @@
 // These tests run the real server on a simulated network, disk and clock.
 import json
+import tasks
+import server/access_test { Customer }
+import server/request_search
 import server/scenarios { Reply, TestClient, anonymous, as_user, kill, start, wait }
 
 fn with_server(scene: fn()) {
@@ -401,4 +404,99 @@ test "an officer can't look up or withdraw a report from another area" with scen
     expect nimal.get("/reports/{report.text_at("id")}").status() == 403
     expect withdraw(nimal, report).status() == 403
   })
+}
+
+test "changes and a full count that arrive together are never added to one another" with scenarios {
+  with_server(() => {
+    Team { admin, nimal, .. } = set_up_team()
+    first = count(nimal, "lk.a", 100)
+    _ = simulate(only: [], () => tasks.map_index(3, _ => change(nimal, first, 20)))
+    expect situation(admin).int_at("total.families") == 120
+
+    _ = simulate(only: [], () => tasks.map_index(3, at => {
+      if at == 1 { count(nimal, "lk.a", 70) } else { change(nimal, first, 5) }
+    }))
+
+    expect situation(admin).int_at("total.families") == 70
+  })
+}
+
+test "a change that races with its report's withdrawal doesn't count" with scenarios {
+  with_server(() => {
+    Team { admin, nimal, .. } = set_up_team()
+    _ = count(nimal, "lk.a", 100)
+    mistake = count(nimal, "lk.a", 9_000)
+    _ = simulate(only: [], () => tasks.map_index(2, at => {
+      if at == 0 { withdraw(admin, mistake) } else { change(nimal, mistake, 5) }
+    }))
+
+    expect situation(admin).int_at("total.families") == 100
+  })
+}
+
+fn count_once(officer: TestClient, area: Str) -> Reply {
+  count(officer.with_header("idempotency-key", area), area, 10)
+}
+
+// This runs many times, with a crash, a power loss, a full disk or a failed sync at each write.
+test "whatever fails, an accepted report is kept and a retry doesn't file it twice" with scenarios {
+  set_time_limit(120s)
+  with_server(() => {
+    Team { admin, nimal, .. } = set_up_team()
+    areas = ["lk.a.x.p", "lk.a.x.q", "lk.a.y"]
+    replies = simulate(() => tasks.map_index(3, at => count_once(nimal, areas[at])))
+
+    saved = situation(admin)
+    for reply in replies {
+      if reply.end is :status(201) { expect saved.contains(reply.text_at("id")) }
+    }
+
+    for area in areas {
+      expect count_once(nimal, area).status() == 201
+      expect admin.get("/floods/may/areas/{area}/reports").int_at("reports.size") == 1
+    }
+
+    expect situation(admin).int_at("total.families") == 30
+  })
+}
+
+// To the next two tests, a customer is an officer with a district of their own.
+fn set_up_district(name: Str) -> Customer {
+  admin = log_in("admin")
+  _ = admin.put("/floods/may", `{"name":"May"}`)
+  _ = admin.put("/sources/dmc", `{"name":"DMC","priority":1}`)
+  _ = add_areas(admin, ["lk.{name}", "lk.{name}.x", "lk.{name}.spare"])
+  _ = admin.delete("/areas/lk.{name}.spare")
+  (officer, leaver) =
+    (add_account(admin, name, "officer"), add_account(admin, "{name}2", "officer"))
+  for account in [name, "{name}2"] { _ = set_posting(admin, account, "dmc", "lk.{name}") }
+  _ = change(officer, count(officer, "lk.{name}", 10), -2)
+  _ = withdraw(officer, count(officer, "lk.{name}.x", 3))
+  _ = officer.get("/floods/may/areas/lk.{name}/reports")
+  _ = situation(admin)
+
+  Customer {
+    people: [officer],
+    staff: [admin],
+    staff_only: [
+      "/accounts/*",
+      "PUT /floods/:code",
+      "PUT /sources/:code",
+      "POST /areas",
+      "DELETE /areas/:area",
+      "GET /floods/:flood/areas/:area",
+    ],
+    leavers: [
+      (leaver, admin.new_request("PUT", "/accounts/{name}2/access", `{"is_disabled":true}`)),
+    ],
+  }
+}
+
+test "each route keeps officers to their own districts" with scenarios {
+  set_time_limit(5m)
+  access_test.run(with_server, set_up_district, [:shared("/areas/*")])
+}
+
+test "no sequence of requests breaks a rule" (seed: request_search.Seed) with scenarios {
+  request_search.run(with_server, seed, set_up_district)
 }
