@@ -8,7 +8,7 @@ import ./conflicts { Conflict }
 import ./figure { Freshness }
 import ./ledger
 import ./quiet { QuietArea }
-import ./state { database }
+import ./state { database, State }
 import ./views { Subtotal, TotalView }
 
 pub fn add_routes(edit router: http.Router<Text>) {
@@ -44,23 +44,22 @@ fn conflict_view(conflict: Conflict) -> ConflictView {
 
 fn show(_: Staff<Text>, request: Request, flood: Str, area: Area) -> Situation {
   now = Clock.now()
-  database.read(request, state => {
-    freshness = Freshness {
-      now,
-      lasts: 1h * error.found(state.floods.get(flood)).stale_after_hours,
-    }
+  database.read(request, state => describe(state, flood, area, now))
+}
 
-    name = error.found(state.area_name(area))
-    place = ledger.survey(state, flood, area, name, freshness)
-    Situation {
-      flood,
-      area,
-      name,
-      as_of: now,
-      total: views.in_full(place.best()),
-      places: place.inside.map(inner => views.in_brief(inner.best())),
-      conflicts: conflicts.find(place).map(conflict => conflict_view(conflict)),
-      quiet: quiet.find(place, freshness),
-    }
-  })
+fn describe(state: State, flood: Str, area: Area, now: Moment) -> Situation {
+  hours = error.found(state.floods.get(flood)).stale_after_hours
+  freshness = Freshness { now, lasts: 1h * hours }
+  name = error.found(state.area_name(area))
+  place = ledger.survey(state, flood, area, name, freshness)
+  Situation {
+    flood,
+    area,
+    name,
+    as_of: now,
+    total: views.in_full(place.best()),
+    places: place.inside.map(inner => views.in_brief(inner.best())),
+    conflicts: conflicts.find(place).map(conflict => conflict_view(conflict)),
+    quiet: quiet.find(place, freshness),
+  }
 }

@@ -1,0 +1,117 @@
+// A slow, plain version of the rules in SPEC.md and NOTES.md. It uses none of the program's code,
+// so that a slip in one shows up as a difference. Times are whole hours, and a report's id is its
+// position in the list.
+
+pub const paths: List<Text> = [
+  "lk", "lk.a", "lk.a.x", "lk.a.x.p", "lk.a.x.q", "lk.a.y", "lk.b", "lk.b.x",
+]
+
+// Each source's priority. Two of them tie.
+pub const priorities: List<Int> = [1, 2, 2]
+pub const fresh_hours = 3
+
+pub data Row {
+  path: Text,
+  source: Int,
+  hour: Int,
+  since: Int?,
+  families: Int,
+  is_withdrawn: Bool = false,
+}
+
+pub data Model { rows: List<Row> = [], now: Int = 0 }
+
+// A figure is known by its last report.
+pub data Sum { figures: List<Int>, is_complete: Bool }
+
+pub fn Model.chain(self, id: Int) -> List<Int> {
+  if @rows[id].since is some(earlier) { @chain(earlier) + [id] } else { [id] }
+}
+
+pub fn Model.families(self, figures: [Int]) -> Int {
+  figures.sum(figure => @chain(figure).sum(id => @rows[id].families))
+}
+
+pub fn Model.stands(self, id: Int) -> Bool { @chain(id).all(link => not @rows[link].is_withdrawn) }
+
+fn Model.newest(self, ids: [Int]) -> Int? { ids.max_by(id => (@rows[id].hour, id)) }
+
+fn Model.current(self, path: Str, source: Int) -> Int? {
+  ids = List
+    .filled_by(@rows.size, id => id)
+    .filter(id => @rows[id].path == path and @rows[id].source == source and @stands(id))
+  count = try @newest(ids.filter(id => @rows[id].since is none))
+  @newest(ids.filter(id => @chain(id)[0] == count))
+}
+
+pub fn Model.accepts(self, row: Row) -> Bool {
+  since = row.since else return true
+  current = @current(row.path, row.source) else return false
+  @stands(since)
+    and @chain(since)[0] == @chain(current)[0]
+    and row.hour >= @rows[since].hour
+    and @families([since]) + row.families >= 0
+}
+
+pub fn Model.own(self, path: Str) -> List<Int> {
+  [0, 1, 2].filter_map(source => @current(path, source))
+}
+
+pub fn Model.is_stale(self, id: Int) -> Bool { @rows[id].hour < @now - fresh_hours }
+
+// Higher is better.
+fn Model.rank(self, id: Int) -> (Int, Int, Int, Int) {
+  (hour, trust) = (@rows[id].hour, -priorities[@rows[id].source])
+  if @is_stale(id) { (0, hour, trust, id) } else { (1, trust, hour, id) }
+}
+
+pub fn children(path: Str) -> List<Text> {
+  paths.filter(other => other.cut_last('.').0 == path and other != path)
+}
+
+pub fn Model.from_inside(self, path: Str) -> Sum {
+  parts = children(path).map(child => @best(child))
+  Sum {
+    figures: parts.flat_map(part => part.figures),
+    is_complete: not parts.is_empty() and parts.all(part => part.is_complete),
+  }
+}
+
+fn Model.better_inside(self, path: Str, rival: Int) -> Int {
+  children(path).sum(child => {
+    is_better =
+      @best(child).figures is [only] and @rows[only].path == child and @rank(only) > @rank(rival)
+    if is_better { @families(@best(child).figures) } else { @better_inside(child, rival) }
+  })
+}
+
+pub fn Model.best(self, path: Str) -> Sum {
+  inside = @from_inside(path)
+  own = @own(path).max_by(id => @rank(id)) else return inside
+  if inside.is_complete and inside.figures.all(id => @rank(id) > @rank(own)) { return inside }
+  if @better_inside(path, own) > @families([own]) { return inside }
+  Sum { figures: [own], is_complete: true }
+}
+
+// Returns the numbers that disagree with the area's best total.
+pub fn Model.rejected(self, path: Str) -> List<Int> {
+  (best, inside) = (@families(@best(path).figures), @from_inside(path))
+  var numbers = @own(path).map(id => @families([id]))
+  if inside.is_complete or @families(inside.figures) > best {
+    numbers.push(@families(inside.figures))
+  }
+
+  numbers.filter(number => number != best)
+}
+
+pub fn Model.is_unknown(self, path: Str) -> Bool {
+  paths.all(other => not other.starts_with(path) or @own(other).is_empty())
+}
+
+pub fn Model.is_lively(self, path: Str) -> Bool {
+  if @own(path).is_empty() {
+    children(path).any(child => @is_lively(child))
+  } else {
+    @own(path).any(id => not @is_stale(id))
+  }
+}
