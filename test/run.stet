@@ -1,12 +1,22 @@
-// A check of the built server, for what a simulation can't show: real sockets and files.
+// A check of the built server, for what a simulation can't show: real sockets and files, and a
+// flood with two agencies' reports from every village in the country.
 import exec
 import json { Json }
 import settings
+import tasks
 import web
 
 data Login is Json { name: Text, password: Text }
 data Session is Json { token: Text }
 
+data NamedArea { area: Text, name: Text }
+data AreaList is Json { areas: List<NamedArea> }
+data NewReport is Json { area: Text, kind: Text, since: Text?, families: Int }
+data Filed is Json { id: Text }
+
+const districts = 25
+const divisions = 331
+const villages = 14_022
 const password = "a long password"
 
 // Starts the server, and waits until it says that it's ready.
@@ -35,20 +45,90 @@ fn log_in(name: Str) -> web.Client {
   api
 }
 
-fn put(api: web.Client, path: Url, body: Str) {
-  _ = api.request(path, web.Request { method: "PUT", body: :bytes("application/json", body) })
+fn send(api: web.Client, method: Str, path: Url, body: Str) {
+  _ = api.request(path, web.Request { method, body: :bytes("application/json", body) })
+}
+
+fn district(number: Int) -> Text { "lk.district-{number % districts}" }
+
+fn division(number: Int) -> Text {
+  "{district(number % divisions)}.division-{number % divisions}"
+}
+
+fn village(number: Int) -> Text { "{division(number)}.village-{number}" }
+
+fn add_areas(admin: web.Client) {
+  paths = List.filled_by(districts, at => district(at))
+    + List.filled_by(divisions, at => division(at))
+    + List.filled_by(villages, at => village(at))
+  areas = paths.map(area => NamedArea { area, name: "රත්නපුර / இரத்தினபுரி / Ratnapura" })
+  send(admin, "POST", "/areas", json.encode(AreaList { areas }))
+}
+
+// Adds a source, and an officer of the same name who reports for it anywhere.
+fn add_agency(admin: web.Client, code: Str, priority: Int) -> web.Client {
+  send(
+    admin,
+    "PUT",
+    "/sources/{code}",
+    json.object().put("name", code).put("priority", priority).finish(),
+  )
+  send(
+    admin,
+    "POST",
+    "/accounts",
+    json.object().put("name", code).put("password", password).put("role", "officer").finish(),
+  )
+  areas: List<Text> = ["lk"]
+  send(
+    admin,
+    "PUT",
+    "/accounts/{code}/posting",
+    json.object().put("source", code).put("areas", areas).finish(),
+  )
+  log_in(code)
+}
+
+fn report(officer: web.Client, area: Str, families: Int, since: Text? = none) -> Text {
+  new = NewReport { area, kind: if since is none { "full" } else { "change" }, since, families }
+  officer.post_json<Filed>("/floods/may/reports", json.encode(new)).id
+}
+
+fn check_nation(admin: web.Client) {
+  started = Clock.monotonic()
+  nation = json.parse(admin.get("/floods/may/areas/lk").body)
+  Log.line("the nation's situation took {Clock.monotonic() - started}")
+
+  var listed = 0
+  for figure in nation.at("total").at("figures").items() {
+    for line in figure.at("reports").items() { listed += line.at("families").int() }
+  }
+
+  families = nation.at("total").at("families").int()
+  if families != 12 * villages or listed != families { panic("the total is wrong") }
+  if nation.at("conflicts").items().count() != villages + districts {
+    panic("the conflicts are wrong")
+  }
 }
 
 fn main() {
   var server = start()
   admin = log_in("admin")
-  put(admin, "/floods/may", `{"name":"May"}`)
+  send(admin, "PUT", "/floods/may", `{"name":"May"}`)
+  add_areas(admin)
+  (dmc, ngo) = (add_agency(admin, "dmc", 1), add_agency(admin, "ngo", 2))
+  for number in 0..districts { _ = report(ngo, district(number), 50_000) }
 
+  _ = tasks.map_index(64, first => {
+    for number in first..villages by 64 {
+      _ = report(dmc, village(number), 2, since: report(dmc, village(number), 10))
+      _ = report(ngo, village(number), 30)
+    }
+  })
+
+  // The reports are really on the disk.
   _ = exec.stop(server, :kill, 0s)
   server = start()
-  if admin.get_json<json.Tree>("/floods").at("floods").items().count() != 1 {
-    panic("the flood is lost")
-  }
-
+  check_nation(admin)
   if exec.stop(server, :term, 10s) is not :exited(0) { panic("the server didn't stop cleanly") }
 }
