@@ -30,6 +30,12 @@ pub fn Area.parent(self) -> Area? {
 
 // Returns true if `other` is this area or is anywhere inside it.
 pub fn Area.covers(self, other: Area) -> Bool {
+  claim result
+    == (other == self
+      or other.parent() == self
+      or other.parent()?.parent() == self
+      or @level() is :nation)
+
   (@district == "" or @district == other.district)
     and (@division == "" or @division == other.division)
     and (@village == "" or @village == other.village)

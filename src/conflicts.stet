@@ -18,6 +18,11 @@ pub fn find(place: Place) -> List<Conflict> {
 }
 
 fn rejected_claims(place: Place) -> List<Total> {
+  // No source that disagrees is left out.
+  claim every figure in place.figures {
+    figure.families == place.best().families() or result.any(other => other.figures == [figure])
+  }
+
   chosen = place.best().families() else return []
   var rejected =
     place.figures.filter(figure => figure.families != chosen).map(figure => total.of_figure(figure))

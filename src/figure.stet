@@ -20,6 +20,14 @@ pub type Figure {
   pub readonly observed_at: Moment,
   pub readonly is_stale: Bool,
 }
+  claim @families == @entries.sum(entry => entry.report.families)
+  claim every entry in @entries {
+    entry.report.area == @area and entry.report.source == @source
+  }
+
+  // There's one full count, and each change comes straight after the report that it names.
+  claim @entries.size > 0 and @entries[0].report.since is none
+  claim every at in 1..@entries.size { @entries[at].report.since == @entries[at - 1].id }
 
 // Returns true if these are one full count and then changes, each since the report before it.
 fn is_chain(entries: [Entry]) -> Bool {
@@ -34,6 +42,9 @@ fn is_chain(entries: [Entry]) -> Bool {
 
 pub fn Figure.new(take entries: List<Entry>, priority: Priority, freshness: Freshness) -> Figure {
   require is_chain(entries)
+  claim result.entries == old entries and result.priority == priority
+  claim result.observed_at == (old entries).last()?.report.observed_at
+  claim result.is_stale == (freshness.now - result.observed_at > freshness.lasts)
 
   latest = entries[entries.size - 1]
   Figure {
@@ -60,6 +71,18 @@ pub fn Figure.outranks(self, other: Figure) -> Bool {
 
 // Returns the figure that none of the others outranks, or none if there are no figures.
 pub fn best_of(figures: [Frozen<Figure>]) -> Frozen<Figure>? {
+  claim (result is none) == figures.is_empty()
+  claim if result is some(best) {
+    figures.has(best) and every other in figures { not other.outranks(best) }
+  }
+
+  // A fresh figure is never passed over for a stale one, or for one from a less trusted source.
+  claim if result is some(best) {
+    every other in figures {
+      if not other.is_stale { not best.is_stale and best.priority <= other.priority }
+    }
+  }
+
   var best = try figures.first()
   for figure in figures {
     if figure.outranks(best) { best = figure }

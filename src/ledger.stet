@@ -149,6 +149,7 @@ fn current_figures(
 
 // Returns all that's known about the area and the places inside it.
 pub fn survey(state: State, flood: Str, area: Area, name: Str, freshness: Freshness) -> Place {
+  // allow(may-not-terminate): Each call goes one level down, and a village has nothing inside it.
   inside =
     state.areas_inside(area).map(((place, row)) => survey(state, flood, place, row.name, freshness))
   Place(area, name, current_figures(state, flood, area, freshness), inside)

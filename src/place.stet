@@ -11,6 +11,11 @@ pub type Place {
   pub readonly from_inside: Total,       // The sum of the best totals of the places inside.
   pub readonly chosen: Frozen<Figure>?,  // Its own figure, if that's used in place of the sum.
 }
+  claim @from_inside.area == @area
+  claim if @chosen is some(figure) { figure.area == @area and @figures.has(figure) }
+
+  // An area that has a figure is never shown as unknown.
+  claim @figures.is_empty() or @chosen is not none or not @from_inside.figures.is_empty()
 
 // `inside` has every place that's directly inside the area, in order.
 pub fn Place.new(
@@ -28,12 +33,16 @@ pub fn Place.new(
 }
 
 pub fn Place.best(self) -> Total {
+  claim result.area == @area
+
   if @chosen is some(figure) { total.of_figure(figure) } else { @from_inside }
 }
 
 // A sum that leaves places out is only a lower bound, so it can show that a figure is too low but
 // never that it's too high.
 fn is_overruled(own: Figure, inside: [Place], from_inside: Total) -> Bool {
+  if from_inside.figures.is_empty() { return false }
+
   is_all_better =
     from_inside.is_complete() and from_inside.figures.all(figure => figure.outranks(own))
   is_all_better or families_outranking(own, inside) > own.families

@@ -8,6 +8,12 @@ pub type Total {
   // The largest areas that none of the figures says anything about.
   pub readonly missing: List<Area>,
 }
+  // Nobody is counted twice: wherever they live, at most one of the figures is about that place.
+  claim every home: Area { @figures.count(figure => figure.area.covers(home)) <= 1 }
+  claim every figure in @figures { @area.covers(figure.area) }
+
+  // A total with no figures never passes for a complete one.
+  claim if @figures.is_empty() { @missing == [@area] }
 
 pub fn unknown(area: Area) -> Total { Total { area, figures: [], missing: [area] } }
 
@@ -20,14 +26,40 @@ pub fn of_figure(figure: Frozen<Figure>) -> Total {
 pub fn of_parts(area: Area, parts: [Total]) -> Total {
   require every part in parts { part.area.parent() == area }
   require every at in 1..parts.size { parts[at - 1].area < parts[at].area }
+  claim result.area == area
+
+  // No place's figure is dropped, and no gap is forgotten.
+  claim result.figures == parts.flat_map(part => part.figures)
+  claim if not result.figures.is_empty() { result.missing == parts.flat_map(part => part.missing) }
 
   var figures = List<Frozen<Figure>>(), missing = List<Area>()
-  for part in parts {
+  for at, part in parts {
+    invariant every home: Area { figures.count(figure => figure.area.covers(home)) <= 1 }
+
+    // The figures so far all lie in this part's predecessors, so none overlaps the next part.
+    invariant at > 0 or figures.is_empty()
+    invariant every figure in figures {
+      area.covers(figure.area)
+        and figure.area != area
+        and branch(area, figure.area) <= branch(area, parts[at - 1].area)
+    }
+
     figures.extend(part.figures)
     missing.extend(part.missing)
   }
 
   if figures.is_empty() { unknown(area) } else { Total { area, figures, missing } }
+}
+
+// The code of the place directly inside `area` that leads down to `inner`.
+spec fn branch(area: Area, inner: Area) -> Text {
+  if area.district == "" {
+    inner.district
+  } else if area.division == "" {
+    inner.division
+  } else {
+    inner.village
+  }
 }
 
 // Returns none if nothing is known, which isn't the same as a count of zero.

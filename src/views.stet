@@ -47,6 +47,23 @@ pub data Subtotal {
 pub Subtotal is Json { writes_null = true }
 
 pub fn in_full(total: Total) -> TotalView {
+  // Nobody is counted twice.
+  claim every home: Area {
+    result.figures.count(figure => figure.area.covers(home)) <= 1
+  }
+
+  claim every figure in result.figures { total.area.covers(figure.area) }
+
+  // The listed reports reproduce the total.
+  claim if result.families is some(families) {
+    families == result.figures.sum(figure => figure.reports.sum(line => line.families))
+  }
+
+  // Silence is never shown as a number, and an old figure never as up to date.
+  claim (result.families is none) == result.figures.is_empty()
+  claim (result.status is :unknown) == result.figures.is_empty()
+  claim (result.status is :stale) == result.figures.any(figure => figure.is_stale)
+
   TotalView {
     families: total.families(),
     basis: basis(total),
@@ -77,6 +94,12 @@ fn basis(total: Total) -> Basis? {
 }
 
 fn figure_view(figure: Figure) -> FigureView {
+  claim result.families == result.reports.sum(line => line.families)
+  claim result.reports[0].kind is :full
+  claim every at in 1..result.reports.size {
+    result.reports[at].kind is :change and result.reports[at].since == result.reports[at - 1].id
+  }
+
   FigureView {
     area: figure.area,
     source: figure.source,
