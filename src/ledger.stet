@@ -84,10 +84,9 @@ fn withdrawn() -> error.Error {
 
 // Withdraws a report, and the changes that build on it. Returns all of their ids.
 pub fn withdraw(edit state: State, id: Str, withdrawal: Withdrawal) -> List<Text> {
-  if error.found(state.reports.get(id)).withdrawal is not none { fail withdrawn() }
-
   var ids = List<Text>(), pending: List<Text> = [id]
   while pending.pop() is some(next) {
+    if error.found(state.reports.get(next)).withdrawal is not none { fail withdrawn() }
     pending.append(state.reports.all_with_key(it => it.since, next).keys())
     _ = state.reports.update(next, filed => { filed.withdrawal = withdrawal })
     ids.push(next)

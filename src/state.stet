@@ -145,14 +145,17 @@ pub State is saved_state.Stored {
       filed => filed.report,
       report => before.speaks_for(tx.user_id, report),
     )
-    tx.guard_rule("officers report only for their own areas and agency", filed_by_owner)
+    owner_rule =
+      tx.keeps_rule("officers report only for their own areas and agency", filed_by_owner)
+    proved require owner_rule
 
     withdrawn_by_owner = is_coordinator
       or reports.all_old_rows(before.reports, filed => before.speaks_for(tx.user_id, filed.report))
     tx.guard_rule("officers withdraw only their own agency's reports", withdrawn_by_owner)
 
     reports_are_kept = reports.all_changes(before.reports, (_, was, now) => is_kept(was, now))
-    tx.guard_rule("a report is never altered or removed", reports_are_kept)
+    keeping_rule = tx.keeps_rule("a report is never altered or removed", reports_are_kept)
+    proved require keeping_rule
 
     reports_fit = reports.all_changes(before.reports, (id, _, row) => {
       row is some(filed) and after.fits(id, filed)
