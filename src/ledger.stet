@@ -17,6 +17,10 @@ const max_changes = 1_000
 pub fn observation_time(stated: Moment?, now: Moment) -> Moment {
   time = stated else now
   error.check(time <= now + clock_tolerance, "observed_at is in the future", code: "future_time")
+
+  // This is a client's placeholder or a slip, and the earliest such times can't be written back
+  // out.
+  error.check(time >= Moment.epoch(), "observed_at is before 1970", code: "ancient_time")
   min(time, now)
 }
 

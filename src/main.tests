@@ -500,3 +500,23 @@ test "each route keeps officers to their own districts" with scenarios {
 test "no sequence of requests breaks a rule" (seed: request_search.Seed) with scenarios {
   request_search.run(with_server, seed, set_up_district)
 }
+
+test "ancient times and huge ids are refused" with scenarios {
+  with_server(() => {
+    Team { admin, nimal, .. } = set_up_team()
+    body = json.object().put("area", "lk.a").put("kind", "full").put("families", 5)
+    ancient = body.put("observed_at", "0000-01-01T00:00:00+23:59").finish()
+    expect nimal.post("/floods/may/reports", ancient).text_at("error") == "ancient_time"
+
+    huge = "x".repeat(20_000)
+    rise = json.object().put("area", "lk.a").put("kind", "change").put("families", 5)
+    expect nimal.post("/floods/may/reports", rise.put("since", huge).finish()).status() == 400
+
+    // The server refuses a path of over 4,096 bytes.
+    long = "x".repeat(4_000)
+    expect admin.get("/reports/{huge}").status() == 414
+    expect admin.get("/reports/{long}").status() == 404
+    expect admin.get("/floods/{long}/areas/lk").status() == 404
+    expect set_posting(admin, long, "dmc", "lk").status() == 404
+  })
+}
