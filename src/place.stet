@@ -14,6 +14,13 @@ pub type Place {
   claim @from_inside.area == @area
   claim if @chosen is some(figure) { figure.area == @area and @figures.has(figure) }
 
+  // Its own figure is never a stale or a less trusted one while there's a fresh one to use.
+  claim if @chosen is some(figure) {
+    every other in @figures {
+      if not other.is_stale { not figure.is_stale and figure.priority <= other.priority }
+    }
+  }
+
   // An area that has a figure is never shown as unknown.
   claim @figures.is_empty() or @chosen is not none or not @from_inside.figures.is_empty()
 

@@ -104,6 +104,12 @@ pub fn State.is_area_in_use(self, area: Area) -> Bool {
 
 // Returns the source that this member reports for in the area, or none if it isn't one of theirs.
 pub fn State.source_for(self, member_id: Str, area: Area) -> Text? {
+  claim if result is some(source) {
+    @postings.row(member_id) is some(row)
+      and row.source == source
+      and any own in row.areas { own.covers(area) }
+  }
+
   posting = try @postings.get(member_id)
   if posting.areas.any(own => own.covers(area)) { posting.source } else { none }
 }

@@ -46,6 +46,17 @@ pub data Subtotal {
 
 pub Subtotal is Json { writes_null = true }
 
+// A figure is one full count plus changes, each straight after the report that it names.
+spec fn is_reproducible(figure: FigureView) -> Bool {
+  lines = figure.reports
+  figure.families == lines.sum(line => line.families)
+    and lines.size > 0
+    and lines[0].kind is :full
+    and every at in 1..lines.size {
+      lines[at].kind is :change and lines[at].since == lines[at - 1].id
+    }
+}
+
 pub fn in_full(total: Total) -> TotalView {
   // Nobody is counted twice.
   claim every home: Area {
@@ -58,6 +69,8 @@ pub fn in_full(total: Total) -> TotalView {
   claim if result.families is some(families) {
     families == result.figures.sum(figure => figure.reports.sum(line => line.families))
   }
+
+  claim every figure in result.figures { is_reproducible(figure) }
 
   // Silence is never shown as a number, and an old figure never as up to date.
   claim (result.families is none) == result.figures.is_empty()
@@ -94,11 +107,7 @@ fn basis(total: Total) -> Basis? {
 }
 
 fn figure_view(figure: Figure) -> FigureView {
-  claim result.families == result.reports.sum(line => line.families)
-  claim result.reports[0].kind is :full
-  claim every at in 1..result.reports.size {
-    result.reports[at].kind is :change and result.reports[at].since == result.reports[at - 1].id
-  }
+  claim is_reproducible(result)
 
   FigureView {
     area: figure.area,
