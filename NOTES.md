@@ -23,3 +23,27 @@ SPEC.md leaves these open. Each says what the program does until the owner decid
 5. A current claim that disagrees with the chosen figure is never hidden.
 6. Officers report only for their own areas, and only in their own agency's name.
 7. A report that was accepted is never lost or altered.
+
+## Other rules
+- A figure is stale once its last report was observed more than the flood's `stale_after_hours` ago.
+  Changing that, or a source's priority, applies at once to the reports that are already filed.
+- If priority and time both tie, the report that was received last wins.
+- A source's figure rests on its full count that was observed last, whenever that arrived. Changes on
+  an older count stop applying, even if they were observed later, and new ones get 409 `replaced`.
+- A change names a report from the same agency, flood and area, that was observed no later. Of
+  several changes on one count, the one observed last is used, along with the reports that it builds
+  on. So two changes since the same report are alternatives, and aren't added.
+- A figure is between 0 and 10,000,000 families. A change that would leave that range is refused.
+- `observed_at` is the time of receipt if it's left out, or is up to five minutes ahead. A later time
+  is refused, and so is one before 1970.
+- An officer's area includes the places inside it. They can read every agency's reports there.
+- Nobody reports for the nation as a whole. A coordinator can only report if they have a posting.
+- Withdrawing a report also withdraws the changes that build on it, and the source's figure goes back
+  to what's left. Withdrawn reports stay on record, and still keep their area from being removed.
+- Any difference between figures is a conflict, even with a stale one. A sum that leaves places out
+  only conflicts if it's higher than the chosen figure.
+- An area is quiet when all of its own figures are stale. One with none is judged by its places, and
+  is unknown if they have none either. The places inside an unknown area aren't listed.
+- Accounts are disabled, never removed. Only the account made from `ADMIN_NAME` can disable a
+  coordinator. There's no password reset, so someone who forgets theirs gets a new account.
+- One full count takes at most 1,000 changes, and an officer files at most 100,000 reports in a flood.
