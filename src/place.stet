@@ -32,6 +32,8 @@ pub fn Place.new(
   take inside: List<Place>,
 ) -> Place {
   require every figure in figures { figure.area == area }
+  require every place in inside { place.area.parent() == area }
+  require every at in 1..inside.size { inside[at - 1].area < inside[at].area }
 
   from_inside = total.of_parts(area, inside.map(place => place.best()))
   var chosen = best_of(figures)
