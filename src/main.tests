@@ -339,6 +339,18 @@ test "as time passes, a figure gives way to a fresher one, which then goes stale
   })
 }
 
+test "a new priority applies at once to the reports that are already filed" with scenarios {
+  with_server(() => {
+    Team { admin, nimal, ravi } = set_up_team()
+    _ = count(nimal, "lk.a", 100)
+    _ = count(ravi, "lk.a", 150)
+    expect situation(admin).json_at("total.sources") == `[{"source":"dmc","families":100}]`
+
+    _ = admin.put("/sources/dmc", `{"name":"DMC","priority":3}`)
+    expect situation(admin).json_at("total.sources") == `[{"source":"ngo","families":150}]`
+  })
+}
+
 test "coordinators see the claims that disagree, and their reports" with scenarios {
   with_server(() => {
     Team { admin, nimal, ravi } = set_up_team()

@@ -1,14 +1,10 @@
 // A slow, plain version of the rules in SPEC.md and NOTES.md. It uses none of the program's code,
-// so that a slip in one shows up as a difference. Times are whole hours, and a report's id is its
-// position in the list.
+// so that a slip in one shows up as a difference. A Model is one flood, and knows of no other.
+// Times are whole hours, and a report's id is its position in the list.
 
 pub const paths: List<Text> = [
   "lk", "lk.a", "lk.a.x", "lk.a.x.p", "lk.a.x.q", "lk.a.y", "lk.b", "lk.b.x",
 ]
-
-// Each source's priority. Two of them tie.
-pub const priorities: List<Int> = [1, 2, 2]
-pub const fresh_hours = 3
 
 pub data Row {
   path: Text,
@@ -19,7 +15,13 @@ pub data Row {
   is_withdrawn: Bool = false,
 }
 
-pub data Model { rows: List<Row> = [], now: Int = 0 }
+pub data Model {
+  flood: Text,
+  fresh_hours: Int,
+  priorities: List<Int> = [1, 2, 2],  // By source. Two of them tie.
+  rows: List<Row> = [],
+  now: Int = 0,
+}
 
 // A figure is known by its last report.
 pub data Sum { figures: List<Int>, is_complete: Bool }
@@ -34,12 +36,12 @@ pub fn Model.families(self, figures: [Int]) -> Int {
 
 pub fn Model.stands(self, id: Int) -> Bool { @chain(id).all(link => not @rows[link].is_withdrawn) }
 
+pub fn Model.ids(self) -> List<Int> { List.filled_by(@rows.size, id => id) }
+
 fn Model.newest(self, ids: [Int]) -> Int? { ids.max_by(id => (@rows[id].hour, id)) }
 
 fn Model.current(self, path: Str, source: Int) -> Int? {
-  ids = List
-    .filled_by(@rows.size, id => id)
-    .filter(id => @rows[id].path == path and @rows[id].source == source and @stands(id))
+  ids = @ids().filter(id => @rows[id].path == path and @rows[id].source == source and @stands(id))
   count = try @newest(ids.filter(id => @rows[id].since is none))
   @newest(ids.filter(id => @chain(id)[0] == count))
 }
@@ -57,11 +59,11 @@ pub fn Model.own(self, path: Str) -> List<Int> {
   [0, 1, 2].filter_map(source => @current(path, source))
 }
 
-pub fn Model.is_stale(self, id: Int) -> Bool { @rows[id].hour < @now - fresh_hours }
+pub fn Model.is_stale(self, id: Int) -> Bool { @rows[id].hour < @now - @fresh_hours }
 
 // Higher is better.
 fn Model.rank(self, id: Int) -> (Int, Int, Int, Int) {
-  (hour, trust) = (@rows[id].hour, -priorities[@rows[id].source])
+  (hour, trust) = (@rows[id].hour, -@priorities[@rows[id].source])
   if @is_stale(id) { (0, hour, trust, id) } else { (1, trust, hour, id) }
 }
 
@@ -93,15 +95,20 @@ pub fn Model.best(self, path: Str) -> Sum {
   Sum { figures: [own], is_complete: true }
 }
 
-// Returns the numbers that disagree with the area's best total.
-pub fn Model.rejected(self, path: Str) -> List<Int> {
+// Returns the claims that disagree with the area's best total.
+pub fn Model.rejected(self, path: Str) -> List<Sum> {
   (best, inside) = (@families(@best(path).figures), @from_inside(path))
-  var numbers = @own(path).map(id => @families([id]))
-  if inside.is_complete or @families(inside.figures) > best {
-    numbers.push(@families(inside.figures))
-  }
+  var claims = @own(path).map(id => Sum { figures: [id], is_complete: true })
+  if inside.is_complete or @families(inside.figures) > best { claims.push(inside) }
+  claims.filter(other => @families(other.figures) != best)
+}
 
-  numbers.filter(number => number != best)
+// Returns each source that's behind these figures, with its families.
+pub fn Model.shares(self, figures: [Int]) -> List<(Int, Int)> {
+  [0, 1, 2].filter_map(source => {
+    own = figures.filter(id => @rows[id].source == source)
+    if own.is_empty() { none } else { some((source, @families(own))) }
+  })
 }
 
 pub fn Model.is_unknown(self, path: Str) -> Bool {
@@ -114,4 +121,31 @@ pub fn Model.is_lively(self, path: Str) -> Bool {
   } else {
     @own(path).any(id => not @is_stale(id))
   }
+}
+
+// Returns the area and all the places inside it, with each before its own places.
+pub fn within(path: Str) -> List<Text> { paths.filter(other => other.starts_with(path)) }
+
+// Returns the largest areas that the best total says nothing about.
+pub fn Model.missing(self, path: Str) -> List<Text> {
+  if @is_unknown(path) { return [path] }
+  if @uses_own_figure(path) { [] } else { children(path).flat_map(child => @missing(child)) }
+}
+
+pub fn Model.uses_own_figure(self, path: Str) -> Bool {
+  @best(path).figures.any(id => @rows[id].path == path)
+}
+
+pub fn Model.last_heard(self, path: Str) -> Int? {
+  if @own(path).is_empty() {
+    children(path).filter_map(child => @last_heard(child)).max()
+  } else {
+    @own(path).map(id => @rows[id].hour).max()
+  }
+}
+
+// Returns the larger area whose figure stands in for `path` in the total for `top`.
+pub fn Model.covered_by(self, top: Str, path: Str) -> Text? {
+  used = @best(top).figures.map(id => @rows[id].path)
+  used.first_where(outer => outer != path and path.starts_with(outer))
 }

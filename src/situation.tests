@@ -1,54 +1,71 @@
-// Files generated reports, and after each one compares every area's situation with the model's.
+// Takes generated steps in two floods, and after each one compares every area's situation with the
+// model's.
 import random
 import ./ledger { Filing }
-import ./model { Model, Row, paths }
-import ./report { Amount, Report }
+import ./model { Model, Row, Sum, paths }
+import ./report { Kind, Report }
 import ./samples { area_at }
 import ./state { AreaRow, Flood, Source, Withdrawal }
 import ./total { Status }
+import ./views { Basis, FigureView, ReportLine, SourceShare }
 
 fn time_of(hour: Int) -> Moment { Moment.epoch() + 1h * hour }
-fn id_of(position: Int) -> Text { position.zero_pad(3) }
+fn id_of(plain: Model, position: Int) -> Text { "{position.zero_pad(3)}/{plain.flood}" }
 
-fn empty_state() -> State {
-  var state = State {}
-  state.floods.put("may", Flood { name: "May", stale_after_hours: model.fresh_hours })
-  for path in paths[1..] { state.areas.put(area_at(path), AreaRow { name: "Area" }) }
-  for source, priority in model.priorities {
-    state.sources.put("{source}", Source { name: "Agency", priority })
-  }
-
-  state
+fn name_of(path: Str) -> Text {
+  if path == "lk" { "Sri Lanka" } else { "Name of {path}" }
 }
 
-fn file(edit state: State, edit plain: Model, row: Row) {
-  report = Report {
+// Stores the flood's `stale_after_hours` and the sources' priorities, as the model has them.
+fn put_settings(edit state: State, plain: Model) {
+  state.floods.put(plain.flood, Flood { name: "Flood", stale_after_hours: plain.fresh_hours })
+  for source, priority in plain.priorities {
+    state.sources.put("{source}", Source { name: "Agency", priority })
+  }
+}
+
+fn report_of(plain: Model, row: Row) -> Report {
+  Report {
     area: area_at(row.path),
     source: "{row.source}",
     observed_at: time_of(row.hour),
-    since: row.since.map(since => id_of(since)),
+    since: row.since.map(since => id_of(plain, since)),
     families: row.families,
-  }
-
-  filing = Filing {
-    id: id_of(plain.rows.size),
-    flood: "may",
-    officer: "nimal",
-    now: time_of(plain.now),
-  }
-
-  if plain.accepts(row) {
-    _ = ledger.file(edit state, filing, report)
-    plain.rows.push(row)
-  } else {
-    expect ledger.file(edit state, filing, report) fails error.Error { .. }
   }
 }
 
+fn next_filing(plain: Model) -> Filing {
+  Filing {
+    id: id_of(plain, plain.rows.size),
+    flood: plain.flood,
+    officer: "nimal",
+    now: time_of(plain.now),
+  }
+}
+
+fn file(edit state: State, edit plain: Model, row: Row) {
+  if plain.accepts(row) {
+    _ = ledger.file(edit state, next_filing(plain), report_of(plain, row))
+    plain.rows.push(row)
+  } else {
+    expect ledger.file(edit state, next_filing(plain), report_of(plain, row)) fails error.Error {
+      ..,
+    }
+  }
+}
+
+fn withdraw(edit state: State, edit plain: Model, id: Int) {
+  withdrawal = Withdrawal { by: "nimal", at: time_of(plain.now), reason: "wrong" }
+  affected = plain.ids().filter(other => plain.stands(other) and plain.chain(other).has(id))
+  expect ledger.withdraw(edit state, id_of(plain, id), withdrawal).sorted()
+    == affected.map(other => id_of(plain, other))
+  plain.rows[id].is_withdrawn = true
+}
+
 // The numbers are small and the times are close together, so that ties are common.
-fn take_step(edit state: State, edit plain: Model, edit rng: random.Rng) {
+fn take_step(edit state: State, edit plain: Model, edit other: Model, edit rng: random.Rng) {
   hour = plain.now - rng.below(5)
-  choice = rng.below(10)
+  choice = rng.below(12)
   if choice < 5 or plain.rows.is_empty() {
     path = paths[1 + rng.below(paths.size - 1)]
     return file(edit state, edit plain, Row {
@@ -62,41 +79,112 @@ fn take_step(edit state: State, edit plain: Model, edit rng: random.Rng) {
 
   id = rng.below(plain.rows.size)
   if choice < 8 {
-    file(edit state, edit plain, Row {
-      ..plain.rows[id],
-      hour,
-      since: id,
-      families: rng.below(9) - 4,
-      is_withdrawn: false,
-    })
-  } else if choice == 8 and plain.stands(id) {
-    _ = ledger.withdraw(edit state, id_of(id), Withdrawal {
-      by: "nimal",
-      at: time_of(plain.now),
-      reason: "wrong",
-    })
+    row = Row { ..plain.rows[id], hour, since: id, families: rng.below(9) - 4, is_withdrawn: false }
+    expect ledger.file(edit state, next_filing(other), report_of(plain, row)) fails error.Error {
+      status: 400,
+      ..,
+    }
 
-    plain.rows[id].is_withdrawn = true
+    file(edit state, edit plain, row)
+  } else if choice == 8 and plain.stands(id) {
+    withdraw(edit state, edit plain, id)
+  } else if choice == 9 {
+    plain.priorities[rng.below(3)] = 1 + rng.below(3)
+    other.priorities = plain.priorities
+    put_settings(edit state, plain)
+  } else if choice == 10 {
+    plain.fresh_hours = 1 + rng.below(6)
+    put_settings(edit state, plain)
   } else {
     plain.now += 1
+    other.now += 1
   }
 }
 
-fn expect_total(shown: TotalView, plain: Model, path: Str) {
-  best = plain.best(path)
-  expect shown.figures.map(figure => figure.reports.map(line => line.id))
-    == best.figures.map(last => plain.chain(last).map(id => id_of(id)))
-  expect shown.missing.is_empty() == best.is_complete
-  if plain.is_unknown(path) {
-    expect shown.families is none and shown.status == :unknown
-    return
+fn expected_figure(plain: Model, last: Int) -> FigureView {
+  FigureView {
+    area: area_at(plain.rows[last].path),
+    source: "{plain.rows[last].source}",
+    families: plain.families([last]),
+    observed_at: time_of(plain.rows[last].hour),
+    is_stale: plain.is_stale(last),
+    reports: plain.chain(last).map(id => ReportLine {
+      id: id_of(plain, id),
+      kind: if plain.rows[id].since is none { Kind.full } else { Kind.change },
+      since: plain.rows[id].since.map(since => id_of(plain, since)),
+      families: plain.rows[id].families,
+      observed_at: time_of(plain.rows[id].hour),
+    }),
+  }
+}
+
+fn expected_subtotal(plain: Model, path: Str, sum: Sum) -> Subtotal {
+  var expected = Subtotal {
+    area: area_at(path),
+    families: none,
+    basis: none,
+    status: :unknown,
+    is_complete: sum.is_complete,
+    sources: plain.shares(sum.figures)
+      .map(((source, families)) => SourceShare { source: "{source}", families }),
+    reports: sum.figures.flat_map(last => plain.chain(last)).map(id => id_of(plain, id)),
   }
 
-  stale = best.figures.filter(id => plain.is_stale(id))
-  expect shown.families == plain.families(best.figures)
-  expect shown.families == shown.sources.sum(share => share.families)
-  expect shown.stale_families == plain.families(stale)
-  expect shown.status == if stale.is_empty() { Status.fresh } else { Status.stale }
+  if not sum.figures.is_empty() {
+    is_own = sum.figures.all(id => plain.rows[id].path == path)
+    expected.families = plain.families(sum.figures)
+    expected.basis = if is_own { Basis.own_figure } else { Basis.places_inside }
+    expected.status = if sum.figures.any(id => plain.is_stale(id)) { :stale } else { :fresh }
+  }
+
+  expected
+}
+
+fn expected_total(plain: Model, path: Str) -> TotalView {
+  best = plain.best(path)
+  Subtotal { families, basis, status, sources, .. } = expected_subtotal(plain, path, best)
+  TotalView {
+    families,
+    basis,
+    status,
+    stale_families: plain.families(best.figures.filter(id => plain.is_stale(id))),
+    missing: plain.missing(path).map(gap => area_at(gap)),
+    sources,
+    figures: best.figures.map(last => expected_figure(plain, last)),
+  }
+}
+
+fn expected_conflict(plain: Model, path: Str) -> ConflictView? {
+  rejected = plain.rejected(path).map(other => expected_subtotal(plain, path, other))
+  if rejected.is_empty() { return none }
+  chosen = expected_subtotal(plain, path, plain.best(path))
+  ConflictView { area: area_at(path), name: name_of(path), chosen, rejected }
+}
+
+// Returns how `path` is listed among the quiet areas in the situation for `top`.
+fn expected_quiet(plain: Model, top: Str, path: Str) -> QuietArea? {
+  if plain.is_lively(path) or (path != top and plain.is_unknown(path.cut_last('.').0)) {
+    return none
+  }
+
+  QuietArea {
+    area: area_at(path),
+    name: name_of(path),
+    status: if plain.is_unknown(path) { Status.unknown } else { Status.stale },
+    last_heard: plain.last_heard(path).map(hour => time_of(hour)),
+    covered_by: plain.covered_by(top, path).map(outer => area_at(outer)),
+  }
+}
+
+fn expect_as_in_model(shown: Situation, plain: Model, path: Str) {
+  expect (shown.flood, shown.area, shown.name, shown.as_of)
+    == (plain.flood, area_at(path), name_of(path), time_of(plain.now))
+  expect shown.total == expected_total(plain, path)
+  expect shown.total.missing.is_empty() == plain.best(path).is_complete
+  expect shown.places
+    == model.children(path).map(child => expected_subtotal(plain, child, plain.best(child)))
+  expect shown.conflicts == model.within(path).filter_map(inner => expected_conflict(plain, inner))
+  expect shown.quiet == model.within(path).filter_map(inner => expected_quiet(plain, path, inner))
 }
 
 // These hold however the figures are chosen.
@@ -111,39 +199,38 @@ fn expect_no_harm(shown: Situation, plain: Model) {
 
   claims = shown.conflicts.flat_map(conflict => conflict.rejected + [conflict.chosen])
   for subtotal in shown.places + claims {
-    rows = subtotal.reports.map(id => plain.rows[id.to_int() else panic("a strange id")])
+    rows = subtotal.reports.map(id => plain.rows[id.cut('/').0.to_int() else panic("a strange id")])
     expect subtotal.families
       == if rows.is_empty() { none } else { some(rows.sum(row => row.families)) }
   }
 }
 
-fn expect_conflicts_and_quiet(nation: Situation, plain: Model) {
-  for path in paths {
-    conflict = nation.conflicts.first_where(it => it.area == area_at(path))
-    rejected = conflict.map(it => it.rejected.filter_map(other => other.families)) else []
-    expect rejected == plain.rejected(path)
-
-    status = nation.quiet.first_where(it => it.area == area_at(path))?.status
-    if not plain.is_unknown(path) {
-      expect status == if plain.is_lively(path) { none } else { some(Status.stale) }
-    } else if path == "lk" or not plain.is_unknown(path.cut_last('.').0) {
-      expect status == :unknown
-    } else {
-      expect status is none
-    }
-  }
-}
-
 test "every area's situation agrees with the model" (seed: u64) {
   set_time_limit(120s)
-  var state = empty_state(), plain = Model {}, rng = random.new(seed)
-  for _ in 0..40 {
-    take_step(edit state, edit plain, edit rng)
-    for path in paths {
-      shown = describe(state, "may", area_at(path), time_of(plain.now))
-      expect_total(shown.total, plain, path)
-      expect_no_harm(shown, plain)
-      if path == "lk" { expect_conflicts_and_quiet(shown, plain) }
+
+  // One code begins with the other, so that their reports are neighbours in the indexes.
+  var floods = [Model { flood: "may", fresh_hours: 3 }, Model { flood: "may-2", fresh_hours: 2 }]
+  var state = State {}, rng = random.new(seed)
+  for path in paths[1..] {
+    state.areas.put(area_at(path), AreaRow { name: name_of(path) })
+  }
+
+  for plain in floods { put_settings(edit state, plain) }
+
+  for _ in 0..70 {
+    // Most steps go to the first flood, so that one is crowded and the other has gaps.
+    at = if rng.below(3) == 0 { 1 } else { 0 }
+    floods.edit_two(
+      at,
+      1 - at,
+      (plain, other) => take_step(edit state, edit plain, edit other, edit rng),
+    )
+    for plain in floods {
+      for path in paths {
+        shown = describe(state, plain.flood, area_at(path), time_of(plain.now))
+        expect_as_in_model(shown, plain, path)
+        expect_no_harm(shown, plain)
+      }
     }
   }
 }
