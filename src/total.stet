@@ -1,6 +1,7 @@
 // A total for an area, made of figures that don't overlap. Only this module can add figures up.
 import ./area { Area }
 import ./figure { Figure }
+import ./report { Entry }
 
 pub type Total {
   pub readonly area: Area,
@@ -66,6 +67,9 @@ spec fn branch(area: Area, inner: Area) -> Text {
 pub fn Total.families(self) -> Int? {
   if @figures.is_empty() { none } else { @figures.sum(figure => figure.families) }
 }
+
+// The reports of all its figures.
+pub spec fn Total.entries(self) -> List<Entry> { @figures.flat_map(figure => figure.entries) }
 
 pub fn Total.is_complete(self) -> Bool { @missing.is_empty() }
 
