@@ -5,7 +5,7 @@ import server/http { Request, Response, SignedIn, Staff }
 import server/verbs { Verbs }
 import ./area { Area }
 import ./names { Name }
-import ./state { database, AreaRow }
+import ./state { database, AreaRow, State }
 
 pub fn add_routes(edit router: http.Router<Text>) {
   router.read("GET /areas/:area", show)
@@ -37,15 +37,24 @@ fn add(caller: Staff<Text>, request: Request, list: AreaList) -> Response {
   )
 
   database.write(request, caller, (state, _) => {
-    for entry in list.areas { state.areas.put(entry.area, AreaRow { name: entry.name }) }
-    for index, entry in list.areas {
-      if not (entry.area.parent() is some(parent) and state.has_area(parent)) {
-        fail error.bad_request("areas[{index}] isn't inside a known area", code: "unknown_parent")
-      }
-    }
-
+    put_areas(edit state, list.areas)
     http.empty(204)
   })
+}
+
+fn put_areas(edit state: State, areas: [NamedArea]) {
+  claim if succeeds and (old state).has_connected_areas() { state.has_connected_areas() }
+  claim every area: Area {
+    (state.areas.row(area) is not none)
+      == ((old state).areas.row(area) is not none or areas.any(entry => entry.area == area))
+  }
+
+  for entry in areas { state.areas.put(entry.area, AreaRow { name: entry.name }) }
+  for index, entry in areas {
+    if not (entry.area.parent() is some(parent) and state.has_area(parent)) {
+      fail error.bad_request("areas[{index}] isn't inside a known area", code: "unknown_parent")
+    }
+  }
 }
 
 // An area that was entered by mistake would otherwise be shown as unknown for ever.

@@ -88,8 +88,18 @@ fn withdrawn() -> error.Error {
 
 // Withdraws a report, and the changes that build on it. Returns all of their ids.
 pub fn withdraw(edit state: State, id: Str, withdrawal: Withdrawal) -> List<Text> {
+  claim if succeeds and (old state).has_linked_reports() { state.has_linked_reports() }
+
   var ids = List<Text>(), pending: List<Text> = [id]
   while pending.pop() is some(next) {
+    invariant if (old state).has_linked_reports() {
+      every other: Text {
+        if state.standing(other) is some(filed) {
+          pending.has(other) or state.is_linked(other, filed)
+        }
+      }
+    }
+
     if error.found(state.reports.get(next)).withdrawal is not none { fail withdrawn() }
     pending.append(state.reports.all_with_key(it => it.since, next).keys())
     _ = state.reports.update(next, filed => { filed.withdrawal = withdrawal })

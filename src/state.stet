@@ -97,9 +97,13 @@ pub fn State.areas_inside(self, area: Area) -> List<(Area, AreaRow)> {
 }
 
 pub fn State.is_area_in_use(self, area: Area) -> Bool {
+  claim every id: Text {
+    if @reports.row(id)?.report.area == area { result }
+  }
+
   @areas.count_by(it => it.parent, area) > 0
     or @postings.count_by(it => it.area, area) > 0
-    or @reports.all_by(it => it.history).under(area).limit(1).count() > 0
+    or not @reports.all_by(it => it.history).under(area).limit(1).keys().is_empty()
 }
 
 // Returns the source that this member reports for in the area, or none if it isn't one of theirs.
@@ -179,7 +183,66 @@ pub State is saved_state.Stored {
       within_quota,
       message: "You have filed too many reports in this flood.",
     )
+
+    // The claims about totals rely on these. They're proved of every route, and never run.
+    if not tx.skips_proof {
+      proved require if before.has_connected_areas() { after.has_connected_areas() }
+      proved require if before.has_known_references() { after.has_known_references() }
+      proved require if before.has_linked_reports() { after.has_linked_reports() }
+    }
   }
+}
+
+// What's true of all the stored data, and not only of the rows that a change touches.
+pub spec fn State.is_valid(self) -> Bool {
+  @has_connected_areas() and @has_known_references() and @has_linked_reports()
+}
+
+pub proof fn new_state_is_valid() { claim State {}.is_valid() }
+
+pub spec fn State.has_connected_areas(self) -> Bool {
+  every area: Area {
+    if @areas.row(area) is not none { area.parent() is some(parent) and @is_loaded(parent) }
+  }
+}
+
+pub spec fn State.is_loaded(self, area: Area) -> Bool {
+  area.level() is :nation or @areas.row(area) is not none
+}
+
+// Nothing that a report or a posting refers to has gone.
+spec fn State.has_known_references(self) -> Bool {
+  (every id: Text {
+    if @reports.row(id) is some(filed) {
+      @floods.row(filed.flood) is not none
+        and @areas.row(filed.report.area) is not none
+        and @sources.row(filed.report.source) is not none
+    }
+  })
+    and every member_id: Text {
+      if @postings.row(member_id) is some(posting) { @sources.row(posting.source) is not none }
+    }
+}
+
+// Returns the stored report, unless it has been withdrawn.
+pub spec fn State.standing(self, id: Str) -> Filed? {
+  filed = try @reports.row(id)
+  if filed.withdrawal is none { filed } else { none }
+}
+
+pub spec fn State.has_linked_reports(self) -> Bool {
+  every id: Text {
+    if @standing(id) is some(filed) { @is_linked(id, filed) }
+  }
+}
+
+// A full count rests on itself. A change rests on the same count as the report that it names, which
+// still stands, and is from the same source about the same flood and area.
+pub spec fn State.is_linked(self, id: Str, filed: Filed) -> Bool {
+  since = filed.report.since else return filed.count_id == id
+  @standing(since) is some(earlier)
+    and (earlier.flood, earlier.count_id) == (filed.flood, filed.count_id)
+    and (earlier.report.area, earlier.report.source) == (filed.report.area, filed.report.source)
 }
 
 // The only edit that a stored report may get is one withdrawal.
