@@ -29,6 +29,10 @@ pub type Figure {
   claim @entries.size > 0 and @entries[0].report.since is none
   claim every at in 1..@entries.size { @entries[at].report.since == @entries[at - 1].id }
 
+  // It's as old as its last report.
+  claim @latest_id == @entries[@entries.size - 1].id
+  claim @observed_at == @entries[@entries.size - 1].report.observed_at
+
 // Returns true if these are one full count and then changes, each since the report before it.
 fn is_chain(entries: [Entry]) -> Bool {
   first = entries.first() else return false

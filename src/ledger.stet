@@ -1,6 +1,9 @@
 // Filing reports, and finding the ones that make up each source's current figure.
 import error
 import ./area { Area }
+import ./current {
+  are_current, has_count, is_change_on, is_current, is_newest_count, is_no_newer, rests_on,
+}
 import ./figure { Figure, Freshness }
 import ./place { Place }
 import ./report { Entry, max_families, Report }
@@ -115,15 +118,43 @@ fn changes_on(state: State, count_id: Str) -> Int {
 
 // Returns the id of the source's newest full count for the area, which has replaced all the others.
 fn current_count(state: State, flood: Str, area: Area, source: Str) -> Text? {
-  counts = state.reports.all_by(it => it.counts).under((flood, area, source))
+  claim if result is some(id) {
+    is_newest_count(state, flood, area, source, id)
+  } else {
+    not has_count(state, flood, area, source)
+  }
+
+  Area { district, division, village } = area
+  counts = state.reports.all_by(it => it.counts).under((flood, district, division, village, source))
   counts.reversed().limit(1).keys().first()
 }
 
 // Returns the reports that lead from a full count to this one. Two changes since the same report
 // are never both among them, so a change that's sent twice isn't applied twice.
 fn reports_through(state: State, last_id: Str) -> List<Entry> {
+  claim result.size > 0 and result[result.size - 1].id == last_id
+  claim if state.has_linked_reports() and state.standing(last_id) is some(last) {
+    result[0].id == last.count_id and result[0].report.since is none and every entry in result {
+      rests_on(state, entry, last.flood, last.count_id)
+        and (entry.report.area, entry.report.source) == (last.report.area, last.report.source)
+    }
+  }
+
   var entries = List<Entry>(), next: Text? = last_id
   while next is some(id) {
+    invariant if entries.is_empty() {
+      next == last_id
+    } else {
+      entries[0].id == last_id and next == entries[entries.size - 1].report.since
+    }
+
+    invariant if state.has_linked_reports() and state.standing(last_id) is some(last) {
+      every entry in entries {
+        rests_on(state, entry, last.flood, last.count_id)
+          and (entry.report.area, entry.report.source) == (last.report.area, last.report.source)
+      }
+    }
+
     filed = state.reports.get(id) else panic("reports are never removed")
     entries.push(Entry { id, report: filed.report })
     next = filed.report.since
@@ -136,9 +167,48 @@ fn reports_through(state: State, last_id: Str) -> List<Entry> {
 // Returns the reports that make up the source's current figure for the area, oldest first. There
 // are none if it has no figure.
 pub fn current_reports(state: State, flood: Str, area: Area, source: Str) -> List<Entry> {
+  claim result.is_empty() == not has_count(state, flood, area, source)
+  claim if state.has_linked_reports() and not result.is_empty() {
+    are_current(state, flood, area, source, result)
+  }
+
   count_id = current_count(state, flood, area, source) else return []
-  newest_change = state.reports.all_by(it => it.changes).under(count_id).reversed().limit(1).keys()
-  reports_through(state, newest_change.first() else count_id)
+  reports_through(state, newest_change(state, count_id) else count_id)
+}
+
+// Returns the id of the newest change that rests on the full count.
+fn newest_change(state: State, count_id: Str) -> Text? {
+  claim if result is some(id) {
+    is_change_on(state, count_id, id) and every other: Text {
+      if is_change_on(state, count_id, other) { is_no_newer(state, other, id) }
+    }
+  } else {
+    every other: Text { not is_change_on(state, count_id, other) }
+  }
+
+  state.reports.all_by(it => it.changes).under(count_id).reversed().limit(1).keys().first()
+}
+
+// Returns the first source that has a full count for the area, in the order of their codes.
+fn first_source(state: State, flood: Str, area: Area) -> Text? {
+  claim every source: Text {
+    if has_count(state, flood, area, source) { result is not none }
+  }
+
+  Area { district, division, village } = area
+  counts = state.reports.all_by(it => it.counts).under((flood, district, division, village))
+  counts.limit(1).values().first()?.report.source
+}
+
+// This jumps to the next source, so replaced counts cost nothing. A proof can't follow the jump, so
+// only the comparison with the model would notice if it skipped one.
+fn next_source(state: State, flood: Str, area: Area, source: Str) -> Text? {
+  Area { district, division, village } = area
+  counts = state.reports.all_by(it => it.counts).under((flood, district, division, village))
+  counts.after((flood, district, division, village, source))
+    .limit(1)
+    .values()
+    .first()?.report.source
 }
 
 // Returns the current figure of each source that has reported on the area.
@@ -148,16 +218,32 @@ fn current_figures(
   area: Area,
   freshness: Freshness,
 ) -> List<Frozen<Figure>> {
-  var figures = List<Frozen<Figure>>(), source = ""
-  loop {
-    // This jumps to the next source, so replaced counts cost nothing.
-    later = state.reports.all_by(it => it.counts).under((flood, area)).after((flood, area, source))
-    source = later.limit(1).values().first()?.report.source else return figures
+  claim if state.is_valid() {
+    every figure in result {
+      figure.area == area and is_current(state, flood, freshness, figure)
+    }
+  }
+
+  claim every source: Text {
+    if has_count(state, flood, area, source) { not result.is_empty() }
+  }
+
+  var figures = List<Frozen<Figure>>(), next = first_source(state, flood, area)
+  while next is some(source) {
+    invariant if state.is_valid() {
+      every figure in figures {
+        figure.area == area and is_current(state, flood, freshness, figure)
+      }
+    }
+
     priority = state.sources.get(source)?.priority else panic("sources are never removed")
     figures.push(
       Frozen.of(Figure(current_reports(state, flood, area, source), priority, freshness))
     )
+    next = next_source(state, flood, area, source)
   }
+
+  figures
 }
 
 // Returns all that's known about the area and the places inside it.

@@ -47,24 +47,28 @@ pub data ReportIndexes {
   history: store.Index<(Area, Text)>,  // By area and flood.
   author: store.Index<(Text, Text)>,   // By flood and officer.
 
-  // These leave out the reports that were withdrawn.
-  counts: store.Index<(Text, Area, Text, Moment)>,  // Full counts, by flood, area, source and time.
-  changes: store.Index<(Text, Moment)>,  // By the full count that they rest on, and time.
-  since: store.Index<Text>,  // Changes, by the report that they name.
+  // These leave out the reports that were withdrawn. A proof only follows their order if a key
+  // spells out the area's three parts, and ends with the id that breaks ties.
+
+  // Full counts, by flood, area, source and time.
+  counts: store.Index<(Text, Text, Text, Text, Text, Moment, Text)>,
+  changes: store.Index<(Text, Moment, Text)>,  // By the full count that they rest on, and time.
+  since: store.Index<Text>,                    // Changes, by the report that they name.
 }
 
 pub ReportIndexes is store.Indexes<Text, Filed> {
-  fn add_keys(edit self, _id: Text, filed: Filed) {
+  fn add_keys(edit self, id: Text, filed: Filed) {
     report = filed.report
     @history.add((report.area, filed.flood))
     @author.add((filed.flood, filed.officer))
     if filed.withdrawal is not none { return }
 
     if report.since is some(since) {
-      @changes.add((filed.count_id, report.observed_at))
+      @changes.add((filed.count_id, report.observed_at, id))
       @since.add(since)
     } else {
-      @counts.add((filed.flood, report.area, report.source, report.observed_at))
+      Area { district, division, village } = report.area
+      @counts.add((filed.flood, district, division, village, report.source, report.observed_at, id))
     }
   }
 }
