@@ -41,6 +41,16 @@ pub fn Area.covers(self, other: Area) -> Bool {
     and (@village == "" or @village == other.village)
 }
 
+// The place directly inside this area that leads down to `inner`.
+pub spec fn Area.toward(self, inner: Area) -> Area {
+  claim if @covers(inner) and inner != self { result.parent() == self and result.covers(inner) }
+
+  parent = inner.parent() else return inner
+  if parent == self { return inner }
+  grandparent = parent.parent() else return inner
+  if grandparent == self { parent } else { grandparent }
+}
+
 pub Area is Shown {
   fn text(self) -> Text {
     var path: Text = nation_code

@@ -248,8 +248,27 @@ fn current_figures(
 
 // Returns all that's known about the area and the places inside it.
 pub fn survey(state: State, flood: Str, area: Area, name: Str, freshness: Freshness) -> Place {
+  claim result.area == area
+
+  // No place drops out of the total unseen.
+  claim if state.is_valid() {
+    every home: Area {
+      if area.covers(home) and state.is_smallest_place(home) { result.accounts_for(home) }
+    }
+  }
+
   // allow(may-not-terminate): Each call goes one level down, and a village has nothing inside it.
   inside =
     state.areas_inside(area).map(((place, row)) => survey(state, flood, place, row.name, freshness))
+  prove every home: Area {
+    if state.is_valid() and area.covers(home) and state.is_smallest_place(home) and home != area {
+      inside.any(place => place.area == area.toward(home) and place.accounts_for(home))
+    }
+  } by {
+    state.leads_down_to(area, home)
+  }
+
+  prove every place in inside { state.is_loaded(place.area) and place.area.parent() == area }
+
   Place(area, name, current_figures(state, flood, area, freshness), inside)
 }

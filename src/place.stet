@@ -24,6 +24,23 @@ pub type Place {
   // An area that has a figure is never shown as unknown.
   claim @figures.is_empty() or @chosen is not none or not @from_inside.figures.is_empty()
 
+  // The sum is that of its places' best totals, with no figure added or dropped, and no gap lost.
+  claim every place in @inside { place.area.parent() == @area }
+  claim @from_inside.figures == @inside.flat_map(place => place.used())
+  claim if @inside.is_empty() { @from_inside.missing == [@area] }
+  claim every home: Area {
+    if @inside.any(place => place.accounts_for(home)) { @from_inside.accounts_for(home) }
+  }
+
+// The figures in its best total.
+pub spec fn Place.used(self) -> List<Frozen<Figure>> {
+  if @chosen is some(figure) { [figure] } else { @from_inside.figures }
+}
+
+pub spec fn Place.accounts_for(self, home: Area) -> Bool {
+  if @chosen is some(figure) { figure.area.covers(home) } else { @from_inside.accounts_for(home) }
+}
+
 // `inside` has every place that's directly inside the area, in order.
 pub fn Place.new(
   area: Area,
@@ -34,6 +51,7 @@ pub fn Place.new(
   require every figure in figures { figure.area == area }
   require every place in inside { place.area.parent() == area }
   require every at in 1..inside.size { inside[at - 1].area < inside[at].area }
+  claim result.area == area and result.figures == old figures and result.inside == old inside
 
   from_inside = total.of_parts(area, inside.map(place => place.best()))
   var chosen = best_of(figures)
@@ -42,7 +60,8 @@ pub fn Place.new(
 }
 
 pub fn Place.best(self) -> Total {
-  claim result.area == @area
+  claim result.area == @area and result.figures == @used()
+  claim every home: Area { result.accounts_for(home) == @accounts_for(home) }
 
   if @chosen is some(figure) { total.of_figure(figure) } else { @from_inside }
 }

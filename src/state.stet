@@ -97,6 +97,13 @@ pub fn State.area_name(self, area: Area) -> Text? {
 
 // Returns the areas that are directly inside this one, in order.
 pub fn State.areas_inside(self, area: Area) -> List<(Area, AreaRow)> {
+  claim every (place, _) in result { @is_loaded(place) and place.parent() == area }
+  claim every place: Area {
+    if @is_loaded(place) and place.parent() == area {
+      any (listed, _) in result { listed == place }
+    }
+  }
+
   @areas.all_with_key(it => it.parent, area).to_list()
 }
 
@@ -212,6 +219,19 @@ pub spec fn State.has_connected_areas(self) -> Bool {
 
 pub spec fn State.is_loaded(self, area: Area) -> Bool {
   area.level() is :nation or @areas.row(area) is not none
+}
+
+// Going down from a larger area, one reaches every loaded place inside it.
+pub proof fn State.leads_down_to(self, area: Area, home: Area) {
+  require @has_connected_areas(), @is_loaded(home), area.covers(home), home != area
+  claim @is_loaded(area.toward(home))
+}
+
+// Whether the area is loaded, and no place inside it is.
+pub spec fn State.is_smallest_place(self, area: Area) -> Bool {
+  @is_loaded(area) and every other: Area {
+    if @is_loaded(other) { other.parent() != area }
+  }
 }
 
 // Nothing that a report or a posting refers to has gone.

@@ -13,8 +13,20 @@ pub type Total {
   claim every home: Area { @figures.count(figure => figure.area.covers(home)) <= 1 }
   claim every figure in @figures { @area.covers(figure.area) }
 
+  // Nowhere is listed as missing twice, or is both counted and missing.
+  claim every home: Area { mentions(@figures, @missing, home) <= 1 }
+  claim every gap in @missing { @area.covers(gap) }
+
   // A total with no figures never passes for a complete one.
   claim if @figures.is_empty() { @missing == [@area] }
+
+// How many of the figures and the gaps are about the place `home`.
+spec fn mentions(figures: [Frozen<Figure>], missing: [Area], home: Area) -> Int {
+  figures.count(figure => figure.area.covers(home)) + missing.count(gap => gap.covers(home))
+}
+
+// Whether `home` is under exactly one figure, or else under exactly one area that's missing.
+pub spec fn Total.accounts_for(self, home: Area) -> Bool { mentions(@figures, @missing, home) == 1 }
 
 pub fn unknown(area: Area) -> Total { Total { area, figures: [], missing: [area] } }
 
@@ -32,17 +44,27 @@ pub fn of_parts(area: Area, parts: [Total]) -> Total {
   // No place's figure is dropped, and no gap is forgotten.
   claim result.figures == parts.flat_map(part => part.figures)
   claim if not result.figures.is_empty() { result.missing == parts.flat_map(part => part.missing) }
+  claim every home: Area {
+    if parts.any(part => part.accounts_for(home)) { result.accounts_for(home) }
+  }
 
   var figures = List<Frozen<Figure>>(), missing = List<Area>()
   for at, part in parts {
-    invariant every home: Area { figures.count(figure => figure.area.covers(home)) <= 1 }
+    invariant every home: Area { mentions(figures, missing, home) <= 1 }
+    invariant every home: Area {
+      if parts[..at].any(done => done.accounts_for(home)) { mentions(figures, missing, home) >= 1 }
+    }
 
-    // The figures so far all lie in this part's predecessors, so none overlaps the next part.
-    invariant at > 0 or figures.is_empty()
+    // What's been added so far lies in this part's predecessors, so none of it overlaps this part.
+    invariant at > 0 or (figures.is_empty() and missing.is_empty())
     invariant every figure in figures {
       area.covers(figure.area)
         and figure.area != area
         and branch(area, figure.area) <= branch(area, parts[at - 1].area)
+    }
+
+    invariant every gap in missing {
+      area.covers(gap) and gap != area and branch(area, gap) <= branch(area, parts[at - 1].area)
     }
 
     figures.extend(part.figures)
