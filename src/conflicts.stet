@@ -7,6 +7,10 @@ pub data Conflict { name: Text, chosen: Total, rejected: List<Total> }
 // Returns the conflicts about this place and all those inside it, including the places that a
 // larger area's figure stands in for.
 pub fn find(place: Place) -> List<Conflict> {
+  claim every conflict in result {
+    place.backs(conflict.chosen) and every other in conflict.rejected { place.backs(other) }
+  }
+
   var found = List<Conflict>()
   rejected = rejected_claims(place)
   if not rejected.is_empty() {
@@ -18,6 +22,10 @@ pub fn find(place: Place) -> List<Conflict> {
 }
 
 fn rejected_claims(place: Place) -> List<Total> {
+  claim every other in result { other.area == place.area and place.backs(other) } by {
+    place.backs_its_totals()
+  }
+
   // No source that disagrees is left out.
   claim every figure in place.figures {
     figure.families == place.best().families() or result.any(other => other.figures == [figure])

@@ -72,3 +72,11 @@ pub spec fn is_current(state: State, flood: Str, freshness: Freshness, figure: F
     and figure.priority == state.sources.row(figure.source)?.priority
     and figure.is_stale == (freshness.now - figure.observed_at > freshness.lasts)
 }
+
+// Whether it's a stored report of this flood, that hasn't been withdrawn, and that rests on its
+// source's newest full count.
+pub spec fn is_current_report(state: State, flood: Str, id: Str) -> Bool {
+  state.standing(id) is some(filed)
+    and filed.flood == flood
+    and is_newest_count(state, flood, filed.report.area, filed.report.source, filed.count_id)
+}

@@ -249,6 +249,11 @@ fn current_figures(
 // Returns all that's known about the area and the places inside it.
 pub fn survey(state: State, flood: Str, area: Area, name: Str, freshness: Freshness) -> Place {
   claim result.area == area
+  claim if state.is_valid() {
+    every figure: Frozen<Figure> {
+      if result.has_figure(figure) { is_current(state, flood, freshness, figure) }
+    }
+  }
 
   // No place drops out of the total unseen.
   claim if state.is_valid() {

@@ -12,6 +12,7 @@ pub type Place {
   pub readonly chosen: Frozen<Figure>?,  // Its own figure, if that's used in place of the sum.
 }
   claim @from_inside.area == @area
+  claim every figure in @figures { figure.area == @area }
   claim if @chosen is some(figure) { figure.area == @area and @figures.has(figure) }
 
   // Its own figure is never a stale or a less trusted one while there's a fresh one to use.
@@ -35,6 +36,26 @@ pub type Place {
 // The figures in its best total.
 pub spec fn Place.used(self) -> List<Frozen<Figure>> {
   if @chosen is some(figure) { [figure] } else { @from_inside.figures }
+}
+
+// Whether it's a figure of this place, or of one anywhere inside it.
+pub spec fn Place.has_figure(self, figure: Frozen<Figure>) -> Bool {
+  @figures.has(figure) or any place in @inside { place.has_figure(figure) }
+}
+
+// Whether the total has no figure from elsewhere.
+pub spec fn Place.backs(self, total: Total) -> Bool {
+  every figure in total.figures { @has_figure(figure) }
+}
+
+pub proof fn Place.backs_its_totals(self) {
+  claim @backs(@from_inside) and every figure in @used() { @has_figure(figure) }
+
+  prove every place in @inside {
+    every figure in place.used() { place.has_figure(figure) }
+  } by {
+    place.backs_its_totals()
+  }
 }
 
 pub spec fn Place.accounts_for(self, home: Area) -> Bool {
@@ -61,6 +82,7 @@ pub fn Place.new(
 
 pub fn Place.best(self) -> Total {
   claim result.area == @area and result.figures == @used()
+  claim @backs(result) by { @backs_its_totals() }
   claim every home: Area { result.accounts_for(home) == @accounts_for(home) }
 
   if @chosen is some(figure) { total.of_figure(figure) } else { @from_inside }

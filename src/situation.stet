@@ -7,8 +7,10 @@ import ./area { Area }
 import ./conflicts { Conflict }
 import ./figure { Freshness }
 import ./ledger
+import ./promises { is_as_stored, is_reproduced }
 import ./quiet { QuietArea }
 import ./state { database, State }
+import ./total { Total }
 import ./views { Subtotal, TotalView }
 
 pub fn add_routes(edit router: http.Router<Text>) {
@@ -34,6 +36,10 @@ data Situation is Json {
 data ConflictView { area: Area, name: Text, chosen: Subtotal, rejected: List<Subtotal> }
 
 fn conflict_view(conflict: Conflict) -> ConflictView {
+  claim result.area == conflict.chosen.area and result.chosen.shows(conflict.chosen)
+  claim result.rejected.size == conflict.rejected.size
+  claim every at, other in result.rejected { other.shows(conflict.rejected[at]) }
+
   ConflictView {
     area: conflict.chosen.area,
     name: conflict.name,
@@ -48,18 +54,67 @@ fn show(_: Staff<Text>, request: Request, flood: Str, area: Area) -> Situation {
 }
 
 fn describe(state: State, flood: Str, area: Area, now: Moment) -> Situation {
+  claim fails == (state.floods.row(flood) is none or not state.is_loaded(area))
+
+  // Every total lists stored reports that are current, and that reproduce it.
+  claim if succeeds and state.is_valid() {
+    every figure in result.total.figures { is_as_stored(state, flood, now, figure) }
+  }
+
+  claim if succeeds and state.is_valid() {
+    every subtotal in result.places { is_reproduced(state, flood, subtotal) }
+  }
+
+  claim if succeeds and state.is_valid() {
+    every conflict in result.conflicts {
+      is_reproduced(state, flood, conflict.chosen)
+        and every other in conflict.rejected { is_reproduced(state, flood, other) }
+    }
+  }
+
+  // No place is counted twice, or drops out of the total unseen.
+  claim if succeeds and state.is_valid() {
+    every home: Area {
+      if area.covers(home) and state.is_smallest_place(home) { result.total.accounts_for(home) }
+    }
+  }
+
   hours = error.found(state.floods.get(flood)).stale_after_hours
   freshness = Freshness { now, lasts: 1h * hours }
   name = error.found(state.area_name(area))
   place = ledger.survey(state, flood, area, name, freshness)
-  Situation {
+  best = place.best()
+  found = conflicts.find(place)
+  situation = Situation {
     flood,
     area,
     name,
     as_of: now,
-    total: views.in_full(place.best()),
+    total: views.in_full(best),
     places: place.inside.map(inner => views.in_brief(inner.best())),
-    conflicts: conflicts.find(place).map(conflict => conflict_view(conflict)),
+    conflicts: found.map(conflict => conflict_view(conflict)),
     quiet: quiet.find(place, freshness),
   }
+
+  prove every at, shown in situation.total.figures {
+    if state.is_valid() { is_as_stored(state, flood, now, shown) }
+  } by {
+    promises.figure_is_as_stored(state, flood, freshness, best.figures[at], shown)
+  }
+
+  prove every total: Total {
+    if state.is_valid() and place.backs(total) {
+      every shown: Subtotal {
+        if shown.shows(total) { is_reproduced(state, flood, shown) }
+      }
+    }
+  } by {
+    prove every shown: Subtotal {
+      if shown.shows(total) { is_reproduced(state, flood, shown) }
+    } by {
+      promises.subtotal_is_reproduced(state, flood, freshness, total, shown)
+    }
+  }
+
+  situation
 }

@@ -112,12 +112,19 @@ pub spec fn TotalView.shows(self, total: Total) -> Bool {
     and every at, figure in @figures { figure.shows(total.figures[at]) }
 }
 
+// Whether `home` is under exactly one figure, or else under exactly one area that's missing.
+pub spec fn TotalView.accounts_for(self, home: Area) -> Bool {
+  @figures.count(figure => figure.area.covers(home)) + @missing.count(gap => gap.covers(home)) == 1
+}
+
+// Every field is the total's own, and the reports whose ids are listed add up to it.
 pub spec fn Subtotal.shows(self, total: Total) -> Bool {
   @area == total.area
     and is_headline_of(total, @families, @basis, @status)
     and @is_complete == total.missing.is_empty()
     and are_shares_of(@sources, total)
     and @reports == total.entries().map(entry => entry.id)
+    and (@families else 0) == total.entries().sum(entry => entry.report.families)
 }
 
 pub fn in_full(total: Total) -> TotalView {
@@ -129,6 +136,7 @@ pub fn in_full(total: Total) -> TotalView {
   }
 
   claim every figure in result.figures { total.area.covers(figure.area) }
+  claim every home: Area { result.accounts_for(home) == total.accounts_for(home) }
 
   // The listed reports reproduce the total.
   claim if result.families is some(families) {
@@ -155,11 +163,6 @@ pub fn in_full(total: Total) -> TotalView {
 
 pub fn in_brief(total: Total) -> Subtotal {
   claim result.shows(total)
-
-  // The reports whose ids are listed reproduce the total.
-  claim if result.families is some(families) {
-    families == total.entries().sum(entry => entry.report.families)
-  }
 
   proof entries_by_figure(total.figures)
   Subtotal {

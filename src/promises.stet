@@ -1,0 +1,85 @@
+// What a situation has to say about the stored reports, for the claims in situation.stet to use.
+import ./current { is_current, is_current_report }
+import ./figure { Figure, Freshness }
+import ./state { State }
+import ./total { Total }
+import ./views { FigureView, Subtotal }
+
+spec fn is_too_old(state: State, flood: Str, now: Moment, observed_at: Moment) -> Bool {
+  state.floods.row(flood) is some(row) and now - observed_at > 1h * row.stale_after_hours
+}
+
+// Each line is a current report as it was filed, and the last one says whether the figure is stale.
+pub spec fn is_as_stored(state: State, flood: Str, now: Moment, figure: FigureView) -> Bool {
+  opaque
+  last = figure.reports.last() else return false
+  figure.observed_at == last.observed_at
+    and figure.is_stale == is_too_old(state, flood, now, last.observed_at)
+    and every line in figure.reports {
+      is_current_report(state, flood, line.id)
+        and state.reports.row(line.id)?.report is some(report)
+        and (report.area, report.source) == (figure.area, figure.source)
+        and (report.since, report.families, report.observed_at)
+          == (line.since, line.families, line.observed_at)
+    }
+}
+
+// The ids are those of current reports, and looking them up and adding them gives the number.
+pub spec fn is_reproduced(state: State, flood: Str, subtotal: Subtotal) -> Bool {
+  opaque
+  (subtotal.families is none) == subtotal.reports.is_empty()
+    and (subtotal.families else 0) == subtotal.reports.sum(id => stored_families(state, id))
+    and every id in subtotal.reports { is_current_report(state, flood, id) }
+}
+
+spec fn stored_families(state: State, id: Str) -> Int {
+  state.reports.row(id)?.report.families else 0
+}
+
+pub proof fn figure_is_as_stored(
+  state: State,
+  flood: Str,
+  freshness: Freshness,
+  figure: Figure,
+  shown: FigureView,
+) {
+  require state.floods.row(flood) is some(row) and freshness.lasts == 1h * row.stale_after_hours
+  require is_current(state, flood, freshness, figure), shown.shows(figure)
+  claim is_as_stored(state, flood, freshness.now, shown)
+
+  reports_are_current(state, flood, freshness, figure)
+}
+
+pub proof fn subtotal_is_reproduced(
+  state: State,
+  flood: Str,
+  freshness: Freshness,
+  total: Total,
+  shown: Subtotal,
+) {
+  require every figure in total.figures { is_current(state, flood, freshness, figure) }
+  require shown.shows(total)
+  claim is_reproduced(state, flood, shown)
+
+  prove every figure in total.figures {
+    every entry in figure.entries {
+      is_current_report(state, flood, entry.id)
+        and state.reports.row(entry.id)?.report == entry.report
+    }
+  } by {
+    reports_are_current(state, flood, freshness, figure)
+  }
+
+  prove every entry in total.entries() {
+    is_current_report(state, flood, entry.id)
+      and stored_families(state, entry.id) == entry.report.families
+  }
+}
+
+proof fn reports_are_current(state: State, flood: Str, freshness: Freshness, figure: Figure) {
+  require is_current(state, flood, freshness, figure)
+  claim every entry in figure.entries {
+    is_current_report(state, flood, entry.id)
+      and state.reports.row(entry.id)?.report == entry.report
+  }
+}
