@@ -18,6 +18,10 @@ pub spec fn has_count(state: State, flood: Str, area: Area, source: Str) -> Bool
   any id: Text { is_count(state, flood, area, source, id) }
 }
 
+pub spec fn has_reported(state: State, flood: Str, area: Area) -> Bool {
+  any source: Text { has_count(state, flood, area, source) }
+}
+
 pub spec fn is_change_on(state: State, count_id: Str, id: Str) -> Bool {
   state.standing(id) is some(filed)
     and filed.report.since is not none

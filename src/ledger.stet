@@ -2,7 +2,8 @@
 import error
 import ./area { Area }
 import ./current {
-  are_current, has_count, is_change_on, is_current, is_newest_count, is_no_newer, rests_on,
+  are_current, has_count, has_reported, is_change_on, is_current, is_newest_count, is_no_newer,
+  rests_on,
 }
 import ./figure { Figure, Freshness }
 import ./place { Place }
@@ -191,9 +192,7 @@ fn newest_change(state: State, count_id: Str) -> Text? {
 
 // Returns the first source that has a full count for the area, in the order of their codes.
 fn first_source(state: State, flood: Str, area: Area) -> Text? {
-  claim every source: Text {
-    if has_count(state, flood, area, source) { result is not none }
-  }
+  claim if has_reported(state, flood, area) { result is not none }
 
   Area { district, division, village } = area
   counts = state.reports.all_by(it => it.counts).under((flood, district, division, village))
@@ -224,9 +223,7 @@ fn current_figures(
     }
   }
 
-  claim every source: Text {
-    if has_count(state, flood, area, source) { not result.is_empty() }
-  }
+  claim if has_reported(state, flood, area) { not result.is_empty() }
 
   var figures = List<Frozen<Figure>>(), next = first_source(state, flood, area)
   while next is some(source) {
@@ -255,6 +252,19 @@ pub fn survey(state: State, flood: Str, area: Area, name: Str, freshness: Freshn
     }
   }
 
+  // Every loaded place is surveyed.
+  claim if state.is_valid() {
+    every home: Area {
+      if area.covers(home) and state.is_loaded(home) {
+        any place: Place {
+          result.contains(place)
+            and place.area == home
+            and (not place.figures.is_empty() or not has_reported(state, flood, home))
+        }
+      }
+    }
+  }
+
   // No place drops out of the total unseen.
   claim if state.is_valid() {
     every home: Area {
@@ -275,5 +285,15 @@ pub fn survey(state: State, flood: Str, area: Area, name: Str, freshness: Freshn
 
   prove every place in inside { state.is_loaded(place.area) and place.area.parent() == area }
 
-  Place(area, name, current_figures(state, flood, area, freshness), inside)
+  prove every home: Area {
+    if state.is_valid() and area.covers(home) and state.is_loaded(home) and home != area {
+      inside.any(place => place.area == area.toward(home))
+    }
+  } by {
+    state.leads_down_to(area, home)
+  }
+
+  surveyed = Place(area, name, current_figures(state, flood, area, freshness), inside)
+  prove surveyed.contains(surveyed)
+  surveyed
 }

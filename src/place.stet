@@ -38,6 +38,30 @@ pub spec fn Place.used(self) -> List<Frozen<Figure>> {
   if @chosen is some(figure) { [figure] } else { @from_inside.figures }
 }
 
+// Whether `other` is this place, or one anywhere inside it.
+pub spec fn Place.contains(self, other: Place) -> Bool {
+  identical(self, other) or any place in @inside { place.contains(other) }
+}
+
+pub proof fn Place.takes_in(self, other: Place) {
+  require @contains(other)
+  claim @area.covers(other.area)
+  claim every figure: Frozen<Figure> {
+    if other.has_figure(figure) { @has_figure(figure) }
+  }
+
+  if @inside.first_where(place => place.contains(other)) is some(place) { place.takes_in(other) }
+}
+
+pub proof fn Place.covers_figure(self, figure: Frozen<Figure>) {
+  require @has_figure(figure)
+  claim @area.covers(figure.area)
+
+  if @inside.first_where(place => place.has_figure(figure)) is some(place) {
+    place.covers_figure(figure)
+  }
+}
+
 // Whether it's a figure of this place, or of one anywhere inside it.
 pub spec fn Place.has_figure(self, figure: Frozen<Figure>) -> Bool {
   @figures.has(figure) or any place in @inside { place.has_figure(figure) }

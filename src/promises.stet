@@ -1,6 +1,9 @@
 // What a situation has to say about the stored reports, for the claims in situation.stet to use.
-import ./current { is_current, is_current_report }
+import ./area { Area }
+import ./current { has_reported, is_current, is_current_report }
 import ./figure { Figure, Freshness }
+import ./place { Place }
+import ./quiet { QuietArea, lists_as_stale, lists_as_unknown }
 import ./state { State }
 import ./total { Total }
 import ./views { FigureView, Subtotal }
@@ -34,6 +37,67 @@ pub spec fn is_reproduced(state: State, flood: Str, subtotal: Subtotal) -> Bool 
 
 spec fn stored_families(state: State, id: Str) -> Int {
   state.reports.row(id)?.report.families else 0
+}
+
+// Whether a current report about exactly this area is still fresh.
+spec fn is_up_to_date(state: State, flood: Str, now: Moment, area: Area) -> Bool {
+  any id: Text {
+    is_current_report(state, flood, id)
+      and state.reports.row(id)?.report is some(report)
+      and report.area == area
+      and not is_too_old(state, flood, now, report.observed_at)
+  }
+}
+
+// An area that has reported and fallen silent is listed as stale, whatever its places do. Any other
+// is listed too, or is inside an unknown one that is, unless somewhere inside it is up to date.
+pub spec fn is_listed_if_silent(
+  state: State,
+  flood: Str,
+  now: Moment,
+  listed: [QuietArea],
+  area: Area,
+) -> Bool {
+  opaque
+  if has_reported(state, flood, area) {
+    is_up_to_date(state, flood, now, area) or lists_as_stale(listed, area)
+  } else {
+    lists_as_stale(listed, area) or lists_as_unknown(listed, area) or any inner: Area {
+      area.covers(inner) and is_up_to_date(state, flood, now, inner)
+    }
+  }
+}
+
+pub proof fn silence_is_listed(
+  state: State,
+  flood: Str,
+  freshness: Freshness,
+  top: Place,
+  place: Place,
+  listed: [QuietArea],
+) {
+  require state.floods.row(flood) is some(row) and freshness.lasts == 1h * row.stale_after_hours
+  require every figure: Frozen<Figure> {
+    if top.has_figure(figure) { is_current(state, flood, freshness, figure) }
+  }
+
+  require top.contains(place), quiet.is_noticed(listed, place, freshness)
+  require not place.figures.is_empty() or not has_reported(state, flood, place.area)
+  claim is_listed_if_silent(state, flood, freshness.now, listed, place.area)
+
+  top.takes_in(place)
+  prove every figure: Frozen<Figure> {
+    if place.has_figure(figure) and freshness.now - figure.observed_at <= freshness.lasts {
+      place.area.covers(figure.area) and is_up_to_date(state, flood, freshness.now, figure.area)
+    }
+  } by {
+    place.covers_figure(figure)
+    reports_are_current(state, flood, freshness, figure)
+    prove is_current_report(state, flood, figure.latest_id)
+  }
+
+  prove every figure in place.figures { place.has_figure(figure) }
+  if quiet.is_lively(place, freshness) { quiet.has_fresh_figure(place, freshness) }
 }
 
 pub proof fn figure_is_as_stored(

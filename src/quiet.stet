@@ -1,7 +1,7 @@
 // Finding the areas that have gone quiet, or were never heard from.
 import json { Json }
 import ./area { Area }
-import ./figure { Freshness }
+import ./figure { Figure, Freshness }
 import ./place { Place }
 import ./total { Status }
 
@@ -15,10 +15,64 @@ pub data QuietArea {
 
 pub QuietArea is Json { writes_null = true }
 
+// Whether there's no figure for the place, or for anywhere inside it.
+pub spec fn is_unknown(place: Place) -> Bool {
+  place.figures.is_empty() and every inner in place.inside { is_unknown(inner) }
+}
+
+// Whether it has a fresh figure of its own. A place with no figures is judged by those inside it.
+pub spec fn is_lively(place: Place, freshness: Freshness) -> Bool {
+  if place.figures.is_empty() {
+    any inner in place.inside { is_lively(inner, freshness) }
+  } else {
+    any figure in place.figures { is_fresh(figure.observed_at, freshness) }
+  }
+}
+
+pub spec fn lists_as_stale(found: [QuietArea], area: Area) -> Bool {
+  any quiet in found { quiet.status is :stale and quiet.area == area }
+}
+
+pub spec fn lists_as_unknown(found: [QuietArea], area: Area) -> Bool {
+  any quiet in found { quiet.status is :unknown and quiet.area.covers(area) }
+}
+
+// Whether the place is listed, if it ought to be.
+pub spec fn is_noticed(found: [QuietArea], place: Place, freshness: Freshness) -> Bool {
+  if is_unknown(place) {
+    lists_as_unknown(found, place.area)
+  } else {
+    is_lively(place, freshness) or lists_as_stale(found, place.area)
+  }
+}
+
+// Whether the place is quiet, in the way that this says.
+spec fn QuietArea.is_true_of(self, place: Place, freshness: Freshness) -> Bool {
+  @area == place.area
+    and not is_lively(place, freshness)
+    and if is_unknown(place) { @status is :unknown } else { @status is :stale }
+}
+
 // Returns the quiet areas among this place and those inside it. The places inside an unknown area
 // are all unknown too, so they're left out.
 pub fn find(place: Place, freshness: Freshness, covered_by: Area? = none) -> List<QuietArea> {
+  claim every other: Place {
+    if place.contains(other) { is_noticed(result, other, freshness) }
+  }
+
+  claim every quiet in result {
+    any other: Place { place.contains(other) and quiet.is_true_of(other, freshness) }
+  }
+
   (area, name) = (place.area, place.name)
+  prove every other: Place {
+    if place.contains(other) and is_unknown(place) { is_unknown(other) and area.covers(other.area) }
+  } by {
+    unknown_throughout(place, other)
+    place.takes_in(other)
+  }
+
+  prove place.contains(place)
   time = last_heard(place)
     else return [QuietArea { area, name, status: :unknown, last_heard: none, covered_by }]
 
@@ -27,7 +81,18 @@ pub fn find(place: Place, freshness: Freshness, covered_by: Area? = none) -> Lis
     found.push(QuietArea { area, name, status: :stale, last_heard: time, covered_by })
   }
 
-  for inner in place.inside {
+  for at, inner in place.inside {
+    invariant is_noticed(found, place, freshness)
+    invariant every other: Place {
+      if place.inside[..at].any(done => done.contains(other)) {
+        is_noticed(found, other, freshness)
+      }
+    }
+
+    invariant every quiet in found {
+      any other: Place { place.contains(other) and quiet.is_true_of(other, freshness) }
+    }
+
     found.append(find(inner, freshness, covered_by else place.chosen?.area))
   }
 
@@ -37,6 +102,44 @@ pub fn find(place: Place, freshness: Freshness, covered_by: Area? = none) -> Lis
 // An area that has sent figures of its own is judged by those, so that a busy village doesn't hide
 // a district office's silence.
 fn last_heard(place: Place) -> Moment? {
-  place.figures.map(figure => figure.observed_at).max()
-    else place.inside.filter_map(inner => last_heard(inner)).max()
+  claim (result is none) == is_unknown(place)
+  claim every freshness: Freshness { is_fresh(result, freshness) == is_lively(place, freshness) }
+
+  if not place.figures.is_empty() { return place.figures.map(figure => figure.observed_at).max() }
+
+  var latest: Moment? = none
+  for at, inner in place.inside {
+    invariant (latest is none) == place.inside[..at].all(done => is_unknown(done))
+    invariant every freshness: Freshness {
+      is_fresh(latest, freshness) == place.inside[..at].any(done => is_lively(done, freshness))
+    }
+
+    if last_heard(inner) is some(time) { latest = max(time, latest else time) }
+  }
+
+  latest
+}
+
+spec fn is_fresh(heard: Moment?, freshness: Freshness) -> Bool {
+  heard is some(time) and freshness.now - time <= freshness.lasts
+}
+
+proof fn unknown_throughout(place: Place, other: Place) {
+  require is_unknown(place), place.contains(other)
+  claim is_unknown(other)
+
+  if place.inside.first_where(inner => inner.contains(other)) is some(inner) {
+    unknown_throughout(inner, other)
+  }
+}
+
+pub proof fn has_fresh_figure(place: Place, freshness: Freshness) {
+  require is_lively(place, freshness)
+  claim any figure: Frozen<Figure> {
+    place.has_figure(figure) and freshness.now - figure.observed_at <= freshness.lasts
+  }
+
+  if place.inside.first_where(inner => is_lively(inner, freshness)) is some(inner) {
+    has_fresh_figure(inner, freshness)
+  }
 }

@@ -5,9 +5,11 @@ import server/http { Request, Staff }
 import server/verbs { Verbs }
 import ./area { Area }
 import ./conflicts { Conflict }
+import ./current { has_reported }
 import ./figure { Freshness }
 import ./ledger
-import ./promises { is_as_stored, is_reproduced }
+import ./place { Place }
+import ./promises { is_as_stored, is_listed_if_silent, is_reproduced }
 import ./quiet { QuietArea }
 import ./state { database, State }
 import ./total { Total }
@@ -79,6 +81,14 @@ fn describe(state: State, flood: Str, area: Area, now: Moment) -> Situation {
     }
   }
 
+  claim if succeeds and state.is_valid() {
+    every home: Area {
+      if area.covers(home) and state.is_loaded(home) {
+        is_listed_if_silent(state, flood, now, result.quiet, home)
+      }
+    }
+  }
+
   hours = error.found(state.floods.get(flood)).stale_after_hours
   freshness = Freshness { now, lasts: 1h * hours }
   name = error.found(state.area_name(area))
@@ -114,6 +124,16 @@ fn describe(state: State, flood: Str, area: Area, now: Moment) -> Situation {
     } by {
       promises.subtotal_is_reproduced(state, flood, freshness, total, shown)
     }
+  }
+
+  prove every inner: Place {
+    if state.is_valid()
+        and place.contains(inner)
+        and (not inner.figures.is_empty() or not has_reported(state, flood, inner.area)) {
+      is_listed_if_silent(state, flood, now, situation.quiet, inner.area)
+    }
+  } by {
+    promises.silence_is_listed(state, flood, freshness, place, inner, situation.quiet)
   }
 
   situation
