@@ -41,6 +41,8 @@ pub fn Area.covers(self, other: Area) -> Bool {
     and (@village == "" or @village == other.village)
 }
 
+pub spec fn Area.overlaps(self, other: Area) -> Bool { @covers(other) or other.covers(self) }
+
 // The place directly inside this area that leads down to `inner`.
 pub spec fn Area.toward(self, inner: Area) -> Area {
   claim if @covers(inner) and inner != self { result.parent() == self and result.covers(inner) }

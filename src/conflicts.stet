@@ -4,11 +4,38 @@ import ./total { Total }
 
 pub data Conflict { name: Text, chosen: Total, rejected: List<Total> }
 
+// Whether `other` is one source's figure for the place, or the sum of the places inside it, and
+// disagrees with its best total. A sum that leaves places out only disagrees if it's higher.
+pub spec fn disagrees(place: Place, other: Total) -> Bool {
+  chosen = place.used().sum(figure => figure.families)
+  families = other.figures.sum(figure => figure.families)
+  is_own = other.area == place.area
+    and other.missing.is_empty()
+    and other.figures is [figure]
+    and place.figures.has(figure)
+  is_sum = other == place.from_inside and not other.figures.is_empty()
+  (is_own or is_sum) and families != chosen and (families > chosen or other.missing.is_empty())
+}
+
+// Whether this is the place's best total, with just the claims that disagree with it.
+pub spec fn Conflict.is_about(self, place: Place) -> Bool {
+  @chosen.area == place.area
+    and @chosen.figures == place.used()
+    and every other: Total { @rejected.has(other) == disagrees(place, other) }
+}
+
 // Returns the conflicts about this place and all those inside it, including the places that a
 // larger area's figure stands in for.
 pub fn find(place: Place) -> List<Conflict> {
   claim every conflict in result {
     place.backs(conflict.chosen) and every other in conflict.rejected { place.backs(other) }
+  }
+
+  // No claim that disagrees is hidden, however deep its place lies.
+  claim every inner: Place {
+    if place.contains(inner) and (any other: Total { disagrees(inner, other) }) {
+      any conflict in result { conflict.is_about(inner) }
+    }
   }
 
   var found = List<Conflict>()
@@ -17,7 +44,17 @@ pub fn find(place: Place) -> List<Conflict> {
     found.push(Conflict { name: place.name, chosen: place.best(), rejected })
   }
 
-  for inner in place.inside { found.append(find(inner)) }
+  for at, next in place.inside {
+    invariant every inner: Place {
+      if (identical(place, inner) or place.inside[..at].any(done => done.contains(inner)))
+          and (any other: Total { disagrees(inner, other) }) {
+        any conflict in found { conflict.is_about(inner) }
+      }
+    }
+
+    found.append(find(next))
+  }
+
   found
 }
 
@@ -25,6 +62,8 @@ fn rejected_claims(place: Place) -> List<Total> {
   claim every other in result { other.area == place.area and place.backs(other) } by {
     place.backs_its_totals()
   }
+
+  claim every other: Total { result.has(other) == disagrees(place, other) }
 
   // No source that disagrees is left out.
   claim every figure in place.figures {

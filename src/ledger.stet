@@ -9,6 +9,7 @@ import ./figure { Figure, Freshness }
 import ./place { Place }
 import ./report { Entry, max_families, Report }
 import ./state { Filed, State, Withdrawal }
+import ./surveys { is_survey }
 
 // How far ahead a device's clock may be.
 const clock_tolerance = 5m
@@ -246,54 +247,22 @@ fn current_figures(
 // Returns all that's known about the area and the places inside it.
 pub fn survey(state: State, flood: Str, area: Area, name: Str, freshness: Freshness) -> Place {
   claim result.area == area
-  claim if state.is_valid() {
-    every figure: Frozen<Figure> {
-      if result.has_figure(figure) { is_current(state, flood, freshness, figure) }
-    }
-  }
-
-  // Every loaded place is surveyed.
-  claim if state.is_valid() {
-    every home: Area {
-      if area.covers(home) and state.is_loaded(home) {
-        any place: Place {
-          result.contains(place)
-            and place.area == home
-            and (not place.figures.is_empty() or not has_reported(state, flood, home))
-        }
-      }
-    }
-  }
-
-  // No place drops out of the total unseen.
-  claim if state.is_valid() {
-    every home: Area {
-      if area.covers(home) and state.is_smallest_place(home) { result.accounts_for(home) }
-    }
-  }
+  claim if state.is_valid() { is_survey(state, flood, freshness, result) }
 
   // allow(may-not-terminate): Each call goes one level down, and a village has nothing inside it.
   inside =
     state.areas_inside(area).map(((place, row)) => survey(state, flood, place, row.name, freshness))
-  prove every home: Area {
-    if state.is_valid() and area.covers(home) and state.is_smallest_place(home) and home != area {
-      inside.any(place => place.area == area.toward(home) and place.accounts_for(home))
+  prove if state.is_valid() {
+    every inner in inside {
+      state.is_loaded(inner.area) and is_survey(state, flood, freshness, inner)
     }
-  } by {
-    state.leads_down_to(area, home)
   }
 
-  prove every place in inside { state.is_loaded(place.area) and place.area.parent() == area }
-
   prove every home: Area {
-    if state.is_valid() and area.covers(home) and state.is_loaded(home) and home != area {
-      inside.any(place => place.area == area.toward(home))
+    if home.parent() == area and state.is_loaded(home) {
+      any inner in inside { inner.area == home }
     }
-  } by {
-    state.leads_down_to(area, home)
   }
 
-  surveyed = Place(area, name, current_figures(state, flood, area, freshness), inside)
-  prove surveyed.contains(surveyed)
-  surveyed
+  Place(area, name, current_figures(state, flood, area, freshness), inside)
 }

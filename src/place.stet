@@ -96,7 +96,9 @@ pub fn Place.new(
   require every figure in figures { figure.area == area }
   require every place in inside { place.area.parent() == area }
   require every at in 1..inside.size { inside[at - 1].area < inside[at].area }
-  claim result.area == area and result.figures == old figures and result.inside == old inside
+  claim result.area == area
+    and identical(result.figures, old figures)
+    and identical(result.inside, old inside)
 
   from_inside = total.of_parts(area, inside.map(place => place.best()))
   var chosen = best_of(figures)

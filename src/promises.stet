@@ -5,6 +5,7 @@ import ./figure { Figure, Freshness }
 import ./place { Place }
 import ./quiet { QuietArea, lists_as_stale, lists_as_unknown }
 import ./state { State }
+import ./surveys { is_survey }
 import ./total { Total }
 import ./views { FigureView, Subtotal }
 
@@ -68,7 +69,64 @@ pub spec fn is_listed_if_silent(
   }
 }
 
-pub proof fn silence_is_listed(
+// Whatever shows a survey faithfully is true of the store.
+pub proof fn are_kept(
+  state: State,
+  flood: Str,
+  freshness: Freshness,
+  place: Place,
+  listed: [QuietArea],
+) {
+  require state.floods.row(flood) is some(row) and freshness.lasts == 1h * row.stale_after_hours
+  require state.is_valid(), is_survey(state, flood, freshness, place)
+  require every inner: Place {
+    if place.contains(inner) { quiet.is_noticed(listed, inner, freshness) }
+  }
+
+  claim every figure in place.used() {
+    every shown: FigureView {
+      if shown.shows(figure) { is_as_stored(state, flood, freshness.now, shown) }
+    }
+  } by {
+    figure_is_as_stored(state, flood, freshness, figure, shown)
+  }
+
+  claim every total: Total {
+    every shown: Subtotal {
+      if place.backs(total) and shown.shows(total) { is_reproduced(state, flood, shown) }
+    }
+  } by {
+    subtotal_is_reproduced(state, flood, freshness, total, shown)
+  }
+
+  claim every home: Area {
+    if place.area.covers(home) and state.is_loaded(home) {
+      is_listed_if_silent(state, flood, freshness.now, listed, home)
+        and (not state.is_smallest_place(home) or place.accounts_for(home))
+        and (not has_reported(state, flood, home)
+          or any figure in place.used() { figure.area.overlaps(home) })
+    }
+  } by {
+    surveys.reaches(state, flood, freshness, place, home)
+  }
+
+  place.backs_its_totals()
+  prove every figure: Frozen<Figure> {
+    if place.has_figure(figure) { is_current(state, flood, freshness, figure) }
+  } by {
+    surveys.figure_is_current(state, flood, freshness, place, figure)
+  }
+
+  prove every inner: Place {
+    if place.contains(inner) and is_survey(state, flood, freshness, inner) {
+      is_listed_if_silent(state, flood, freshness.now, listed, inner.area)
+    }
+  } by {
+    silence_is_listed(state, flood, freshness, place, inner, listed)
+  }
+}
+
+proof fn silence_is_listed(
   state: State,
   flood: Str,
   freshness: Freshness,
@@ -100,7 +158,7 @@ pub proof fn silence_is_listed(
   if quiet.is_lively(place, freshness) { quiet.has_fresh_figure(place, freshness) }
 }
 
-pub proof fn figure_is_as_stored(
+proof fn figure_is_as_stored(
   state: State,
   flood: Str,
   freshness: Freshness,
@@ -114,7 +172,7 @@ pub proof fn figure_is_as_stored(
   reports_are_current(state, flood, freshness, figure)
 }
 
-pub proof fn subtotal_is_reproduced(
+proof fn subtotal_is_reproduced(
   state: State,
   flood: Str,
   freshness: Freshness,

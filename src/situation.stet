@@ -8,11 +8,9 @@ import ./conflicts { Conflict }
 import ./current { has_reported }
 import ./figure { Freshness }
 import ./ledger
-import ./place { Place }
 import ./promises { is_as_stored, is_listed_if_silent, is_reproduced }
 import ./quiet { QuietArea }
 import ./state { database, State }
-import ./total { Total }
 import ./views { Subtotal, TotalView }
 
 pub fn add_routes(edit router: http.Router<Text>) {
@@ -37,10 +35,15 @@ data Situation is Json {
 
 data ConflictView { area: Area, name: Text, chosen: Subtotal, rejected: List<Subtotal> }
 
+spec fn ConflictView.shows(self, conflict: Conflict) -> Bool {
+  @area == conflict.chosen.area
+    and @chosen.shows(conflict.chosen)
+    and @rejected.size == conflict.rejected.size
+    and every at, other in @rejected { other.shows(conflict.rejected[at]) }
+}
+
 fn conflict_view(conflict: Conflict) -> ConflictView {
-  claim result.area == conflict.chosen.area and result.chosen.shows(conflict.chosen)
-  claim result.rejected.size == conflict.rejected.size
-  claim every at, other in result.rejected { other.shows(conflict.rejected[at]) }
+  claim result.shows(conflict)
 
   ConflictView {
     area: conflict.chosen.area,
@@ -81,6 +84,25 @@ fn describe(state: State, flood: Str, area: Area, now: Moment) -> Situation {
     }
   }
 
+  // An area that has reported is in the total, by its own figure, a larger area's or its places'.
+  claim if succeeds and state.is_valid() {
+    every home: Area {
+      if area.covers(home) and has_reported(state, flood, home) {
+        any figure in result.total.figures { figure.area.overlaps(home) }
+      }
+    }
+  }
+
+  // Every place that's directly inside has a subtotal.
+  claim if succeeds and state.is_valid() {
+    every home: Area {
+      if home.parent() == area and state.is_loaded(home) {
+        any subtotal in result.places { subtotal.area == home }
+      }
+    }
+  }
+
+  // A silent area is listed as quiet.
   claim if succeeds and state.is_valid() {
     every home: Area {
       if area.covers(home) and state.is_loaded(home) {
@@ -89,52 +111,35 @@ fn describe(state: State, flood: Str, area: Area, now: Moment) -> Situation {
     }
   }
 
+  // It shows the survey's best totals, and every conflict and quiet area that's found there.
+  claim if succeeds and state.floods.row(flood) is some(row) {
+    judged = Freshness { now, lasts: 1h * row.stale_after_hours }
+    surveyed = ledger.survey(state, flood, area, result.name, judged)
+    found = conflicts.find(surveyed)
+    result.total.shows(surveyed.best())
+      and result.quiet == quiet.find(surveyed, judged)
+      and (result.places.size, result.conflicts.size) == (surveyed.inside.size, found.size)
+      and (every at, shown in result.places { shown.shows(surveyed.inside[at].best()) })
+      and every at, shown in result.conflicts { shown.shows(found[at]) }
+  }
+
   hours = error.found(state.floods.get(flood)).stale_after_hours
   freshness = Freshness { now, lasts: 1h * hours }
   name = error.found(state.area_name(area))
   place = ledger.survey(state, flood, area, name, freshness)
-  best = place.best()
-  found = conflicts.find(place)
-  situation = Situation {
+  quiet_areas = quiet.find(place, freshness)
+  proof if state.is_valid() {
+    promises.are_kept(state, flood, freshness, place, quiet_areas)
+  }
+
+  Situation {
     flood,
     area,
     name,
     as_of: now,
-    total: views.in_full(best),
+    total: views.in_full(place.best()),
     places: place.inside.map(inner => views.in_brief(inner.best())),
-    conflicts: found.map(conflict => conflict_view(conflict)),
-    quiet: quiet.find(place, freshness),
+    conflicts: conflicts.find(place).map(conflict => conflict_view(conflict)),
+    quiet: quiet_areas,
   }
-
-  prove every at, shown in situation.total.figures {
-    if state.is_valid() { is_as_stored(state, flood, now, shown) }
-  } by {
-    promises.figure_is_as_stored(state, flood, freshness, best.figures[at], shown)
-  }
-
-  prove every total: Total {
-    if state.is_valid() and place.backs(total) {
-      every shown: Subtotal {
-        if shown.shows(total) { is_reproduced(state, flood, shown) }
-      }
-    }
-  } by {
-    prove every shown: Subtotal {
-      if shown.shows(total) { is_reproduced(state, flood, shown) }
-    } by {
-      promises.subtotal_is_reproduced(state, flood, freshness, total, shown)
-    }
-  }
-
-  prove every inner: Place {
-    if state.is_valid()
-        and place.contains(inner)
-        and (not inner.figures.is_empty() or not has_reported(state, flood, inner.area)) {
-      is_listed_if_silent(state, flood, now, situation.quiet, inner.area)
-    }
-  } by {
-    promises.silence_is_listed(state, flood, freshness, place, inner, situation.quiet)
-  }
-
-  situation
 }
