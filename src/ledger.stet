@@ -2,8 +2,8 @@
 import error
 import ./area { Area }
 import ./current {
-  are_current, has_count, has_reported, is_change_on, is_current, is_newest_count, is_no_newer,
-  rests_on,
+  are_current, has_count, has_reported, is_change_on, is_current, is_current_report,
+  is_newest_count, is_no_newer, rests_on,
 }
 import ./figure { Figure, Freshness }
 import ./place { Place }
@@ -33,6 +33,18 @@ pub fn observation_time(stated: Moment?, now: Moment) -> Moment {
 pub data Filing { id: Text, flood: Text, officer: Text, now: Moment }
 
 pub fn file(edit state: State, filing: Filing, report: Report) -> Filed {
+  claim if succeeds {
+    state.standing(filing.id) is some(stored)
+      and stored.report == report
+      and stored.flood == filing.flood
+  }
+
+  // A full count is never refused, and a change is only accepted on a report that's current.
+  claim if report.since is none { succeeds }
+  claim if succeeds and report.since is some(since) {
+    is_current_report(old state, filing.flood, since)
+  }
+
   count_id = if report.since is some(since) {
     check_change(state, filing.flood, report, since)
   } else {
@@ -94,6 +106,18 @@ fn withdrawn() -> error.Error {
 // Withdraws a report, and the changes that build on it. Returns all of their ids.
 pub fn withdraw(edit state: State, id: Str, withdrawal: Withdrawal) -> List<Text> {
   claim if succeeds and (old state).has_linked_reports() { state.has_linked_reports() }
+  claim if succeeds { result.has(id) }
+
+  // Nothing else is withdrawn with it but the changes that build on it.
+  claim if succeeds {
+    every other: Text {
+      if result.has(other) {
+        state.standing(other) is none and (other == id or names_one_of(old state, other, result))
+      } else {
+        state.reports.row(other) == (old state).reports.row(other)
+      }
+    }
+  }
 
   var ids = List<Text>(), pending: List<Text> = [id]
   while pending.pop() is some(next) {
@@ -105,6 +129,16 @@ pub fn withdraw(edit state: State, id: Str, withdrawal: Withdrawal) -> List<Text
       }
     }
 
+    invariant ids.has(id) or pending.has(id)
+    invariant every other in pending { other == id or names_one_of(old state, other, ids) }
+    invariant every other: Text {
+      if ids.has(other) {
+        state.standing(other) is none and (other == id or names_one_of(old state, other, ids))
+      } else {
+        state.reports.row(other) == (old state).reports.row(other)
+      }
+    }
+
     if error.found(state.reports.get(next)).withdrawal is not none { fail withdrawn() }
     pending.append(state.reports.all_with_key(it => it.since, next).keys())
     _ = state.reports.update(next, filed => { filed.withdrawal = withdrawal })
@@ -112,6 +146,10 @@ pub fn withdraw(edit state: State, id: Str, withdrawal: Withdrawal) -> List<Text
   }
 
   ids
+}
+
+spec fn names_one_of(state: State, id: Str, ids: [Text]) -> Bool {
+  state.reports.row(id)?.report.since is some(since) and ids.has(since)
 }
 
 fn changes_on(state: State, count_id: Str) -> Int {

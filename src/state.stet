@@ -151,7 +151,8 @@ pub State is saved_state.Stored {
       and sources.all_changes(before.sources, (_, _, _) => is_coordinator)
       and areas.all_changes(before.areas, (_, _, _) => is_coordinator)
       and postings.all_changes(before.postings, (_, _, _) => is_coordinator)
-    tx.guard_rule("only coordinators set things up", set_up_by_coordinator)
+    setup_rule = tx.keeps_rule("only coordinators set things up", set_up_by_coordinator)
+    proved require setup_rule
 
     // Totals are worked out from the nation down, so they'd miss whatever was cut off from it.
     areas_are_connected = areas.all_changes(before.areas, (area, _, row) => match row {

@@ -28,8 +28,11 @@ fn sample() -> State {
 
 // Kamala is a coordinator.
 fn is_allowed(user_id: Str, make_edit: fn(edit State)) -> Bool {
+  is_allowed_in(sample(), user_id, make_edit)
+}
+
+fn is_allowed_in(before: State, user_id: Str, make_edit: fn(edit State)) -> Bool {
   role = if user_id == "kamala" { coordinator_role } else { 0 }
-  before = sample()
   var after = copy before, tx = saved_state.fake_tx(user_id, Moment.epoch(), role)
   make_edit(edit after)
   saved_state.run_rules(before, after, edit tx)
@@ -84,6 +87,30 @@ test "a report is never altered or removed" {
   expect not is_allowed("nimal", state => {
     _ = state.reports.update("r2", filed => { filed.report.families = 6 })
   })
+}
+
+test "a withdrawal is never undone or rewritten" {
+  var before = sample()
+  withdraw(edit before, "r2")
+  replacement = each(none, some(Withdrawal { by: "kamala", at: Moment.epoch(), reason: "another" }))
+  expect not is_allowed_in(before, "kamala", state => {
+    _ = state.reports.update("r2", filed => { filed.withdrawal = replacement })
+  })
+}
+
+test "a change can't build on a report that has been withdrawn" {
+  var before = sample()
+  withdraw(edit before, "r2")
+  expect is_allowed_in(
+    before,
+    "nimal",
+    state => state.reports.put("r3", filed_in("lk.a.x", "r1", "r1")),
+  )
+  expect not is_allowed_in(
+    before,
+    "nimal",
+    state => state.reports.put("r3", filed_in("lk.a.x", "r1", "r2")),
+  )
 }
 
 test "a report fits the rows that it refers to" {
