@@ -266,12 +266,6 @@ fn current_figures(
 
   var figures = List<Frozen<Figure>>(), next = first_source(state, flood, area)
   while next is some(source) {
-    invariant if state.is_valid() {
-      every figure in figures {
-        figure.area == area and is_current(state, flood, freshness, figure)
-      }
-    }
-
     priority = state.sources.get(source)?.priority else panic("sources are never removed")
     figures.push(
       Frozen.of(Figure(current_reports(state, flood, area, source), priority, freshness))

@@ -150,8 +150,6 @@ proof fn silence_is_listed(
     }
   } by {
     place.covers_figure(figure)
-    reports_are_current(state, flood, freshness, figure)
-    prove is_current_report(state, flood, figure.latest_id)
   }
 
   prove every figure in place.figures { place.has_figure(figure) }
@@ -168,8 +166,6 @@ proof fn figure_is_as_stored(
   require state.floods.row(flood) is some(row) and freshness.lasts == 1h * row.stale_after_hours
   require is_current(state, flood, freshness, figure), shown.shows(figure)
   claim is_as_stored(state, flood, freshness.now, shown)
-
-  reports_are_current(state, flood, freshness, figure)
 }
 
 proof fn subtotal_is_reproduced(

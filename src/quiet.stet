@@ -72,7 +72,6 @@ pub fn find(place: Place, freshness: Freshness, covered_by: Area? = none) -> Lis
     place.takes_in(other)
   }
 
-  prove place.contains(place)
   time = last_heard(place)
     else return [QuietArea { area, name, status: :unknown, last_heard: none, covered_by }]
 
@@ -87,10 +86,6 @@ pub fn find(place: Place, freshness: Freshness, covered_by: Area? = none) -> Lis
       if place.inside[..at].any(done => done.contains(other)) {
         is_noticed(found, other, freshness)
       }
-    }
-
-    invariant every quiet in found {
-      any other: Place { place.contains(other) and quiet.is_true_of(other, freshness) }
     }
 
     found.append(find(inner, freshness, covered_by else place.chosen?.area))

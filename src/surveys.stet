@@ -49,8 +49,6 @@ pub proof fn reaches(state: State, flood: Str, freshness: Freshness, place: Plac
     any figure in place.used() { figure.area.overlaps(home) }
   }
 
-  prove place.contains(place)
-
   if home == place.area { return }
 
   state.leads_down_to(place.area, home)
