@@ -231,7 +231,11 @@ fn newest_change(state: State, count_id: Str) -> Text? {
 
 // Returns the first source that has a full count for the area, in the order of their codes.
 fn first_source(state: State, flood: Str, area: Area) -> Text? {
-  claim if has_reported(state, flood, area) { result is not none }
+  claim if result is some(first) {
+    has_count(state, flood, area, first)
+  } else {
+    not has_reported(state, flood, area)
+  }
 
   Area { district, division, village } = area
   counts = state.reports.all_by(it => it.counts).under((flood, district, division, village))
