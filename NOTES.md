@@ -18,11 +18,12 @@ SPEC.md leaves these open. Each says what the program does until the owner decid
 1. No family is counted twice. A district's or a division's figure is never added to a figure for a
    place inside it, and two agencies' figures for one area are never added.
 2. A new full count replaces the previous one, and a change is only applied to the report it names.
-3. Every total lists reports that add up to it exactly.
+3. Every total lists reports that add up to it exactly. They're that flood's, and none is withdrawn.
 4. A silent area is shown as stale or unknown, and never as zero or as up to date.
 5. A current claim that disagrees with the chosen figure is never hidden.
 6. Officers report only for their own areas, and only in their own agency's name.
 7. A report that was accepted is never lost or altered.
+8. No loaded place drops out of a total unseen. It's either counted or shown as missing.
 
 ## Other rules
 - A figure is stale once its last report was observed more than the flood's `stale_after_hours` ago.

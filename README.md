@@ -80,27 +80,62 @@ The situation has four parts:
 NOTES.md says how figures are chosen.
 
 ## What's proved, and what's tested
-**Proved, for every input:**
+**Proved of every situation,** against the stored reports:
 - No total has two figures about the same place, so a district's is never added to one for a place
   inside it, and two agencies' figures for an area are never added.
-- The reports listed under `total` add up to its `families`. Each figure there is one full count
-  and then changes, each straight after the report that it names.
-- A total with no figures is unknown and has no number. One with a stale figure is stale. Adding
-  places up drops none of their figures or gaps.
+- A new full count replaces the previous one. Every report that a total lists is a stored report of
+  that flood, isn't withdrawn, and rests on its source's newest full count. Each figure is that
+  count and then changes, each straight after the report that it names, ending with the newest.
+- Every total's reports add up to it, under `total`, `places` and `conflicts` alike. The ids,
+  numbers and times under `total` are the stored ones, and each source's share is the sum of its
+  figures.
+- A figure is shown as stale just when its last report is older than the flood's
+  `stale_after_hours`. A total with such a figure is stale. One with no figures is unknown and has
+  no number.
+- Each of the smallest loaded places is under exactly one figure of `total` or one area in
+  `missing`. An area that has reported is in the total, by its own figure, a larger area's or its
+  places'.
+- An area that has reported, and has no fresh current report, is in `quiet` as stale. One that
+  hasn't reported, and has no fresh current report inside it, is there too, or is inside an unknown
+  area that is.
+
+**Proved of the figures that were found.** One is found for every area that has reported, but that
+every other source's is found too is only tested.
 - Among an area's own figures, a fresh one is never passed over for a stale one, or for one from a
-  less trusted source. Each that differs from the area's best total is among its rejected claims.
-- No route alters or removes a stored report, other than to withdraw it, or files one outside the
-  officer's areas or under another agency.
+  less trusted source, by the priorities that are stored now.
+- Each figure that differs from its area's best total is in `conflicts`. So is the sum of the area's
+  places, if that's higher, or is lower with none of them missing.
+- No area with a fresh figure of its own is in `quiet`, and none that has a figure, or has one
+  inside it, is listed there as unknown.
 
-**Checked on every call:** those proofs rely on a figure's reports following one another, and on an
+**Proved of every route:**
+- None alters or removes a stored report, other than to withdraw it, or files one outside the
+  officer's areas or under another agency. Only coordinators change floods, sources, areas or
+  postings.
+- Every area stays inside a loaded one, no report's flood, area or source is removed, and a change
+  that isn't withdrawn builds on a report that isn't either.
+
+It's also proved that filing accepts a change only on a report that rests on the newest full count,
+and that withdrawing a report takes nothing with it but the changes that build on it.
+
+**Where the proofs stop.** They end at the value that `describe` in src/situation.stet returns, and
+begin at the report that's given to `ledger.file`. Reading requests and the clock, and writing JSON,
+are only tested. They take the store's word for its tables, its indexes and the order of its ids.
+Those about situations rely on the stored data being as the routes leave it (`State.is_valid`),
+which isn't checked when the data is opened. None rules out a panic, or running out of time or
+memory.
+
+**Checked on every call:** the proofs rely on a figure's reports following one another, and on an
 area's places each being given once. A request fails if either is false. Every write is also checked
-against the rules in src/state.stet.
+against the rules in src/state.stet, among them that officers withdraw only their own agency's
+reports, and the limit on how many they file.
 
-**Only tested:** finding each source's current reports, and so that a new full count replaces the
-previous one; the choice between an area's own figure and its places'; the subtotals, and the lists
-of conflicts and quiet areas. Those are compared with a plain model on generated histories. Tests
-also cover who may read what, simultaneous reports, crashes and disk faults, and a flood in all
-14,022 villages.
+**Only tested:** finding every source that has reported on an area; the choice between an area's own
+figure and its places'; the rest of the ranking; keeping a figure from going below zero; and the
+names, `last_heard` and `covered_by`. Every field of every area's situation is compared with a plain
+model, on generated histories of two floods in which priorities and `stale_after_hours` change.
+Tests also cover who may read what, the limits on a report, simultaneous reports, crashes and disk
+faults, and a flood in all 14,022 villages.
 
 With 390,000 reports, from four agencies in every village, the nation's situation was 45 MB and took
-1.4 s on four cores, with a peak of 400 MB of memory. A district's took 50 ms.
+1.4 s on four cores, with a peak of about 420 MB of memory. A district's took 50 ms.
