@@ -137,5 +137,6 @@ model, on generated histories of two floods in which priorities and `stale_after
 Tests also cover who may read what, the limits on a report, simultaneous reports, crashes and disk
 faults, and a flood in all 14,022 villages.
 
-With 390,000 reports, from four agencies in every village, the nation's situation was 45 MB and took
-1.4 s on four cores, with a peak of about 420 MB of memory. A district's took 50 ms.
+With 393,000 reports, from four agencies in every village, the nation's situation was 27 MB and took
+0.7 s on four cores, with a peak of 340 MB of memory. A district's took 30 ms. An earlier run, with as
+many reports but a 45 MB reply, took 1.4 s and 400 MB.
