@@ -120,6 +120,21 @@ test "an account is shut out and let back in, but only by someone above it" with
   })
 }
 
+test "an account that's named by an email address can be posted and shut out" with scenarios {
+  with_server(() => {
+    admin = log_in("admin")
+    _ = admin.put("/sources/dmc", `{"name":"DMC","priority":1}`)
+    name = each("kamala@dmc.example", "kamala@dmc")
+    kamala = add_account(admin, name, each("officer", "coordinator"))
+    expect admin.put("/accounts/{name}/access", `{"is_disabled":true}`).status() == 204
+    expect kamala.get("/me").status() == 401
+
+    expect admin.put("/accounts/{name}/access", `{"is_disabled":false}`).status() == 204
+    expect set_posting(admin, name, "dmc", "lk").status() == 200
+    expect log_in(name).get("/me").text_at("posting.source") == "dmc"
+  })
+}
+
 test "a new password ends the old sessions" with scenarios {
   with_server(() => {
     nimal = add_account(log_in("admin"), "nimal", "officer")
