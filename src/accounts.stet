@@ -3,7 +3,7 @@ import error
 import json { Json }
 import server/account
 import server/http { Anyone, Created, NoLimit, Reply, Request, Response, SignedIn, Staff }
-import server/members { Member }
+import server/members { Member, Members }
 import server/verbs { Verbs }
 import ./area { Area }
 import ./names { Code }
@@ -90,9 +90,13 @@ fn create(caller: Staff<Text>, request: Request, new: NewAccount) -> Response {
   })
 }
 
+// `by_name` would miss a name with an @ in it, which it takes for an address that a stranger may
+// have signed up with. Here, only coordinators make accounts.
+fn account_named(accounts: Members, name: Str) -> Member { error.found(accounts.any_by_name(name)) }
+
 fn set_posting(caller: Staff<Text>, request: Request, name: Str, body: PostingBody) -> Response {
   database.write(request, caller, (state, tx) => {
-    member = error.found(tx.members.by_name(name))
+    member = account_named(tx.members, name)
     error.check(state.sources.has(body.source), "there's no such source", code: "unknown_source")
     for index, area in body.areas {
       error.check(state.has_area(area), "areas[{index}] isn't a known area", code: "unknown_area")
@@ -108,7 +112,7 @@ data Access is Json { is_disabled: Bool }
 // Accounts are disabled and never removed, so that each report keeps its author.
 fn set_access(caller: Staff<Text>, request: Request, name: Str, access: Access) -> Response {
   database.write(request, caller, (_, tx) => {
-    id = error.found(tx.members.by_name(name)).id
+    id = account_named(tx.members, name).id
     if access.is_disabled {
       members.disable(edit tx, id, members.as_staff(caller), database)
     } else {
