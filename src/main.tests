@@ -3,7 +3,7 @@ import json
 import tasks
 import server/access_test { Customer }
 import server/request_search
-import server/scenarios { Reply, TestClient, anonymous, as_user, kill, start, wait }
+import server/scenarios { Reply, TestClient, anonymous, as_user, kill, move_clock, start, wait }
 
 fn with_server(scene: fn()) {
   scenarios.run(main, settings: ["ADMIN_NAME=admin", "ADMIN_PASSWORD=admin password"], scene)
@@ -228,6 +228,18 @@ test "impossible counts and times are refused" with scenarios {
     expect count(nimal, "lk.a", 10_000_000, -4m).status() == 201
     _ = count(nimal, "lk.a", 2)
     expect current_numbers(nimal, "lk.a") == [2]
+  })
+}
+
+test "a new full count replaces the previous one after the server's clock is put right"
+    with scenarios {
+  with_server(() => {
+    Team { admin, nimal, .. } = set_up_team()
+    move_clock(5h)
+    _ = count(nimal, "lk.a", 100)
+    move_clock(-5h)
+    _ = count(nimal, "lk.a", 900)
+    expect situation(admin).int_at("total.families") == 900
   })
 }
 
