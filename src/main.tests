@@ -4,6 +4,7 @@ import tasks
 import server/access_test { Customer }
 import server/request_search
 import server/scenarios { Reply, TestClient, anonymous, as_user, kill, move_clock, start, wait }
+import ./report { Kind }
 
 fn with_server(scene: fn()) {
   scenarios.run(main, settings: ["ADMIN_NAME=admin", "ADMIN_PASSWORD=admin password"], scene)
@@ -240,6 +241,39 @@ test "a new full count replaces the previous one after the server's clock is put
     move_clock(-5h)
     _ = count(nimal, "lk.a", 900)
     expect situation(admin).int_at("total.families") == 900
+  })
+}
+
+type ClockStep = Int where -86_400 <= it <= 86_400  // In seconds.
+type Families = Int where 0 <= it <= 1_000
+
+// Something that happens to the server, and then a report that brings the figure to `families`.
+data Update { clock_step: ClockStep, restarts: Bool, kind: Kind, families: Families }
+type Updates = List<Update> where it.size <= 8
+
+test "whatever the server's clock does, the total is the one that was last reported" (
+  updates: Updates,
+) with scenarios {
+  set_time_limit(120s)
+  with_server(() => {
+    Team { admin, nimal, .. } = set_up_team()
+    var last = count(nimal, "lk.a", 0), families = 0
+    for update in updates {
+      move_clock(1s * update.clock_step)
+      if update.restarts {
+        kill()
+        start([])
+      }
+
+      last = match update.kind {
+        :full => count(nimal, "lk.a", update.families)
+        :change => change(nimal, last, update.families - families)
+      }
+
+      families = update.families
+      expect last.status() == 201
+      expect situation(admin).int_at("total.families") == families
+    }
   })
 }
 
