@@ -36,7 +36,8 @@ SPEC.md leaves these open. Each says what the program does until the owner decid
   on. So two changes since the same report are alternatives, and aren't added.
 - A figure is between 0 and 10,000,000 families. A change that would leave that range is refused.
 - `observed_at` is the time of receipt if it's left out, or is up to five minutes ahead. A later time
-  is refused, and so is one before 1970.
+  is refused, and so is one before 1970. If the server's clock has been set back, such a report can
+  take the time of its source's current figure, so that it still replaces it or builds on it.
 - An officer's area includes the places inside it. They can read every agency's reports there.
 - Nobody reports for the nation as a whole. A coordinator can only report if they have a posting.
 - Withdrawing a report also withdraws the changes that build on it, and the source's figure goes back

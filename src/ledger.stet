@@ -17,16 +17,30 @@ const clock_tolerance = 5m
 // The most changes that may rest on one full count.
 const max_changes = 1_000
 
-// Returns the time to record for a report. None may lie in the future, since it would stay fresh
-// for too long, and later counts couldn't replace it.
-pub fn observation_time(stated: Moment?, now: Moment) -> Moment {
-  time = stated else now
+// Returns the time to record for a report, whose source's figure is now made of `current`. None may
+// lie in the future, since it would stay fresh for too long, and later counts couldn't replace it.
+// But one of `current` may, if the clock has been set back, and then this one can be as late.
+pub fn observation_time(stated: Moment?, now: Moment, current: [Entry]) -> Moment {
+  // A report that gives no time never looks older than the figure that it follows.
+  claim if succeeds and stated is none {
+    every entry in current { entry.report.observed_at <= result }
+  }
+
+  // It's only ever in the future if that figure already is.
+  claim if succeeds and result > now {
+    any entry in current { result <= entry.report.observed_at }
+  }
+
+  claim if succeeds and stated is some(time) and time <= now { result == time }
+
+  latest = max(now, current.map(entry => entry.report.observed_at).max() else now)
+  time = stated else return latest
   error.check(time <= now + clock_tolerance, "observed_at is in the future", code: "future_time")
 
   // This is a client's placeholder or a slip, and the earliest such times can't be written back
   // out.
   error.check(time >= Moment.epoch(), "observed_at is before 1970", code: "ancient_time")
-  min(time, now)
+  min(time, latest)
 }
 
 // Who files a report, in which flood and when.

@@ -99,7 +99,8 @@ fn create(caller: SignedIn<Text>, request: Request, flood: Str, new: NewReport) 
       code: "unknown_area",
     )
 
-    observed_at = ledger.observation_time(new.observed_at, tx.now)
+    current = ledger.current_reports(state, flood, new.area, source)
+    observed_at = ledger.observation_time(new.observed_at, tx.now, current)
     report = Report {
       area: new.area,
       source,
