@@ -257,7 +257,7 @@ fn first_source(state: State, flood: Str, area: Area) -> Text? {
 }
 
 // This jumps to the next source, so replaced counts cost nothing. A proof can't follow the jump, so
-// only the comparison with the model would notice if it skipped one.
+// only tests would notice if it skipped one.
 fn next_source(state: State, flood: Str, area: Area, source: Str) -> Text? {
   Area { district, division, village } = area
   counts = state.reports.all_by(it => it.counts).under((flood, district, division, village))
