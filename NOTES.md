@@ -13,6 +13,20 @@ SPEC.md leaves these open. Each says what the program does until the owner decid
   Priority decides among fresh figures, and the time of observation among stale ones.
 - **Do two agencies in one area count the same families?** They're taken to, so one figure is chosen
   and they're never added. Every report has to be about the whole of its area.
+- **Should a change that was set aside be a conflict?** It isn't. After 100, +20 and +300, a second
+  +20 since the 100, from a colleague or a late retry with no key or time, takes the figure from 420
+  to 120. Only the area's list of reports shows why. Such a change could be refused instead.
+- **What about a report that the server dated while its clock was fast?** It stays fresh for that
+  much longer, as do those that take its time. Until then, a count with a true `observed_at` doesn't
+  replace it, so withdraw it. It could be shown as stale, but so would all be if the clock were slow.
+- **Is an area quiet if only a village deep inside it is reporting?** It can be. A district with no
+  figure takes its `last_heard` from its divisions' own figures, so it can be listed as stale while
+  its total is fresh. The same goes for the nation. It could go by the newest report inside instead.
+- **Will one account report for the whole country?** Twice a day in every village, it would reach
+  its 100,000 reports on the fourth day, and be refused for the rest of that flood. It needs another
+  account, or a higher limit.
+- **Should an area that was entered by mistake be removable once it has a report?** It isn't, even
+  if that's withdrawn. It's then `missing` in every flood, unless someone reports zero for it.
 
 ## Rules that must always hold
 1. No family is counted twice. A district's or a division's figure is never added to a figure for a
@@ -46,6 +60,8 @@ SPEC.md leaves these open. Each says what the program does until the owner decid
   only conflicts if it's higher than the chosen figure.
 - An area is quiet when all of its own figures are stale. One with none is judged by its places, and
   is unknown if they have none either. The places inside an unknown area aren't listed.
+- A situation only looks inside the area that's asked for. So a division that's covered by its
+  district's figure is unknown in its own situation, with no `covered_by`.
 - Accounts are disabled, never removed. Only the account made from `ADMIN_NAME` can disable a
   coordinator. There's no password reset, so someone who forgets theirs gets a new account.
 - One full count takes at most 1,000 changes, and an officer files at most 100,000 reports in a flood.

@@ -46,7 +46,7 @@ those that are dry.** A sum counts as complete once all the places that were loa
 
 ## Routes
 Bodies are JSON. Send the token from `/login` as a bearer token. A failure is
-`{"error": code, "message": …}`. A write can be retried safely with an `Idempotency-Key` header.
+`{"error": code, "message": …}`. With an `Idempotency-Key` header, a write is safe to retry for a day.
 
 | Route | Who | What it takes or does |
 |-|-|-|
@@ -116,7 +116,8 @@ every other source's is found too is only tested.
   that isn't withdrawn builds on a report that isn't either.
 
 It's also proved that filing accepts a change only on a report that rests on the newest full count,
-and that withdrawing a report takes nothing with it but the changes that build on it.
+and that withdrawing a report takes nothing with it but the changes that build on it. That a good
+change is accepted is only tested.
 
 **Where the proofs stop.** They end at the value that `describe` in src/situation.stet returns, and
 begin at the report that's given to `ledger.file`. Reading requests and the clock, and writing JSON,
@@ -134,9 +135,11 @@ reports, and the limit on how many they file.
 figure and its places'; the rest of the ranking; keeping a figure from going below zero; and the
 names, `last_heard` and `covered_by`. Every field of every area's situation is compared with a plain
 model, on generated histories of two floods in which priorities and `stale_after_hours` change.
-Tests also cover who may read what, the limits on a report, simultaneous reports, crashes and disk
-faults, and a flood in all 14,022 villages.
+Tests also cover who may read what, the limits on a report, simultaneous reports, a clock that's set
+back, crashes and disk faults, and a flood in all 14,022 villages.
 
 With 393,000 reports, from four agencies in every village, the nation's situation was 27 MB and took
 0.7 s on four cores, with a peak of 340 MB of memory. A district's took 30 ms. An earlier run, with as
-many reports but a 45 MB reply, took 1.4 s and 400 MB.
+many reports but a 45 MB reply, took 1.4 s and 400 MB. The reply grows with the changes since each
+full count: with about 3 million of those, it was 420 MB and took 7 s. A request is stopped after 10 s
+of CPU time, so in a long flood, have officers send a full count every day or two.
