@@ -594,3 +594,102 @@ test "ancient times and huge ids are refused" with scenarios {
     expect set_posting(admin, long, "dmc", "lk").status() == 404
   })
 }
+
+// An officer whose reports are dated in hours before one fixed moment, so that times can tie.
+data Officer { client: TestClient, start: Moment }
+
+fn Officer.time(self, hours: Int) -> Moment { @start - 1h * hours }
+
+fn Officer.files(self, take body: json.Writer, families: Int, hours: Int) -> Reply {
+  dated = body.put("families", families).put("observed_at", "{@time(hours)}")
+  @client.post("/floods/may/reports", dated.finish())
+}
+
+fn Officer.counts(self, area: Str, families: Int, hours: Int) -> Reply {
+  @files(json.object().put("area", area).put("kind", "full"), families, hours)
+}
+
+// The nation has one district, lk.r, where the DMC is more trusted than the GN.
+data District { admin: TestClient, dmc: Officer, gn: Officer }
+
+fn set_up_ratnapura() -> District {
+  admin = log_in("admin")
+  _ = admin.put("/floods/may", `{"name":"May"}`)
+  _ = admin.put("/sources/dmc", `{"name":"DMC","priority":1}`)
+  _ = admin.put("/sources/gn", `{"name":"GN","priority":2}`)
+  _ = add_areas(admin, ["lk.r", "lk.r.e", "lk.r.e.v1", "lk.r.e.v2", "lk.r.k"])
+  (dmc, gn) = (add_account(admin, "nimal", "officer"), add_account(admin, "ravi", "officer"))
+  _ = set_posting(admin, "nimal", "dmc", "lk.r")
+  _ = set_posting(admin, "ravi", "gn", "lk.r")
+  now = Clock.now()
+  District {
+    admin,
+    dmc: Officer { client: dmc, start: now },
+    gn: Officer { client: gn, start: now },
+  }
+}
+
+// Returns the total for lk.r, such as "900 fresh places_inside".
+fn headline(coordinator: TestClient) -> Text {
+  shown = situation(coordinator, "lk.r")
+  "{shown.int_at("total.families")} {shown.text_at("total.status")} {shown.text_at("total.basis")}"
+}
+
+// Returns the numbers that each conflict in lk.r rejects.
+fn rejected(coordinator: TestClient) -> List<List<Int>> {
+  shown = json.parse(situation(coordinator, "lk.r").body)
+  shown.at("conflicts")
+    .items()
+    .map(conflict => conflict.at("rejected").items().map(other => other.at("families").int()))
+}
+
+test "yesterday's district figure doesn't hide today's flood" with scenarios {
+  with_server(() => {
+    District { admin, dmc, gn } = set_up_ratnapura()
+    _ = dmc.counts("lk.r", 100, hours: 23)
+    _ = gn.counts("lk.r.e", 900, hours: 1)
+    expect headline(admin) == "900 fresh places_inside" and rejected(admin) == [[100]]
+    expect situation(admin, "lk.r").json_at("total.missing") == `["lk.r.k"]`
+
+    _ = gn.counts("lk.r.k", 700, hours: 1)
+    expect headline(admin) == "1600 fresh places_inside"
+    expect situation(admin, "lk.r").json_at("total.missing") == "[]"
+
+    _ = dmc.counts("lk.r", 1_200, hours: 1)
+    expect headline(admin) == "1200 fresh own_figure" and rejected(admin) == [[1_600]]
+  })
+}
+
+test "later figures from a less trusted source can raise a district's, but not lower it"
+    with scenarios {
+  with_server(() => {
+    District { admin, dmc, gn } = set_up_ratnapura()
+    _ = dmc.counts("lk.r", 100, hours: 5)
+    _ = gn.counts("lk.r.e", 60, hours: 1)
+    _ = gn.counts("lk.r.k", 30, hours: 1)
+    expect headline(admin) == "100 fresh own_figure" and rejected(admin) == [[90]]
+
+    _ = gn.counts("lk.r.k", 40, hours: 1)
+    expect headline(admin) == "100 fresh own_figure" and rejected(admin).is_empty()
+
+    _ = gn.counts("lk.r.k", 41, hours: 1)
+    expect headline(admin) == "101 fresh places_inside" and rejected(admin) == [[100]]
+  })
+}
+
+test "a division's older figure doesn't hide a village's later one from the district"
+    with scenarios {
+  with_server(() => {
+    District { admin, dmc, gn } = set_up_ratnapura()
+    _ = dmc.counts("lk.r", 100, hours: 5)
+    _ = gn.counts("lk.r.e", 300, hours: 8)
+    expect headline(admin) == "100 fresh own_figure" and rejected(admin) == [[300]]
+
+    _ = gn.counts("lk.r.e.v1", 150, hours: 1)
+    expect headline(admin) == "300 fresh places_inside" and rejected(admin) == [[100]]
+    shown = situation(admin, "lk.r")
+    expect shown.int_at("total.figures.size") == 1
+    expect shown.text_at("total.figures.0.area") == "lk.r.e"
+    expect shown.json_at("total.missing") == `["lk.r.k"]`
+  })
+}
