@@ -20,7 +20,7 @@ pub type Figure {
   pub readonly observed_at: Moment,
   pub readonly is_stale: Bool,
 }
-  claim @families == @entries.sum(entry => entry.report.families)
+  claim @families == @entries.sum(entry => entry.report.families) and @families >= 0
   claim every entry in @entries {
     entry.report.area == @area and entry.report.source == @source
   }
@@ -45,7 +45,7 @@ fn is_chain(entries: [Entry]) -> Bool {
 }
 
 pub fn Figure.new(take entries: List<Entry>, priority: Priority, freshness: Freshness) -> Figure {
-  require is_chain(entries)
+  require is_chain(entries), entries.sum(entry => entry.report.families) >= 0
   claim result.entries == old entries and result.priority == priority
   claim result.observed_at == (old entries).last()?.report.observed_at
   claim result.is_stale == (freshness.now - result.observed_at > freshness.lasts)

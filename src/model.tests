@@ -62,7 +62,7 @@ pub fn Model.own(self, path: Str) -> List<Int> {
 pub fn Model.is_stale(self, id: Int) -> Bool { @rows[id].hour < @now - @fresh_hours }
 
 // Higher is better.
-fn Model.rank(self, id: Int) -> (Int, Int, Int, Int) {
+pub fn Model.rank(self, id: Int) -> (Int, Int, Int, Int) {
   (hour, trust) = (@rows[id].hour, -@priorities[@rows[id].source])
   if @is_stale(id) { (0, hour, trust, id) } else { (1, trust, hour, id) }
 }

@@ -22,6 +22,11 @@ pub type Place {
     }
   }
 
+  // Nor does it hide a flood that has grown since, whoever has counted it.
+  claim if @chosen is some(figure) {
+    families_after(figure.observed_at, @from_inside.figures) <= figure.families
+  }
+
   // An area that has a figure is never shown as unknown.
   claim @figures.is_empty() or @chosen is not none or not @from_inside.figures.is_empty()
 
@@ -32,6 +37,10 @@ pub type Place {
   claim every home: Area {
     if @inside.any(place => place.accounts_for(home)) { @from_inside.accounts_for(home) }
   }
+
+spec fn families_after(time: Moment, figures: [Frozen<Figure>]) -> Int {
+  figures.sum(figure => if figure.observed_at > time { figure.families } else { 0 })
+}
 
 // The figures in its best total.
 pub spec fn Place.used(self) -> List<Frozen<Figure>> {

@@ -11,6 +11,7 @@ import ./views { Basis, FigureView, ReportLine, SourceShare }
 
 fn time_of(hour: Int) -> Moment { Moment.epoch() + 1h * hour }
 fn id_of(plain: Model, position: Int) -> Text { "{position.zero_pad(3)}/{plain.flood}" }
+fn position_of(id: Str) -> Int { id.cut('/').0.to_int() else panic("a strange id") }
 
 fn name_of(path: Str) -> Text {
   if path == "lk" { "Sri Lanka" } else { "Name of {path}" }
@@ -199,9 +200,23 @@ fn expect_no_harm(shown: Situation, plain: Model) {
 
   claims = shown.conflicts.flat_map(conflict => conflict.rejected + [conflict.chosen])
   for subtotal in shown.places + claims {
-    rows = subtotal.reports.map(id => plain.rows[id.cut('/').0.to_int() else panic("a strange id")])
+    rows = subtotal.reports.map(id => plain.rows[position_of(id)])
     expect subtotal.families
       == if rows.is_empty() { none } else { some(rows.sum(row => row.families)) }
+  }
+}
+
+// An area's own figure never hides a flood that has grown since, and is only ever lowered by
+// figures that all outrank it and leave no place out.
+fn expect_no_undercount(shown: Situation, plain: Model) {
+  own = plain.own("{shown.area}").max_by(id => plain.rank(id)) else return
+  inside = shown.places.flat_map(place => place.reports).map(id => position_of(id))
+  figures = inside.filter(id => not inside.any(next => plain.rows[next].since == id))
+  families = shown.total.families else panic("an area that has reported has a total")
+  expect families
+    >= plain.families(figures.filter(id => plain.rows[id].hour > plain.rows[own].hour))
+  if families < plain.families([own]) {
+    expect shown.total.missing.is_empty() and figures.all(id => plain.rank(id) > plain.rank(own))
   }
 }
 
@@ -230,6 +245,7 @@ test "every area's situation agrees with the model" (seed: u64) {
         shown = describe(state, plain.flood, area_at(path), time_of(plain.now))
         expect_as_in_model(shown, plain, path)
         expect_no_harm(shown, plain)
+        expect_no_undercount(shown, plain)
       }
     }
   }
