@@ -3,10 +3,6 @@
 ## Open questions
 SPEC.md leaves these open. Each says what the program does until the owner decides otherwise.
 
-- **When a district and the places inside it disagree, which is right?** The district's own figure
-  stands, unless figures inside that outrank it either cover the whole district or already add up to
-  more. So a fresh district figure from a more trusted source stands even if the villages report
-  more families. That can undercount, and it's always shown as a conflict. Divisions work alike.
 - **Does a stale figure still count?** Yes, until something better comes, since silence doesn't mean
   that the families went home. The total says how many of its families rest on stale figures.
 - **Which comes first, priority or freshness?** A fresh figure beats a stale one from any source.
@@ -38,8 +34,14 @@ SPEC.md leaves these open. Each says what the program does until the owner decid
 6. Officers report only for their own areas, and only in their own agency's name.
 7. A report that was accepted is never lost or altered.
 8. No loaded place drops out of a total unseen. It's either counted or shown as missing.
+9. An area's own figure never stands while the later figures in its places' best totals add up to
+   more.
 
 ## Other rules
+- An area's own figure gives way to its places' whole best total in two cases. One is when figures
+  that all outrank it cover the whole area, and only that can lower it. The other is when the figures
+  inside that outrank it, or were observed strictly later, add up to more. That sum looks beneath a
+  division's figure that's neither. Only the best of the area's own figures is compared in this way.
 - A figure is stale once its last report was observed more than the flood's `stale_after_hours` ago.
   Changing that, or a source's priority, applies at once to the reports that are already filed.
 - If priority and time both tie, the report that was received last wins.

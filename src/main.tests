@@ -417,7 +417,7 @@ test "coordinators see the claims that disagree, and their reports" with scenari
     Team { admin, nimal, ravi } = set_up_team()
     _ = count(nimal, "lk.a", 100)
     rival = count(ravi, "lk.a", 300)
-    village = count(ravi, "lk.a.x.p", 140)
+    village = count(ravi, "lk.a.x.p", 140, 1h)
 
     nation = situation(admin)
     expect nation.int_at("conflicts.size") == 1 and nation.text_at("conflicts.0.area") == "lk.a"

@@ -79,11 +79,12 @@ pub fn Model.from_inside(self, path: Str) -> Sum {
   }
 }
 
-fn Model.better_inside(self, path: Str, rival: Int) -> Int {
+fn Model.better_or_later_inside(self, path: Str, rival: Int) -> Int {
   children(path).sum(child => {
-    is_better =
-      @best(child).figures is [only] and @rows[only].path == child and @rank(only) > @rank(rival)
-    if is_better { @families(@best(child).figures) } else { @better_inside(child, rival) }
+    counts = @best(child).figures is [only]
+      and @rows[only].path == child
+      and (@rank(only) > @rank(rival) or @rows[only].hour > @rows[rival].hour)
+    if counts { @families(@best(child).figures) } else { @better_or_later_inside(child, rival) }
   })
 }
 
@@ -91,7 +92,7 @@ pub fn Model.best(self, path: Str) -> Sum {
   inside = @from_inside(path)
   own = @own(path).max_by(id => @rank(id)) else return inside
   if inside.is_complete and inside.figures.all(id => @rank(id) > @rank(own)) { return inside }
-  if @better_inside(path, own) > @families([own]) { return inside }
+  if @better_or_later_inside(path, own) > @families([own]) { return inside }
   Sum { figures: [own], is_complete: true }
 }
 

@@ -110,6 +110,7 @@ pub fn Place.new(
     and identical(result.inside, old inside)
 
   from_inside = total.of_parts(area, inside.map(place => place.best()))
+  prove from_inside.figures == inside.flat_map(place => place.used())
   var chosen = best_of(figures)
   if chosen is some(own) and is_overruled(own, inside, from_inside) { chosen = none }
   Place { area, name, figures, inside, from_inside, chosen }
@@ -130,14 +131,27 @@ fn is_overruled(own: Figure, inside: [Place], from_inside: Total) -> Bool {
 
   is_all_better =
     from_inside.is_complete() and from_inside.figures.all(figure => figure.outranks(own))
-  is_all_better or families_outranking(own, inside) > own.families
+  is_all_better or families_against(own, inside) > own.families
 }
 
-// Returns how many families in these places are vouched for by figures that outrank `rival`. It
-// looks beneath a division's weaker figure, which would otherwise hide its villages' better ones.
-fn families_outranking(rival: Figure, places: [Place]) -> Int {
-  places.sum(place => match place.chosen {
-    some(figure) if figure.outranks(rival) => figure.families
-    else => families_outranking(rival, place.inside)
-  })
+// Returns how many families in these places are vouched for by figures that outrank `rival`, or
+// were observed after it. It looks beneath a division's figure that's neither, which would
+// otherwise hide its villages'.
+fn families_against(rival: Figure, places: [Place]) -> Int {
+  claim result >= families_after(rival.observed_at, places.flat_map(place => place.used())) >= 0
+
+  var families = 0
+  for at, place in places {
+    invariant families
+      >= families_after(rival.observed_at, places[..at].flat_map(done => done.used()))
+      >= 0
+
+    families += match place.chosen {
+      some(figure) if figure.outranks(rival) or figure.observed_at > rival.observed_at =>
+        figure.families
+      else => families_against(rival, place.inside)
+    }
+  }
+
+  families
 }

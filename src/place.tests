@@ -35,11 +35,17 @@ test "better figures replace a district's if they cover all of it" {
 test "better figures replace a district's if they already add up to more" {
   expect district_total([reported("lk.a.x", 101), place_of("lk.a.y")]) == 101
   expect district_total([reported("lk.a.x", 101), reported("lk.a.y", 40, 3)]) == 141
-  expect district_total([reported("lk.a.x", 100), reported("lk.a.y", 40, 3)]) == 100
+  expect district_total([reported("lk.a.x", 100), reported("lk.a.y", 40, 3, 1h)]) == 100
 }
 
-test "worse figures never replace a district's" {
-  expect district_total([reported("lk.a.x", 500, 3)]) == 100
+test "later figures count toward that sum, whatever their priority" {
+  expect district_total([reported("lk.a.x", 500, 3, 1h - 1ms)]) == 500
+  expect district_total([reported("lk.a.x", 100, 1, 2h), reported("lk.a.y", 40, 3)]) == 140
+  expect district_total([reported("lk.a.x", 100, 3), reported("lk.a.y", 40, 3, 2h)]) == 100
+}
+
+test "worse figures that are no later never replace a district's" {
+  expect district_total([reported("lk.a.x", 500, 3, 1h)]) == 100
   expect district_total([reported("lk.a.x", 500, 2, 2h)]) == 100
   expect district_total([reported("lk.a.x", 500, 1, 30h)]) == 100
 }
