@@ -609,6 +609,11 @@ fn Officer.counts(self, area: Str, families: Int, hours: Int) -> Reply {
   @files(json.object().put("area", area).put("kind", "full"), families, hours)
 }
 
+fn Officer.changes(self, since: Reply, families: Int, hours: Int) -> Reply {
+  body = json.object().put("area", since.text_at("area")).put("kind", "change")
+  @files(body.put("since", since.text_at("id")), families, hours)
+}
+
 // The nation has one district, lk.r, where the DMC is more trusted than the GN.
 data District { admin: TestClient, dmc: Officer, gn: Officer }
 
@@ -691,5 +696,57 @@ test "a division's older figure doesn't hide a village's later one from the dist
     expect shown.int_at("total.figures.size") == 1
     expect shown.text_at("total.figures.0.area") == "lk.r.e"
     expect shown.json_at("total.missing") == `["lk.r.k"]`
+  })
+}
+
+fn refusal(reply: Reply) -> Text { "{reply.status()} {reply.text_at("error")}" }
+
+test "a second change on one report doesn't wipe out the others" with scenarios {
+  with_server(() => {
+    District { admin, gn, .. } = set_up_ratnapura()
+    first = gn.counts("lk.r.e", 100, hours: 5)
+    second = gn.changes(first, 20, hours: 4)
+    last = gn.changes(second, 300, hours: 3)
+    for since in [first, second] {
+      reply = gn.changes(since, 20, hours: 2)
+      expect headline(admin) == "420 fresh places_inside"
+      expect refusal(reply) == "409 not_latest"
+      expect reply.text_at("message").contains(last.text_at("id"))
+      expect reply.text_at("message").contains(" 420 ")
+    }
+
+    expect admin.get("/floods/may/areas/lk.r.e/reports").int_at("reports.size") == 3
+
+    careful = Officer { ..gn, client: gn.client.with_header("idempotency-key", "rise") }
+    rise = careful.changes(last, 20, hours: 2)
+    expect rise.status() == 201 and headline(admin) == "440 fresh places_inside"
+    retry = careful.changes(last, 20, hours: 2)
+    expect retry.status() == 201 and retry.body == rise.body
+    expect headline(admin) == "440 fresh places_inside"
+  })
+}
+
+test "once a change is withdrawn, the next one names the report before it" with scenarios {
+  with_server(() => {
+    District { admin, gn, .. } = set_up_ratnapura()
+    first = gn.counts("lk.r.e", 100, hours: 5)
+    mistake = gn.changes(first, 20, hours: 4)
+    _ = withdraw(gn.client, mistake)
+    expect refusal(gn.changes(mistake, 30, hours: 2)) == "409 withdrawn"
+    expect gn.changes(first, 30, hours: 2).status() == 201
+    expect headline(admin) == "130 fresh places_inside"
+  })
+}
+
+test "of simultaneous changes on one report, exactly one is accepted" with scenarios {
+  with_server(() => {
+    Team { admin, nimal, .. } = set_up_team()
+    first = count(nimal, "lk.a", 100)
+    replies = simulate(only: [], () => tasks.map_index(3, at => change(nimal, first, at + 1)))
+    accepted = replies.filter(reply => reply.status() == 201)
+    expect accepted.size == 1
+    expect replies.all(reply => reply.status() == 201 or refusal(reply) == "409 not_latest")
+    expect situation(admin).int_at("total.families") == 100 + accepted[0].int_at("families")
+    expect admin.get("/floods/may/areas/lk.a/reports").int_at("reports.size") == 2
   })
 }
