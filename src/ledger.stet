@@ -59,6 +59,15 @@ pub fn file(edit state: State, filing: Filing, report: Report) -> Filed {
     is_current_report(old state, filing.flood, since)
   }
 
+  // An accepted change goes on the end of its source's current reports, and they all still count.
+  // So it moves the figure by exactly its number.
+  claim if succeeds and report.since is some(since) and is_next(old state, filing.id) {
+    before = current_reports(old state, filing.flood, report.area, report.source)
+    after = before + [Entry { id: filing.id, report }]
+    before.last()?.id == since
+      and are_current(state, filing.flood, report.area, report.source, after)
+  }
+
   count_id = if report.since is some(since) {
     check_change(state, filing.flood, report, since)
   } else {
@@ -75,6 +84,13 @@ pub fn file(edit state: State, filing: Filing, report: Report) -> Filed {
 
   state.reports.insert(filing.id, filed)
   filed
+}
+
+// Whether the stored reports are as the routes leave them, and all have ids that sort before this.
+spec fn is_next(state: State, id: Str) -> Bool {
+  state.has_linked_reports() and every other: Text {
+    if state.reports.row(other) is not none { other < id }
+  }
 }
 
 // Fails unless the change can be applied to the report that it names. Returns the id of the full

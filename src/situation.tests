@@ -1,10 +1,11 @@
 // Takes generated steps in two floods, and after each one compares every area's situation with the
 // model's.
 import random
+import ./figure { Figure }
 import ./ledger { Filing }
 import ./model { Model, Row, Sum, paths }
 import ./report { Kind, Report }
-import ./samples { area_at }
+import ./samples { area_at, one_day }
 import ./state { AreaRow, Flood, Source, Withdrawal }
 import ./total { Status }
 import ./views { Basis, FigureView, ReportLine, SourceShare }
@@ -44,10 +45,24 @@ fn next_filing(plain: Model) -> Filing {
   }
 }
 
+// Returns the figure that the program has for the row's source and area.
+fn stored_figure(state: State, plain: Model, row: Row) -> Figure? {
+  entries = ledger.current_reports(state, plain.flood, area_at(row.path), "{row.source}")
+  if entries.is_empty() { none } else { Figure(entries, 1, one_day()) }
+}
+
+// This holds whichever reports are accepted.
+fn expect_nothing_lost(before: Figure, after: Figure, row: Row) {
+  if row.since is not none { expect after.families == before.families + row.families }
+}
+
 fn file(edit state: State, edit plain: Model, row: Row) {
   if plain.accepts(row) {
+    figure = stored_figure(state, plain, row)
     _ = ledger.file(edit state, next_filing(plain), report_of(plain, row))
     plain.rows.push(row)
+    after = stored_figure(state, plain, row) else panic("the source has no figure")
+    if figure is some(before) { expect_nothing_lost(before, after, row) }
   } else {
     expect ledger.file(edit state, next_filing(plain), report_of(plain, row)) fails error.Error {
       ..,
