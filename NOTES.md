@@ -9,9 +9,6 @@ SPEC.md leaves these open. Each says what the program does until the owner decid
   Priority decides among fresh figures, and the time of observation among stale ones.
 - **Do two agencies in one area count the same families?** They're taken to, so one figure is chosen
   and they're never added. Every report has to be about the whole of its area.
-- **Should a change that was set aside be a conflict?** It isn't. After 100, +20 and +300, a second
-  +20 since the 100, from a colleague or a late retry with no key or time, takes the figure from 420
-  to 120. Only the area's list of reports shows why. Such a change could be refused instead.
 - **What about a report that the server dated while its clock was fast?** It stays fresh for that
   much longer, as do those that take its time. Until then, a count with a true `observed_at` doesn't
   replace it, so withdraw it. It could be shown as stale, but so would all be if the clock were slow.
@@ -36,6 +33,7 @@ SPEC.md leaves these open. Each says what the program does until the owner decid
 8. No loaded place drops out of a total unseen. It's either counted or shown as missing.
 9. An area's own figure never stands while the later figures in its places' best totals add up to
    more.
+10. An accepted change moves its source's figure by exactly its number.
 
 ## Other rules
 - An area's own figure gives way to its places' whole best total in two cases. One is when figures
@@ -47,9 +45,11 @@ SPEC.md leaves these open. Each says what the program does until the owner decid
 - If priority and time both tie, the report that was received last wins.
 - A source's figure rests on its full count that was observed last, whenever that arrived. Changes on
   an older count stop applying, even if they were observed later, and new ones get 409 `replaced`.
-- A change names a report from the same agency, flood and area, that was observed no later. Of
-  several changes on one count, the one observed last is used, along with the reports that it builds
-  on. So two changes since the same report are alternatives, and aren't added.
+- A change names the last report of its source's current figure, which was observed no later. Its
+  refusals come in the order `bad_since`, `withdrawn`, `replaced`, `not_latest`, `too_many_changes`,
+  `out_of_range`. Of simultaneous changes on one report, exactly one is accepted.
+- Older data can have several changes since one report. Of the changes on a count, the one observed
+  last is used, along with the reports that it builds on. The others aren't added, and aren't conflicts.
 - A figure is between 0 and 10,000,000 families. A change that would leave that range is refused.
 - `observed_at` is the time of receipt if it's left out, or is up to five minutes ahead. A later time
   is refused, and so is one before 1970. If the server's clock has been set back, such a report can

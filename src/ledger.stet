@@ -106,6 +106,10 @@ fn check_change(state: State, flood: Str, change: Report, since: Str) -> Text {
     fail error.conflict("that report has been replaced by a newer full count", code: "replaced")
   }
 
+  current = current_reports(state, flood, change.area, change.source)
+  (last, figure) = (current[current.size - 1], current.sum(entry => entry.report.families))
+  if last.id != since { fail not_latest(last, figure) }
+
   if changes_on(state, earlier.count_id) >= max_changes {
     fail error.conflict(
       "there have been too many changes, so send a full count",
@@ -113,7 +117,7 @@ fn check_change(state: State, flood: Str, change: Report, since: Str) -> Text {
     )
   }
 
-  families = reports_through(state, since).sum(entry => entry.report.families) + change.families
+  families = figure + change.families
   error.check(
     0 <= families <= max_families,
     "that would leave {families} families",
@@ -131,6 +135,16 @@ fn bad_since() -> error.Error {
 
 fn withdrawn() -> error.Error {
   error.conflict("that report has been withdrawn", code: "withdrawn")
+}
+
+// A message can't usually hold text, in case it came from outside. The server made this id.
+fn not_latest(last: Entry, families: Int) -> error.Error {
+  error.conflict(
+    error.any_text(
+      "your agency's last report here is {last.id}, and its figure is {families} families"
+    ),
+    code: "not_latest",
+  )
 }
 
 // Withdraws a report, and the changes that build on it. Returns all of their ids.
@@ -199,8 +213,8 @@ fn current_count(state: State, flood: Str, area: Area, source: Str) -> Text? {
   counts.reversed().limit(1).keys().first()
 }
 
-// Returns the reports that lead from a full count to this one. Two changes since the same report
-// are never both among them, so a change that's sent twice isn't applied twice.
+// Returns the reports that lead from a full count to this one. Older data can have two changes
+// since the same report, and they're never both among them.
 fn reports_through(state: State, last_id: Str) -> List<Entry> {
   claim result.size > 0 and result[result.size - 1].id == last_id
   claim if state.has_linked_reports() and state.standing(last_id) is some(last) {

@@ -16,7 +16,17 @@ test "a full count takes 1,000 changes, and then another is needed" {
   file_at(edit state, 0, none)
   for number in 1..=1_000 { file_at(edit state, number, (number - 1).zero_pad(4)) }
   expect current_reports(state, "may", area_at("lk.a"), "dmc").size == 1_001
-  expect file_at(edit state, 1_001, "1000") fails error.Error { status: 409, .. }
+  expect file_at(edit state, 1_001, "1000") fails error.Error {
+    status: 409,
+    code: "too_many_changes",
+    ..,
+  }
+
+  expect file_at(edit state, 1_001, "0999") fails error.Error {
+    status: 409,
+    code: "not_latest",
+    ..,
+  }
 
   file_at(edit state, 1_002, none)
   file_at(edit state, 1_003, "1002")

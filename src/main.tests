@@ -282,13 +282,13 @@ test "a change applies to the report that it names, so sending it twice adds it 
   with_server(() => {
     Team { nimal, .. } = set_up_team()
     morning = count(nimal, "lk.a", 100)
-    _ = change(nimal, morning, 20)
     noon = change(nimal, morning, 20)
+    expect refusal(change(nimal, morning, 20)) == "409 not_latest"
     expect current_numbers(nimal, "lk.a") == [20, 100]
     _ = change(nimal, noon, -5)
     expect current_numbers(nimal, "lk.a") == [-5, 20, 100]
-    _ = change(nimal, morning, 40)
-    expect current_numbers(nimal, "lk.a") == [40, 100]
+    expect refusal(change(nimal, morning, 40)) == "409 not_latest"
+    expect current_numbers(nimal, "lk.a") == [-5, 20, 100]
   })
 }
 
@@ -483,11 +483,12 @@ test "changes and a full count that arrive together are never added to one anoth
   with_server(() => {
     Team { admin, nimal, .. } = set_up_team()
     first = count(nimal, "lk.a", 100)
-    _ = simulate(only: [], () => tasks.map_index(3, _ => change(nimal, first, 20)))
+    rises = simulate(only: [], () => tasks.map_index(3, _ => change(nimal, first, 20)))
     expect situation(admin).int_at("total.families") == 120
 
+    rise = rises.first_where(reply => reply.status() == 201) else panic("none was accepted")
     _ = simulate(only: [], () => tasks.map_index(3, at => {
-      if at == 1 { count(nimal, "lk.a", 70) } else { change(nimal, first, 5) }
+      if at == 1 { count(nimal, "lk.a", 70) } else { change(nimal, rise, 5) }
     }))
 
     expect situation(admin).int_at("total.families") == 70

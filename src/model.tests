@@ -46,12 +46,21 @@ fn Model.current(self, path: Str, source: Int) -> Int? {
   @newest(ids.filter(id => @chain(id)[0] == count))
 }
 
-pub fn Model.accepts(self, row: Row) -> Bool {
-  since = row.since else return true
-  current = @current(row.path, row.source) else return false
-  @stands(since)
-    and @chain(since)[0] == @chain(current)[0]
-    and row.hour >= @rows[since].hour
+// Returns the code that the report is refused with, or none if it's accepted.
+pub fn Model.refusal(self, row: Row) -> Text? {
+  since = row.since else return none
+  if row.hour < @rows[since].hour { return "bad_since" }
+  if not @stands(since) { return "withdrawn" }
+  current = @current(row.path, row.source) else panic("a report that stands has a count")
+  if @chain(since)[0] != @chain(current)[0] { return "replaced" }
+  if since != current { return "not_latest" }
+  if @families([current]) + row.families < 0 { "out_of_range" } else { none }
+}
+
+// Whether an earlier version of the service would have stored this report, which is now refused.
+pub fn Model.was_once_accepted(self, row: Row) -> Bool {
+  @refusal(row) == "not_latest"
+    and row.since is some(since)
     and @families([since]) + row.families >= 0
 }
 

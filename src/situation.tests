@@ -6,7 +6,7 @@ import ./ledger { Filing }
 import ./model { Model, Row, Sum, paths }
 import ./report { Kind, Report }
 import ./samples { area_at, one_day }
-import ./state { AreaRow, Flood, Source, Withdrawal }
+import ./state { AreaRow, Filed, Flood, Source, Withdrawal }
 import ./total { Status }
 import ./views { Basis, FigureView, ReportLine, SourceShare }
 
@@ -56,18 +56,32 @@ fn expect_nothing_lost(before: Figure, after: Figure, row: Row) {
   if row.since is not none { expect after.families == before.families + row.families }
 }
 
-fn file(edit state: State, edit plain: Model, row: Row) {
-  if plain.accepts(row) {
-    figure = stored_figure(state, plain, row)
-    _ = ledger.file(edit state, next_filing(plain), report_of(plain, row))
-    plain.rows.push(row)
-    after = stored_figure(state, plain, row) else panic("the source has no figure")
-    if figure is some(before) { expect_nothing_lost(before, after, row) }
-  } else {
-    expect ledger.file(edit state, next_filing(plain), report_of(plain, row)) fails error.Error {
-      ..,
-    }
+// Stores a report with no checks, as if it were in the data that an earlier version left.
+fn inherit(edit state: State, edit plain: Model, row: Row) {
+  Filing { id, flood, officer, now } = next_filing(plain)
+  plain.rows.push(row)
+  count_id = id_of(plain, plain.chain(plain.rows.size - 1)[0])
+  state.reports.insert(id, Filed {
+    flood,
+    officer,
+    received_at: now,
+    report: report_of(plain, row),
+    count_id,
+  })
+}
+
+fn file(edit state: State, edit plain: Model, row: Row, edit rng: random.Rng) {
+  figure = stored_figure(state, plain, row)
+  _ = ledger.file(edit state, next_filing(plain), report_of(plain, row)) catch e {
+    expect plain.refusal(row) == e.client_code()
+    if plain.was_once_accepted(row) and rng.below(2) == 0 { inherit(edit state, edit plain, row) }
+    return
   }
+
+  expect plain.refusal(row) is none
+  plain.rows.push(row)
+  after = stored_figure(state, plain, row) else panic("the source has no figure")
+  if figure is some(before) { expect_nothing_lost(before, after, row) }
 }
 
 fn withdraw(edit state: State, edit plain: Model, id: Int) {
@@ -84,13 +98,8 @@ fn take_step(edit state: State, edit plain: Model, edit other: Model, edit rng: 
   choice = rng.below(12)
   if choice < 5 or plain.rows.is_empty() {
     path = paths[1 + rng.below(paths.size - 1)]
-    return file(edit state, edit plain, Row {
-      path,
-      source: rng.below(3),
-      hour,
-      since: none,
-      families: rng.below(9),
-    })
+    count = Row { path, source: rng.below(3), hour, since: none, families: rng.below(9) }
+    return file(edit state, edit plain, count, edit rng)
   }
 
   id = rng.below(plain.rows.size)
@@ -101,7 +110,7 @@ fn take_step(edit state: State, edit plain: Model, edit other: Model, edit rng: 
       ..,
     }
 
-    file(edit state, edit plain, row)
+    file(edit state, edit plain, row, edit rng)
   } else if choice == 8 and plain.stands(id) {
     withdraw(edit state, edit plain, id)
   } else if choice == 9 {
