@@ -751,3 +751,38 @@ test "of simultaneous changes on one report, exactly one is accepted" with scena
     expect admin.get("/floods/may/areas/lk.a/reports").int_at("reports.size") == 2
   })
 }
+
+test "a delayed full count doesn't wipe out newer changes" with scenarios {
+  with_server(() => {
+    District { admin, gn, .. } = set_up_ratnapura()
+    rise = gn.changes(gn.counts("lk.r.e", 100, hours: 30), 400, hours: 1)
+    for hours in [29, 30] {
+      reply = gn.counts("lk.r.e", 110, hours)
+      expect headline(admin) == "500 fresh places_inside"
+      expect refusal(reply) == "409 overtaken"
+      expect reply.text_at("message").contains(rise.text_at("observed_at"))
+      expect reply.text_at("message").contains("up-to-date count")
+    }
+
+    expect admin.get("/floods/may/areas/lk.r.e/reports").int_at("reports.size") == 2
+
+    older = gn.counts("lk.r.e", 90, hours: 31)
+    expect older.status() == 201 and older.json_at("is_current") == "false"
+    expect headline(admin) == "500 fresh places_inside"
+
+    expect gn.counts("lk.r.e", 480, hours: 1).status() == 201
+    expect headline(admin) == "480 fresh places_inside"
+  })
+}
+
+test "a full count with no time is never overtaken, even by a fast clock's change" with scenarios {
+  with_server(() => {
+    Team { admin, nimal, .. } = set_up_team()
+    first = count(nimal, "lk.a", 100)
+    move_clock(5h)
+    _ = change(nimal, first, 400)
+    move_clock(-4h)
+    expect count(nimal, "lk.a", 480).status() == 201
+    expect situation(admin).int_at("total.families") == 480
+  })
+}
