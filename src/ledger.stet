@@ -68,6 +68,18 @@ pub fn file(edit state: State, filing: Filing, report: Report) -> Filed {
       and are_current(state, filing.flood, report.area, report.source, after)
   }
 
+  // No figure gets older, since a report only stops counting for one that was observed no earlier.
+  claim if succeeds and (old state).has_linked_reports() {
+    every id: Text {
+      if is_current_report(old state, filing.flood, id) and not is_current_report(state, filing.flood, id) {
+        is_current_report(state, filing.flood, filing.id)
+          and (old state).reports.row(id) is some(replaced)
+          and (replaced.report.area, replaced.report.source) == (report.area, report.source)
+          and replaced.report.observed_at <= report.observed_at
+      }
+    }
+  }
+
   count_id = if report.since is some(since) {
     check_change(state, filing.flood, report, since)
   } else {

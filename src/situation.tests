@@ -54,6 +54,7 @@ fn stored_figure(state: State, plain: Model, row: Row) -> Figure? {
 // This holds whichever reports are accepted.
 fn expect_nothing_lost(before: Figure, after: Figure, row: Row) {
   if row.since is not none { expect after.families == before.families + row.families }
+  expect after.observed_at >= before.observed_at
 }
 
 // Stores a report with no checks, as if it were in the data that an earlier version left.
