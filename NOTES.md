@@ -24,7 +24,8 @@ SPEC.md leaves these open. Each says what the program does until the owner decid
 ## Rules that must always hold
 1. No family is counted twice. A district's or a division's figure is never added to a figure for a
    place inside it, and two agencies' figures for one area are never added.
-2. A new full count replaces the previous one, and a change is only applied to the report it names.
+2. A new full count that's accepted replaces the previous one, and a change is only applied to the
+   report it names.
 3. Every total lists reports that add up to it exactly. They're that flood's, and none is withdrawn.
 4. A silent area is shown as stale or unknown, and never as zero or as up to date.
 5. A current claim that disagrees with the chosen figure is never hidden.
@@ -33,7 +34,8 @@ SPEC.md leaves these open. Each says what the program does until the owner decid
 8. No loaded place drops out of a total unseen. It's either counted or shown as missing.
 9. An area's own figure never stands while the later figures in its places' best totals add up to
    more.
-10. An accepted change moves its source's figure by exactly its number.
+10. An accepted change moves its source's figure by exactly its number, and no accepted report makes
+    that figure older. A refused report stores nothing.
 
 ## Other rules
 - An area's own figure gives way to its places' whole best total in two cases. One is when figures
@@ -43,8 +45,12 @@ SPEC.md leaves these open. Each says what the program does until the owner decid
 - A figure is stale once its last report was observed more than the flood's `stale_after_hours` ago.
   Changing that, or a source's priority, applies at once to the reports that are already filed.
 - If priority and time both tie, the report that was received last wins.
-- A source's figure rests on its full count that was observed last, whenever that arrived. Changes on
-  an older count stop applying, even if they were observed later, and new ones get 409 `replaced`.
+- A source's figure rests on its stored full count that was observed last, whenever that arrived.
+  Changes on an older count stop applying, and new ones get 409 `replaced`.
+- A full count gets 409 `overtaken` if it was observed no earlier than its source's current one, but
+  strictly before that figure's last change. One that's older than the current count is recorded
+  without effect, and one with no `observed_at` is never overtaken. Older data can have a count that
+  would now be overtaken, and it still replaces those changes.
 - A change names the last report of its source's current figure, which was observed no later. Its
   refusals come in the order `bad_since`, `withdrawn`, `replaced`, `not_latest`, `too_many_changes`,
   `out_of_range`. Of simultaneous changes on one report, exactly one is accepted.

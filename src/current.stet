@@ -2,7 +2,7 @@
 // alone, and shares nothing with the indexes and the code that find them.
 import ./area { Area }
 import ./figure { Figure, Freshness }
-import ./report { Entry }
+import ./report { Entry, Report }
 import ./state { State }
 
 // Whether this is a full count by the source for the area, that hasn't been withdrawn.
@@ -83,4 +83,15 @@ pub spec fn is_current_report(state: State, flood: Str, id: Str) -> Bool {
   state.standing(id) is some(filed)
     and filed.flood == flood
     and is_newest_count(state, flood, filed.report.area, filed.report.source, filed.count_id)
+}
+
+// Whether this count was observed no earlier than its source's newest, but before a change on that.
+pub spec fn is_overtaken(state: State, flood: Str, count: Report) -> Bool {
+  any id: Text {
+    state.standing(id) is some(change)
+      and change.report.since is not none
+      and is_newest_count(state, flood, count.area, count.source, change.count_id)
+      and state.reports.row(change.count_id) is some(newest)
+      and newest.report.observed_at <= count.observed_at < change.report.observed_at
+  }
 }

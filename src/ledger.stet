@@ -3,7 +3,7 @@ import error
 import ./area { Area }
 import ./current {
   are_current, has_count, has_reported, is_change_on, is_current, is_current_report,
-  is_newest_count, is_no_newer, rests_on,
+  is_newest_count, is_no_newer, is_overtaken, rests_on,
 }
 import ./figure { Figure, Freshness }
 import ./place { Place }
@@ -53,8 +53,14 @@ pub fn file(edit state: State, filing: Filing, report: Report) -> Filed {
       and stored.flood == filing.flood
   }
 
-  // A full count is never refused, and a change is only accepted on a report that's current.
-  claim if report.since is none { succeeds }
+  claim if fails { identical(state, old state) }
+
+  // A full count is only refused if it's overtaken, and a change is only accepted on a report
+  // that's current.
+  claim if report.since is none and (old state).has_linked_reports() {
+    fails == is_overtaken(old state, filing.flood, report)
+  }
+
   claim if succeeds and report.since is some(since) {
     is_current_report(old state, filing.flood, since)
   }
@@ -71,7 +77,8 @@ pub fn file(edit state: State, filing: Filing, report: Report) -> Filed {
   // No figure gets older, since a report only stops counting for one that was observed no earlier.
   claim if succeeds and (old state).has_linked_reports() {
     every id: Text {
-      if is_current_report(old state, filing.flood, id) and not is_current_report(state, filing.flood, id) {
+      if is_current_report(old state, filing.flood, id)
+          and not is_current_report(state, filing.flood, id) {
         is_current_report(state, filing.flood, filing.id)
           and (old state).reports.row(id) is some(replaced)
           and (replaced.report.area, replaced.report.source) == (report.area, report.source)
@@ -83,6 +90,7 @@ pub fn file(edit state: State, filing: Filing, report: Report) -> Filed {
   count_id = if report.since is some(since) {
     check_change(state, filing.flood, report, since)
   } else {
+    check_count(state, filing.flood, report)
     filing.id
   }
 
@@ -102,6 +110,19 @@ pub fn file(edit state: State, filing: Filing, report: Report) -> Filed {
 spec fn is_next(state: State, id: Str) -> Bool {
   state.has_linked_reports() and every other: Text {
     if state.reports.row(other) is not none { other < id }
+  }
+}
+
+// Fails if the count would replace a figure that has changed since it was observed.
+fn check_count(state: State, flood: Str, count: Report) {
+  current = current_reports(state, flood, count.area, count.source)
+  counted_at = current.first()?.report.observed_at else return
+  changed_at = current[current.size - 1].report.observed_at
+  if counted_at <= count.observed_at < changed_at {
+    fail error.conflict(
+      "your agency's figure here changed at {changed_at}, so send an up-to-date count",
+      code: "overtaken",
+    )
   }
 }
 

@@ -296,8 +296,8 @@ test "a new full count replaces the previous one and its changes" with scenarios
   with_server(() => {
     Team { nimal, .. } = set_up_team()
     first = count(nimal, "lk.a", 100, 3h)
-    rise = change(nimal, first, 20, 1h)
-    _ = count(nimal, "lk.a", 70, 2h)
+    rise = change(nimal, first, 20, 2h)
+    _ = count(nimal, "lk.a", 70, 1h)
     expect current_numbers(nimal, "lk.a") == [70]
     expect change(nimal, first, 1).text_at("error") == "replaced"
     expect change(nimal, rise, 1).text_at("error") == "replaced"

@@ -46,9 +46,14 @@ fn Model.current(self, path: Str, source: Int) -> Int? {
   @newest(ids.filter(id => @chain(id)[0] == count))
 }
 
+fn Model.is_overtaken(self, count: Row) -> Bool {
+  last = @current(count.path, count.source) else return false
+  count.hour >= @rows[@chain(last)[0]].hour and count.hour < @rows[last].hour
+}
+
 // Returns the code that the report is refused with, or none if it's accepted.
 pub fn Model.refusal(self, row: Row) -> Text? {
-  since = row.since else return none
+  since = row.since else return if @is_overtaken(row) { "overtaken" } else { none }
   if row.hour < @rows[since].hour { return "bad_since" }
   if not @stands(since) { return "withdrawn" }
   current = @current(row.path, row.source) else panic("a report that stands has a count")
@@ -59,9 +64,8 @@ pub fn Model.refusal(self, row: Row) -> Text? {
 
 // Whether an earlier version of the service would have stored this report, which is now refused.
 pub fn Model.was_once_accepted(self, row: Row) -> Bool {
-  @refusal(row) == "not_latest"
-    and row.since is some(since)
-    and @families([since]) + row.families >= 0
+  since = row.since else return @refusal(row) == "overtaken"
+  @refusal(row) == "not_latest" and @families([since]) + row.families >= 0
 }
 
 pub fn Model.own(self, path: Str) -> List<Int> {
