@@ -786,3 +786,41 @@ test "a full count with no time is never overtaken, even by a fast clock's chang
     expect situation(admin).int_at("total.families") == 480
   })
 }
+
+// Returns a line for each of the nation's quiet areas, with its status and when it was last heard.
+fn quiet_lines(coordinator: TestClient) -> List<Text> {
+  shown = json.parse(situation(coordinator).body)
+  shown.at("quiet").items().map(quiet => {
+    heard = quiet.at("last_heard").opt_text() else "never"
+    "{quiet.at("area").text()} {quiet.at("status").text()} {heard}"
+  })
+}
+
+test "a district isn't listed as quiet while its villages report" with scenarios {
+  with_server(() => {
+    District { admin, gn, .. } = set_up_ratnapura()
+    _ = gn.counts("lk.r.e", 50, hours: 48)
+    _ = gn.counts("lk.r.e.v1", 60, hours: 2)
+    _ = gn.counts("lk.r.e.v2", 70, hours: 1)
+    expect headline(admin) == "130 fresh places_inside"
+    expect quiet_lines(admin) == ["lk.r.e stale {gn.time(48)}", "lk.r.k unknown never"]
+  })
+}
+
+test "an area with no figure was last heard at the newest one anywhere inside it" with scenarios {
+  with_server(() => {
+    District { admin, gn, .. } = set_up_ratnapura()
+    _ = gn.counts("lk.r.e", 50, hours: 48)
+    _ = gn.counts("lk.r.e.v1", 60, hours: 40)
+    _ = gn.counts("lk.r.e.v2", 70, hours: 30)
+    expect headline(admin) == "130 stale places_inside"
+    expect quiet_lines(admin) == [
+      "lk stale {gn.time(30)}",
+      "lk.r stale {gn.time(30)}",
+      "lk.r.e stale {gn.time(48)}",
+      "lk.r.e.v1 stale {gn.time(40)}",
+      "lk.r.e.v2 stale {gn.time(30)}",
+      "lk.r.k unknown never",
+    ]
+  })
+}
