@@ -129,13 +129,12 @@ pub fn Model.is_unknown(self, path: Str) -> Bool {
   paths.all(other => not other.starts_with(path) or @own(other).is_empty())
 }
 
-pub fn Model.is_lively(self, path: Str) -> Bool {
-  if @own(path).is_empty() {
-    children(path).any(child => @is_lively(child))
-  } else {
-    @own(path).any(id => not @is_stale(id))
-  }
+// Returns the area's own figures or, if it has none, all those anywhere inside it.
+fn Model.judged_by(self, path: Str) -> List<Int> {
+  if @own(path).is_empty() { within(path).flat_map(inner => @own(inner)) } else { @own(path) }
 }
+
+pub fn Model.is_lively(self, path: Str) -> Bool { @judged_by(path).any(id => not @is_stale(id)) }
 
 // Returns the area and all the places inside it, with each before its own places.
 pub fn within(path: Str) -> List<Text> { paths.filter(other => other.starts_with(path)) }
@@ -151,11 +150,7 @@ pub fn Model.uses_own_figure(self, path: Str) -> Bool {
 }
 
 pub fn Model.last_heard(self, path: Str) -> Int? {
-  if @own(path).is_empty() {
-    children(path).filter_map(child => @last_heard(child)).max()
-  } else {
-    @own(path).map(id => @rows[id].hour).max()
-  }
+  @judged_by(path).map(id => @rows[id].hour).max()
 }
 
 // Returns the larger area whose figure stands in for `path` in the total for `top`.

@@ -153,7 +153,6 @@ proof fn silence_is_listed(
   }
 
   prove every figure in place.figures { place.has_figure(figure) }
-  if quiet.is_lively(place, freshness) { quiet.has_fresh_figure(place, freshness) }
 }
 
 proof fn figure_is_as_stored(

@@ -20,13 +20,26 @@ pub spec fn is_unknown(place: Place) -> Bool {
   place.figures.is_empty() and every inner in place.inside { is_unknown(inner) }
 }
 
-// Whether it has a fresh figure of its own. A place with no figures is judged by those inside it.
+// A place is judged by its own figures. If it has none, it's judged by all those anywhere inside
+// it.
+spec fn is_judged_by(place: Place, figure: Frozen<Figure>) -> Bool {
+  if place.figures.is_empty() { place.has_figure(figure) } else { place.figures.has(figure) }
+}
+
 pub spec fn is_lively(place: Place, freshness: Freshness) -> Bool {
-  if place.figures.is_empty() {
-    any inner in place.inside { is_lively(inner, freshness) }
-  } else {
-    any figure in place.figures { is_fresh(figure.observed_at, freshness) }
+  any figure: Frozen<Figure> {
+    is_judged_by(place, figure) and is_fresh(figure.observed_at, freshness)
   }
+}
+
+// Whether this is the time of the newest figure that the place is judged by, or none if it has
+// none.
+spec fn was_last_heard(place: Place, heard: Moment?) -> Bool {
+  time = heard else return is_unknown(place)
+  (any figure: Frozen<Figure> { is_judged_by(place, figure) and figure.observed_at == time })
+    and every figure: Frozen<Figure> {
+      if is_judged_by(place, figure) { figure.observed_at <= time }
+    }
 }
 
 pub spec fn lists_as_stale(found: [QuietArea], area: Area) -> Bool {
@@ -50,6 +63,7 @@ pub spec fn is_noticed(found: [QuietArea], place: Place, freshness: Freshness) -
 spec fn QuietArea.is_true_of(self, place: Place, freshness: Freshness) -> Bool {
   @area == place.area
     and not is_lively(place, freshness)
+    and was_last_heard(place, @last_heard)
     and if is_unknown(place) { @status is :unknown } else { @status is :stale }
 }
 
@@ -98,6 +112,7 @@ pub fn find(place: Place, freshness: Freshness, covered_by: Area? = none) -> Lis
 // a district office's silence.
 fn last_heard(place: Place) -> Moment? {
   claim (result is none) == is_unknown(place)
+  claim was_last_heard(place, result)
   claim every freshness: Freshness { is_fresh(result, freshness) == is_lively(place, freshness) }
 
   if not place.figures.is_empty() { return place.figures.map(figure => figure.observed_at).max() }
@@ -125,16 +140,5 @@ proof fn unknown_throughout(place: Place, other: Place) {
 
   if place.inside.first_where(inner => inner.contains(other)) is some(inner) {
     unknown_throughout(inner, other)
-  }
-}
-
-pub proof fn has_fresh_figure(place: Place, freshness: Freshness) {
-  require is_lively(place, freshness)
-  claim any figure: Frozen<Figure> {
-    place.has_figure(figure) and freshness.now - figure.observed_at <= freshness.lasts
-  }
-
-  if place.inside.first_where(inner => is_lively(inner, freshness)) is some(inner) {
-    has_fresh_figure(inner, freshness)
   }
 }
