@@ -12,9 +12,6 @@ SPEC.md leaves these open. Each says what the program does until the owner decid
 - **What about a report that the server dated while its clock was fast?** It stays fresh for that
   much longer, as do those that take its time. Until then, a count with a true `observed_at` doesn't
   replace it, so withdraw it. It could be shown as stale, but so would all be if the clock were slow.
-- **Is an area quiet if only a village deep inside it is reporting?** It can be. A district with no
-  figure takes its `last_heard` from its divisions' own figures, so it can be listed as stale while
-  its total is fresh. The same goes for the nation. It could go by the newest report inside instead.
 - **Will one account report for the whole country?** Twice a day in every village, it would reach
   its 100,000 reports on the fourth day, and be refused for the rest of that flood. It needs another
   account, or a higher limit.
@@ -66,8 +63,9 @@ SPEC.md leaves these open. Each says what the program does until the owner decid
   to what's left. Withdrawn reports stay on record, and still keep their area from being removed.
 - Any difference between figures is a conflict, even with a stale one. A sum that leaves places out
   only conflicts if it's higher than the chosen figure.
-- An area is quiet when all of its own figures are stale. One with none is judged by its places, and
-  is unknown if they have none either. The places inside an unknown area aren't listed.
+- An area is quiet when all of its own figures are stale. One with none, such as the nation, is
+  judged by the newest current figure of any source anywhere inside it, which gives its `last_heard`.
+  It's unknown if there's no such figure. The places inside an unknown area aren't listed.
 - A situation only looks inside the area that's asked for. So a division that's covered by its
   district's figure is unknown in its own situation, with no `covered_by`.
 - Accounts are disabled, never removed. Only the account made from `ADMIN_NAME` can disable a

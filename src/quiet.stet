@@ -115,16 +115,35 @@ fn last_heard(place: Place) -> Moment? {
   claim was_last_heard(place, result)
   claim every freshness: Freshness { is_fresh(result, freshness) == is_lively(place, freshness) }
 
-  if not place.figures.is_empty() { return place.figures.map(figure => figure.observed_at).max() }
+  place.figures.map(figure => figure.observed_at).max() else newest_time(place)
+}
 
-  var latest: Moment? = none
+// Returns the time of the newest figure for the place, or for anywhere inside it.
+fn newest_time(place: Place) -> Moment? {
+  claim (result is none) == is_unknown(place)
+  claim if result is some(time) {
+    any figure: Frozen<Figure> { place.has_figure(figure) and figure.observed_at == time }
+  }
+
+  claim every figure: Frozen<Figure> {
+    if place.has_figure(figure) { result is some(time) and figure.observed_at <= time }
+  }
+
+  var latest = place.figures.map(figure => figure.observed_at).max()
   for at, inner in place.inside {
-    invariant (latest is none) == place.inside[..at].all(done => is_unknown(done))
-    invariant every freshness: Freshness {
-      is_fresh(latest, freshness) == place.inside[..at].any(done => is_lively(done, freshness))
+    invariant (latest is none)
+      == (place.figures.is_empty() and place.inside[..at].all(done => is_unknown(done)))
+    invariant if latest is some(time) {
+      any figure: Frozen<Figure> { place.has_figure(figure) and figure.observed_at == time }
     }
 
-    if last_heard(inner) is some(time) { latest = max(time, latest else time) }
+    invariant every figure: Frozen<Figure> {
+      if place.figures.has(figure) or place.inside[..at].any(done => done.has_figure(figure)) {
+        latest is some(time) and figure.observed_at <= time
+      }
+    }
+
+    if newest_time(inner) is some(time) { latest = max(time, latest else time) }
   }
 
   latest
