@@ -79,6 +79,34 @@ The situation has four parts:
 
 NOTES.md says how figures are chosen.
 
+## For officers
+A change says how many more or fewer families there are than at your agency's last report for the
+area, and its `since` names that report. **It can't be a running total since an earlier count.**
+After 100 and +20, a rise to 150 is +30 since the +20, and not +50 since the 100. If in doubt, send
+a full count.
+
+A refused report stores nothing. This is what to do next:
+
+| Refusal | Why | What to do |
+|-|-|-|
+| 409 `not_latest` | The figure has changed since the report that you named. The message gives the last report's id and the figure | See whether that figure already has your families. If not, send just the difference, since that id. If you observed yours before that report, send an up-to-date full count |
+| 409 `overtaken` | Your count is older than the figure's last change, whose time is in the message | Send an up-to-date count. Don't put a new time on the old number. One with no `observed_at` is taken to be from now, and is never overtaken |
+| 409 `replaced` | A newer full count has replaced the report that you named | Look up the current reports in the area's list, and send a change since the last of them, or a full count |
+| 409 `withdrawn` | The report that you named was withdrawn | The same |
+| 409 `too_many_changes` | The full count already has 1,000 changes | Send a full count |
+| 400 `bad_since` | `since` isn't your agency's report for that flood and area, or was observed after yours. Or it's missing from a change, or is on a full count | Correct `since` or `kind`, or send an up-to-date full count |
+| 400 `out_of_range` | The figure would be below 0 or over 10,000,000 | Check the number and its sign, or send a full count |
+| 400 `future_time`, `ancient_time` | `observed_at` is over five minutes ahead, or before 1970 | Check your device's clock, or leave the time out |
+| 400 `unknown_area`, 403 `not_your_area` | The area isn't loaded, or isn't in your posting | Check its code, or ask a coordinator |
+
+## Limits
+- A report that the server dated while its clock was fast stays until it's withdrawn or replaced,
+  and is fresh for that much longer. Until its time has passed, a count with a true `observed_at`
+  doesn't replace it. Send one with no `observed_at`, or withdraw it.
+- An account files at most 100,000 reports in a flood, and then gets 409. Use another account.
+- An area with a report can't be removed, even if that's withdrawn. If it was entered by mistake,
+  it's `missing` in each flood until someone reports zero for it.
+
 ## What's proved, and what's tested
 **Proved of every situation,** against the stored reports:
 - No total has two figures about the same place, so a district's is never added to one for a place
@@ -103,10 +131,15 @@ NOTES.md says how figures are chosen.
 every other source's is found too is only tested.
 - Among an area's own figures, a fresh one is never passed over for a stale one, or for one from a
   less trusted source, by the priorities that are stored now.
+- An area's own figure never stands while the figures in its places' best totals that were observed
+  later add up to more.
 - Each figure that differs from its area's best total is in `conflicts`. So is the sum of the area's
   places, if that's higher, or is lower with none of them missing.
 - No area with a fresh figure of its own is in `quiet`, and none that has a figure, or has one
   inside it, is listed there as unknown.
+- An area with no figure of its own isn't in `quiet` if there's a fresh one anywhere inside it. A
+  stale area's `last_heard` is the time of its newest figure or, if it has none, the newest inside
+  it.
 
 **Proved of every route:**
 - None alters or removes a stored report, other than to withdraw it, or files one outside the
@@ -115,28 +148,35 @@ every other source's is found too is only tested.
 - Every area stays inside a loaded one, no report's flood, area or source is removed, and a change
   that isn't withdrawn builds on a report that isn't either.
 
-It's also proved that filing accepts a change only on a report that rests on the newest full count,
-and that withdrawing a report takes nothing with it but the changes that build on it. That a good
-change is accepted is only tested.
+**Proved of filing and withdrawing:**
+- A change is accepted only if it names the last of its source's current reports. It goes on the end
+  of those, and they all still count, so it moves the figure by exactly its number. That a good
+  change is accepted is only tested.
+- No accepted report makes a figure older: a report only stops counting for one from the same source
+  and area that was observed no earlier.
+- Filing refuses a full count just when it's overtaken, and stores nothing when it refuses a report.
+- Withdrawing a report takes nothing with it but the changes that build on it.
 
 **Where the proofs stop.** They end at the value that `describe` in src/situation.stet returns, and
 begin at the report that's given to `ledger.file`. Reading requests and the clock, and writing JSON,
 are only tested. They take the store's word for its tables, its indexes and the order of its ids.
-Those about situations rely on the stored data being as the routes leave it (`State.is_valid`),
-which isn't checked when the data is opened. None rules out a panic, or running out of time or
-memory.
+Those about situations and filing rely on the stored data being as the routes leave it
+(`State.is_valid`), which isn't checked when the data is opened. None rules out a panic, or running
+out of time or memory.
 
-**Checked on every call:** the proofs rely on a figure's reports following one another, and on an
-area's places each being given once. A request fails if either is false. Every write is also checked
-against the rules in src/state.stet, among them that officers withdraw only their own agency's
-reports, and the limit on how many they file.
+**Checked on every call:** the proofs rely on a figure's reports following one another and adding up
+to at least zero, and on an area's places each being given once. A request fails if one is false.
+Every write is also checked against the rules in src/state.stet, among them that officers withdraw
+only their own agency's reports, and the limit on how many they file.
 
-**Only tested:** finding every source that has reported on an area; the choice between an area's own
-figure and its places'; the rest of the ranking; keeping a figure from going below zero; and the
-names, `last_heard` and `covered_by`. Every field of every area's situation is compared with a plain
-model, on generated histories of two floods in which priorities and `stale_after_hours` change.
-Tests also cover who may read what, the limits on a report, simultaneous reports, a clock that's set
-back, crashes and disk faults, and a flood in all 14,022 villages.
+**Only tested:** finding every source that has reported on an area; the rest of the choice between
+an area's own figure and its places', such as that only better figures can lower it; the rest of the
+ranking; refusing a change that would go below zero; the refusals' order and messages; and the names
+and `covered_by`. Every field of every area's situation is compared with a plain model, on generated
+histories of two floods in which priorities and `stale_after_hours` change. Those also hold reports
+that would now be refused, as older data may. Tests also cover who may read what, the limits on a
+report, simultaneous reports, a clock that's set back, crashes and disk faults, and a flood in all
+14,022 villages.
 
 With 393,000 reports, from four agencies in every village, the nation's situation was 27 MB and took
 0.7 s on four cores, with a peak of 340 MB of memory. A district's took 30 ms. An earlier run, with as
