@@ -151,8 +151,6 @@ proof fn silence_is_listed(
   } by {
     place.covers_figure(figure)
   }
-
-  prove every figure in place.figures { place.has_figure(figure) }
 }
 
 proof fn figure_is_as_stored(

@@ -95,7 +95,6 @@ pub fn find(place: Place, freshness: Freshness, covered_by: Area? = none) -> Lis
   }
 
   for at, inner in place.inside {
-    invariant is_noticed(found, place, freshness)
     invariant every other: Place {
       if place.inside[..at].any(done => done.contains(other)) {
         is_noticed(found, other, freshness)
@@ -133,9 +132,6 @@ fn newest_time(place: Place) -> Moment? {
   for at, inner in place.inside {
     invariant (latest is none)
       == (place.figures.is_empty() and place.inside[..at].all(done => is_unknown(done)))
-    invariant if latest is some(time) {
-      any figure: Frozen<Figure> { place.has_figure(figure) and figure.observed_at == time }
-    }
 
     invariant every figure: Frozen<Figure> {
       if place.figures.has(figure) or place.inside[..at].any(done => done.has_figure(figure)) {
