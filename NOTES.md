@@ -3,13 +3,9 @@
 ## Open questions
 Each says what the program does until the owner decides otherwise.
 
-- **Should withdrawing a count bring back one that would have been overtaken?** It does. Take 100 at
-  30 h, +400 at 1 h, and then a count of 480 at 1 h. A late count of 110 at 29 h is older than that,
-  so it's recorded without effect. If the 480 is then withdrawn, the figure is 110 and not 500.
-- **Should a retry of a refused report get its first refusal?** It's judged again, since a refusal
-  stores nothing, not even its `Idempotency-Key`. So a change that got `not_latest` is accepted on a
-  retry if the later changes have since been withdrawn. An accepted report's retry gets its first
-  reply.
+- **Should a ruling set aside a report that the coordinator never saw?** It does, since it goes by
+  when each was received. So another agency's count that arrives between reading the situation and
+  ruling is set aside too. If it disagrees it's still a conflict, but it adds nothing to the `gap`.
 
 ## Rules that must always hold
 1. No family is counted twice. A district's or a division's figure is never added to a figure for a
@@ -23,16 +19,20 @@ Each says what the program does until the owner decides otherwise.
 7. A report that was accepted is never lost or altered.
 8. No loaded place drops out of a total unseen. It's either counted or shown as missing.
 9. An area's own figure never stands while the later figures in its places' best totals add up to
-   more.
+   more, leaving out those that a ruling on it or inside it sets aside.
 10. An accepted change moves its source's figure by exactly its number, and no accepted report makes
     that figure older. A refused report stores nothing.
+11. A ruling never sets aside a figure whose last report came after it, or hides a claim that
+    disagrees.
+12. Only coordinators rule. A ruling is never lost or altered, and alters no report. A refused one
+    stores nothing.
 
 ## Other rules
 - An area's own figure gives way to its places' whole best total in two cases. One is when figures
   that all outrank it cover the whole area, and only that can lower it. The other is when the
-  figures inside that outrank it, or were observed strictly later, add up to more. That sum looks
-  beneath a division's figure that's neither. Only the best of the area's own figures is compared in
-  this way.
+  figures inside that outrank it, or were observed strictly later, add up to more, and so does the
+  places' best total. That sum looks beneath a division's figure that's neither. Only the best of the
+  area's own figures that aren't set aside is compared in this way.
 - A figure is stale once its last report was observed more than the flood's `stale_after_hours` ago.
   Changing that, or a source's priority, applies at once to the reports that are already filed.
 - A stale figure still counts, and is flagged, since silence doesn't mean that the families went
@@ -61,7 +61,10 @@ Each says what the program does until the owner decides otherwise.
 - An officer's area includes the places inside it. They can read every agency's reports there.
 - Nobody reports for the nation as a whole. A coordinator can only report if they have a posting.
 - Withdrawing a report also withdraws the changes that build on it, and the source's figure goes
-  back to what's left. Withdrawn reports stay on record.
+  back to what's left, even if that's a delayed count that would have been overtaken. Withdrawn
+  reports stay on record.
+- A retry of a refused report or ruling is judged again, since a refusal stores nothing, not even its
+  `Idempotency-Key`. An accepted one's retry gets its first reply.
 - An area that has a report can't be removed, even if that's withdrawn.
 - Any difference between figures is a conflict, even with a stale one. A sum that leaves places out
   only conflicts if it's higher than the chosen figure.
@@ -74,3 +77,27 @@ Each says what the program does until the owner decides otherwise.
 - Accounts are disabled, never removed. Only the account made from `ADMIN_NAME` can disable a
   coordinator. There's no password reset, so someone who forgets theirs gets a new account.
 - One full count takes at most 1,000 changes, and an officer files at most 100,000 reports in a flood.
+
+### Rulings
+- Only an area's newest ruling in a flood can stand. It stands unless it's `rules`, or its `report`
+  is withdrawn. An earlier one never comes back.
+- `figure` sets aside the other sources' figures for the area, and every figure inside it, even the
+  chosen source's. `places` sets aside the area's own figures, whenever there's a figure inside.
+- Either sets aside only figures whose last report was received before it, whatever the clock or
+  `observed_at` says. So any later change makes its whole figure count again, until it's withdrawn.
+- An area never chooses an own figure that its ruling sets aside, even if the rest are stale.
+- A figure that's set aside inside a ruled area can't overrule that area's own figure, or a larger
+  area's. The sum that raises one leaves it out and looks beneath it, and a places' best total that
+  has it can't lower one. When an own figure does give way, that whole total is used, set-aside
+  figures included.
+- Larger areas build on a ruled area's best total, and may still prefer their own figure. A ruling
+  doesn't change the situations of the places inside its area, what's stale or quiet (apart from
+  `covered_by`), `is_current`, or what officers can file.
+- A rejected claim `is_set_aside` if the ruling on that conflict's own area sets aside all of its
+  figures. A conflict's `gap` is the largest difference, up or down, between the chosen figure and a
+  rejected claim that isn't set aside, or else 0.
+- Conflicts come largest `gap` first. Ties, and a situation's `rulings`, have each area before its
+  places, in order of their codes.
+- A ruling's refusals come in the order 403, 400 for a malformed body, 404, `bad_report`, and then
+  `not_latest` or `nothing_to_rule`. Figures that are stale or set aside are still enough for
+  `places`, and the figures needn't disagree.
