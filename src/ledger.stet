@@ -319,6 +319,22 @@ fn first_source(state: State, flood: Str, area: Area) -> Text? {
   counts.limit(1).values().first()?.report.source
 }
 
+// Returns true if the area has a figure of its own, and some place anywhere inside it has one too.
+pub fn has_figure_and_one_inside(state: State, flood: Str, area: Area) -> Bool {
+  if first_source(state, flood, area) is none { return false }
+
+  // An area's counts sort before those of its places, so it's enough to look at the last.
+  counts = state.reports.all_by(it => it.counts)
+  within = match area.level() {
+    :nation => counts.under(flood)
+    :district => counts.under((flood, area.district))
+    :division => counts.under((flood, area.district, area.division))
+    :village => return false
+  }
+
+  within.reversed().limit(1).values().any(last => last.report.area != area)
+}
+
 // This jumps to the next source, so replaced counts cost nothing. A proof can't follow the jump, so
 // only tests would notice if it skipped one.
 fn next_source(state: State, flood: Str, area: Area, source: Str) -> Text? {

@@ -12,6 +12,7 @@ import ./accounts
 import ./floods
 import ./gazetteer
 import ./reports
+import ./rulings
 import ./situation
 import ./sources
 import ./state { coordinator_role, database }
@@ -25,6 +26,7 @@ fn add_routes(edit router: http.Router<Text>) {
   sources.add_routes(edit router)
   gazetteer.add_routes(edit router)
   reports.add_routes(edit router)
+  rulings.add_routes(edit router)
   situation.add_routes(edit router)
   router.health("/healthz", () => true)
 }

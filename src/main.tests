@@ -544,8 +544,10 @@ fn set_up_district(name: Str) -> Customer {
   (officer, leaver) =
     (add_account(admin, name, "officer"), add_account(admin, "{name}2", "officer"))
   for account in [name, "{name}2"] { _ = set_posting(admin, account, "dmc", "lk.{name}") }
-  _ = change(officer, count(officer, "lk.{name}", 10), -2)
-  _ = withdraw(officer, count(officer, "lk.{name}.x", 3))
+  _ = rule_for(admin, change(officer, count(officer, "lk.{name}", 10), -2))
+  mistake = count(officer, "lk.{name}.x", 3)
+  for use in ["rules", "places"] { _ = rule(admin, use, "lk.{name}") }
+  _ = withdraw(officer, mistake)
   _ = officer.get("/floods/may/areas/lk.{name}/reports")
   _ = situation(admin)
 
@@ -559,6 +561,7 @@ fn set_up_district(name: Str) -> Customer {
       "POST /areas",
       "DELETE /areas/:area",
       "GET /floods/:flood/areas/:area",
+      "POST /floods/:flood/areas/:area/rulings",
     ],
     leavers: [
       (leaver, admin.new_request("PUT", "/accounts/{name}2/access", `{"is_disabled":true}`)),
@@ -586,6 +589,8 @@ test "ancient times and huge ids are refused" with scenarios {
     huge = "x".repeat(20_000)
     rise = json.object().put("area", "lk.a").put("kind", "change").put("families", 5)
     expect nimal.post("/floods/may/reports", rise.put("since", huge).finish()).status() == 400
+
+    expect refusal(rule(admin, "figure", "lk.a", huge)) == "400 bad_report"
 
     // The server refuses a path of over 4,096 bytes.
     long = "x".repeat(4_000)
@@ -822,5 +827,93 @@ test "an area with no figure was last heard at the newest one anywhere inside it
       "lk.r.e.v2 stale {gn.time(30)}",
       "lk.r.k unknown never",
     ]
+  })
+}
+
+fn rule(client: TestClient, use: Str, area: Str = "lk.r", report: Text? = none) -> Reply {
+  var body = json.object().put("use", use).put("reason", "checked by phone")
+  if report is some(id) { body = body.put("report", id) }
+  client.post("/floods/may/areas/{area}/rulings", body.finish())
+}
+
+// Rules for the figure that this report ends, in its own area.
+fn rule_for(client: TestClient, report: Reply) -> Reply {
+  rule(client, "figure", report.text_at("area"), report.text_at("id"))
+}
+
+test "a ruling is answered with who made it, when and why" with scenarios {
+  with_server(() => {
+    District { admin, dmc, gn } = set_up_ratnapura()
+    chosen = gn.counts("lk.r", 900, hours: 4)
+    _ = dmc.counts("lk.r.e.v1", 5, hours: 4)
+    before = Clock.now()
+    made = rule_for(add_account(admin, "kamala", "coordinator"), chosen)
+    expect made.status() == 201
+    expect made.body
+      == json.object()
+        .put("id", made.text_at("id"))
+        .put("area", "lk.r")
+        .put("use", "figure")
+        .put("report", chosen.text_at("id"))
+        .put("reason", "checked by phone")
+        .put("by", "kamala")
+        .put("at", made.text_at("at"))
+        .put("is_standing", true)
+        .finish()
+    expect before <= json.decode<Moment>(made.json_at("at")) <= Clock.now()
+
+    places = rule(admin, "places")
+    expect places.json_at("is_standing") == "true" and not places.body.contains("report")
+    expect rule(admin, "rules").json_at("is_standing") == "false"
+    expect refusal(rule(admin, "rules")) == "409 nothing_to_rule"
+  })
+}
+
+test "a ruling is refused unless it names a current figure, or has something to change"
+    with scenarios {
+  with_server(() => {
+    District { admin, gn, .. } = set_up_ratnapura()
+    _ = admin.put("/floods/june", `{"name":"June"}`)
+    first = gn.counts("lk.r", 100, hours: 5)
+    last = gn.changes(first, 20, hours: 4)
+    id = last.text_at("id")
+    expect refusal(rule_for(admin, first)) == "409 not_latest"
+    expect rule_for(gn.client, last).status() == 403
+    expect refusal(rule(admin, "figure", "lk.r.e", id)) == "400 bad_report"
+    expect refusal(rule(admin, "figure")) == "400 bad_report"
+    expect refusal(rule(admin, "figure", report: "nothing")) == "400 bad_report"
+    expect refusal(rule(admin, "places", report: id)) == "400 bad_report"
+    expect refusal(rule(admin, "rules", report: id)) == "400 bad_report"
+    expect refusal(rule(admin, "places")) == "409 nothing_to_rule"
+    expect refusal(rule(admin, "rules")) == "409 nothing_to_rule"
+    expect refusal(rule(admin, "places", "lk")) == "409 nothing_to_rule"
+    expect rule(admin, "figure", "lk.c").status() == 404
+    expect rule(admin, "guess").status() == 400
+
+    body = json.object().put("use", "figure").put("report", id)
+    good = body.put("reason", "checked").finish()
+    expect refusal(admin.post("/floods/june/areas/lk.r/rulings", good)) == "400 bad_report"
+    expect admin.post("/floods/july/areas/lk.r/rulings", good).status() == 404
+    for reason in ["", "x".repeat(501)] {
+      reply = admin.post("/floods/may/areas/lk.r/rulings", body.put("reason", reason).finish())
+      expect reply.status() == 400
+    }
+
+    longest = body.put("reason", "ර".repeat(500)).finish()
+    expect admin.post("/floods/may/areas/lk.r/rulings", longest).status() == 201
+  })
+}
+
+test "a ruling can't choose a report that was withdrawn or replaced" with scenarios {
+  with_server(() => {
+    District { admin, gn, .. } = set_up_ratnapura()
+    first = gn.counts("lk.r", 100, hours: 5)
+    second = gn.counts("lk.r", 200, hours: 4)
+    expect refusal(rule_for(admin, first)) == "409 not_latest"
+    _ = withdraw(admin, second)
+    expect refusal(rule_for(admin, second)) == "409 not_latest"
+    expect rule_for(admin, first).status() == 201
+    _ = withdraw(admin, first)
+    expect refusal(rule_for(admin, first)) == "409 not_latest"
   })
 }

@@ -65,7 +65,7 @@ fn check_may_read(state: State, caller: SignedIn<Text>, area: Area) {
 }
 
 // Accounts are never renamed or removed, so a name is enough to say who did something.
-fn author(tx: Tx) -> Text {
+pub fn author(tx: Tx) -> Text {
   tx.members.get(tx.user_id)?.name else panic("the caller has no account")
 }
 
@@ -147,7 +147,7 @@ fn show(caller: SignedIn<Text>, request: Request, id: Str) -> ReportView {
   })
 }
 
-type Reason = Text where 1 <= it.char_count() <= 500, "must be 1 to 500 characters"
+pub type Reason = Text where 1 <= it.char_count() <= 500, "must be 1 to 500 characters"
 data NewWithdrawal is Json { reason: Reason }
 data Withdrawn is Json { withdrawn: List<Text> }
 

@@ -5,6 +5,7 @@ import ./area { Area }
 import ./figure { Priority }
 import ./names { Code, Name }
 import ./report { Entry, Report }
+import ./ruling { Ruling, Verdict }
 
 // From an hour to a year.
 pub type Hours = Int where 1 <= it <= 8_784
@@ -73,6 +74,12 @@ pub ReportIndexes is store.Indexes<Text, Filed> {
   }
 }
 
+pub data RulingIndexes { history: store.Index<(Area, Text)> }  // By area and flood.
+
+pub RulingIndexes is store.Indexes<Text, Ruling> {
+  fn add_keys(edit self, _id: Text, ruling: Ruling) { @history.add((ruling.area, ruling.flood)) }
+}
+
 pub type State {
   pub floods: store.Table<Text, Flood> = store.Table(),
   pub sources: store.Table<Text, Source> = store.Table(),
@@ -84,6 +91,7 @@ pub type State {
   pub postings: store.Table<Text, Posting, store.InMemory, PostingIndexes> = store.Table(),
 
   pub reports: store.Table<Text, Filed, store.InMemory, ReportIndexes> = store.Table(),
+  pub rulings: store.Table<Text, Ruling, store.InMemory, RulingIndexes> = store.Table(),
 }
 
 pub State is store.Tables
@@ -134,6 +142,18 @@ pub fn State.speaks_for(self, member_id: Str, report: Report) -> Bool {
   @source_for(member_id, report.area) == report.source
 }
 
+// Only the area's newest ruling can stand, so an earlier one never comes back.
+pub fn State.standing_ruling(self, flood: Str, area: Area) -> Verdict? {
+  history = @rulings.all_with_key(it => it.history, (area, flood))
+  id = try history.reversed().limit(1).keys().first()
+  ruling = @rulings.get(id) else panic("an index only has rows that are stored")
+  if ruling.use is :places { return Verdict { id, area, favors: :places } }
+
+  filed = @reports.get(try ruling.report) else panic("reports are never removed")
+  if filed.withdrawal is not none { return none }
+  Verdict { id, area, favors: :source(filed.report.source) }
+}
+
 pub const database = saved_state.Database<State>.new()
 
 // The least role of a member who may see totals and set things up.
@@ -144,7 +164,7 @@ pub State is saved_state.Stored {
 
   fn rules(before: State, after: State, edit tx: Tx) {
     // A new table won't compile until it's listed here.
-    State { floods, sources, areas, postings, reports } = after
+    State { floods, sources, areas, postings, reports, rulings } = after
 
     is_coordinator = tx.role >= coordinator_role
     set_up_by_coordinator = floods.all_changes(before.floods, (_, _, _) => is_coordinator)
@@ -195,6 +215,14 @@ pub State is saved_state.Stored {
       within_quota,
       message: "You have filed too many reports in this flood.",
     )
+
+    ruled_by_coordinator = rulings.all_changes(before.rulings, (_, _, _) => is_coordinator)
+    ruler_rule = tx.keeps_rule("only coordinators rule", ruled_by_coordinator)
+    proved require ruler_rule
+
+    rulings_are_kept = rulings.all_old_rows(before.rulings, _ => false)
+    record_rule = tx.keeps_rule("a ruling is never altered or removed", rulings_are_kept)
+    proved require record_rule
 
     // The claims about totals rely on these. They're proved of every route, and never run.
     if not tx.skips_proof {

@@ -126,6 +126,31 @@ test "a report fits the rows that it refers to" {
   expect not is_allowed("nimal", state => state.reports.put("r3", misfit))
 }
 
+fn ruling_because(reason: Str) -> Ruling {
+  Ruling {
+    flood: "may",
+    area: area_at("lk.a.x"),
+    use: :figure,
+    report: "r2",
+    reason,
+    by: "kamala",
+    at: Moment.epoch(),
+  }
+}
+
+test "only coordinators rule" {
+  user = each("kamala", "nimal")
+  expect is_allowed(user, state => state.rulings.put("r3", ruling_because("checked")))
+    == (user == "kamala")
+}
+
+test "a ruling is never altered or removed" {
+  var before = sample()
+  before.rulings.put("r3", ruling_because("checked"))
+  expect not is_allowed_in(before, "kamala", state => state.rulings.remove("r3"))
+  expect not is_allowed_in(before, "kamala", state => state.rulings.put("r3", ruling_because("no")))
+}
+
 fn file_up_to(edit state: State, last: Int) {
   for number in 3..=last {
     state.reports.put("r{number}", filed_in("lk.a", "r{number}"))

@@ -1,0 +1,93 @@
+// The routes by which coordinators rule on conflicts.
+import error
+import json { Json }
+import server/http { Created, Reply, Request, Response, Staff }
+import server/verbs { Verbs }
+import ./area { Area }
+import ./ledger
+import ./reports { author, Reason }
+import ./ruling { Ruling, Use }
+import ./state { database, State }
+
+pub fn add_routes(edit router: http.Router<Text>) {
+  router.write("POST /floods/:flood/areas/:area/rulings", create)
+}
+
+pub data RulingView {
+  id: Text,
+  area: Area,
+  use: Use,
+  report: Text?,
+  reason: Text,
+  by: Text,
+  at: Moment,
+  is_standing: Bool,
+}
+
+pub RulingView is Json
+
+fn view(state: State, id: Str, ruling: Ruling) -> RulingView {
+  Ruling { flood, area, use, report, reason, by, at } = ruling
+  is_standing = state.standing_ruling(flood, area)?.id == id
+  RulingView { id, area, use, report, reason, by, at, is_standing }
+}
+
+data NewRuling is Json { use: Use, report: Text?, reason: Reason }
+
+fn create(
+  caller: Staff<Text>,
+  request: Request,
+  flood: Str,
+  area: Area,
+  new: NewRuling,
+) -> Response {
+  database.write(request, caller, (state, tx) => {
+    if not (state.floods.has(flood) and state.has_area(area)) { fail error.not_found() }
+    NewRuling { use, report, reason } = new
+    error.check(
+      (use is :figure) == (report is not none),
+      "figure needs a report, and no other use takes one",
+      code: "bad_report",
+    )
+
+    id = tx.new_id()
+    ruling = Ruling { flood, area, use, report, reason, by: author(tx), at: tx.now }
+    record(edit state, id, ruling)
+    Created(view(state, id, ruling)).respond()
+  })
+}
+
+// Stores the ruling, or fails if it can't be made.
+pub fn record(edit state: State, id: Str, ruling: Ruling) {
+  Ruling { flood, area, .. } = ruling
+  if ruling.report is some(report_id) {
+    check_report(state, flood, area, report_id)
+  } else if ruling.use is :places {
+    if not ledger.has_figure_and_one_inside(state, flood, area) {
+      fail error.conflict(
+        "the area needs a figure of its own, and one inside it",
+        code: "nothing_to_rule",
+      )
+    }
+  } else if state.standing_ruling(flood, area) is none {
+    fail error.conflict("no ruling stands on the area", code: "nothing_to_rule")
+  }
+
+  state.rulings.insert(id, ruling)
+}
+
+// Fails unless this is the last report of one source's current figure for the area.
+fn check_report(state: State, flood: Str, area: Area, id: Str) {
+  filed = state.reports.get(id) else fail bad_report()
+  if filed.flood != flood or filed.report.area != area { fail bad_report() }
+  if ledger.current_reports(state, flood, area, filed.report.source).last()?.id != id {
+    fail error.conflict(
+      "that isn't the last report of its source's current figure",
+      code: "not_latest",
+    )
+  }
+}
+
+fn bad_report() -> error.Error {
+  error.bad_request("report must be of this flood, and of exactly this area", code: "bad_report")
+}
