@@ -548,7 +548,7 @@ fn set_up_district(name: Str) -> Customer {
   mistake = count(officer, "lk.{name}.x", 3)
   for use in ["rules", "places"] { _ = rule(admin, use, "lk.{name}") }
   _ = withdraw(officer, mistake)
-  _ = officer.get("/floods/may/areas/lk.{name}/reports")
+  for list in ["reports", "rulings"] { _ = officer.get("/floods/may/areas/lk.{name}/{list}") }
   _ = situation(admin)
 
   Customer {
@@ -899,6 +899,10 @@ test "a ruling is refused unless it names a current figure, or has something to 
       expect reply.status() == 400
     }
 
+    for path in ["may/areas/lk", "may/areas/lk.r", "may/areas/lk.r.e", "june/areas/lk.r"] {
+      expect admin.get("/floods/{path}/rulings").body == `{"rulings":[],"next":null}`
+    }
+
     longest = body.put("reason", "ර".repeat(500)).finish()
     expect admin.post("/floods/may/areas/lk.r/rulings", longest).status() == 201
   })
@@ -915,5 +919,89 @@ test "a ruling can't choose a report that was withdrawn or replaced" with scenar
     expect rule_for(admin, first).status() == 201
     _ = withdraw(admin, first)
     expect refusal(rule_for(admin, first)) == "409 not_latest"
+  })
+}
+
+// Returns a line for each ruling in the reply, such as "lk.r figure standing".
+fn ruling_lines(reply: Reply) -> List<Text> {
+  shown = json.parse(reply.body)
+  shown.at("rulings").items().map(ruling => {
+    status = if ruling.at("is_standing").bool() { "standing" } else { "over" }
+    "{ruling.at("area").text()} {ruling.at("use").text()} {status}"
+  })
+}
+
+fn history(client: TestClient, area: Str = "lk.r") -> List<Text> {
+  ruling_lines(client.get("/floods/may/areas/{area}/rulings"))
+}
+
+test "an area's rulings are listed in pages, for those who may read its reports" with scenarios {
+  with_server(() => {
+    District { admin, dmc, gn } = set_up_ratnapura()
+    _ = admin.put("/floods/june", `{"name":"June"}`)
+    first = rule_for(admin, gn.counts("lk.r", 100, hours: 5))
+    _ = rule_for(admin, gn.counts("lk.r.e", 50, hours: 5))
+    _ = rule(admin, "rules")
+    last = rule(admin, "places")
+    expect history(dmc.client) == ["lk.r places standing", "lk.r rules over", "lk.r figure over"]
+    expect history(admin, "lk.r.e") == ["lk.r.e figure standing"] and history(admin, "lk") == []
+    expect ruling_lines(admin.get("/floods/june/areas/lk.r/rulings")) == []
+
+    page = admin.get("/floods/may/areas/lk.r/rulings?limit=2")
+    expect page.int_at("rulings.size") == 2 and page.json_at("rulings.0") == last.body
+    rest = admin.get("/floods/may/areas/lk.r/rulings?limit=2&from={page.text_at("next")}")
+    expect rest.text_at("rulings.0.id") == first.text_at("id") and rest.json_at("next") == "null"
+
+    _ = set_posting(admin, "nimal", "dmc", "lk.r.e")
+    expect refusal(dmc.client.get("/floods/may/areas/lk.r/rulings")) == "403 not_your_area"
+    expect admin.get("/floods/july/areas/lk.r/rulings").status() == 404
+    expect admin.get("/floods/may/areas/lk.c/rulings").status() == 404
+  })
+}
+
+test "a ruling ends with its report, and an earlier one doesn't come back" with scenarios {
+  with_server(() => {
+    District { admin, dmc, gn } = set_up_ratnapura()
+    _ = rule_for(admin, dmc.counts("lk.r", 100, hours: 5))
+    first = gn.counts("lk.r", 200, hours: 5)
+    _ = rule_for(admin, gn.changes(first, 20, hours: 4))
+    _ = gn.counts("lk.r", 300, hours: 3)
+    expect history(admin) == ["lk.r figure standing", "lk.r figure over"]
+
+    _ = withdraw(gn.client, first)
+    expect history(admin) == ["lk.r figure over", "lk.r figure over"]
+    expect refusal(rule(admin, "rules")) == "409 nothing_to_rule"
+  })
+}
+
+test "of simultaneous rulings to go back to the rules, exactly one is accepted" with scenarios {
+  with_server(() => {
+    District { admin, gn, .. } = set_up_ratnapura()
+    _ = rule_for(admin, gn.counts("lk.r", 100, hours: 5))
+    replies = simulate(only: [], () => tasks.map_index(3, _ => rule(admin, "rules")))
+    expect replies.all(reply => reply.status() == 201 or refusal(reply) == "409 nothing_to_rule")
+    expect replies.count(reply => reply.status() == 201) == 1
+    expect history(admin) == ["lk.r rules over", "lk.r figure over"]
+  })
+}
+
+test "whatever fails, an accepted ruling is kept and a retry doesn't make it twice" with scenarios {
+  set_time_limit(120s)
+  with_server(() => {
+    District { admin, gn, .. } = set_up_ratnapura()
+    areas = ["lk.r.e", "lk.r.k"]
+    chosen = areas.map(area => gn.counts(area, 10, hours: 1))
+    callers = areas.map(area => admin.with_header("idempotency-key", area))
+    replies = simulate(() => tasks.map_index(2, at => rule_for(callers[at], chosen[at])))
+
+    for at, area in areas {
+      if replies[at].end is :status(201) {
+        expect admin.get("/floods/may/areas/{area}/rulings").json_at("rulings.0")
+          == replies[at].body
+      }
+
+      expect rule_for(callers[at], chosen[at]).status() == 201
+      expect history(admin, area) == ["{area} figure standing"]
+    }
   })
 }

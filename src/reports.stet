@@ -58,7 +58,7 @@ fn not_your_area() -> error.Error {
   error.forbidden("that isn't one of your areas", code: "not_your_area")
 }
 
-fn check_may_read(state: State, caller: SignedIn<Text>, area: Area) {
+pub fn check_may_read(state: State, caller: SignedIn<Text>, area: Area) {
   if caller.role < coordinator_role and state.source_for(caller.id, area) is none {
     fail not_your_area()
   }
@@ -115,8 +115,9 @@ fn create(caller: SignedIn<Text>, request: Request, flood: Str, new: NewReport) 
   })
 }
 
-type PageSize = Int where 1 <= it <= 200
-data Wanted is http.Query { from: Text = "", limit: PageSize = 50 }
+pub type PageSize = Int where 1 <= it <= 200
+pub data Wanted { from: Text = "", limit: PageSize = 50 }
+pub Wanted is http.Query
 
 data ReportPage { reports: List<ReportView>, next: Text? }
 ReportPage is Json { writes_null = true }

@@ -1,16 +1,17 @@
 // The routes by which coordinators rule on conflicts.
 import error
 import json { Json }
-import server/http { Created, Reply, Request, Response, Staff }
+import server/http { Created, Reply, Request, Response, SignedIn, Staff }
 import server/verbs { Verbs }
 import ./area { Area }
 import ./ledger
-import ./reports { author, Reason }
+import ./reports { author, check_may_read, Reason, Wanted }
 import ./ruling { Ruling, Use }
 import ./state { database, State }
 
 pub fn add_routes(edit router: http.Router<Text>) {
   router.write("POST /floods/:flood/areas/:area/rulings", create)
+  router.read("GET /floods/:flood/areas/:area/rulings", list)
 }
 
 pub data RulingView {
@@ -90,4 +91,25 @@ fn check_report(state: State, flood: Str, area: Area, id: Str) {
 
 fn bad_report() -> error.Error {
   error.bad_request("report must be of this flood, and of exactly this area", code: "bad_report")
+}
+
+data RulingPage { rulings: List<RulingView>, next: Text? }
+RulingPage is Json { writes_null = true }
+
+// Lists the rulings on exactly this area, from the last that was made.
+fn list(
+  caller: SignedIn<Text>,
+  request: Request,
+  flood: Str,
+  area: Area,
+  wanted: Wanted,
+) -> RulingPage {
+  database.read(request, state => {
+    check_may_read(state, caller, area)
+    if not (state.floods.has(flood) and state.has_area(area)) { fail error.not_found() }
+
+    rows = state.rulings.all_with_key(it => it.history, (area, flood)).reversed()
+    page = rows.page(wanted.from, wanted.limit, (id, ruling) => view(state, id, ruling))
+    RulingPage { rulings: page.items, next: page.next }
+  })
 }
