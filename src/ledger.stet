@@ -393,5 +393,6 @@ pub fn survey(state: State, flood: Str, area: Area, name: Str, freshness: Freshn
     }
   }
 
-  Place(area, name, current_figures(state, flood, area, freshness), inside)
+  figures = current_figures(state, flood, area, freshness)
+  Place(area, name, figures, inside, state.standing_ruling(flood, area))
 }

@@ -1005,3 +1005,99 @@ test "whatever fails, an accepted ruling is kept and a retry doesn't make it twi
     }
   })
 }
+
+// Adds a third agency, which is the least trusted.
+fn add_red(district: District) -> Officer {
+  _ = district.admin.put("/sources/red", `{"name":"Red Cross","priority":3}`)
+  client = add_account(district.admin, "sunil", "officer")
+  _ = set_posting(district.admin, "sunil", "red", "lk.r")
+  Officer { client, start: district.dmc.start }
+}
+
+test "a ruling makes another agency's figure the total, until there's newer word" with scenarios {
+  with_server(() => {
+    district = set_up_ratnapura()
+    (admin, dmc, red) = (district.admin, district.dmc, add_red(district))
+    _ = dmc.counts("lk.r", 100, hours: 5)
+    chosen = red.counts("lk.r", 900, hours: 4)
+    expect headline(admin) == "100 fresh own_figure"
+
+    expect rule_for(admin, chosen).status() == 201
+    expect headline(admin) == "900 fresh own_figure"
+    expect situation(admin).int_at("total.families") == 900
+    expect current_numbers(admin, "lk.r") == [900, 100]
+
+    _ = red.changes(chosen, 20, hours: 3)
+    expect headline(admin) == "920 fresh own_figure"
+
+    newer = dmc.counts("lk.r", 950, hours: 2)
+    expect headline(admin) == "950 fresh own_figure"
+
+    _ = withdraw(dmc.client, newer)
+    expect headline(admin) == "920 fresh own_figure"
+
+    kill()
+    start([])
+    expect headline(admin) == "920 fresh own_figure"
+
+    _ = rule(admin, "rules")
+    expect headline(admin) == "100 fresh own_figure"
+    expect history(admin) == ["lk.r rules over", "lk.r figure over"]
+  })
+}
+
+test "a ruling for the places holds whenever there's a figure inside" with scenarios {
+  with_server(() => {
+    District { admin, dmc, gn } = set_up_ratnapura()
+    _ = dmc.counts("lk.r", 5_000, hours: 2)
+    inside = gn.counts("lk.r.e", 300, hours: 3)
+    _ = rule(admin, "places")
+    expect headline(admin) == "300 fresh places_inside"
+    expect situation(admin, "lk.r").json_at("total.missing") == `["lk.r.k"]`
+
+    _ = withdraw(gn.client, inside)
+    expect headline(admin) == "5000 fresh own_figure" and rejected(admin).is_empty()
+
+    _ = gn.counts("lk.r.k", 40, hours: 1)
+    expect headline(admin) == "40 fresh places_inside"
+    expect situation(admin, "lk.r").json_at("total.missing") == `["lk.r.e"]`
+  })
+}
+
+test "a ruling can choose a stale figure, and doesn't make the area quiet" with scenarios {
+  with_server(() => {
+    district = set_up_ratnapura()
+    (admin, dmc, red) = (district.admin, district.dmc, add_red(district))
+    _ = red.counts("lk.r", 5, hours: 40)
+    chosen = red.counts("lk.r", 900, hours: 30)
+    _ = dmc.counts("lk.r", 100, hours: 1)
+    _ = rule_for(admin, chosen)
+    expect headline(admin) == "900 stale own_figure"
+    expect quiet_lines(admin) == ["lk.r.e unknown never", "lk.r.k unknown never"]
+
+    _ = withdraw(red.client, chosen)
+    expect headline(admin) == "100 fresh own_figure"
+    expect history(admin) == ["lk.r figure over"]
+  })
+}
+
+test "whatever the clock does, a ruling sets aside just what was received before it"
+    with scenarios {
+  with_server(() => {
+    District { admin, dmc, gn } = set_up_ratnapura()
+    (step, restarts) = (each(-5h, 0s, 5h), each(false, true))
+    first = dmc.counts("lk.r", 100, hours: 13)
+    chosen = gn.counts("lk.r", 900, hours: 11)
+    for is_ruling in [true, false] {
+      move_clock(step)
+      if restarts {
+        kill()
+        start([])
+      }
+
+      reply = if is_ruling { rule_for(admin, chosen) } else { dmc.changes(first, 1, hours: 12) }
+      expect reply.status() == 201
+      expect situation(admin).int_at("total.families") == if is_ruling { 900 } else { 101 }
+    }
+  })
+}

@@ -15,11 +15,19 @@ pub data Row {
   is_withdrawn: Bool = false,
 }
 
+pub data Ruled {
+  path: Text,
+  use: Text,
+  report: Int?,
+  rows_before: Int,  // How many reports had been received when it was made.
+}
+
 pub data Model {
   flood: Text,
   fresh_hours: Int,
   priorities: List<Int> = [1, 2, 2],  // By source. Two of them tie.
   rows: List<Row> = [],
+  rulings: List<Ruled> = [],
   now: Int = 0,
 }
 
@@ -72,6 +80,47 @@ pub fn Model.own(self, path: Str) -> List<Int> {
   [0, 1, 2].filter_map(source => @current(path, source))
 }
 
+fn Model.has_figure_inside(self, path: Str) -> Bool {
+  children(path).any(child => not @is_unknown(child))
+}
+
+// Returns the position of the ruling that stands on the area.
+pub fn Model.standing(self, path: Str) -> Int? {
+  newest = try @rulings.find_last_where(ruled => ruled.path == path)
+  Ruled { use, report, .. } = @rulings[newest]
+  if use == "rules" or (report is some(id) and not @stands(id)) { none } else { newest }
+}
+
+// Returns the code that the ruling is refused with, or none if it's accepted.
+pub fn Model.ruling_refusal(self, ruled: Ruled) -> Text? {
+  if ruled.report is some(id) {
+    if @rows[id].path != ruled.path { return "bad_report" }
+    return if @own(ruled.path).has(id) { none } else { "not_latest" }
+  }
+
+  is_possible = if ruled.use == "places" {
+    not @own(ruled.path).is_empty() and @has_figure_inside(ruled.path)
+  } else {
+    @standing(ruled.path) is not none
+  }
+
+  if is_possible { none } else { "nothing_to_rule" }
+}
+
+// Whether the ruling on the area sets this figure aside.
+pub fn Model.sets_aside(self, path: Str, id: Int) -> Bool {
+  ruled = @rulings[@standing(path) else return false]
+  if id >= ruled.rows_before { return false }
+  chosen = ruled.report else return @rows[id].path == path and @has_figure_inside(path)
+  if @rows[id].path == path { return @rows[id].source != @rows[chosen].source }
+  @rows[id].path.starts_with(path)
+}
+
+// Returns the best of the area's own figures that its ruling leaves.
+pub fn Model.best_own(self, path: Str) -> Int? {
+  @own(path).filter(id => not @sets_aside(path, id)).max_by(id => @rank(id))
+}
+
 pub fn Model.is_stale(self, id: Int) -> Bool { @rows[id].hour < @now - @fresh_hours }
 
 // Higher is better.
@@ -103,7 +152,7 @@ fn Model.better_or_later_inside(self, path: Str, rival: Int) -> Int {
 
 pub fn Model.best(self, path: Str) -> Sum {
   inside = @from_inside(path)
-  own = @own(path).max_by(id => @rank(id)) else return inside
+  own = @best_own(path) else return inside
   if inside.is_complete and inside.figures.all(id => @rank(id) > @rank(own)) { return inside }
   if @better_or_later_inside(path, own) > @families([own]) { return inside }
   Sum { figures: [own], is_complete: true }

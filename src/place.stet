@@ -1,6 +1,7 @@
 // An area with all that's known about it, and the choice between its own figure and its places'.
 import ./area { Area }
 import ./figure { best_of, Figure }
+import ./ruling { sets_aside, Verdict }
 import ./total { Total }
 
 pub type Place {
@@ -8,6 +9,7 @@ pub type Place {
   pub readonly name: Text,
   pub readonly figures: List<Frozen<Figure>>,  // Each source's current figure for the whole area.
   pub readonly inside: List<Place>,
+  pub readonly ruling: Verdict?,
   pub readonly from_inside: Total,       // The sum of the best totals of the places inside.
   pub readonly chosen: Frozen<Figure>?,  // Its own figure, if that's used in place of the sum.
 }
@@ -15,10 +17,15 @@ pub type Place {
   claim every figure in @figures { figure.area == @area }
   claim if @chosen is some(figure) { figure.area == @area and @figures.has(figure) }
 
-  // Its own figure is never a stale or a less trusted one while there's a fresh one to use.
+  claim if @ruling is some(verdict) { verdict.area == @area }
+
+  // Its own figure is never one that's set aside, or a stale or a less trusted one while there's a
+  // fresh one to use.
   claim if @chosen is some(figure) {
-    every other in @figures {
-      if not other.is_stale { not figure.is_stale and figure.priority <= other.priority }
+    not is_set_aside(@ruling, @from_inside, figure) and every other in @figures {
+      if not other.is_stale and not is_set_aside(@ruling, @from_inside, other) {
+        not figure.is_stale and figure.priority <= other.priority
+      }
     }
   }
 
@@ -37,6 +44,17 @@ pub type Place {
   claim every home: Area {
     if @inside.any(place => place.accounts_for(home)) { @from_inside.accounts_for(home) }
   }
+
+// Whether an area's ruling sets aside this figure, which is its own or is from inside it.
+pub spec fn is_set_aside(ruling: Verdict?, from_inside: Total, figure: Frozen<Figure>) -> Bool {
+  verdict = ruling else return false
+  if figure.latest_id >= verdict.id { return false }
+  if figure.area != from_inside.area { return verdict.favors is :source(_) }
+  match verdict.favors {
+    :source(source) => figure.source != source
+    :places => not from_inside.figures.is_empty()
+  }
+}
 
 spec fn families_after(time: Moment, figures: [Frozen<Figure>]) -> Int {
   figures.sum(figure => if figure.observed_at > time { figure.families } else { 0 })
@@ -101,19 +119,27 @@ pub fn Place.new(
   name: Str,
   take figures: List<Frozen<Figure>>,
   take inside: List<Place>,
+  ruling: Verdict?,
 ) -> Place {
   require every figure in figures { figure.area == area }
   require every place in inside { place.area.parent() == area }
   require every at in 1..inside.size { inside[at - 1].area < inside[at].area }
+  require if ruling is some(verdict) { verdict.area == area }
+  require if ruling?.favors is some(:source(source)) {
+    any figure in figures { figure.source == source }
+  }
+
   claim result.area == area
     and identical(result.figures, old figures)
     and identical(result.inside, old inside)
+    and result.ruling == ruling
 
   from_inside = total.of_parts(area, inside.map(place => place.best()))
   prove from_inside.figures == inside.flat_map(place => place.used())
-  var chosen = best_of(figures)
+  has_figure_inside = not from_inside.figures.is_empty()
+  var chosen = best_of(figures.filter(figure => not sets_aside(ruling, figure, has_figure_inside)))
   if chosen is some(own) and is_overruled(own, inside, from_inside) { chosen = none }
-  Place { area, name, figures, inside, from_inside, chosen }
+  Place { area, name, figures, inside, ruling, from_inside, chosen }
 }
 
 pub fn Place.best(self) -> Total {

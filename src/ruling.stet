@@ -1,5 +1,6 @@
-// What a coordinator decides about a conflict in one area.
+// What a coordinator decides about a conflict in one area, and which figures that sets aside.
 import ./area { Area }
+import ./figure { Figure }
 
 pub type Use = figure | places | rules
 
@@ -17,3 +18,12 @@ pub data Ruling {
 pub data Verdict { id: Text, area: Area, favors: Favored }
 
 pub type Favored = source(Text) | places
+
+// The figure is one of the ruled area's own, or is from anywhere inside it.
+pub fn sets_aside(ruling: Verdict?, figure: Figure, has_figure_inside: Bool) -> Bool {
+  verdict = ruling else return false
+  figure.latest_id < verdict.id and match verdict.favors {
+    :source(source) => figure.area != verdict.area or figure.source != source
+    :places => figure.area == verdict.area and has_figure_inside
+  }
+}

@@ -35,7 +35,7 @@ pub fn place_of(
   take figures: List<Frozen<Figure>> = [],
   take inside: List<Place> = [],
 ) -> Place {
-  Place(area_at(path), path, figures, inside)
+  Place(area_at(path), path, figures, inside, ruling: none)
 }
 
 // A place with one figure of its own.

@@ -3,8 +3,10 @@
 import random
 import ./figure { Figure }
 import ./ledger { Filing }
-import ./model { Model, Row, Sum, paths }
+import ./model { Model, Row, Ruled, Sum, paths }
 import ./report { Kind, Report }
+import ./ruling { Ruling, Use }
+import ./rulings
 import ./samples { area_at, one_day }
 import ./state { AreaRow, Filed, Flood, Source, Withdrawal }
 import ./total { Status }
@@ -91,6 +93,39 @@ fn withdraw(edit state: State, edit plain: Model, id: Int) {
   expect ledger.withdraw(edit state, id_of(plain, id), withdrawal).sorted()
     == affected.map(other => id_of(plain, other))
   plain.rows[id].is_withdrawn = true
+}
+
+// A ruling's id sorts after those of all that was received before it, and before the next report's.
+fn ruling_id(plain: Model, position: Int, ruled: Ruled) -> Text {
+  "{(ruled.rows_before - 1).zero_pad(3)}~{position.zero_pad(3)}/{plain.flood}"
+}
+
+fn ruling_of(plain: Model, ruled: Ruled) -> Ruling {
+  Ruling {
+    flood: plain.flood,
+    area: area_at(ruled.path),
+    use: Use.from_name(ruled.use) else panic("a strange use"),
+    report: ruled.report.map(id => id_of(plain, id)),
+    reason: "checked",
+    by: "kamala",
+    at: time_of(0),
+  }
+}
+
+// Most rulings are on the area that the report is about, so that many are accepted.
+fn rule(edit state: State, edit plain: Model, id: Int, edit rng: random.Rng) {
+  path = if rng.below(6) == 0 { paths[rng.below(paths.size)] } else { plain.rows[id].path }
+  use = ["figure", "figure", "figure", "places", "places", "rules"][rng.below(6)]
+  report = if use == "figure" { some(id) } else { none }
+  ruled = Ruled { path, use, report, rows_before: plain.rows.size }
+  new_id = ruling_id(plain, plain.rulings.size, ruled)
+  rulings.record(edit state, new_id, ruling_of(plain, ruled)) catch e {
+    expect plain.ruling_refusal(ruled) == e.client_code()
+    return
+  }
+
+  expect plain.ruling_refusal(ruled) is none
+  plain.rulings.push(ruled)
 }
 
 // The numbers are small and the times are close together, so that ties are common.
@@ -234,7 +269,7 @@ fn expect_no_harm(shown: Situation, plain: Model) {
 // An area's own figure never hides a flood that has grown since, and is only ever lowered by
 // figures that all outrank it and leave no place out.
 fn expect_no_undercount(shown: Situation, plain: Model) {
-  own = plain.own("{shown.area}").max_by(id => plain.rank(id)) else return
+  own = plain.best_own("{shown.area}") else return
   inside = shown.places.flat_map(place => place.reports).map(id => position_of(id))
   figures = inside.filter(id => not inside.any(next => plain.rows[next].since == id))
   families = shown.total.families else panic("an area that has reported has a total")
@@ -245,7 +280,18 @@ fn expect_no_undercount(shown: Situation, plain: Model) {
   }
 }
 
-test "every area's situation agrees with the model" (seed: u64) {
+fn expect_all_is_well(state: State, floods: [Model]) {
+  for plain in floods {
+    for path in paths {
+      shown = describe(state, plain.flood, area_at(path), time_of(plain.now))
+      expect_as_in_model(shown, plain, path)
+      expect_no_harm(shown, plain)
+      expect_no_undercount(shown, plain)
+    }
+  }
+}
+
+test "every area's situation agrees with the model" (seed: u64, has_rulings: Bool) {
   set_time_limit(120s)
 
   // One code begins with the other, so that their reports are neighbours in the indexes.
@@ -265,13 +311,11 @@ test "every area's situation agrees with the model" (seed: u64) {
       1 - at,
       (plain, other) => take_step(edit state, edit plain, edit other, edit rng),
     )
-    for plain in floods {
-      for path in paths {
-        shown = describe(state, plain.flood, area_at(path), time_of(plain.now))
-        expect_as_in_model(shown, plain, path)
-        expect_no_harm(shown, plain)
-        expect_no_undercount(shown, plain)
-      }
+    expect_all_is_well(state, floods)
+
+    if has_rulings and not floods[at].rows.is_empty() and rng.below(3) == 0 {
+      rule(edit state, edit floods[at], rng.below(floods[at].rows.size), edit rng)
+      expect_all_is_well(state, floods)
     }
   }
 }
