@@ -1101,3 +1101,71 @@ test "whatever the clock does, a ruling sets aside just what was received before
     }
   })
 }
+
+test "figures that are set aside don't raise a ruled figure, but later ones do" with scenarios {
+  with_server(() => {
+    District { admin, dmc, gn } = set_up_ratnapura()
+    chosen = dmc.counts("lk.r", 1_000, hours: 5)
+    _ = gn.counts("lk.r.e", 900, hours: 4)
+    _ = gn.counts("lk.r.k", 700, hours: 4)
+    expect headline(admin) == "1600 fresh places_inside"
+
+    _ = rule_for(admin, chosen)
+    expect headline(admin) == "1000 fresh own_figure"
+    expect situation(admin, "lk.r.e").int_at("total.families") == 900
+
+    _ = gn.counts("lk.r.e", 1_000, hours: 2)
+    expect headline(admin) == "1000 fresh own_figure"
+
+    _ = gn.counts("lk.r.e", 1_001, hours: 1)
+    expect headline(admin) == "1701 fresh places_inside"
+    expect history(admin) == ["lk.r figure standing"]
+  })
+}
+
+test "a figure that's set aside inside a division doesn't overrule its district's" with scenarios {
+  with_server(() => {
+    district = set_up_ratnapura()
+    (District { admin, dmc, gn }, red) = (district, add_red(district))
+    _ = dmc.counts("lk.r", 1_000, hours: 5)
+    chosen = gn.counts("lk.r.e", 100, hours: 8)
+    _ = gn.counts("lk.r.k", 2_000, hours: 8)
+    _ = red.counts("lk.r.e.v1", 9_000, hours: 1)
+    expect headline(admin) == "11000 fresh places_inside"
+
+    _ = rule_for(admin, chosen)
+    expect headline(admin) == "1000 fresh own_figure"
+  })
+}
+
+test "a ruled figure is only raised to a places' total that's more than it" with scenarios {
+  with_server(() => {
+    district = set_up_ratnapura()
+    (District { admin, dmc, gn }, red) = (district, add_red(district))
+    chosen = gn.counts("lk.r", 100, hours: 10)
+    _ = dmc.counts("lk.r.e", 50, hours: 1)
+    _ = rule_for(admin, chosen)
+    _ = red.counts("lk.r.e.v1", 500, hours: 5)
+    expect headline(admin) == "100 fresh own_figure"
+
+    _ = gn.counts("lk.r.k", 60, hours: 12)
+    expect headline(admin) == "110 fresh places_inside"
+  })
+}
+
+test "a ruled figure is only lowered once no better figure inside is set aside" with scenarios {
+  with_server(() => {
+    District { admin, dmc, gn } = set_up_ratnapura()
+    chosen = gn.counts("lk.r", 1_000, hours: 5)
+    _ = dmc.counts("lk.r.e", 30, hours: 4)
+    _ = dmc.counts("lk.r.k", 40, hours: 4)
+    expect headline(admin) == "70 fresh places_inside"
+
+    _ = rule_for(admin, chosen)
+    _ = dmc.counts("lk.r.e", 31, hours: 3)
+    expect headline(admin) == "1000 fresh own_figure"
+
+    _ = dmc.counts("lk.r.k", 41, hours: 3)
+    expect headline(admin) == "72 fresh places_inside"
+  })
+}

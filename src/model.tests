@@ -141,10 +141,16 @@ pub fn Model.from_inside(self, path: Str) -> Sum {
   }
 }
 
+// Whether the figure is set aside inside a ruled area that's `top`, or lies within it.
+pub fn Model.is_ruled_out(self, top: Str, id: Int) -> Bool {
+  within(top).any(ruled => ruled != @rows[id].path and @sets_aside(ruled, id))
+}
+
 fn Model.better_or_later_inside(self, path: Str, rival: Int) -> Int {
   children(path).sum(child => {
     counts = @best(child).figures is [only]
       and @rows[only].path == child
+      and not @is_ruled_out(@rows[rival].path, only)
       and (@rank(only) > @rank(rival) or @rows[only].hour > @rows[rival].hour)
     if counts { @families(@best(child).figures) } else { @better_or_later_inside(child, rival) }
   })
@@ -153,8 +159,12 @@ fn Model.better_or_later_inside(self, path: Str, rival: Int) -> Int {
 pub fn Model.best(self, path: Str) -> Sum {
   inside = @from_inside(path)
   own = @best_own(path) else return inside
-  if inside.is_complete and inside.figures.all(id => @rank(id) > @rank(own)) { return inside }
-  if @better_or_later_inside(path, own) > @families([own]) { return inside }
+  are_better = inside.figures.all(id => @rank(id) > @rank(own) and not @is_ruled_out(path, id))
+  if inside.is_complete and are_better { return inside }
+  if min(@better_or_later_inside(path, own), @families(inside.figures)) > @families([own]) {
+    return inside
+  }
+
   Sum { figures: [own], is_complete: true }
 }
 

@@ -1,7 +1,7 @@
 // An area with all that's known about it, and the choice between its own figure and its places'.
 import ./area { Area }
 import ./figure { best_of, Figure }
-import ./ruling { sets_aside, Verdict }
+import ./ruling { cutoff_inside, sets_aside, Verdict }
 import ./total { Total }
 
 pub type Place {
@@ -29,9 +29,9 @@ pub type Place {
     }
   }
 
-  // Nor does it hide a flood that has grown since, whoever has counted it.
+  // Nor does it hide a flood that has grown since, by any count that isn't set aside.
   claim if @chosen is some(figure) {
-    families_after(figure.observed_at, @from_inside.figures) <= figure.families
+    families_after(figure.observed_at, heeded(@ruling, @from_inside, @inside)) <= figure.families
   }
 
   // An area that has a figure is never shown as unknown.
@@ -54,6 +54,22 @@ pub spec fn is_set_aside(ruling: Verdict?, from_inside: Total, figure: Frozen<Fi
     :source(source) => figure.source != source
     :places => not from_inside.figures.is_empty()
   }
+}
+
+// The figures in an area's places' best totals, leaving out those that a ruling on the area or
+// inside it sets aside.
+spec fn heeded(ruling: Verdict?, from_inside: Total, inside: [Place]) -> List<Frozen<Figure>> {
+  inside
+    .flat_map(place => place.passed_up())
+    .filter(figure => not is_set_aside(ruling, from_inside, figure))
+}
+
+spec fn Place.passed_up(self) -> List<Frozen<Figure>> {
+  if @chosen is some(figure) { [figure] } else { heeded(@ruling, @from_inside, @inside) }
+}
+
+spec fn passed_up_since(cutoff: Str, places: [Place]) -> List<Frozen<Figure>> {
+  places.flat_map(place => place.passed_up()).filter(figure => figure.latest_id >= cutoff)
 }
 
 spec fn families_after(time: Moment, figures: [Frozen<Figure>]) -> Int {
@@ -138,7 +154,10 @@ pub fn Place.new(
   prove from_inside.figures == inside.flat_map(place => place.used())
   has_figure_inside = not from_inside.figures.is_empty()
   var chosen = best_of(figures.filter(figure => not sets_aside(ruling, figure, has_figure_inside)))
-  if chosen is some(own) and is_overruled(own, inside, from_inside) { chosen = none }
+  if chosen is some(own) and is_overruled(own, inside, from_inside, cutoff_inside(ruling)) {
+    chosen = none
+  }
+
   Place { area, name, figures, inside, ruling, from_inside, chosen }
 }
 
@@ -151,33 +170,47 @@ pub fn Place.best(self) -> Total {
 }
 
 // A sum that leaves places out is only a lower bound, so it can show that a figure is too low but
-// never that it's too high.
-fn is_overruled(own: Figure, inside: [Place], from_inside: Total) -> Bool {
-  if from_inside.figures.is_empty() { return false }
-
-  is_all_better =
-    from_inside.is_complete() and from_inside.figures.all(figure => figure.outranks(own))
-  is_all_better or families_against(own, inside) > own.families
+// never that it's too high. The area's own ruling sets aside what was received before `cutoff`.
+fn is_overruled(own: Figure, inside: [Place], from_inside: Total, cutoff: Str) -> Bool {
+  families = from_inside.families() else return false
+  is_all_better = from_inside.is_complete()
+    and from_inside.figures.all(figure => figure.outranks(own))
+    and not uses_set_aside(inside, cutoff)
+  is_all_better
+    or (families > own.families and families_against(own, inside, cutoff) > own.families)
 }
 
-// Returns how many families in these places are vouched for by figures that outrank `rival`, or
-// were observed after it. It looks beneath a division's figure that's neither, which would
-// otherwise hide its villages'.
-fn families_against(rival: Figure, places: [Place]) -> Int {
-  claim result >= families_after(rival.observed_at, places.flat_map(place => place.used())) >= 0
+// Returns true if these places' best totals have a figure that was received before `cutoff`, or
+// that one of their own rulings sets aside.
+fn uses_set_aside(places: [Place], cutoff: Str) -> Bool {
+  places.any(place => match place.chosen {
+    some(figure) => figure.latest_id < cutoff
+    none => uses_set_aside(place.inside, cutoff_inside(place.ruling, cutoff))
+  })
+}
+
+// Returns how many families in these places are vouched for by figures that aren't set aside, and
+// that outrank `rival` or were observed after it. It looks beneath a division's figure that doesn't
+// count, which would otherwise hide its villages'.
+fn families_against(rival: Figure, places: [Place], cutoff: Str) -> Int {
+  claim result >= families_after(rival.observed_at, passed_up_since(cutoff, places)) >= 0
 
   var families = 0
   for at, place in places {
     invariant families
-      >= families_after(rival.observed_at, places[..at].flat_map(done => done.used()))
+      >= families_after(rival.observed_at, passed_up_since(cutoff, places[..at]))
       >= 0
 
     families += match place.chosen {
-      some(figure) if figure.outranks(rival) or figure.observed_at > rival.observed_at =>
+      some(figure) if figure.latest_id >= cutoff and is_better_or_later(figure, rival) =>
         figure.families
-      else => families_against(rival, place.inside)
+      else => families_against(rival, place.inside, cutoff_inside(place.ruling, cutoff))
     }
   }
 
   families
+}
+
+fn is_better_or_later(figure: Figure, rival: Figure) -> Bool {
+  figure.outranks(rival) or figure.observed_at > rival.observed_at
 }

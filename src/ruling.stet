@@ -27,3 +27,13 @@ pub fn sets_aside(ruling: Verdict?, figure: Figure, has_figure_inside: Bool) -> 
     :places => figure.area == verdict.area and has_figure_inside
   }
 }
+
+// Returns the id before which the figures inside an area are set aside, by its own ruling or by the
+// larger areas' that gave `outer`. No id comes before "".
+pub fn cutoff_inside(ruling: Verdict?, outer: Str = "") -> Text {
+  if ruling is some(verdict) and verdict.favors is :source(_) and verdict.id > outer {
+    verdict.id
+  } else {
+    outer
+  }
+}

@@ -267,16 +267,17 @@ fn expect_no_harm(shown: Situation, plain: Model) {
 }
 
 // An area's own figure never hides a flood that has grown since, and is only ever lowered by
-// figures that all outrank it and leave no place out.
+// figures that all outrank it and leave no place out. Those that are set aside do neither.
 fn expect_no_undercount(shown: Situation, plain: Model) {
   own = plain.best_own("{shown.area}") else return
   inside = shown.places.flat_map(place => place.reports).map(id => position_of(id))
   figures = inside.filter(id => not inside.any(next => plain.rows[next].since == id))
   families = shown.total.families else panic("an area that has reported has a total")
-  expect families
-    >= plain.families(figures.filter(id => plain.rows[id].hour > plain.rows[own].hour))
+  heeded = figures.filter(id => not plain.is_ruled_out("{shown.area}", id))
+  expect families >= plain.families(heeded.filter(id => plain.rows[id].hour > plain.rows[own].hour))
   if families < plain.families([own]) {
     expect shown.total.missing.is_empty() and figures.all(id => plain.rank(id) > plain.rank(own))
+    expect heeded == figures
   }
 }
 
