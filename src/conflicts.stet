@@ -1,8 +1,11 @@
 // Finding the claims that disagree with the ones that were chosen.
-import ./place { Place }
+import ./place { is_set_aside, Place }
+import ./ruling { sets_aside }
 import ./total { Total }
 
-pub data Conflict { name: Text, chosen: Total, rejected: List<Total> }
+pub data Conflict { name: Text, chosen: Total, rejected: List<Rejected> }
+
+pub data Rejected { total: Total, is_set_aside: Bool }
 
 // Whether `other` is one source's figure for the place, or the sum of the places inside it, and
 // disagrees with its best total. A sum that leaves places out only disagrees if it's higher.
@@ -17,18 +20,26 @@ pub spec fn disagrees(place: Place, other: Total) -> Bool {
   (is_own or is_sum) and families != chosen and (families > chosen or other.missing.is_empty())
 }
 
-// Whether this is the place's best total, with just the claims that disagree with it.
+// Whether this is the place's best total, with just the claims that disagree with it. Those are
+// marked whose figures are all set aside by the place's own ruling.
 pub spec fn Conflict.is_about(self, place: Place) -> Bool {
   @chosen.area == place.area
     and @chosen.figures == place.used()
-    and every other: Total { @rejected.has(other) == disagrees(place, other) }
+    and (every other: Total {
+      @rejected.any(it => it.total == other) == disagrees(place, other)
+    })
+    and every other in @rejected {
+      other.is_set_aside == every figure in other.total.figures {
+        is_set_aside(place.ruling, place.from_inside, figure)
+      }
+    }
 }
 
 // Returns the conflicts about this place and all those inside it, including the places that a
 // larger area's figure stands in for.
 pub fn find(place: Place) -> List<Conflict> {
   claim every conflict in result {
-    place.backs(conflict.chosen) and every other in conflict.rejected { place.backs(other) }
+    place.backs(conflict.chosen) and every other in conflict.rejected { place.backs(other.total) }
   }
 
   // No claim that disagrees is hidden, however deep its place lies.
@@ -39,7 +50,7 @@ pub fn find(place: Place) -> List<Conflict> {
   }
 
   var found = List<Conflict>()
-  rejected = rejected_claims(place)
+  rejected = rejected_claims(place).map(other => marked(place, other))
   if not rejected.is_empty() {
     found.push(Conflict { name: place.name, chosen: place.best(), rejected })
   }
@@ -75,6 +86,12 @@ fn rejected_claims(place: Place) -> List<Total> {
     place.figures.filter(figure => figure.families != chosen).map(figure => total.of_figure(figure))
   if contradicts(place.from_inside, chosen) { rejected.push(place.from_inside) }
   rejected
+}
+
+fn marked(place: Place, total: Total) -> Rejected {
+  has_figure_inside = not place.from_inside.figures.is_empty()
+  is_set_aside = total.figures.all(figure => sets_aside(place.ruling, figure, has_figure_inside))
+  Rejected { total, is_set_aside }
 }
 
 // A sum that leaves places out is expected to be lower.

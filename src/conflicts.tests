@@ -3,7 +3,7 @@ import ./samples { figure_of, place_of, reported }
 // Returns a line for each conflict, such as "lk.a: 100 not [70]".
 fn described(place: Place) -> List<Text> {
   find(place).map(conflict => {
-    rejected = conflict.rejected.filter_map(other => other.families())
+    rejected = conflict.rejected.filter_map(other => other.total.families())
     "{conflict.chosen.area}: {conflict.chosen.families() else panic("nothing was chosen")} not {rejected}"
   })
 }

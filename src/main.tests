@@ -1169,3 +1169,22 @@ test "a ruled figure is only lowered once no better figure inside is set aside" 
     expect headline(admin) == "72 fresh places_inside"
   })
 }
+
+test "a rejected claim says whether it's set aside, beside all that a subtotal says"
+    with scenarios {
+  with_server(() => {
+    District { admin, dmc, gn } = set_up_ratnapura()
+    other = dmc.counts("lk.r", 100, hours: 5)
+    _ = rule_for(admin, gn.counts("lk.r", 900, hours: 4))
+    shown = situation(admin, "lk.r")
+    expect shown.json_at("conflicts.0.rejected.0")
+      == `{"area":"lk.r","families":100,"basis":"own_figure","status":"fresh","is_complete":true,`
+        + `"sources":[{"source":"dmc","families":100}],"reports":[`
+        + other.json_at("id")
+        + `],"is_set_aside":true}`
+    expect shown.body.count("is_set_aside") == 1
+
+    _ = rule(admin, "rules")
+    expect situation(admin, "lk.r").json_at("conflicts.0.rejected.0.is_set_aside") == "false"
+  })
+}

@@ -176,6 +176,10 @@ pub fn Model.rejected(self, path: Str) -> List<Sum> {
   claims.filter(other => @families(other.figures) != best)
 }
 
+pub fn Model.is_set_aside(self, path: Str, other: Sum) -> Bool {
+  other.figures.all(id => @sets_aside(path, id))
+}
+
 // Returns each source that's behind these figures, with its families.
 pub fn Model.shares(self, figures: [Int]) -> List<(Int, Int)> {
   [0, 1, 2].filter_map(source => {

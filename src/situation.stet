@@ -1,10 +1,11 @@
 // The route that tells coordinators how things stand in an area.
 import error
+import format { Flat }
 import json { Json }
 import server/http { Request, Staff }
 import server/verbs { Verbs }
 import ./area { Area }
-import ./conflicts { Conflict }
+import ./conflicts { Conflict, Rejected }
 import ./current { has_reported }
 import ./figure { Freshness }
 import ./ledger
@@ -33,7 +34,13 @@ data Situation is Json {
   quiet: List<QuietArea>,
 }
 
-data ConflictView { area: Area, name: Text, chosen: Subtotal, rejected: List<Subtotal> }
+data ConflictView { area: Area, name: Text, chosen: Subtotal, rejected: List<RejectedView> }
+
+data RejectedView { subtotal: Flat<Subtotal>, is_set_aside: Bool }
+
+spec fn RejectedView.shows(self, other: Rejected) -> Bool {
+  @subtotal.value.shows(other.total) and @is_set_aside == other.is_set_aside
+}
 
 spec fn ConflictView.shows(self, conflict: Conflict) -> Bool {
   @area == conflict.chosen.area
@@ -49,7 +56,10 @@ fn conflict_view(conflict: Conflict) -> ConflictView {
     area: conflict.chosen.area,
     name: conflict.name,
     chosen: views.in_brief(conflict.chosen),
-    rejected: conflict.rejected.map(other => views.in_brief(other)),
+    rejected: conflict.rejected.map(other => RejectedView {
+      subtotal: Flat(views.in_brief(other.total)),
+      is_set_aside: other.is_set_aside,
+    }),
   }
 }
 
@@ -73,7 +83,7 @@ fn describe(state: State, flood: Str, area: Area, now: Moment) -> Situation {
   claim if succeeds and state.is_valid() {
     every conflict in result.conflicts {
       is_reproduced(state, flood, conflict.chosen)
-        and every other in conflict.rejected { is_reproduced(state, flood, other) }
+        and every other in conflict.rejected { is_reproduced(state, flood, other.subtotal.value) }
     }
   }
 

@@ -216,7 +216,11 @@ fn expected_total(plain: Model, path: Str) -> TotalView {
 }
 
 fn expected_conflict(plain: Model, path: Str) -> ConflictView? {
-  rejected = plain.rejected(path).map(other => expected_subtotal(plain, path, other))
+  rejected = plain.rejected(path).map(other => RejectedView {
+    subtotal: Flat(expected_subtotal(plain, path, other)),
+    is_set_aside: plain.is_set_aside(path, other),
+  })
+
   if rejected.is_empty() { return none }
   chosen = expected_subtotal(plain, path, plain.best(path))
   ConflictView { area: area_at(path), name: name_of(path), chosen, rejected }
@@ -258,7 +262,10 @@ fn expect_no_harm(shown: Situation, plain: Model) {
     }
   }
 
-  claims = shown.conflicts.flat_map(conflict => conflict.rejected + [conflict.chosen])
+  claims = shown.conflicts.flat_map(conflict => {
+    conflict.rejected.map(other => other.subtotal.value) + [conflict.chosen]
+  })
+
   for subtotal in shown.places + claims {
     rows = subtotal.reports.map(id => plain.rows[position_of(id)])
     expect subtotal.families
