@@ -3,7 +3,7 @@ import ./place { is_set_aside, Place }
 import ./ruling { sets_aside }
 import ./total { Total }
 
-pub data Conflict { name: Text, chosen: Total, rejected: List<Rejected> }
+pub data Conflict { name: Text, chosen: Total, rejected: List<Rejected>, gap: Int }
 
 pub data Rejected { total: Total, is_set_aside: Bool }
 
@@ -36,7 +36,7 @@ pub spec fn Conflict.is_about(self, place: Place) -> Bool {
 }
 
 // Returns the conflicts about this place and all those inside it, including the places that a
-// larger area's figure stands in for.
+// larger area's figure stands in for. The largest gap comes first.
 pub fn find(place: Place) -> List<Conflict> {
   claim every conflict in result {
     place.backs(conflict.chosen) and every other in conflict.rejected { place.backs(other.total) }
@@ -49,10 +49,28 @@ pub fn find(place: Place) -> List<Conflict> {
     }
   }
 
+  claim every at in 1..result.size { result[at - 1].gap >= result[at].gap }
+
+  by_area(place).sorted_by(conflict => -conflict.gap)
+}
+
+// Returns them with each area before its places.
+fn by_area(place: Place) -> List<Conflict> {
+  claim every conflict in result {
+    place.backs(conflict.chosen) and every other in conflict.rejected { place.backs(other.total) }
+  }
+
+  claim every inner: Place {
+    if place.contains(inner) and (any other: Total { disagrees(inner, other) }) {
+      any conflict in result { conflict.is_about(inner) }
+    }
+  }
+
   var found = List<Conflict>()
   rejected = rejected_claims(place).map(other => marked(place, other))
   if not rejected.is_empty() {
-    found.push(Conflict { name: place.name, chosen: place.best(), rejected })
+    chosen = place.best()
+    found.push(Conflict { name: place.name, chosen, rejected, gap: gap(chosen, rejected) })
   }
 
   for at, next in place.inside {
@@ -63,7 +81,7 @@ pub fn find(place: Place) -> List<Conflict> {
       }
     }
 
-    found.append(find(next))
+    found.append(by_area(next))
   }
 
   found
@@ -93,6 +111,14 @@ fn marked(place: Place, total: Total) -> Rejected {
   is_set_aside = total.figures.all(figure => sets_aside(place.ruling, figure, has_figure_inside))
   Rejected { total, is_set_aside }
 }
+
+fn gap(chosen: Total, rejected: [Rejected]) -> Int {
+  families = number(chosen)
+  open = rejected.filter(other => not other.is_set_aside)
+  open.map(other => (number(other.total) - families).abs()).max() else 0
+}
+
+fn number(total: Total) -> Int { total.families() else panic("a conflict is between numbers") }
 
 // A sum that leaves places out is expected to be lower.
 fn contradicts(from_inside: Total, families: Int) -> Bool {

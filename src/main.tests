@@ -1006,6 +1006,19 @@ test "whatever fails, an accepted ruling is kept and a retry doesn't make it twi
   })
 }
 
+// Returns a line for each conflict in lk.r, such as "lk.r rejects 100 (set aside), gap 0".
+fn conflict_lines(coordinator: TestClient) -> List<Text> {
+  shown = json.parse(situation(coordinator, "lk.r").body)
+  shown.at("conflicts").items().map(conflict => {
+    claims = conflict.at("rejected").items().map(other => {
+      mark = if other.at("is_set_aside").bool() { " (set aside)" } else { "" }
+      "{other.at("families").int()}{mark}"
+    })
+
+    "{conflict.at("area").text()} rejects {claims.join(" and ")}, gap {conflict.at("gap").int()}"
+  })
+}
+
 // Adds a third agency, which is the least trusted.
 fn add_red(district: District) -> Officer {
   _ = district.admin.put("/sources/red", `{"name":"Red Cross","priority":3}`)
@@ -1021,27 +1034,34 @@ test "a ruling makes another agency's figure the total, until there's newer word
     _ = dmc.counts("lk.r", 100, hours: 5)
     chosen = red.counts("lk.r", 900, hours: 4)
     expect headline(admin) == "100 fresh own_figure"
+    expect conflict_lines(admin) == ["lk.r rejects 900, gap 800"]
 
     expect rule_for(admin, chosen).status() == 201
     expect headline(admin) == "900 fresh own_figure"
     expect situation(admin).int_at("total.families") == 900
     expect current_numbers(admin, "lk.r") == [900, 100]
+    expect conflict_lines(admin) == ["lk.r rejects 100 (set aside), gap 0"]
 
     _ = red.changes(chosen, 20, hours: 3)
     expect headline(admin) == "920 fresh own_figure"
+    expect conflict_lines(admin) == ["lk.r rejects 100 (set aside), gap 0"]
 
     newer = dmc.counts("lk.r", 950, hours: 2)
     expect headline(admin) == "950 fresh own_figure"
+    expect conflict_lines(admin) == ["lk.r rejects 920, gap 30"]
 
     _ = withdraw(dmc.client, newer)
     expect headline(admin) == "920 fresh own_figure"
+    expect conflict_lines(admin) == ["lk.r rejects 100 (set aside), gap 0"]
 
     kill()
     start([])
     expect headline(admin) == "920 fresh own_figure"
+    expect conflict_lines(admin) == ["lk.r rejects 100 (set aside), gap 0"]
 
     _ = rule(admin, "rules")
     expect headline(admin) == "100 fresh own_figure"
+    expect conflict_lines(admin) == ["lk.r rejects 920, gap 820"]
     expect history(admin) == ["lk.r rules over", "lk.r figure over"]
   })
 }
@@ -1054,6 +1074,7 @@ test "a ruling for the places holds whenever there's a figure inside" with scena
     _ = rule(admin, "places")
     expect headline(admin) == "300 fresh places_inside"
     expect situation(admin, "lk.r").json_at("total.missing") == `["lk.r.k"]`
+    expect conflict_lines(admin) == ["lk.r rejects 5000 (set aside), gap 0"]
 
     _ = withdraw(gn.client, inside)
     expect headline(admin) == "5000 fresh own_figure" and rejected(admin).is_empty()
@@ -1077,6 +1098,7 @@ test "a ruling can choose a stale figure, and doesn't make the area quiet" with 
 
     _ = withdraw(red.client, chosen)
     expect headline(admin) == "100 fresh own_figure"
+    expect conflict_lines(admin) == ["lk.r rejects 5, gap 95"]
     expect history(admin) == ["lk.r figure over"]
   })
 }
@@ -1112,13 +1134,16 @@ test "figures that are set aside don't raise a ruled figure, but later ones do" 
 
     _ = rule_for(admin, chosen)
     expect headline(admin) == "1000 fresh own_figure"
+    expect conflict_lines(admin) == ["lk.r rejects 1600 (set aside), gap 0"]
     expect situation(admin, "lk.r.e").int_at("total.families") == 900
 
     _ = gn.counts("lk.r.e", 1_000, hours: 2)
     expect headline(admin) == "1000 fresh own_figure"
+    expect conflict_lines(admin) == ["lk.r rejects 1700, gap 700"]
 
     _ = gn.counts("lk.r.e", 1_001, hours: 1)
     expect headline(admin) == "1701 fresh places_inside"
+    expect conflict_lines(admin) == ["lk.r rejects 1000, gap 701"]
     expect history(admin) == ["lk.r figure standing"]
   })
 }
@@ -1135,6 +1160,8 @@ test "a figure that's set aside inside a division doesn't overrule its district'
 
     _ = rule_for(admin, chosen)
     expect headline(admin) == "1000 fresh own_figure"
+    expect conflict_lines(admin)
+      == ["lk.r rejects 2100, gap 1100", "lk.r.e rejects 9000 (set aside), gap 0"]
   })
 }
 
@@ -1186,5 +1213,28 @@ test "a rejected claim says whether it's set aside, beside all that a subtotal s
 
     _ = rule(admin, "rules")
     expect situation(admin, "lk.r").json_at("conflicts.0.rejected.0.is_set_aside") == "false"
+  })
+}
+
+test "conflicts come largest gap first, so one that's been checked goes last" with scenarios {
+  with_server(() => {
+    District { admin, dmc, gn } = set_up_ratnapura()
+    _ = dmc.counts("lk.r.e", 100, hours: 2)
+    _ = gn.counts("lk.r.e", 110, hours: 2)
+    chosen = dmc.counts("lk.r.k", 200, hours: 2)
+    _ = gn.counts("lk.r.k", 700, hours: 2)
+    expect conflict_lines(admin) == ["lk.r.k rejects 700, gap 500", "lk.r.e rejects 110, gap 10"]
+
+    caller = admin.with_header("idempotency-key", "checked")
+    made = rule_for(caller, chosen)
+    expect headline(admin) == "300 fresh places_inside"
+    expect conflict_lines(admin)
+      == ["lk.r.e rejects 110, gap 10", "lk.r.k rejects 700 (set aside), gap 0"]
+    expect rule_for(caller, chosen).body == made.body
+
+    _ = set_posting(admin, "nimal", "dmc", "lk.r.k")
+    _ = set_posting(admin, "ravi", "gn", "lk.r.e")
+    expect history(dmc.client, "lk.r.k") == ["lk.r.k figure standing"]
+    expect gn.client.get("/floods/may/areas/lk.r.k/rulings").status() == 403
   })
 }

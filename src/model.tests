@@ -180,6 +180,21 @@ pub fn Model.is_set_aside(self, path: Str, other: Sum) -> Bool {
   other.figures.all(id => @sets_aside(path, id))
 }
 
+pub fn Model.gap(self, path: Str) -> Int {
+  var (gap, best) = (0, @families(@best(path).figures))
+  for other in @rejected(path) {
+    families = @families(other.figures)
+    if not @is_set_aside(path, other) { gap = max(gap, max(families - best, best - families)) }
+  }
+
+  gap
+}
+
+// Returns the area and all the places inside it, in the order that their conflicts are listed.
+pub fn Model.by_gap(self, path: Str) -> List<Text> {
+  within(path).map(inner => (-@gap(inner), inner)).sorted().map(((_, inner)) => inner)
+}
+
 // Returns each source that's behind these figures, with its families.
 pub fn Model.shares(self, figures: [Int]) -> List<(Int, Int)> {
   [0, 1, 2].filter_map(source => {

@@ -34,7 +34,13 @@ data Situation is Json {
   quiet: List<QuietArea>,
 }
 
-data ConflictView { area: Area, name: Text, chosen: Subtotal, rejected: List<RejectedView> }
+data ConflictView {
+  area: Area,
+  name: Text,
+  chosen: Subtotal,
+  rejected: List<RejectedView>,
+  gap: Int,
+}
 
 data RejectedView { subtotal: Flat<Subtotal>, is_set_aside: Bool }
 
@@ -45,6 +51,7 @@ spec fn RejectedView.shows(self, other: Rejected) -> Bool {
 spec fn ConflictView.shows(self, conflict: Conflict) -> Bool {
   @area == conflict.chosen.area
     and @chosen.shows(conflict.chosen)
+    and @gap == conflict.gap
     and @rejected.size == conflict.rejected.size
     and every at, other in @rejected { other.shows(conflict.rejected[at]) }
 }
@@ -60,6 +67,7 @@ fn conflict_view(conflict: Conflict) -> ConflictView {
       subtotal: Flat(views.in_brief(other.total)),
       is_set_aside: other.is_set_aside,
     }),
+    gap: conflict.gap,
   }
 }
 

@@ -223,7 +223,7 @@ fn expected_conflict(plain: Model, path: Str) -> ConflictView? {
 
   if rejected.is_empty() { return none }
   chosen = expected_subtotal(plain, path, plain.best(path))
-  ConflictView { area: area_at(path), name: name_of(path), chosen, rejected }
+  ConflictView { area: area_at(path), name: name_of(path), chosen, rejected, gap: plain.gap(path) }
 }
 
 // Returns how `path` is listed among the quiet areas in the situation for `top`.
@@ -248,7 +248,7 @@ fn expect_as_in_model(shown: Situation, plain: Model, path: Str) {
   expect shown.total.missing.is_empty() == plain.best(path).is_complete
   expect shown.places
     == model.children(path).map(child => expected_subtotal(plain, child, plain.best(child)))
-  expect shown.conflicts == model.within(path).filter_map(inner => expected_conflict(plain, inner))
+  expect shown.conflicts == plain.by_gap(path).filter_map(inner => expected_conflict(plain, inner))
   expect shown.quiet == model.within(path).filter_map(inner => expected_quiet(plain, path, inner))
 }
 
