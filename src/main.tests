@@ -1062,6 +1062,7 @@ test "a ruling makes another agency's figure the total, until there's newer word
     _ = rule(admin, "rules")
     expect headline(admin) == "100 fresh own_figure"
     expect conflict_lines(admin) == ["lk.r rejects 920, gap 820"]
+    expect situation(admin, "lk.r").json_at("rulings") == "[]"
     expect history(admin) == ["lk.r rules over", "lk.r figure over"]
   })
 }
@@ -1236,5 +1237,22 @@ test "conflicts come largest gap first, so one that's been checked goes last" wi
     _ = set_posting(admin, "ravi", "gn", "lk.r.e")
     expect history(dmc.client, "lk.r.k") == ["lk.r.k figure standing"]
     expect gn.client.get("/floods/may/areas/lk.r.k/rulings").status() == 403
+  })
+}
+
+test "a situation shows the rulings that stand on its area, or anywhere inside it" with scenarios {
+  with_server(() => {
+    District { admin, gn, .. } = set_up_ratnapura()
+    for area in ["lk.r.k", "lk.r.e.v2", "lk.r.e"] {
+      _ = rule_for(admin, gn.counts(area, 10, hours: 1))
+    }
+
+    _ = rule(admin, "rules", "lk.r.e")
+    _ = gn.counts("lk.r", 5, hours: 1)
+    made = rule(admin, "places")
+    expect ruling_lines(situation(admin))
+      == ["lk.r places standing", "lk.r.e.v2 figure standing", "lk.r.k figure standing"]
+    expect situation(admin).json_at("rulings.0") == made.body
+    expect ruling_lines(situation(admin, "lk.r.e")) == ["lk.r.e.v2 figure standing"]
   })
 }

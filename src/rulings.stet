@@ -1,10 +1,11 @@
-// The routes by which coordinators rule on conflicts.
+// The routes by which coordinators rule on conflicts, and rulings as they're shown.
 import error
 import json { Json }
 import server/http { Created, Reply, Request, Response, SignedIn, Staff }
 import server/verbs { Verbs }
 import ./area { Area }
 import ./ledger
+import ./place { Place }
 import ./reports { author, check_may_read, Reason, Wanted }
 import ./ruling { Ruling, Use }
 import ./state { database, State }
@@ -31,6 +32,18 @@ fn view(state: State, id: Str, ruling: Ruling) -> RulingView {
   Ruling { flood, area, use, report, reason, by, at } = ruling
   is_standing = state.standing_ruling(flood, area)?.id == id
   RulingView { id, area, use, report, reason, by, at, is_standing }
+}
+
+// Returns the rulings that stand on the place or anywhere inside it, each area before its places.
+pub fn standing_in(state: State, place: Place) -> List<RulingView> {
+  var found = List<RulingView>()
+  if place.ruling is some(verdict) {
+    ruling = state.rulings.get(verdict.id) else panic("rulings are never removed")
+    found.push(view(state, verdict.id, ruling))
+  }
+
+  for inner in place.inside { found.append(standing_in(state, inner)) }
+  found
 }
 
 data NewRuling is Json { use: Use, report: Text?, reason: Reason }

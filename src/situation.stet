@@ -11,6 +11,7 @@ import ./figure { Freshness }
 import ./ledger
 import ./promises { is_as_stored, is_listed_if_silent, is_reproduced }
 import ./quiet { QuietArea }
+import ./rulings { RulingView }
 import ./state { database, State }
 import ./views { Subtotal, TotalView }
 
@@ -32,6 +33,7 @@ data Situation is Json {
   places: List<Subtotal>,
   conflicts: List<ConflictView>,
   quiet: List<QuietArea>,
+  rulings: List<RulingView>,
 }
 
 data ConflictView {
@@ -159,5 +161,6 @@ fn describe(state: State, flood: Str, area: Area, now: Moment) -> Situation {
     places: place.inside.map(inner => views.in_brief(inner.best())),
     conflicts: conflicts.find(place).map(conflict => conflict_view(conflict)),
     quiet: quiet_areas,
+    rulings: rulings.standing_in(state, place),
   }
 }

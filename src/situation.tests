@@ -6,7 +6,6 @@ import ./ledger { Filing }
 import ./model { Model, Row, Ruled, Sum, paths }
 import ./report { Kind, Report }
 import ./ruling { Ruling, Use }
-import ./rulings
 import ./samples { area_at, one_day }
 import ./state { AreaRow, Filed, Flood, Source, Withdrawal }
 import ./total { Status }
@@ -241,6 +240,13 @@ fn expected_quiet(plain: Model, top: Str, path: Str) -> QuietArea? {
   }
 }
 
+fn expected_ruling(plain: Model, path: Str) -> RulingView? {
+  position = try plain.standing(path)
+  Ruling { area, use, report, reason, by, at, .. } = ruling_of(plain, plain.rulings[position])
+  id = ruling_id(plain, position, plain.rulings[position])
+  RulingView { id, area, use, report, reason, by, at, is_standing: true }
+}
+
 fn expect_as_in_model(shown: Situation, plain: Model, path: Str) {
   expect (shown.flood, shown.area, shown.name, shown.as_of)
     == (plain.flood, area_at(path), name_of(path), time_of(plain.now))
@@ -250,6 +256,7 @@ fn expect_as_in_model(shown: Situation, plain: Model, path: Str) {
     == model.children(path).map(child => expected_subtotal(plain, child, plain.best(child)))
   expect shown.conflicts == plain.by_gap(path).filter_map(inner => expected_conflict(plain, inner))
   expect shown.quiet == model.within(path).filter_map(inner => expected_quiet(plain, path, inner))
+  expect shown.rulings == model.within(path).filter_map(inner => expected_ruling(plain, inner))
 }
 
 // These hold however the figures are chosen.
