@@ -67,11 +67,7 @@ fn by_area(place: Place) -> List<Conflict> {
   }
 
   var found = List<Conflict>()
-  rejected = rejected_claims(place).map(other => marked(place, other))
-  if not rejected.is_empty() {
-    chosen = place.best()
-    found.push(Conflict { name: place.name, chosen, rejected, gap: gap(chosen, rejected) })
-  }
+  if about(place) is some(conflict) { found.push(conflict) }
 
   for at, next in place.inside {
     invariant every inner: Place {
@@ -85,6 +81,22 @@ fn by_area(place: Place) -> List<Conflict> {
   }
 
   found
+}
+
+// Returns none if no claim disagrees with the place's best total.
+fn about(place: Place) -> Conflict? {
+  claim if result is some(conflict) {
+    conflict.is_about(place)
+      and place.backs(conflict.chosen)
+      and every other in conflict.rejected { place.backs(other.total) }
+  } else {
+    every other: Total { not disagrees(place, other) }
+  }
+
+  rejected = rejected_claims(place).map(other => marked(place, other))
+  if rejected.is_empty() { return none }
+  chosen = place.best()
+  Conflict { name: place.name, chosen, rejected, gap: gap(chosen, rejected) }
 }
 
 fn rejected_claims(place: Place) -> List<Total> {

@@ -31,7 +31,8 @@ pub type Place {
 
   // Nor does it hide a flood that has grown since, by any count that isn't set aside.
   claim if @chosen is some(figure) {
-    families_after(figure.observed_at, heeded(@ruling, @from_inside, @inside)) <= figure.families
+    rivals = heeded(@ruling, @from_inside, @inside.flat_map(place => place.passed_up()))
+    families_after(figure.observed_at, rivals) <= figure.families
   }
 
   // An area that has a figure is never shown as unknown.
@@ -56,20 +57,19 @@ pub spec fn is_set_aside(ruling: Verdict?, from_inside: Total, figure: Frozen<Fi
   }
 }
 
-// The figures in an area's places' best totals, leaving out those that a ruling on the area or
-// inside it sets aside.
-spec fn heeded(ruling: Verdict?, from_inside: Total, inside: [Place]) -> List<Frozen<Figure>> {
-  inside
-    .flat_map(place => place.passed_up())
-    .filter(figure => not is_set_aside(ruling, from_inside, figure))
+// The figures that an area's ruling doesn't set aside.
+spec fn heeded(
+  ruling: Verdict?,
+  from_inside: Total,
+  figures: [Frozen<Figure>],
+) -> List<Frozen<Figure>> {
+  figures.filter(figure => not is_set_aside(ruling, from_inside, figure))
 }
 
+// The figures in its best total, but for those that a ruling on it or inside it sets aside.
 spec fn Place.passed_up(self) -> List<Frozen<Figure>> {
-  if @chosen is some(figure) { [figure] } else { heeded(@ruling, @from_inside, @inside) }
-}
-
-spec fn passed_up_since(cutoff: Str, places: [Place]) -> List<Frozen<Figure>> {
-  places.flat_map(place => place.passed_up()).filter(figure => figure.latest_id >= cutoff)
+  if @chosen is some(figure) { return [figure] }
+  heeded(@ruling, @from_inside, @inside.flat_map(place => place.passed_up()))
 }
 
 spec fn families_after(time: Moment, figures: [Frozen<Figure>]) -> Int {
@@ -154,6 +154,10 @@ pub fn Place.new(
   prove from_inside.figures == inside.flat_map(place => place.used())
   has_figure_inside = not from_inside.figures.is_empty()
   var chosen = best_of(figures.filter(figure => not sets_aside(ruling, figure, has_figure_inside)))
+  proof if chosen is some(own) {
+    later_are_counted(own.observed_at, ruling, from_inside, inside)
+  }
+
   if chosen is some(own) and is_overruled(own, inside, from_inside, cutoff_inside(ruling)) {
     chosen = none
   }
@@ -201,6 +205,7 @@ fn families_against(rival: Figure, places: [Place], cutoff: Str) -> Int {
       >= families_after(rival.observed_at, passed_up_since(cutoff, places[..at]))
       >= 0
 
+    proof one_cutoff_is_enough(place.ruling, place.from_inside, place.inside, cutoff)
     families += match place.chosen {
       some(figure) if figure.latest_id >= cutoff and is_better_or_later(figure, rival) =>
         figure.families
@@ -213,4 +218,101 @@ fn families_against(rival: Figure, places: [Place], cutoff: Str) -> Int {
 
 fn is_better_or_later(figure: Figure, rival: Figure) -> Bool {
   figure.outranks(rival) or figure.observed_at > rival.observed_at
+}
+
+// The rest of this file shows that the code's one cutoff does the work of all the rulings over a
+// place. Nothing here runs.
+
+spec fn families_in(figures: [Frozen<Figure>]) -> Int { figures.sum(figure => figure.families) }
+
+spec fn received_since(cutoff: Str, figures: [Frozen<Figure>]) -> List<Frozen<Figure>> {
+  figures.filter(figure => figure.latest_id >= cutoff)
+}
+
+spec fn passed_up_since(cutoff: Str, places: [Place]) -> List<Frozen<Figure>> {
+  received_since(cutoff, places.flat_map(place => place.passed_up()))
+}
+
+// The later figures that are left are within both of the sums that raising takes.
+proof fn later_are_counted(time: Moment, ruling: Verdict?, from_inside: Total, inside: [Place]) {
+  require every place in inside { place.area.parent() == from_inside.area }
+
+  spec rivals = heeded(ruling, from_inside, inside.flat_map(place => place.passed_up()))
+  claim families_after(time, rivals)
+    == families_after(time, passed_up_since(cutoff_inside(ruling), inside))
+  claim families_after(time, rivals) <= families_in(inside.flat_map(place => place.used()))
+
+  one_cutoff_is_enough(ruling, from_inside, inside, "")
+  prove every place in inside { families_in(place.passed_up()) <= families_in(place.used()) } by {
+    place.passes_up_no_more()
+  }
+
+  pass_up_no_more(inside)
+  heeds_no_more(ruling, from_inside, inside.flat_map(place => place.passed_up()))
+  later_are_no_more(time, rivals)
+}
+
+proof fn later_are_no_more(time: Moment, figures: [Frozen<Figure>]) {
+  claim families_after(time, figures) <= families_in(figures)
+  claim received_since("", figures) == figures
+}
+
+proof fn one_cutoff_is_enough(ruling: Verdict?, from_inside: Total, inside: [Place], outer: Str) {
+  require every place in inside { place.area.parent() == from_inside.area }
+
+  spec passed = inside.flat_map(place => place.passed_up())
+  claim received_since(outer, heeded(ruling, from_inside, passed))
+    == received_since(cutoff_inside(ruling, outer), passed)
+
+  prove every place in inside {
+    every figure in place.passed_up() { place.area.covers(figure.area) }
+  } by {
+    place.passes_up_no_more()
+  }
+
+  cutoff_is_heeded(ruling, from_inside, passed, outer)
+}
+
+proof fn cutoff_is_heeded(
+  ruling: Verdict?,
+  from_inside: Total,
+  figures: [Frozen<Figure>],
+  outer: Str,
+) {
+  require every figure in figures { figure.area != from_inside.area }
+  claim received_since(outer, heeded(ruling, from_inside, figures))
+    == received_since(cutoff_inside(ruling, outer), figures)
+
+  if figures.size > 0 {
+    cutoff_is_heeded(ruling, from_inside, figures[..figures.size - 1], outer)
+  }
+}
+
+proof fn Place.passes_up_no_more(self) {
+  claim every figure in @passed_up() { @area.covers(figure.area) }
+  claim families_in(@passed_up()) <= families_in(@used())
+
+  prove every place in @inside {
+    (every figure in place.passed_up() { place.area.covers(figure.area) })
+      and families_in(place.passed_up()) <= families_in(place.used())
+  } by {
+    place.passes_up_no_more()
+  }
+
+  prove every figure in @inside.flat_map(place => place.passed_up()) { @area.covers(figure.area) }
+
+  pass_up_no_more(@inside)
+  heeds_no_more(@ruling, @from_inside, @inside.flat_map(place => place.passed_up()))
+}
+
+proof fn pass_up_no_more(places: [Place]) {
+  require every place in places { families_in(place.passed_up()) <= families_in(place.used()) }
+  claim families_in(places.flat_map(place => place.passed_up()))
+    <= families_in(places.flat_map(place => place.used()))
+
+  if places.size > 0 { pass_up_no_more(places[..places.size - 1]) }
+}
+
+proof fn heeds_no_more(ruling: Verdict?, from_inside: Total, figures: [Frozen<Figure>]) {
+  claim families_in(heeded(ruling, from_inside, figures)) <= families_in(figures)
 }
