@@ -25,6 +25,7 @@ pub spec fn disagrees(place: Place, other: Total) -> Bool {
 pub spec fn Conflict.is_about(self, place: Place) -> Bool {
   @chosen.area == place.area
     and @chosen.figures == place.used()
+    and @has_true_gap()
     and (every other: Total {
       @rejected.any(it => it.total == other) == disagrees(place, other)
     })
@@ -33,6 +34,19 @@ pub spec fn Conflict.is_about(self, place: Place) -> Bool {
         is_set_aside(place.ruling, place.from_inside, figure)
       }
     }
+}
+
+// Whether `gap` is the furthest that a claim that isn't set aside is from the chosen one, or
+// else 0.
+spec fn Conflict.has_true_gap(self) -> Bool {
+  (every other in @rejected { other.is_set_aside or distance(@chosen, other.total) <= @gap })
+    and (@gap == 0 or any other in @rejected {
+      not other.is_set_aside and distance(@chosen, other.total) == @gap
+    })
+}
+
+spec fn distance(one: Total, other: Total) -> Int {
+  (one.figures.sum(figure => figure.families) - other.figures.sum(figure => figure.families)).abs()
 }
 
 // Returns the conflicts about this place and all those inside it, including the places that a
@@ -47,6 +61,10 @@ pub fn find(place: Place) -> List<Conflict> {
     if place.contains(inner) and (any other: Total { disagrees(inner, other) }) {
       any conflict in result { conflict.is_about(inner) }
     }
+  }
+
+  claim every conflict in result {
+    any inner: Place { place.contains(inner) and conflict.is_about(inner) }
   }
 
   claim every at in 1..result.size { result[at - 1].gap >= result[at].gap }
@@ -64,6 +82,10 @@ fn by_area(place: Place) -> List<Conflict> {
     if place.contains(inner) and (any other: Total { disagrees(inner, other) }) {
       any conflict in result { conflict.is_about(inner) }
     }
+  }
+
+  claim every conflict in result {
+    any inner: Place { place.contains(inner) and conflict.is_about(inner) }
   }
 
   var found = List<Conflict>()

@@ -48,6 +48,9 @@ pub type Place {
 
 // Whether an area's ruling sets aside this figure, which is its own or is from inside it.
 pub spec fn is_set_aside(ruling: Verdict?, from_inside: Total, figure: Frozen<Figure>) -> Bool {
+  // No ruling silences what was received after it.
+  claim if result { ruling is some(verdict) and figure.latest_id < verdict.id }
+
   verdict = ruling else return false
   if figure.latest_id >= verdict.id { return false }
   if figure.area != from_inside.area { return verdict.favors is :source(_) }
@@ -70,6 +73,13 @@ spec fn heeded(
 spec fn Place.passed_up(self) -> List<Frozen<Figure>> {
   if @chosen is some(figure) { return [figure] }
   heeded(@ruling, @from_inside, @inside.flat_map(place => place.passed_up()))
+}
+
+// Whether every figure anywhere in these places had its last report before this id.
+spec fn are_all_before(id: Str, places: [Place]) -> Bool {
+  every place in places {
+    (every figure in place.figures { figure.latest_id < id }) and are_all_before(id, place.inside)
+  }
 }
 
 spec fn families_after(time: Moment, figures: [Frozen<Figure>]) -> Int {
@@ -150,6 +160,14 @@ pub fn Place.new(
     and identical(result.inside, old inside)
     and result.ruling == ruling
 
+  // A ruling for one source makes its figure the total, until there's newer word from elsewhere.
+  claim if ruling is some(verdict) and verdict.favors is :source(source) {
+    if (every figure in result.figures { figure.source == source or figure.latest_id < verdict.id })
+        and are_all_before(verdict.id, result.inside) {
+      result.chosen?.source == source
+    }
+  }
+
   from_inside = total.of_parts(area, inside.map(place => place.best()))
   prove from_inside.figures == inside.flat_map(place => place.used())
   has_figure_inside = not from_inside.figures.is_empty()
@@ -187,10 +205,30 @@ fn is_overruled(own: Figure, inside: [Place], from_inside: Total, cutoff: Str) -
 // Returns true if these places' best totals have a figure that was received before `cutoff`, or
 // that one of their own rulings sets aside.
 fn uses_set_aside(places: [Place], cutoff: Str) -> Bool {
-  places.any(place => match place.chosen {
-    some(figure) => figure.latest_id < cutoff
-    none => uses_set_aside(place.inside, cutoff_inside(place.ruling, cutoff))
-  })
+  claim every id: Text {
+    if id <= cutoff
+        and are_all_before(id, places)
+        and places.any(place => not place.used().is_empty()) {
+      result
+    }
+  }
+
+  for at, place in places {
+    invariant every id: Text {
+      if id <= cutoff and are_all_before(id, places) {
+        places[..at].all(done => done.used().is_empty())
+      }
+    }
+
+    is_found = match place.chosen {
+      some(figure) => figure.latest_id < cutoff
+      none => uses_set_aside(place.inside, cutoff_inside(place.ruling, cutoff))
+    }
+
+    if is_found { return true }
+  }
+
+  false
 }
 
 // Returns how many families in these places are vouched for by figures that aren't set aside, and
@@ -198,12 +236,18 @@ fn uses_set_aside(places: [Place], cutoff: Str) -> Bool {
 // count, which would otherwise hide its villages'.
 fn families_against(rival: Figure, places: [Place], cutoff: Str) -> Int {
   claim result >= families_after(rival.observed_at, passed_up_since(cutoff, places)) >= 0
+  claim every id: Text {
+    if id <= cutoff and are_all_before(id, places) { result == 0 }
+  }
 
   var families = 0
   for at, place in places {
     invariant families
       >= families_after(rival.observed_at, passed_up_since(cutoff, places[..at]))
       >= 0
+    invariant every id: Text {
+      if id <= cutoff and are_all_before(id, places) { families == 0 }
+    }
 
     proof one_cutoff_is_enough(place.ruling, place.from_inside, place.inside, cutoff)
     families += match place.chosen {
