@@ -4,6 +4,7 @@ import json { Json }
 import server/http { Created, Reply, Request, Response, SignedIn, Staff }
 import server/verbs { Verbs }
 import ./area { Area }
+import ./current { is_change_on, is_current_report, is_no_newer }
 import ./ledger
 import ./place { Place }
 import ./reports { author, check_may_read, Reason, Wanted }
@@ -73,6 +74,24 @@ fn create(
 
 // Stores the ruling, or fails if it can't be made.
 pub fn record(edit state: State, id: Str, ruling: Ruling) {
+  claim if fails { identical(state, old state) }
+  claim identical(state, State { ..old state, rulings: state.rulings })
+  claim if succeeds {
+    state.rulings.row(id) == ruling and state.rulings.differs_only_at(old state.rulings, id)
+  }
+
+  // Only a figure that's current can be chosen, and only by its last report.
+  claim if succeeds and (old state).has_linked_reports() and ruling.report is some(report) {
+    is_current_report(old state, ruling.flood, report)
+      and (old state).standing(report) is some(filed)
+      and filed.report.area == ruling.area
+      and every other: Text {
+        if is_change_on(old state, filed.count_id, other) {
+          filed.report.since is not none and is_no_newer(old state, other, report)
+        }
+      }
+  }
+
   Ruling { flood, area, .. } = ruling
   if ruling.report is some(report_id) {
     check_report(state, flood, area, report_id)

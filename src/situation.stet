@@ -152,6 +152,7 @@ fn describe(state: State, flood: Str, area: Area, now: Moment) -> Situation {
     promises.are_kept(state, flood, freshness, place, quiet_areas)
   }
 
+  prove every inner in place.inside { place.backs(inner.best()) }
   Situation {
     flood,
     area,

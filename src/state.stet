@@ -144,6 +144,8 @@ pub fn State.speaks_for(self, member_id: Str, report: Report) -> Bool {
 
 // Only the area's newest ruling can stand, so an earlier one never comes back.
 pub fn State.standing_ruling(self, flood: Str, area: Area) -> Verdict? {
+  claim @is_ruled_by(flood, area, result)
+
   history = @rulings.all_with_key(it => it.history, (area, flood))
   id = try history.reversed().limit(1).keys().first()
   ruling = @rulings.get(id) else panic("an index only has rows that are stored")
@@ -296,6 +298,32 @@ pub spec fn State.is_linked(self, id: Str, filed: Filed) -> Bool {
   @standing(since) is some(earlier)
     and (earlier.flood, earlier.count_id) == (filed.flood, filed.count_id)
     and (earlier.report.area, earlier.report.source) == (filed.report.area, filed.report.source)
+}
+
+spec fn State.is_ruling_on(self, flood: Str, area: Area, id: Str) -> Bool {
+  @rulings.row(id) is some(ruling) and ruling.flood == flood and ruling.area == area
+}
+
+// Whether it's the area's newest ruling in the flood, and is neither for the usual rules nor for a
+// report that has been withdrawn.
+pub spec fn State.ruling_stands(self, flood: Str, area: Area, id: Str) -> Bool {
+  ruling = @rulings.row(id) else return false
+  @is_ruling_on(flood, area, id)
+    and (every other: Text {
+      if @is_ruling_on(flood, area, other) { other <= id }
+    })
+    and ruling.use is not :rules
+    and if ruling.report is some(report) { @standing(report) is not none } else { true }
+}
+
+// Whether this says what the ruling that stands on the area does, or is none if none stands.
+pub spec fn State.is_ruled_by(self, flood: Str, area: Area, ruling: Verdict?) -> Bool {
+  verdict = ruling else return every id: Text { not @ruling_stands(flood, area, id) }
+  report = @rulings.row(verdict.id)?.report
+  verdict.area == area and @ruling_stands(flood, area, verdict.id) and match verdict.favors {
+    :source(source) => report is some(id) and @reports.row(id)?.report.source == source
+    :places => report is none
+  }
 }
 
 // The only edit that a stored report may get is one withdrawal.

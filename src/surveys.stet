@@ -6,11 +6,12 @@ import ./figure { Figure, Freshness }
 import ./place { Place }
 import ./state { State }
 
-// Its figures are current, it has one if the area has reported, and it has a survey of each loaded
-// place inside it, and of no other.
+// Its figures are current, it has one if the area has reported, its ruling is the one that stands,
+// and it has a survey of each loaded place inside it, and of no other.
 pub spec fn is_survey(state: State, flood: Str, freshness: Freshness, place: Place) -> Bool {
   (every figure in place.figures { is_current(state, flood, freshness, figure) })
     and (not place.figures.is_empty() or not has_reported(state, flood, place.area))
+    and state.is_ruled_by(flood, place.area, place.ruling)
     and (every inner in place.inside {
       state.is_loaded(inner.area) and is_survey(state, flood, freshness, inner)
     })
