@@ -1,5 +1,5 @@
 // A check of the built server, for what a simulation can't show: real sockets and files, and a
-// flood with two agencies' reports from every village in the country.
+// flood with two agencies' reports from every village in the country, and then a ruling on each.
 import exec
 import json { Json }
 import settings
@@ -13,6 +13,7 @@ data NamedArea { area: Text, name: Text }
 data AreaList is Json { areas: List<NamedArea> }
 data NewReport is Json { area: Text, kind: Text, since: Text?, families: Int }
 data Filed is Json { id: Text }
+data NewRuling is Json { use: Text, report: Text, reason: Text }
 
 const districts = 25
 const divisions = 331
@@ -94,9 +95,15 @@ fn report(officer: web.Client, area: Str, families: Int, since: Text? = none) ->
   officer.post_json<Filed>("/floods/may/reports", json.encode(new)).id
 }
 
-fn check_nation(admin: web.Client) {
+fn rule_for(admin: web.Client, area: Str, report: Str) {
+  new = NewRuling { use: "figure", report, reason: "x".repeat(500) }
+  send(admin, "POST", "/floods/may/areas/{area}/rulings", json.encode(new))
+}
+
+fn check_nation(admin: web.Client, per_village: Int, village_gap: Int, rulings: Int) {
   started = Clock.monotonic()
-  nation = json.parse(admin.get("/floods/may/areas/lk").body)
+  nation =
+    json.parse(admin.request("/floods/may/areas/lk", web.Request { max_body: 64 << 20 }).body)
   Log.line("the nation's situation took {Clock.monotonic() - started}")
 
   var listed = 0
@@ -105,8 +112,13 @@ fn check_nation(admin: web.Client) {
   }
 
   families = nation.at("total").at("families").int()
-  if families != 12 * villages or listed != families { panic("the total is wrong") }
-  if nation.at("conflicts").items().count() != villages + districts {
+  if families != per_village * villages or listed != families { panic("the total is wrong") }
+  if nation.at("rulings").items().count() != rulings { panic("the rulings are wrong") }
+
+  // The districts' gaps are the largest, and the villages' all tie.
+  conflicts = nation.at("conflicts").items().map(it => (it.at("gap").int(), it.at("area").text()))
+  in_order = List.filled_by(villages, at => village(at)).sorted().map(area => (village_gap, area))
+  if conflicts.size != villages + districts or conflicts[districts..] != in_order {
     panic("the conflicts are wrong")
   }
 }
@@ -119,16 +131,28 @@ fn main() {
   (dmc, ngo) = (add_agency(admin, "dmc", 1), add_agency(admin, "ngo", 2))
   for number in 0..districts { _ = report(ngo, district(number), 50_000) }
 
-  _ = tasks.map_index(64, first => {
+  rivals = tasks.map_index(64, first => {
+    var filed = List<(Text, Text)>()
     for number in first..villages by 64 {
       _ = report(dmc, village(number), 2, since: report(dmc, village(number), 10))
-      _ = report(ngo, village(number), 30)
+      filed.push((village(number), report(ngo, village(number), 30)))
     }
+
+    filed
   })
 
   // The reports are really on the disk.
   _ = exec.stop(server, :kill, 0s)
   server = start()
-  check_nation(admin)
+  check_nation(admin, per_village: 12, village_gap: 18, rulings: 0)
+
+  _ = tasks.map_index(64, at => {
+    for (area, id) in rivals[at] { rule_for(admin, area, id) }
+  })
+
+  // So are the rulings.
+  _ = exec.stop(server, :kill, 0s)
+  server = start()
+  check_nation(admin, per_village: 30, village_gap: 0, rulings: villages)
   if exec.stop(server, :term, 10s) is not :exited(0) { panic("the server didn't stop cleanly") }
 }
