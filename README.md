@@ -4,7 +4,8 @@ An HTTP service that combines overlapping flood reports from villages, divisions
 national figures, without adding the same displaced families twice.
 
 Field officers post full counts and changes for their own areas. Coordinators get a best total, the
-reports that add up to it, the claims that conflict with it and the areas that have gone quiet.
+reports that add up to it, the claims that conflict with it and the areas that have gone quiet. Once
+they've checked a conflict, they can rule on it.
 
 ## Run it
 
@@ -55,6 +56,8 @@ Bodies are JSON. Send the token from `/login` as a bearer token. A failure is
 | `GET /floods/:flood/areas/:area/reports` | those, and coordinators | The area's reports, last received first. Page with `?limit=` and `?from=`, which is the reply's `next` |
 | `GET /reports/:id` | the same | One report. `is_current` says whether it's part of its source's figure |
 | `POST /reports/:id/withdrawal` | that agency's officers there, and coordinators | `reason` |
+| `POST /floods/:flood/areas/:area/rulings` | coordinators | `use` (`figure`, `places` or `rules`), `report` (for `figure`), and a `reason` of 1 to 500 characters |
+| `GET /floods/:flood/areas/:area/rulings` | the area's officers, and coordinators | The area's `rulings`, last made first, in pages like its reports. Each says whether it `is_standing` |
 | `PUT /floods/:code` | coordinators | `name`, and `stale_after_hours` (24 if left out) |
 | `PUT /sources/:code` | coordinators | `name`, and `priority`, from 1 (the most trusted) to 1,000 |
 | `POST /areas` | coordinators | Adds or renames `areas`, each with `area` and `name` |
@@ -66,18 +69,64 @@ Bodies are JSON. Send the token from `/login` as a bearer token. A failure is
 | `GET /me`, `PUT /me/password`, `POST /logout` | anyone logged in | A new `password` needs the `old_password` |
 | `POST /login`, `GET /healthz` | anyone | A login takes `name` and `password` |
 
-The situation has four parts:
+The situation has five parts:
 - `total`: its `families` (null if unknown), `status` (`fresh`, `stale` or `unknown`) and
   `stale_families`, each of its `sources`' share, and the `figures` that were added, each with its
   `reports`. Those reports' `families` add up to the total. The areas in `missing` aren't in it at
   all, so even a fresh total is only a lower bound until that's empty.
 - `places`: the best total of each place directly inside, with its reports' ids. If the total's
   `basis` is `own_figure`, these are for comparison, and weren't added.
-- `conflicts`: for each area with claims that disagree, the `chosen` one and those `rejected`.
+- `conflicts`: for each area with claims that disagree, the `chosen` one and those `rejected`. A
+  rejected claim `is_set_aside` if that area's ruling sets aside all of its figures. The `gap` is the
+  furthest that any other is from the chosen one, or else 0, and the largest `gap` comes first.
 - `quiet`: the `stale` and `unknown` areas, when each was `last_heard`, and the larger area that
   it's `covered_by`, if any.
+- `rulings`: those that stand on the area or anywhere inside it, each area before its places.
 
 NOTES.md says how figures are chosen.
+
+## For coordinators
+**Withdrawing a count can bring back a delayed, older one.** The agency's figure goes back to the
+newest of its counts that are left, even one that arrived late and never took effect. Say that it
+counted 100 on Monday morning, and on Tuesday reported +400 and then counted 480. A count of 110 from
+Monday noon arrives after that, and changes nothing. Withdraw the 480, and the figure is 110, not
+500. So read the situation again after a withdrawal.
+
+Withdraw a report that was filed by mistake. To make the total say what you found when you checked a
+conflict, rule on it. Going on from the example above, another agency counts 900:
+
+```sh
+api $admin PUT /sources/red '{"name": "Red Cross", "priority": 3}'
+api $admin POST /accounts '{"name": "sunil", "password": "a long password", "role": "officer"}'
+api $admin PUT /accounts/sunil/posting '{"source": "red", "areas": ["lk.ratnapura"]}'
+count='{"area": "lk.ratnapura", "kind": "full", "families": 900}'
+id=$(api $(log_in sunil) POST /floods/may/reports "$count" | field id)
+
+rule() { api $admin POST /floods/may/areas/lk.ratnapura/rulings "$1"; }
+rule '{"use": "figure", "report": "'$id'", "reason": "Checked against the camp registers"}'
+api $admin GET /floods/may/areas/lk
+```
+
+The total is now 900. The 460 is still in `conflicts`, set aside, with a `gap` of 0.
+
+| `use` | What it does |
+|-|-|
+| `figure` | Chooses one agency's figure for the area. `report` is that figure's last report, which is the last of its `reports` in the conflict. It sets aside the other agencies' figures there, and every figure inside |
+| `places` | Sets aside the area's own figures, whenever there's a figure inside. The total is then its places', even if some are `missing` |
+| `rules` | Goes back to the usual rules |
+
+A ruling only sets aside figures whose last report was received before it. **Any later report counts
+as usual,** so a change of +1 to the 460 makes the total 461, and you'd have to rule again. A ruling
+stands until the area's next one, or until its `report` is withdrawn, and it keeps a figure chosen
+even once that's stale. An earlier ruling never comes back.
+
+A refused ruling stores nothing:
+
+| Refusal | Why | What to do |
+|-|-|-|
+| 400 `bad_report` | `report` is missing from `figure`, comes with another `use`, or isn't of this flood and exactly this area | Correct it, or rule on that report's own area |
+| 409 `not_latest` | The agency's figure has changed since that report, or it was replaced or withdrawn | Read the situation again, and check the new figure |
+| 409 `nothing_to_rule` | `places` needs both an own figure and one inside, and `rules` needs a standing ruling | Nothing. There's no such choice to make |
 
 ## For officers
 A change says how many more or fewer families there are than at your agency's last report for the
@@ -129,12 +178,19 @@ A refused report stores nothing. This is what to do next:
 
 **Proved of the figures that were found.** One is found for every area that has reported, but that
 every other source's is found too is only tested.
-- Among an area's own figures, a fresh one is never passed over for a stale one, or for one from a
-  less trusted source, by the priorities that are stored now.
+- Each area is judged under its newest ruling in that flood, unless that's `rules` or its report is
+  withdrawn, and under no earlier one. A ruling never sets aside a figure whose last report was
+  received after it.
+- An area never chooses an own figure that its ruling sets aside. After a ruling for `figure`, that
+  source's figure is the area's total for as long as every other figure there or inside it was last
+  reported before the ruling.
+- Among an area's own figures that aren't set aside, a fresh one is never passed over for a stale
+  one, or for one from a less trusted source, by the priorities that are stored now.
 - An area's own figure never stands while the figures in its places' best totals that were observed
-  later add up to more.
-- Each figure that differs from its area's best total is in `conflicts`. So is the sum of the area's
-  places, if that's higher, or is lower with none of them missing.
+  later add up to more, leaving out those that a ruling on it or inside it sets aside.
+- Each figure that differs from its area's best total is in `conflicts`, set aside or not. So is the
+  sum of the area's places, if that's higher, or is lower with none of them missing.
+- Each conflict's `is_set_aside` and `gap` are as described above, and the largest `gap` is first.
 - No area with a fresh figure of its own is in `quiet`, and none that has a figure, or has one
   inside it, is listed there as unknown.
 - An area with no figure of its own isn't in `quiet` if there's a fresh one anywhere inside it. A
@@ -145,10 +201,11 @@ every other source's is found too is only tested.
 - None alters or removes a stored report, other than to withdraw it, or files one outside the
   officer's areas or under another agency. Only coordinators change floods, sources, areas or
   postings.
+- Only coordinators rule, and no ruling is altered or removed.
 - Every area stays inside a loaded one, no report's flood, area or source is removed, and a change
   that isn't withdrawn builds on a report that isn't either.
 
-**Proved of filing and withdrawing:**
+**Proved of filing, withdrawing and ruling:**
 - A change is accepted only if it names the last of its source's current reports. It goes on the end
   of those, and they all still count, so it moves the figure by exactly its number. That a good
   change is accepted is only tested.
@@ -156,30 +213,37 @@ every other source's is found too is only tested.
   and area that was observed no earlier.
 - Filing refuses a full count just when it's overtaken, and stores nothing when it refuses a report.
 - Withdrawing a report takes nothing with it but the changes that build on it.
+- Making a ruling changes no report and no other ruling, and a refused one stores nothing. One for
+  `figure` is accepted only if it names the last report of a current figure for that flood and area.
+  That a good ruling is accepted is only tested.
 
 **Where the proofs stop.** They end at the value that `describe` in src/situation.stet returns, and
-begin at the report that's given to `ledger.file`. Reading requests and the clock, and writing JSON,
-are only tested. They take the store's word for its tables, its indexes and the order of its ids.
-Those about situations and filing rely on the stored data being as the routes leave it
-(`State.is_valid`), which isn't checked when the data is opened. None rules out a panic, or running
-out of time or memory.
+begin at what's given to `ledger.file` or `rulings.record`. Reading requests and the clock, and
+writing JSON, are only tested. They take the store's word for its tables, its indexes and the order
+of its ids, which is how they know what was received first. Those about situations, filing and ruling
+rely on the stored data being as the routes leave it (`State.is_valid`), which isn't checked when the
+data is opened. None rules out a panic, or running out of time or memory.
 
 **Checked on every call:** the proofs rely on a figure's reports following one another and adding up
-to at least zero, and on an area's places each being given once. A request fails if one is false.
-Every write is also checked against the rules in src/state.stet, among them that officers withdraw
-only their own agency's reports, and the limit on how many they file.
+to at least zero, on an area's places each being given once, and on the source that a standing ruling
+chose having a figure there. A request fails if one is false. Every write is also checked against the
+rules in src/state.stet, among them that officers withdraw only their own agency's reports, and the
+limit on how many they file.
 
 **Only tested:** finding every source that has reported on an area; the rest of the choice between
-an area's own figure and its places', such as that only better figures can lower it; the rest of the
-ranking; refusing a change that would go below zero; the refusals' order and messages; and the names
-and `covered_by`. Every field of every area's situation is compared with a plain model, on generated
-histories of two floods in which priorities and `stale_after_hours` change. Those also hold reports
-that would now be refused, as older data may. Tests also cover who may read what, the limits on a
-report, simultaneous reports, a clock that's set back, crashes and disk faults, and a flood in all
-14,022 villages.
+an area's own figure and its places', such as that only better figures can lower it, and that
+set-aside ones add nothing to newer ones against it; the rest of the ranking; the order of conflicts
+whose gaps tie; the lists of `rulings`, and `is_standing`; refusing a change that would go below zero,
+or a ruling with nothing to rule on; the refusals' order and messages; and the names and
+`covered_by`. Every field of every area's situation is compared with a plain model, on generated
+histories of two floods in which rulings are made, and priorities and `stale_after_hours` change.
+Those also hold reports that would now be refused, as older data may. Tests also cover who may read
+what, the limits on a report, simultaneous reports and rulings, a clock that's set back, crashes and
+disk faults, and a flood with reports and a ruling in all 14,022 villages.
 
 With 393,000 reports, from four agencies in every village, the nation's situation was 27 MB and took
 0.7 s on four cores, with a peak of 340 MB of memory. A district's took 30 ms. An earlier run, with as
 many reports but a 45 MB reply, took 1.4 s and 400 MB. The reply grows with the changes since each
 full count: with about 3 million of those, it was 420 MB and took 7 s. A request is stopped after 10 s
-of CPU time, so in a long flood, have officers send a full count every day or two.
+of CPU time, so in a long flood, have officers send a full count every day or two. With 345,000
+reports, it took about 1 s and 385 MB both without rulings and with one on every area.

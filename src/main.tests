@@ -1256,3 +1256,16 @@ test "a situation shows the rulings that stand on its area, or anywhere inside i
     expect ruling_lines(situation(admin, "lk.r.e")) == ["lk.r.e.v2 figure standing"]
   })
 }
+
+test "withdrawing a count can bring back a delayed, older one" with scenarios {
+  with_server(() => {
+    District { admin, dmc, .. } = set_up_ratnapura()
+    _ = dmc.changes(dmc.counts("lk.r", 100, hours: 30), 400, hours: 2)
+    newest = dmc.counts("lk.r", 480, hours: 1)
+    _ = dmc.counts("lk.r", 110, hours: 27)
+    expect headline(admin) == "480 fresh own_figure"
+
+    _ = withdraw(admin, newest)
+    expect headline(admin) == "110 stale own_figure"
+  })
+}
