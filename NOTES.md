@@ -3,9 +3,11 @@
 ## Open questions
 Each says what the program does until the owner decides otherwise.
 
-- **Should a ruling set aside a report that the coordinator never saw?** It does, since it goes by
-  when each was received. So another agency's count that arrives between reading the situation and
-  ruling is set aside too. If it disagrees it's still a conflict, but it adds nothing to the `gap`.
+- **What should a total for several areas do if one is listed twice, or is inside another?** The
+  ticket adds up every listed area's best total, but rule 1 forbids that for `lk.r,lk.r.e`. So it
+  answers 200, and adds only the areas that aren't inside another listed one, each once. `places`
+  still has every listed area, once, and so can add up to more than `total`. The other choice is to
+  refuse such a list with 400.
 
 ## Rules that must always hold
 1. No family is counted twice. A district's or a division's figure is never added to a figure for a
@@ -26,6 +28,9 @@ Each says what the program does until the owner decides otherwise.
     disagrees.
 12. Only coordinators rule. A ruling is never lost or altered, and alters no report. A refused one
     stores nothing.
+13. Asking for the total of one area gives the `total` of its situation, apart from `basis`.
+14. The order in which areas are listed never changes the answer.
+15. A total for several areas, with its `places`, is worked out from the data at one moment.
 
 ## Other rules
 - An area's own figure gives way to its places' whole best total in two cases. One is when figures
@@ -78,6 +83,14 @@ Each says what the program does until the owner decides otherwise.
   coordinator. There's no password reset, so someone who forgets theirs gets a new account.
 - One full count takes at most 1,000 changes, and an officer files at most 100,000 reports in a flood.
 
+### Totals for several areas
+- A listed area that's inside another listed one changes nothing in `total`, not even `missing`.
+- A larger area that isn't listed plays no part, even if all of its places are listed. Its figure
+  isn't used, and it never stands in for them in `missing`.
+- Codes are ordered part by part, as in a situation, so `lk.a.x` comes before `lk.a-b`.
+- The limit of 50 counts entries, including repeats. An entry that isn't a well-formed code, such as
+  `LK.R` or one with a space, is an unknown area. Refusals come in the order 403, 400, 404.
+
 ### Rulings
 - Only an area's newest ruling in a flood can stand. It stands unless it's `rules`, or its `report`
   is withdrawn. An earlier one never comes back.
@@ -85,6 +98,7 @@ Each says what the program does until the owner decides otherwise.
   chosen source's. `places` sets aside the area's own figures, whenever there's a figure inside.
 - Either sets aside only figures whose last report was received before it, whatever the clock or
   `observed_at` says. So any later change makes its whole figure count again, until it's withdrawn.
+  It makes no difference whether the coordinator saw the report.
 - An area never chooses an own figure that its ruling sets aside, even if the rest are stale.
 - A figure that's set aside inside a ruled area can't overrule that area's own figure, or a larger
   area's. The sum that raises one leaves it out and looks beneath it, and a places' best total that
