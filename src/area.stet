@@ -41,6 +41,8 @@ pub fn Area.covers(self, other: Area) -> Bool {
     and (@village == "" or @village == other.village)
 }
 
+pub fn Area.is_inside(self, other: Area) -> Bool { other != self and other.covers(self) }
+
 pub spec fn Area.overlaps(self, other: Area) -> Bool { @covers(other) or other.covers(self) }
 
 // The place directly inside this area that leads down to `inner`.

@@ -41,7 +41,7 @@ pub type Place {
   // The sum is that of its places' best totals, with no figure added or dropped, and no gap lost.
   claim every place in @inside { place.area.parent() == @area }
   claim @from_inside.figures == @inside.flat_map(place => place.used())
-  claim if @inside.is_empty() { @from_inside.missing == [@area] }
+  claim if @from_inside.figures.is_empty() { @from_inside.missing == [@area] }
   claim every home: Area {
     if @inside.any(place => place.accounts_for(home)) { @from_inside.accounts_for(home) }
   }

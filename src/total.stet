@@ -1,10 +1,11 @@
-// A total for an area, made of figures that don't overlap. Only this module can add figures up.
+// A total for one area or several, made of figures that don't overlap. Only this module can add
+// figures up.
 import ./area { Area }
 import ./figure { Figure }
 import ./report { Entry }
 
 pub type Total {
-  pub readonly area: Area,
+  pub readonly area: Area,  // For a total of several areas, this is the nation that they're in.
   pub readonly figures: List<Frozen<Figure>>,
   // The largest areas that none of the figures says anything about.
   pub readonly missing: List<Area>,
@@ -18,7 +19,7 @@ pub type Total {
   claim every gap in @missing { @area.covers(gap) }
 
   // A total with no figures never passes for a complete one.
-  claim if @figures.is_empty() { @missing == [@area] }
+  claim if @figures.is_empty() { not @missing.is_empty() }
 
 // How many of the figures and the gaps are about the place `home`.
 spec fn mentions(figures: [Frozen<Figure>], missing: [Area], home: Area) -> Int {
@@ -43,6 +44,7 @@ pub fn of_parts(area: Area, parts: [Total]) -> Total {
 
   // No place's figure is dropped, and no gap is forgotten.
   claim result.figures == parts.flat_map(part => part.figures)
+  claim if result.figures.is_empty() { result.missing == [area] }
   claim if not result.figures.is_empty() { result.missing == parts.flat_map(part => part.missing) }
   claim every home: Area {
     if parts.any(part => part.accounts_for(home)) { result.accounts_for(home) }
@@ -83,6 +85,23 @@ spec fn branch(area: Area, inner: Area) -> Text {
   } else {
     inner.village
   }
+}
+
+// Adds up the totals of areas at any level, which have to be in order. One that's inside another is
+// left out, since its families are among that one's.
+pub fn of_areas(parts: [Total]) -> Total {
+  require not parts.is_empty()
+  require every at in 1..parts.size { parts[at - 1].area < parts[at].area }
+
+  var figures = List<Frozen<Figure>>(), missing = List<Area>()
+  for part in parts {
+    if not parts.any(other => part.area.is_inside(other.area)) {
+      figures.extend(part.figures)
+      missing.extend(part.missing)
+    }
+  }
+
+  Total { area: Area {}, figures, missing }
 }
 
 // Returns none if nothing is known, which isn't the same as a count of zero.
