@@ -9,6 +9,7 @@ import server/http
 import server/members
 import server/saved_state
 import ./accounts
+import ./combined
 import ./floods
 import ./gazetteer
 import ./reports
@@ -28,6 +29,7 @@ fn add_routes(edit router: http.Router<Text>) {
   reports.add_routes(edit router)
   rulings.add_routes(edit router)
   situation.add_routes(edit router)
+  combined.add_routes(edit router)
   router.health("/healthz", () => true)
 }
 

@@ -550,6 +550,7 @@ fn set_up_district(name: Str) -> Customer {
   _ = withdraw(officer, mistake)
   for list in ["reports", "rulings"] { _ = officer.get("/floods/may/areas/lk.{name}/{list}") }
   _ = situation(admin)
+  _ = total_for(admin, "lk.{name}")
 
   Customer {
     people: [officer],
@@ -561,6 +562,7 @@ fn set_up_district(name: Str) -> Customer {
       "POST /areas",
       "DELETE /areas/:area",
       "GET /floods/:flood/areas/:area",
+      "GET /floods/:flood/total",
       "POST /floods/:flood/areas/:area/rulings",
     ],
     leavers: [
@@ -1267,5 +1269,162 @@ test "withdrawing a count can bring back a delayed, older one" with scenarios {
 
     _ = withdraw(admin, newest)
     expect headline(admin) == "110 stale own_figure"
+  })
+}
+
+// Adds two more districts, and lets the DMC and the GN report anywhere.
+fn set_up_basin() -> District {
+  district = set_up_ratnapura()
+  _ = add_areas(district.admin, ["lk.g", "lk.g.a", "lk.g.b", "lk.m"])
+  _ = set_posting(district.admin, "nimal", "dmc", "lk")
+  _ = set_posting(district.admin, "ravi", "gn", "lk")
+  district
+}
+
+fn total_for(client: TestClient, areas: Str) -> Reply {
+  client.get("/floods/may/total?areas={areas}")
+}
+
+// Returns a line such as `150 stale, missing ["lk.m"]`.
+fn total_line(reply: Reply) -> Text {
+  (families, missing) = (reply.json_at("total.families"), reply.json_at("total.missing"))
+  "{families} {reply.text_at("total.status")}, missing {missing}"
+}
+
+// Returns a line for each of the reply's places, such as "lk.r 460".
+fn place_lines(reply: Reply) -> List<Text> {
+  List.filled_by(reply.int_at("places.size"), at => {
+    "{reply.text_at("places.{at}.area")} {reply.json_at("places.{at}.families")}"
+  })
+}
+
+fn without_time(reply: Reply) -> Text {
+  reply.body.replace(`"as_of":` + reply.json_at("as_of"), "")
+}
+
+test "a basin's total adds up its areas', in whatever order they're listed" with scenarios {
+  with_server(() => {
+    District { admin, dmc, gn } = set_up_basin()
+    _ = dmc.changes(dmc.counts("lk.r", 500, hours: 5), -40, hours: 4)
+    _ = gn.counts("lk.g.a", 120, hours: 2)
+    _ = gn.counts("lk.g.b", 70, hours: 2)
+
+    before = Clock.now()
+    basin = total_for(admin, "lk.r,lk.g.a")
+    expect basin.text_at("flood") == "may"
+    expect before <= json.decode<Moment>(basin.json_at("as_of")) <= Clock.now()
+    expect total_line(basin) == "580 fresh, missing []"
+    expect basin.json_at("total.sources")
+      == `[{"source":"dmc","families":460},{"source":"gn","families":120}]`
+    shown = json.parse(basin.body)
+    figures = shown.at("total").at("figures").items().map(figure => {
+      "{figure.at("area").text()} {figure.at("reports").items().map(it => it.at("families").int())}"
+    })
+
+    expect figures == ["lk.g.a [120]", "lk.r [500, -40]"]
+    expect place_lines(basin) == ["lk.g.a 120", "lk.r 460"]
+    for same in ["lk.g.a,lk.r", "lk.r%2Clk.g.a", "lk.r,lk.g.a,lk.r"] {
+      expect without_time(total_for(admin, same)) == without_time(basin)
+    }
+
+    expect total_line(total_for(admin, "lk.g")) == "190 fresh, missing []"
+    expect total_line(total_for(admin, "lk")) == `650 fresh, missing ["lk.m"]`
+    for (area, basis) in [
+      ("lk.g", `"places_inside"`),
+      ("lk", `"places_inside"`),
+      ("lk.r", `"own_figure"`),
+      ("lk.r.e", "null"),
+    ] {
+      (alone, own) = (total_for(admin, area), situation(admin, area))
+      expect own.json_at("total.basis") == basis and alone.json_at("places.0.basis") == basis
+      expect alone.json_at("total") == own.json_at("total").replace("\"basis\":{basis},", "")
+      expect place_lines(alone) == ["{area} {own.json_at("total.families")}"]
+    }
+  })
+}
+
+test "a basin's total shows what's stale and what's missing" with scenarios {
+  with_server(() => {
+    District { admin, gn, .. } = set_up_basin()
+    _ = gn.counts("lk.r.e.v1", 30, hours: 30)
+    _ = gn.counts("lk.g.a", 120, hours: 2)
+    basin = total_for(admin, "lk.r.e,lk.g.a,lk.m")
+    expect total_line(basin) == `150 stale, missing ["lk.m","lk.r.e.v2"]`
+    expect basin.int_at("total.stale_families") == 30
+    expect basin.json_at("total.sources") == `[{"source":"gn","families":150}]`
+    expect place_lines(basin) == ["lk.g.a 120", "lk.m null", "lk.r.e 30"]
+  })
+}
+
+test "a silent basin is unknown, which isn't a count of zero" with scenarios {
+  with_server(() => {
+    District { admin, gn, .. } = set_up_basin()
+    expect total_line(total_for(admin, "lk.r,lk.g.a")) == `null unknown, missing ["lk.g.a","lk.r"]`
+    _ = gn.counts("lk.g.a", 0, hours: 1)
+    expect total_line(total_for(admin, "lk.r,lk.g.a")) == `0 fresh, missing ["lk.r"]`
+  })
+}
+
+test "a basin's total follows a ruling for as long as that stands" with scenarios {
+  with_server(() => {
+    district = set_up_basin()
+    (District { admin, dmc, gn }, red) = (district, add_red(district))
+    _ = dmc.counts("lk.r", 100, hours: 5)
+    chosen = red.counts("lk.r", 900, hours: 4)
+    _ = gn.counts("lk.g.a", 120, hours: 2)
+    expect total_for(admin, "lk.r,lk.g.a").int_at("total.families") == 220
+    _ = rule_for(admin, chosen)
+    expect total_for(admin, "lk.r,lk.g.a").int_at("total.families") == 1_020
+    _ = withdraw(admin, chosen)
+    expect total_for(admin, "lk.r,lk.g.a").int_at("total.families") == 220
+  })
+}
+
+test "a listed area that's inside another is shown, but isn't added to it" with scenarios {
+  with_server(() => {
+    District { admin, dmc, gn } = set_up_basin()
+    _ = dmc.counts("lk.r", 500, hours: 1)
+    _ = gn.counts("lk.r.e.v1", 30, hours: 30)
+    _ = gn.counts("lk.g.a", 120, hours: 2)
+    basin = total_for(admin, "lk.r.e.v1,lk.g.a,lk.r,lk.r.k,lk.g")
+    expect total_line(basin) == `620 fresh, missing ["lk.g.b"]`
+    expect basin.json_at("total") == total_for(admin, "lk.g,lk.r").json_at("total")
+    expect place_lines(basin)
+      == ["lk.g 120", "lk.g.a 120", "lk.r 500", "lk.r.e.v1 30", "lk.r.k null"]
+  })
+}
+
+test "a basin's areas are ordered part by part, as a situation's are" with scenarios {
+  with_server(() => {
+    District { admin, .. } = set_up_basin()
+    _ = add_areas(admin, ["lk.g-2"])
+    basin = total_for(admin, "lk.g-2,lk.g.a")
+    expect total_line(basin) == `null unknown, missing ["lk.g.a","lk.g-2"]`
+    expect place_lines(basin) == ["lk.g.a null", "lk.g-2 null"]
+  })
+}
+
+test "only a coordinator gets a basin's total, for 1 to 50 known areas" with scenarios {
+  with_server(() => {
+    district = set_up_basin()
+    (admin, officer) = (district.admin, add_red(district).client)
+    for areas in ["lk.r", ""] { expect total_for(officer, areas).status() == 403 }
+    expect admin.get("/floods/may/total").status() == 400
+    expect total_for(admin, "lk.r&areas=lk.g").status() == 400
+    for areas in ["", "lk.r,", ",lk.r", "lk.r,,lk.g", "nowhere,"] {
+      expect refusal(total_for(admin, areas)) == "400 bad_areas"
+    }
+
+    for areas in ["lk.r,lk.nowhere", "lk.r,lk.r.nowhere", "LK.R", "lk.r,%20lk.g"] {
+      expect total_for(admin, areas).status() == 404
+    }
+
+    expect admin.get("/floods/june/total?areas=lk.r").status() == 404
+
+    villages = List.filled_by(51, at => "lk.g.b.v{at}")
+    _ = add_areas(admin, villages.map(village => village[..]))
+    expect total_for(admin, villages[..50].join(",")).int_at("places.size") == 50
+    expect refusal(total_for(admin, villages.join(","))) == "400 bad_areas"
+    expect refusal(total_for(admin, "lk.r,".repeat(50) + "lk.r")) == "400 bad_areas"
   })
 }

@@ -205,7 +205,7 @@ fn expected_total(plain: Model, path: Str) -> TotalView {
   Subtotal { families, basis, status, sources, .. } = expected_subtotal(plain, path, best)
   TotalView {
     families,
-    basis,
+    basis: some(basis),
     status,
     stale_families: plain.families(best.figures.filter(id => plain.is_stale(id))),
     missing: plain.missing(path).map(gap => area_at(gap)),

@@ -23,7 +23,7 @@ pub type Basis = own_figure | places_inside
 
 pub data TotalView {
   families: Int?,
-  basis: Basis?,
+  basis: Basis??,  // It's null if the total is unknown, and is left out of one for several areas.
   status: Status,
   stale_families: Int,
   missing: List<Area>,
@@ -104,7 +104,8 @@ spec fn is_headline_of(total: Total, families: Int?, basis: Basis?, status: Stat
 
 // Every field is the total's own, and nothing is left out.
 pub spec fn TotalView.shows(self, total: Total) -> Bool {
-  is_headline_of(total, @families, @basis, @status)
+  @basis is some(stated)
+    and is_headline_of(total, @families, stated, @status)
     and @stale_families == total.figures.filter(it => it.is_stale).sum(it => it.families)
     and @missing == total.missing
     and are_shares_of(@sources, total)
@@ -152,7 +153,7 @@ pub fn in_full(total: Total) -> TotalView {
 
   TotalView {
     families: total.families(),
-    basis: basis(total),
+    basis: some(basis(total)),
     status: total.status(),
     stale_families: total.figures.sum(figure => if figure.is_stale { figure.families } else { 0 }),
     missing: total.missing,
