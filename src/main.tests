@@ -1428,3 +1428,23 @@ test "only a coordinator gets a basin's total, for 1 to 50 known areas" with sce
     expect refusal(total_for(admin, "lk.r,".repeat(50) + "lk.r")) == "400 bad_areas"
   })
 }
+
+test "a basin's total is of one moment, while reports keep arriving" with scenarios {
+  with_server(() => {
+    District { admin, gn, .. } = set_up_basin()
+    for area in ["lk.g.a", "lk.r"] { _ = gn.counts(area, 1, hours: 2) }
+    _ = simulate(only: [], () => tasks.map_index(3, at => {
+      for area in ["lk.g.a", "lk.r"] {
+        if at == 0 {
+          expect gn.counts(area, 10, hours: 1).status() == 201
+          continue
+        }
+
+        // There's no moment at which only lk.r has its new count.
+        basin = total_for(admin, "lk.r,lk.g.a")
+        numbers = ["places.0", "places.1", "total"].map(part => basin.int_at("{part}.families"))
+        expect numbers is [1, 1, 2] | [10, 1, 11] | [10, 10, 20]
+      }
+    }))
+  })
+}

@@ -236,3 +236,8 @@ pub fn Model.covered_by(self, top: Str, path: Str) -> Text? {
   used = @best(top).figures.map(id => @rows[id].path)
   used.first_where(outer => outer != path and path.starts_with(outer))
 }
+
+// Returns the listed areas that go into a total for several, in order.
+pub fn outermost(listed: [Text], top: Str = "lk") -> List<Text> {
+  if listed.has(top) { [top] } else { children(top).flat_map(child => outermost(listed, child)) }
+}

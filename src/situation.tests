@@ -1,5 +1,5 @@
 // Takes generated steps in two floods, and after each one compares every area's situation with the
-// model's.
+// model's, and then a total for several areas.
 import random
 import ./figure { Figure }
 import ./ledger { Filing }
@@ -10,6 +10,7 @@ import ./samples { area_at, one_day }
 import ./state { AreaRow, Filed, Flood, Source, Withdrawal }
 import ./total { Status }
 import ./views { Basis, FigureView, ReportLine, SourceShare }
+import ./combined
 
 fn time_of(hour: Int) -> Moment { Moment.epoch() + 1h * hour }
 fn id_of(plain: Model, position: Int) -> Text { "{position.zero_pad(3)}/{plain.flood}" }
@@ -259,15 +260,19 @@ fn expect_as_in_model(shown: Situation, plain: Model, path: Str) {
   expect shown.rulings == model.within(path).filter_map(inner => expected_ruling(plain, inner))
 }
 
-// These hold however the figures are chosen.
-fn expect_no_harm(shown: Situation, plain: Model) {
-  accounted_for =
-    shown.total.figures.map(figure => "{figure.area}") + shown.total.missing.map(area => "{area}")
+// Each of the smallest places in these areas is either counted or missing, and only once.
+fn expect_accounted_for_once(shown: TotalView, areas: [Text]) {
+  accounted_for = shown.figures.map(figure => "{figure.area}") + shown.missing.map(area => "{area}")
   for path in paths {
-    if model.children(path).is_empty() and path.starts_with("{shown.area}") {
+    if model.children(path).is_empty() and areas.any(area => path.starts_with(area)) {
       expect accounted_for.count(outer => path.starts_with(outer)) == 1
     }
   }
+}
+
+// These hold however the figures are chosen.
+fn expect_no_harm(shown: Situation, plain: Model) {
+  expect_accounted_for_once(shown.total, ["{shown.area}"])
 
   claims = shown.conflicts.flat_map(conflict => {
     conflict.rejected.map(other => other.subtotal.value) + [conflict.chosen]
@@ -295,14 +300,45 @@ fn expect_no_undercount(shown: Situation, plain: Model) {
   }
 }
 
-fn expect_all_is_well(state: State, floods: [Model]) {
+// The areas come in any order, and may repeat or overlap.
+fn expect_combined_as_in_model(state: State, plain: Model, edit rng: random.Rng) {
+  listed = List.filled_by(1 + rng.below(4), _ => paths[rng.below(paths.size)])
+  shown =
+    combined.describe(state, plain.flood, listed.map(path => area_at(path)), time_of(plain.now))
+  expect (shown.flood, shown.as_of) == (plain.flood, time_of(plain.now))
+  expect shown.places == paths
+    .filter(path => listed.has(path))
+    .map(path => expected_subtotal(plain, path, plain.best(path)))
+
+  added = model.outermost(listed)
+  parts = added.map(path => expected_total(plain, path))
+  sum = Sum { figures: added.flat_map(path => plain.best(path).figures), is_complete: false }
+  Subtotal { families, status, sources, .. } = expected_subtotal(plain, "lk", sum)
+  expect shown.total == TotalView {
+    families,
+    basis: none,
+    status,
+    stale_families: parts.sum(part => part.stale_families),
+    missing: parts.flat_map(part => part.missing).sorted_by(gap => "{gap}"),
+    sources,
+    figures: parts.flat_map(part => part.figures).sorted_by(figure => "{figure.area}"),
+  }
+
+  expect_accounted_for_once(shown.total, listed)
+}
+
+fn expect_all_is_well(state: State, floods: [Model], edit rng: random.Rng) {
   for plain in floods {
     for path in paths {
       shown = describe(state, plain.flood, area_at(path), time_of(plain.now))
       expect_as_in_model(shown, plain, path)
       expect_no_harm(shown, plain)
       expect_no_undercount(shown, plain)
+      expect combined.describe(state, plain.flood, [shown.area], shown.as_of).total
+        == TotalView { ..shown.total, basis: none }
     }
+
+    expect_combined_as_in_model(state, plain, edit rng)
   }
 }
 
@@ -326,11 +362,11 @@ test "every area's situation agrees with the model" (seed: u64, has_rulings: Boo
       1 - at,
       (plain, other) => take_step(edit state, edit plain, edit other, edit rng),
     )
-    expect_all_is_well(state, floods)
+    expect_all_is_well(state, floods, edit rng)
 
     if has_rulings and not floods[at].rows.is_empty() and rng.below(3) == 0 {
       rule(edit state, edit floods[at], rng.below(floods[at].rows.size), edit rng)
-      expect_all_is_well(state, floods)
+      expect_all_is_well(state, floods, edit rng)
     }
   }
 }
