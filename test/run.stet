@@ -123,6 +123,33 @@ fn check_nation(admin: web.Client, per_village: Int, village_gap: Int, rulings: 
   }
 }
 
+fn check_total(admin: web.Client, areas: [Text], families: Int?) {
+  started = Clock.monotonic()
+  request = web.Request { max_body: 64 << 20 }
+  shown = json.parse(admin.request("/floods/may/total?areas={areas.join(",")}", request).body)
+  Log.line("a total for {areas.size} areas took {Clock.monotonic() - started}")
+
+  if shown.at("total").at("families").opt_int() != families { panic("the total is wrong") }
+  if shown.at("places").items().count() != areas.size { panic("the places are wrong") }
+}
+
+// The most work comes from listing the nation, with as much inside it as will fit.
+fn check_largest_totals(admin: web.Client, families: Int) {
+  all_districts = List.filled_by(districts, at => district(at))
+  check_total(admin, all_districts, families)
+  some_divisions = List.filled_by(49 - districts, at => division(at))
+  check_total(admin, all_districts + some_divisions + ["lk"], families)
+}
+
+// This query is longer than the server lets a path be.
+fn check_longest_list(admin: web.Client) {
+  code = "x".repeat(40)
+  longest = List.filled_by(50, at => "lk.{code}.{code}.{at.zero_pad(40)}")
+  areas = (longest + ["lk.{code}", "lk.{code}.{code}"]).map(area => NamedArea { area, name: code })
+  send(admin, "POST", "/areas", json.encode(AreaList { areas }))
+  check_total(admin, longest, families: none)
+}
+
 fn main() {
   var server = start()
   admin = log_in("admin")
@@ -154,5 +181,7 @@ fn main() {
   _ = exec.stop(server, :kill, 0s)
   server = start()
   check_nation(admin, per_village: 30, village_gap: 0, rulings: villages)
+  check_largest_totals(admin, families: 30 * villages)
+  check_longest_list(admin)
   if exec.stop(server, :term, 10s) is not :exited(0) { panic("the server didn't stop cleanly") }
 }
