@@ -4,8 +4,10 @@ import json { Json }
 import server/http { Request, Staff }
 import server/verbs { Verbs }
 import ./area { Area }
+import ./current { has_reported }
 import ./figure { Freshness }
 import ./ledger
+import ./promises { is_as_stored, is_faithful, is_reproduced }
 import ./state { database, State }
 import ./total { Total }
 import ./views { Subtotal, TotalView }
@@ -46,25 +48,107 @@ fn read_areas(text: Str) -> List<Area> {
 
 pub fn describe(state: State, flood: Str, listed: [Area], now: Moment) -> Combined {
   require not listed.is_empty()
+  claim fails == (state.floods.row(flood) is none or listed.any(area => not state.is_loaded(area)))
 
-  hours = error.found(state.floods.get(flood)).stale_after_hours
-  freshness = Freshness { now, lasts: 1h * hours }
-  parts = in_order(listed).map(area => best_total(state, flood, area, freshness))
+  // Nobody is counted twice, however the areas overlap, and nobody outside them is counted.
+  claim if succeeds {
+    every home: Area {
+      result.total.figures.count(figure => figure.area.covers(home)) <= 1
+    }
+  }
+
+  claim if succeeds {
+    (every figure in result.total.figures { listed.any(area => area.covers(figure.area)) })
+      and every gap in result.total.missing { listed.any(area => area.covers(gap)) }
+  }
+
+  // No place in a listed area drops out of the total unseen, and one that has reported is in it.
+  claim if succeeds and state.is_valid() {
+    every home: Area {
+      if listed.any(area => area.covers(home)) and state.is_smallest_place(home) {
+        result.total.accounts_for(home)
+      }
+    }
+  }
+
+  claim if succeeds and state.is_valid() {
+    every home: Area {
+      if listed.any(area => area.covers(home)) and has_reported(state, flood, home) {
+        any figure in result.total.figures { figure.area.overlaps(home) }
+      }
+    }
+  }
+
+  // Every total lists stored reports that are current, and that reproduce it.
+  claim if succeeds and state.is_valid() {
+    every figure in result.total.figures { is_as_stored(state, flood, now, figure) }
+  }
+
+  claim if succeeds and state.is_valid() {
+    every subtotal in result.places { is_reproduced(state, flood, subtotal) }
+  }
+
+  claim if succeeds {
+    TotalView { families, status, figures, .. } = result.total
+    (families else 0) == figures.sum(figure => figure.reports.sum(line => line.families))
+      and (families is none) == figures.is_empty()
+      and (status is :unknown) == figures.is_empty()
+      and (status is :stale) == figures.any(figure => figure.is_stale)
+  }
+
+  // It shows each area's best total, and their sum.
+  claim if succeeds {
+    best = best_totals(state, flood, in_order(listed), now)
+    result.total == TotalView { ..views.in_full(total.of_areas(best)), basis: none }
+      and result.places.size == best.size
+      and every at, shown in result.places { shown.shows(best[at]) }
+  }
+
+  areas = in_order(listed)
+  prove every area in listed { areas.has(area) }
+  prove every area in areas { listed.has(area) }
+  parts = best_totals(state, flood, areas, now)
+  sum = total.of_areas(parts)
+  prove every area in listed { parts.any(part => part.area == area) }
+  prove every part in parts { areas.has(part.area) and listed.has(part.area) }
+  proof promises.are_kept_by_sum(state, flood, now, listed, parts, sum)
   Combined {
     flood,
     as_of: now,
-    total: TotalView { ..views.in_full(total.of_areas(parts)), basis: none },
+    total: TotalView { ..views.in_full(sum), basis: none },
     places: parts.map(part => views.in_brief(part)),
   }
 }
 
 // Returns each area once.
 fn in_order(listed: [Area]) -> List<Area> {
+  claim every area: Area { result.has(area) == listed.has(area) }
+  claim every at in 1..result.size { result[at - 1] < result[at] }
+
   var areas = listed.sorted()
   areas.dedup()
   areas
 }
 
-fn best_total(state: State, flood: Str, area: Area, freshness: Freshness) -> Total {
-  ledger.survey(state, flood, area, error.found(state.area_name(area)), freshness).best()
+fn best_totals(state: State, flood: Str, areas: [Area], now: Moment) -> List<Total> {
+  claim fails == areas.any(area => state.floods.row(flood) is none or not state.is_loaded(area))
+  claim if succeeds { result.map(part => part.area) == areas }
+  claim if succeeds and state.is_valid() {
+    every part in result { is_faithful(state, flood, now, part) }
+  }
+
+  areas.map(area => best_total(state, flood, area, now))
+}
+
+fn best_total(state: State, flood: Str, area: Area, now: Moment) -> Total {
+  claim fails == (state.floods.row(flood) is none or not state.is_loaded(area))
+  claim if succeeds { result.area == area }
+  claim if succeeds and state.is_valid() { is_faithful(state, flood, now, result) }
+
+  hours = error.found(state.floods.get(flood)).stale_after_hours
+  freshness = Freshness { now, lasts: 1h * hours }
+  place = ledger.survey(state, flood, area, error.found(state.area_name(area)), freshness)
+  proof if state.is_valid() { promises.are_kept(state, flood, freshness, place) }
+
+  place.best()
 }

@@ -1,4 +1,5 @@
-// What a situation has to say about the stored reports, for the claims in situation.stet to use.
+// What an answer has to say about the stored reports, for the claims in situation.stet and
+// combined.stet to use.
 import ./area { Area }
 import ./current { has_reported, is_current, is_current_report }
 import ./figure { Figure, Freshness }
@@ -6,7 +7,7 @@ import ./place { Place }
 import ./quiet { QuietArea, lists_as_stale, lists_as_unknown }
 import ./state { State }
 import ./surveys { is_survey }
-import ./total { Total }
+import ./total { outermost, outermost_cover, Total }
 import ./views { FigureView, Subtotal }
 
 spec fn is_too_old(state: State, flood: Str, now: Moment, observed_at: Moment) -> Bool {
@@ -70,18 +71,9 @@ pub spec fn is_listed_if_silent(
 }
 
 // Whatever shows a survey faithfully is true of the store.
-pub proof fn are_kept(
-  state: State,
-  flood: Str,
-  freshness: Freshness,
-  place: Place,
-  listed: [QuietArea],
-) {
+pub proof fn are_kept(state: State, flood: Str, freshness: Freshness, place: Place) {
   require state.floods.row(flood) is some(row) and freshness.lasts == 1h * row.stale_after_hours
   require state.is_valid(), is_survey(state, flood, freshness, place)
-  require every inner: Place {
-    if place.contains(inner) { quiet.is_noticed(listed, inner, freshness) }
-  }
 
   claim every figure in place.used() {
     every shown: FigureView {
@@ -101,8 +93,7 @@ pub proof fn are_kept(
 
   claim every home: Area {
     if place.area.covers(home) and state.is_loaded(home) {
-      is_listed_if_silent(state, flood, freshness.now, listed, home)
-        and (not state.is_smallest_place(home) or place.accounts_for(home))
+      (not state.is_smallest_place(home) or place.accounts_for(home))
         and (not has_reported(state, flood, home)
           or any figure in place.used() { figure.area.overlaps(home) })
     }
@@ -111,6 +102,35 @@ pub proof fn are_kept(
   }
 
   place.backs_its_totals()
+  prove every figure: Frozen<Figure> {
+    if place.has_figure(figure) { is_current(state, flood, freshness, figure) }
+  } by {
+    surveys.figure_is_current(state, flood, freshness, place, figure)
+  }
+}
+
+// A list that notices every place in a survey has every area that's silent in the store.
+pub proof fn silences_are_listed(
+  state: State,
+  flood: Str,
+  freshness: Freshness,
+  place: Place,
+  listed: [QuietArea],
+) {
+  require state.floods.row(flood) is some(row) and freshness.lasts == 1h * row.stale_after_hours
+  require state.is_valid(), is_survey(state, flood, freshness, place)
+  require every inner: Place {
+    if place.contains(inner) { quiet.is_noticed(listed, inner, freshness) }
+  }
+
+  claim every home: Area {
+    if place.area.covers(home) and state.is_loaded(home) {
+      is_listed_if_silent(state, flood, freshness.now, listed, home)
+    }
+  } by {
+    surveys.reaches(state, flood, freshness, place, home)
+  }
+
   prove every figure: Frozen<Figure> {
     if place.has_figure(figure) { is_current(state, flood, freshness, figure) }
   } by {
@@ -196,5 +216,80 @@ proof fn reports_are_current(state: State, flood: Str, freshness: Freshness, fig
   claim every entry in figure.entries {
     is_current_report(state, flood, entry.id)
       and state.reports.row(entry.id)?.report == entry.report
+  }
+}
+
+// Whatever shows this total is true of the store, and loses no place in its area.
+pub spec fn is_faithful(state: State, flood: Str, now: Moment, part: Total) -> Bool {
+  opaque
+  (every figure in part.figures {
+    every shown: FigureView {
+      if shown.shows(figure) { is_as_stored(state, flood, now, shown) }
+    }
+  })
+    and (every shown: Subtotal {
+      if shown.shows(part) { is_reproduced(state, flood, shown) }
+    })
+    and every home: Area {
+      if part.area.covers(home) {
+        (not state.is_smallest_place(home) or part.accounts_for(home))
+          and (not has_reported(state, flood, home)
+            or any figure in part.figures { figure.area.overlaps(home) })
+      }
+    }
+}
+
+// What's true of each listed area's total is true of the sum of the outermost.
+pub proof fn are_kept_by_sum(
+  state: State,
+  flood: Str,
+  now: Moment,
+  listed: [Area],
+  parts: [Total],
+  sum: Total,
+) {
+  spec added = outermost(parts, parts)
+
+  require every area in listed { parts.any(part => part.area == area) }
+  require every part in parts { listed.has(part.area) }
+  require if state.is_valid() {
+    every part in parts { is_faithful(state, flood, now, part) }
+  }
+
+  require sum.figures == added.flat_map(part => part.figures)
+  require sum.missing == added.flat_map(part => part.missing)
+  require every home: Area {
+    if added.any(part => part.accounts_for(home)) { sum.accounts_for(home) }
+  }
+
+  claim every figure in sum.figures { listed.any(area => area.covers(figure.area)) }
+  claim every gap in sum.missing { listed.any(area => area.covers(gap)) }
+  claim if state.is_valid() {
+    every figure in sum.figures {
+      every shown: FigureView {
+        if shown.shows(figure) { is_as_stored(state, flood, now, shown) }
+      }
+    }
+  }
+
+  claim every home: Area {
+    if state.is_valid() and listed.any(area => area.covers(home)) {
+      (not state.is_smallest_place(home) or sum.accounts_for(home))
+        and (not has_reported(state, flood, home)
+          or any figure in sum.figures { figure.area.overlaps(home) })
+    }
+  } by {
+    outermost_cover(parts, home)
+  }
+
+  prove every part in added { listed.has(part.area) }
+  prove every figure in sum.figures { added.any(part => part.figures.has(figure)) }
+  prove every gap in sum.missing { added.any(part => part.missing.has(gap)) }
+  prove every part in added {
+    every figure in part.figures { sum.figures.has(figure) }
+  }
+
+  prove if state.is_valid() {
+    every part in added { is_faithful(state, flood, now, part) }
   }
 }

@@ -149,7 +149,8 @@ fn describe(state: State, flood: Str, area: Area, now: Moment) -> Situation {
   place = ledger.survey(state, flood, area, name, freshness)
   quiet_areas = quiet.find(place, freshness)
   proof if state.is_valid() {
-    promises.are_kept(state, flood, freshness, place, quiet_areas)
+    promises.are_kept(state, flood, freshness, place)
+    promises.silences_are_listed(state, flood, freshness, place, quiet_areas)
   }
 
   prove every inner in place.inside { place.backs(inner.best()) }

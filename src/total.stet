@@ -93,15 +93,56 @@ pub fn of_areas(parts: [Total]) -> Total {
   require not parts.is_empty()
   require every at in 1..parts.size { parts[at - 1].area < parts[at].area }
 
+  // It has all the figures and gaps of the outermost parts, and no others.
+  claim result.figures == outermost(parts, parts).flat_map(part => part.figures)
+  claim result.missing == outermost(parts, parts).flat_map(part => part.missing)
+  claim every home: Area {
+    if outermost(parts, parts).any(part => part.accounts_for(home)) { result.accounts_for(home) }
+  }
+
   var figures = List<Frozen<Figure>>(), missing = List<Area>()
-  for part in parts {
+  for at, part in parts {
+    invariant figures == outermost(parts[..at], parts).flat_map(done => done.figures)
+    invariant missing == outermost(parts[..at], parts).flat_map(done => done.missing)
+    invariant every done in parts[..at] { done.area <= parts[at - 1].area }
+    invariant at == 0 or not (figures.is_empty() and missing.is_empty())
+    invariant every home: Area { mentions(figures, missing, home) <= 1 }
+    invariant every home: Area {
+      mentions(figures, missing, home) == 0 or parts[..at].any(done => done.area.covers(home))
+    }
+
+    invariant every home: Area {
+      if outermost(parts[..at], parts).any(done => done.accounts_for(home)) {
+        mentions(figures, missing, home) >= 1
+      }
+    }
+
     if not parts.any(other => part.area.is_inside(other.area)) {
+      prove every done in parts[..at] { done.area < part.area }
+      prove every done in parts[..at] { not part.area.covers(done.area) }
+      prove every done in parts[..at] { not done.area.covers(part.area) }
       figures.extend(part.figures)
       missing.extend(part.missing)
     }
   }
 
   Total { area: Area {}, figures, missing }
+}
+
+// The parts that aren't inside any of `all`.
+pub spec fn outermost(parts: [Total], all: [Total]) -> List<Total> {
+  parts.filter(part => not all.any(other => part.area.is_inside(other.area)))
+}
+
+// Leaving out the inner parts leaves out no place.
+pub proof fn outermost_cover(parts: [Total], home: Area) {
+  require parts.any(part => part.area.covers(home))
+  claim outermost(parts, parts).any(part => part.area.covers(home))
+  decreases Int(home.level())
+
+  if parts.first_where(part => home.is_inside(part.area)) is some(larger) {
+    outermost_cover(parts, larger.area)
+  }
 }
 
 // Returns none if nothing is known, which isn't the same as a count of zero.
