@@ -133,6 +133,10 @@ fn in_order(listed: [Area]) -> List<Area> {
 fn best_totals(state: State, flood: Str, areas: [Area], now: Moment) -> List<Total> {
   claim fails == areas.any(area => state.floods.row(flood) is none or not state.is_loaded(area))
   claim if succeeds { result.map(part => part.area) == areas }
+  claim if succeeds {
+    every at, part in result { identical(part, best_total(state, flood, areas[at], now)) }
+  }
+
   claim if succeeds and state.is_valid() {
     every part in result { is_faithful(state, flood, now, part) }
   }
@@ -143,6 +147,13 @@ fn best_totals(state: State, flood: Str, areas: [Area], now: Moment) -> List<Tot
 fn best_total(state: State, flood: Str, area: Area, now: Moment) -> Total {
   claim fails == (state.floods.row(flood) is none or not state.is_loaded(area))
   claim if succeeds { result.area == area }
+  claim if succeeds
+      and state.floods.row(flood) is some(row)
+      and state.area_name(area) is some(name) {
+    judged = Freshness { now, lasts: 1h * row.stale_after_hours }
+    identical(result, ledger.survey(state, flood, area, name, judged).best())
+  }
+
   claim if succeeds and state.is_valid() { is_faithful(state, flood, now, result) }
 
   hours = error.found(state.floods.get(flood)).stale_after_hours
@@ -151,4 +162,15 @@ fn best_total(state: State, flood: Str, area: Area, now: Moment) -> Total {
   proof if state.is_valid() { promises.are_kept(state, flood, freshness, place) }
 
   place.best()
+}
+
+// Neither the order of the list nor a repeat in it changes the answer.
+pub proof fn order_is_ignored(state: State, flood: Str, one: [Area], other: [Area], now: Moment) {
+  require not one.is_empty(), every area: Area { one.has(area) == other.has(area) }
+  claim if describe(state, flood, one, now) returns first
+      and describe(state, flood, other, now) returns second {
+    first == second
+  }
+
+  same_members_sorted(in_order(one), in_order(other), (a, b) => a < b)
 }
