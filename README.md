@@ -5,7 +5,8 @@ national figures, without adding the same displaced families twice.
 
 Field officers post full counts and changes for their own areas. Coordinators get a best total, the
 reports that add up to it, the claims that conflict with it and the areas that have gone quiet. Once
-they've checked a conflict, they can rule on it.
+they've checked a conflict, they can rule on it. They can also ask for one total for several areas,
+such as a province or a river basin.
 
 ## Run it
 
@@ -52,6 +53,7 @@ Bodies are JSON. Send the token from `/login` as a bearer token. A failure is
 | Route | Who | What it takes or does |
 |-|-|-|
 | `GET /floods/:flood/areas/:area` | coordinators | The situation, as below |
+| `GET /floods/:flood/total?areas=` | coordinators | One total for 1 to 50 areas, separated by commas |
 | `POST /floods/:flood/reports` | the area's officers | `area`, `kind` (`full` or `change`), `families`, `since` (a report's id, for a change), and optionally `observed_at` (RFC 3339) |
 | `GET /floods/:flood/areas/:area/reports` | those, and coordinators | The area's reports, last received first. Page with `?limit=` and `?from=`, which is the reply's `next` |
 | `GET /reports/:id` | the same | One report. `is_current` says whether it's part of its source's figure |
@@ -120,6 +122,10 @@ as usual,** so a change of +1 to the 460 makes the total 461, and you'd have to 
 stands until the area's next one, or until its `report` is withdrawn, and it keeps a figure chosen
 even once that's stale. An earlier ruling never comes back.
 
+**Read the area's conflict again after you rule.** A report may have arrived just before the ruling,
+and is then set aside whether or not you saw it. It adds nothing to the `gap`, so look through the
+`rejected` claims.
+
 A refused ruling stores nothing:
 
 | Refusal | Why | What to do |
@@ -127,6 +133,26 @@ A refused ruling stores nothing:
 | 400 `bad_report` | `report` is missing from `figure`, comes with another `use`, or isn't of this flood and exactly this area | Correct it, or rule on that report's own area |
 | 409 `not_latest` | The agency's figure has changed since that report, or it was replaced or withdrawn | Read the situation again, and check the new figure |
 | 409 `nothing_to_rule` | `places` needs both an own figure and one inside, and `rules` needs a standing ruling | Nothing. There's no such choice to make |
+
+### A total for a basin or a province
+List its areas, at any level and in any order:
+
+```sh
+api $admin GET '/floods/may/total?areas=lk.ratnapura,lk.galle'
+```
+
+The total is 900, with Galle `missing`. The answer is all from one moment, and has `flood`, `as_of`
+and two parts:
+- `places`: each listed area's best total, as its own situation gives it, in order of their codes.
+- `total`: those added up. It has the fields of a situation's `total`, but no `basis`.
+
+**An area that's listed twice, or is inside another listed one, isn't added again.** So
+`lk.ratnapura,lk.ratnapura.elapatha` gives 900, and Elapatha's 120 is in `places` only for comparison.
+A district's figure is never shared out, so a division is `missing` if it's listed without its
+district and only the district has reported. For conflicts and quiet areas, read the situations.
+
+It's 400 if `areas` is left out or sent twice, and 400 `bad_areas` if it's empty, has an empty entry
+or has more than 50. An unknown flood or area gets 404.
 
 ## For officers
 A change says how many more or fewer families there are than at your agency's last report for the
@@ -197,6 +223,18 @@ every other source's is found too is only tested.
   stale area's `last_heard` is the time of its newest figure or, if it has none, the newest inside
   it.
 
+**Proved of a total for several areas,** however they repeat or overlap:
+- It has no two figures about the same place, and none from outside those areas.
+- Each of the smallest loaded places in them is under exactly one figure or one area in `missing`,
+  and an area there that has reported is in the total.
+- `places` has each listed area's best total, once and in order. `total` has just the figures and
+  missing areas of those that aren't inside another.
+- The reports under `total` and `places` are stored, current ones of that flood, and add up to the
+  numbers shown. A total with a stale figure is stale, and one with no figures is unknown.
+- Two answers for the same areas are the same, in whatever order those are listed. A list of areas
+  is refused just when the flood or one of them is unknown. Reading `areas`, with its limit of 50, is
+  only tested.
+
 **Proved of every route:**
 - None alters or removes a stored report, other than to withdraw it, or files one outside the
   officer's areas or under another agency. Only coordinators change floods, sources, areas or
@@ -217,12 +255,13 @@ every other source's is found too is only tested.
   `figure` is accepted only if it names the last report of a current figure for that flood and area.
   That a good ruling is accepted is only tested.
 
-**Where the proofs stop.** They end at the value that `describe` in src/situation.stet returns, and
-begin at what's given to `ledger.file` or `rulings.record`. Reading requests and the clock, and
-writing JSON, are only tested. They take the store's word for its tables, its indexes and the order
-of its ids, which is how they know what was received first. Those about situations, filing and ruling
-rely on the stored data being as the routes leave it (`State.is_valid`), which isn't checked when the
-data is opened. None rules out a panic, or running out of time or memory.
+**Where the proofs stop.** They end at the values that `describe` returns in src/situation.stet and
+src/combined.stet, and begin at what's given to `ledger.file` or `rulings.record`. Reading requests
+and the clock, and writing JSON, are only tested. They take the store's word for its tables, its
+indexes and the order of its ids, which is how they know what was received first. Those about totals,
+situations, filing and ruling rely on the stored data being as the routes leave it
+(`State.is_valid`), which isn't checked when the data is opened. None rules out a panic, or running
+out of time or memory.
 
 **Checked on every call:** the proofs rely on a figure's reports following one another and adding up
 to at least zero, on an area's places each being given once, and on the source that a standing ruling
@@ -240,6 +279,10 @@ histories of two floods in which rulings are made, and priorities and `stale_aft
 Those also hold reports that would now be refused, as older data may. Tests also cover who may read
 what, the limits on a report, simultaneous reports and rulings, a clock that's set back, crashes and
 disk faults, and a flood with reports and a ruling in all 14,022 villages.
+
+Totals for several areas are compared with the same model. That one area's equals its situation's in
+every field, the order of `figures` and `missing`, and that an answer is from one moment while reports
+arrive, are only tested.
 
 With 393,000 reports, from four agencies in every village, the nation's situation was 27 MB and took
 0.7 s on four cores, with a peak of 340 MB of memory. A district's took 30 ms. An earlier run, with as
