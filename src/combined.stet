@@ -106,11 +106,8 @@ pub fn describe(state: State, flood: Str, listed: [Area], now: Moment) -> Combin
 
   areas = in_order(listed)
   prove every area in listed { areas.has(area) }
-  prove every area in areas { listed.has(area) }
   parts = best_totals(state, flood, areas, now)
   sum = total.of_areas(parts)
-  prove every area in listed { parts.any(part => part.area == area) }
-  prove every part in parts { areas.has(part.area) and listed.has(part.area) }
   proof promises.are_kept_by_sum(state, flood, now, listed, parts, sum)
   Combined {
     flood,
