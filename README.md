@@ -290,3 +290,7 @@ many reports but a 45 MB reply, took 1.4 s and 400 MB. The reply grows with the 
 full count: with about 3 million of those, it was 420 MB and took 7 s. A request is stopped after 10 s
 of CPU time, so in a long flood, have officers send a full count every day or two. With 345,000
 reports, it took about 1 s and 385 MB both without rulings and with one on every area.
+
+With 393,000 reports, a total for two districts and 48 smaller areas took 0.1 s, and one for all 25
+districts took 0.8 s. Each listed area is worked out by itself, so listing the nation as well as its
+districts and 24 divisions took 1.7 s and 360 MB.
