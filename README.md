@@ -183,12 +183,14 @@ A refused report stores nothing. This is what to do next:
   it's `missing` in each flood until someone reports zero for it.
 
 ## What's proved, and what's tested
+A *figure* is one agency's number for one area: a full count, plus the changes since it.
+
 **Proved of every situation,** against the stored reports:
 - No total has two figures about the same place, so a district's is never added to one for a place
   inside it, and two agencies' figures for an area are never added.
-- A new full count replaces the previous one. Every report that a total lists is a stored report of
-  that flood, isn't withdrawn, and rests on its source's newest full count. Each figure is that
-  count and then changes, each straight after the report that it names, ending with the newest.
+- An agency's full count that was observed last replaces its others, whenever it arrived. Each
+  figure is that count and then changes, each straight after the report that it names, ending with
+  the newest. They're all stored reports of that flood, and none is withdrawn.
 - Every total's reports add up to it, under `total`, `places` and `conflicts` alike. The ids,
   numbers and times under `total` are the stored ones, and each source's share is the sum of its
   figures.
@@ -196,24 +198,23 @@ A refused report stores nothing. This is what to do next:
   `stale_after_hours`. A total with such a figure is stale. One with no figures is unknown and has
   no number.
 - Each of the smallest loaded places is under exactly one figure of `total` or one area in
-  `missing`. An area that has reported is in the total, by its own figure, a larger area's or its
-  places'.
+  `missing`. An area that has reported is never wholly missing: the total has its own figure, a
+  larger area's, or at least one from inside it.
 - An area that has reported, and has no fresh current report, is in `quiet` as stale. One that
   hasn't reported, and has no fresh current report inside it, is there too, or is inside an unknown
   area that is.
 
-**Proved of the figures that were found.** One is found for every area that has reported, but that
-every other source's is found too is only tested.
-- Each area is judged under its newest ruling in that flood, unless that's `rules` or its report is
-  withdrawn, and under no earlier one. A ruling never sets aside a figure whose last report was
-  received after it.
-- An area never chooses an own figure that its ruling sets aside. After a ruling for `figure`, that
-  source's figure is the area's total for as long as every other figure there or inside it was last
-  reported before the ruling.
+**Proved of the figures that were found.** At least one is found for every area that has reported.
+Finding the other agencies' figures there is only tested.
+- Only an area's newest ruling in that flood stands, and it does unless it's `rules` or its report
+  is withdrawn. A ruling never sets aside a figure whose last report was received after it.
+- An area never chooses an own figure that its ruling sets aside. While a ruling for `figure` stands,
+  the chosen agency's figure is the area's total, unless another figure there or inside it has been
+  reported since.
 - Among an area's own figures that aren't set aside, a fresh one is never passed over for a stale
   one, or for one from a less trusted source, by the priorities that are stored now.
-- An area's own figure never stands while the figures in its places' best totals that were observed
-  later add up to more, leaving out those that a ruling on it or inside it sets aside.
+- An area's own figure gives way if its places' best totals have figures that were observed later
+  and add up to more. That leaves out any that a ruling on the area or inside it sets aside.
 - Each figure that differs from its area's best total is in `conflicts`, set aside or not. So is the
   sum of the area's places, if that's higher, or is lower with none of them missing.
 - Each conflict's `is_set_aside` and `gap` are as described above, and the largest `gap` is first.
@@ -226,14 +227,14 @@ every other source's is found too is only tested.
 **Proved of a total for several areas,** however they repeat or overlap:
 - It has no two figures about the same place, and none from outside those areas.
 - Each of the smallest loaded places in them is under exactly one figure or one area in `missing`,
-  and an area there that has reported is in the total.
+  and an area there that has reported is never wholly missing.
 - `places` has each listed area's best total, once and in order. `total` has just the figures and
   missing areas of those that aren't inside another.
 - The reports under `total` and `places` are stored, current ones of that flood, and add up to the
   numbers shown. A total with a stale figure is stale, and one with no figures is unknown.
-- Two answers for the same areas are the same, in whatever order those are listed. A list of areas
-  is refused just when the flood or one of them is unknown. Reading `areas`, with its limit of 50, is
-  only tested.
+- On the same data at the same moment, the order of the list never changes the answer.
+- Once `areas` has been read, it's refused just when the flood or one of the areas is unknown.
+  Reading it, with its limit of 50, is only tested.
 
 **Proved of every route:**
 - None alters or removes a stored report, other than to withdraw it, or files one outside the
@@ -243,25 +244,34 @@ every other source's is found too is only tested.
 - Every area stays inside a loaded one, no report's flood, area or source is removed, and a change
   that isn't withdrawn builds on a report that isn't either.
 
-**Proved of filing, withdrawing and ruling:**
+**Proved of filing, withdrawing and ruling.** That a good change, withdrawal or ruling is accepted
+is only tested.
 - A change is accepted only if it names the last of its source's current reports. It goes on the end
-  of those, and they all still count, so it moves the figure by exactly its number. That a good
-  change is accepted is only tested.
-- No accepted report makes a figure older: a report only stops counting for one from the same source
-  and area that was observed no earlier.
-- Filing refuses a full count just when it's overtaken, and stores nothing when it refuses a report.
+  of those, and they all still count, so it moves the figure by exactly its number.
+- Filing never makes a figure older: a report is only replaced by one from the same source and area
+  that was observed no earlier. A withdrawal can make it older.
+- A full count is refused if it's overtaken, and its agency's earlier reports for the area block it
+  in no other way. A refused report stores nothing.
 - Withdrawing a report takes nothing with it but the changes that build on it.
 - Making a ruling changes no report and no other ruling, and a refused one stores nothing. One for
   `figure` is accepted only if it names the last report of a current figure for that flood and area.
-  That a good ruling is accepted is only tested.
 
-**Where the proofs stop.** They end at the values that `describe` returns in src/situation.stet and
-src/combined.stet, and begin at what's given to `ledger.file` or `rulings.record`. Reading requests
-and the clock, and writing JSON, are only tested. They take the store's word for its tables, its
-indexes and the order of its ids, which is how they know what was received first. Those about totals,
-situations, filing and ruling rely on the stored data being as the routes leave it
-(`State.is_valid`), which isn't checked when the data is opened. None rules out a panic, or running
-out of time or memory.
+**Where the proofs stop:**
+- **They don't show that a total is the best one.** They say when an area's own figure has to give
+  way to its places'. That it's kept when it should be, and isn't lost to a few old village counts,
+  is only tested, apart from the rule above about a ruling for `figure`.
+- **"Observed" means the time that was stored.** A report with no `observed_at`, or one up to five
+  minutes ahead, is dated when it arrives. So such a count can replace changes that were really newer.
+- **They take the caller's account and role as given.** Logging in, making and disabling accounts,
+  and who may read what are only tested.
+- They end at the values that `describe` returns in src/situation.stet and src/combined.stet, and
+  those about filing, withdrawing and ruling begin at what's given to `ledger.file`,
+  `ledger.withdraw` or `rulings.record`. Reading requests and the clock, and writing JSON, are only
+  tested.
+- They take the store's word for its tables, its indexes and the order of its ids, which is how they
+  know what was received first. Those about totals, situations, filing and ruling rely on the stored
+  data being as the routes leave it (`State.is_valid`), which isn't checked when the data is opened.
+- None rules out a panic, or running out of time or memory.
 
 **Checked on every call:** the proofs rely on a figure's reports following one another and adding up
 to at least zero, on an area's places each being given once, and on the source that a standing ruling
@@ -269,16 +279,20 @@ chose having a figure there. A request fails if one is false. Every write is als
 rules in src/state.stet, among them that officers withdraw only their own agency's reports, and the
 limit on how many they file.
 
-**Only tested:** finding every source that has reported on an area; the rest of the choice between
-an area's own figure and its places', such as that only better figures can lower it, and that
-set-aside ones add nothing to newer ones against it; the rest of the ranking; the order of conflicts
-whose gaps tie; the lists of `rulings`, and `is_standing`; refusing a change that would go below zero,
-or a ruling with nothing to rule on; the refusals' order and messages; and the names and
-`covered_by`. Every field of every area's situation is compared with a plain model, on generated
-histories of two floods in which rulings are made, and priorities and `stale_after_hours` change.
-Those also hold reports that would now be refused, as older data may. Tests also cover who may read
-what, the limits on a report, simultaneous reports and rulings, a clock that's set back, crashes and
-disk faults, and a flood with reports and a ruling in all 14,022 villages.
+**Also only tested:**
+- The rest of the choice between an area's own figure and its places', such as that set-aside
+  figures add nothing to newer ones against it.
+- The ranking of stale figures, and of those whose priorities tie.
+- The order of conflicts whose gaps tie, the lists of `rulings`, `is_standing`, the names and
+  `covered_by`.
+- Refusing a change that would go below zero, or a ruling with nothing to rule on, and the refusals'
+  order and messages.
+
+Every field of every area's situation is compared with a plain model, on generated histories of two
+floods in which rulings are made, and priorities and `stale_after_hours` change. Those also hold
+reports that would now be refused, as older data may. Tests also cover the limits on a report,
+simultaneous reports and rulings, a clock that's set back, crashes and disk faults, and a flood with
+reports and a ruling in all 14,022 villages.
 
 Totals for several areas are compared with the same model. That one area's equals its situation's in
 every field, the order of `figures` and `missing`, and that an answer is from one moment while reports
