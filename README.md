@@ -188,9 +188,9 @@ A *figure* is one agency's number for one area: a full count, plus the changes s
 **Proved of every situation,** against the stored reports:
 - No total has two figures about the same place, so a district's is never added to one for a place
   inside it, and two agencies' figures for an area are never added.
-- An agency's full count that was observed last replaces its others, whenever it arrived. Each
-  figure is that count and then changes, each straight after the report that it names, ending with
-  the newest. They're all stored reports of that flood, and none is withdrawn.
+- Of an agency's full counts for an area, only the one observed last is used, whenever it arrived.
+  Each figure is that count and then changes, each straight after the report that it names, ending
+  with the newest. They're all stored reports of that flood, and none is withdrawn.
 - Every total's reports add up to it, under `total`, `places` and `conflicts` alike. The ids,
   numbers and times under `total` are the stored ones, and each source's share is the sum of its
   figures.
@@ -206,8 +206,8 @@ A *figure* is one agency's number for one area: a full count, plus the changes s
 
 **Proved of the figures that were found.** At least one is found for every area that has reported.
 Finding the other agencies' figures there is only tested.
-- Only an area's newest ruling in that flood stands, and it does unless it's `rules` or its report
-  is withdrawn. A ruling never sets aside a figure whose last report was received after it.
+- An area's newest ruling in that flood stands, unless it's `rules` or its report is withdrawn, and
+  no earlier one does. A ruling never sets aside a figure whose last report was received after it.
 - An area never chooses an own figure that its ruling sets aside. While a ruling for `figure` stands,
   the chosen agency's figure is the area's total, unless another figure there or inside it has been
   reported since.
@@ -250,16 +250,16 @@ is only tested.
   of those, and they all still count, so it moves the figure by exactly its number.
 - Filing never makes a figure older: a report is only replaced by one from the same source and area
   that was observed no earlier. A withdrawal can make it older.
-- A full count is refused if it's overtaken, and its agency's earlier reports for the area block it
-  in no other way. A refused report stores nothing.
+- A full count that passes the other checks (area, time, number and the limit on reports) is refused
+  just when it's overtaken. A refused report stores nothing.
 - Withdrawing a report takes nothing with it but the changes that build on it.
 - Making a ruling changes no report and no other ruling, and a refused one stores nothing. One for
   `figure` is accepted only if it names the last report of a current figure for that flood and area.
 
 **Where the proofs stop:**
-- **They don't show that a total is the best one.** They say when an area's own figure has to give
-  way to its places'. That it's kept when it should be, and isn't lost to a few old village counts,
-  is only tested, apart from the rule above about a ruling for `figure`.
+- **They don't show that a total is the best one.** Beyond the rules above, the choice between an
+  area's own figure and its places' is only tested. That includes that a district's figure isn't lost
+  to a few old village counts, and that set-aside figures add nothing to newer ones against it.
 - **"Observed" means the time that was stored.** A report with no `observed_at`, or one up to five
   minutes ahead, is dated when it arrives. So such a count can replace changes that were really newer.
 - **They take the caller's account and role as given.** Logging in, making and disabling accounts,
@@ -280,8 +280,6 @@ rules in src/state.stet, among them that officers withdraw only their own agency
 limit on how many they file.
 
 **Also only tested:**
-- The rest of the choice between an area's own figure and its places', such as that set-aside
-  figures add nothing to newer ones against it.
 - The ranking of stale figures, and of those whose priorities tie.
 - The order of conflicts whose gaps tie, the lists of `rulings`, `is_standing`, the names and
   `covered_by`.
