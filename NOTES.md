@@ -1,13 +1,7 @@
 # Notes
 
 ## Open questions
-Each says what the program does until the owner decides otherwise.
-
-- **What should a total for several areas do if one is listed twice, or is inside another?** The
-  ticket adds up every listed area's best total, but rule 1 forbids that for `lk.r,lk.r.e`. So it
-  answers 200, and adds only the areas that aren't inside another listed one, each once. `places`
-  still has every listed area, once, and so can add up to more than `total`. The other choice is to
-  refuse such a list with 400.
+None.
 
 ## Rules that must always hold
 1. No family is counted twice. A district's or a division's figure is never added to a figure for a
@@ -84,7 +78,8 @@ Each says what the program does until the owner decides otherwise.
 - One full count takes at most 1,000 changes, and an officer files at most 100,000 reports in a flood.
 
 ### Totals for several areas
-- A listed area that's inside another listed one changes nothing in `total`, not even `missing`.
+- An overlapping list gets 200, and only its outermost areas are added. One that's inside another
+  changes nothing in `total`, not even `missing`.
 - A larger area that isn't listed plays no part, even if all of its places are listed. Its figure
   isn't used, and it never stands in for them in `missing`.
 - Codes are ordered part by part, as in a situation, so `lk.a.x` comes before `lk.a-b`.
