@@ -1448,3 +1448,47 @@ test "a basin's total is of one moment, while reports keep arriving" with scenar
     }))
   })
 }
+
+fn missing_areas(coordinator: TestClient) -> Text {
+  situation(coordinator, "lk.r").json_at("total.missing")
+}
+
+test "one village doesn't displace a later count of its whole district" with scenarios {
+  with_server(() => {
+    district = set_up_ratnapura()
+    (District { admin, dmc, gn }, red) = (district, add_red(district))
+    _ = dmc.counts("lk.r", 100, hours: 5)
+    _ = gn.counts("lk.r", 5_000, hours: 1)
+    expect headline(admin) == "100 fresh own_figure"
+
+    _ = red.counts("lk.r.e.v1", 101, hours: 2)
+    expect headline(admin) == "5000 fresh own_figure" and missing_areas(admin) == "[]"
+    expect conflict_lines(admin) == ["lk.r rejects 100, gap 4900"]
+
+    _ = count(gn.client, "lk.r.e.v1", 102, 30m)
+    expect headline(admin) == "5000 fresh own_figure"
+
+    _ = count(red.client, "lk.r.k", 6_000, 30m)
+    expect headline(admin) == "6102 fresh places_inside" and missing_areas(admin) == `["lk.r.e.v2"]`
+  })
+}
+
+test "the best ranked of the later, higher counts stands in for one that's displaced"
+    with scenarios {
+  with_server(() => {
+    district = set_up_ratnapura()
+    (District { admin, dmc, gn }, red) = (district, add_red(district))
+    _ = dmc.counts("lk.r", 100, hours: 5)
+    _ = red.counts("lk.r.e.v1", 101, hours: 2)
+    for (families, hours) in [(5_000, 6), (5_000, 5), (50, 1), (101, 1)] {
+      _ = gn.counts("lk.r", families, hours)
+      expect headline(admin) == "101 fresh places_inside"
+    }
+
+    _ = red.counts("lk.r", 4_000, hours: 1)
+    expect headline(admin) == "4000 fresh own_figure"
+
+    _ = count(gn.client, "lk.r", 3_000, 30m)
+    expect headline(admin) == "3000 fresh own_figure" and rejected(admin) == [[100, 4_000]]
+  })
+}
