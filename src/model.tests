@@ -156,16 +156,26 @@ fn Model.better_or_later_inside(self, path: Str, rival: Int) -> Int {
   })
 }
 
+fn Model.gives_way(self, own: Int, inside: Sum) -> Bool {
+  path = @rows[own].path
+  are_better = inside.figures.all(id => @rank(id) > @rank(own) and not @is_ruled_out(path, id))
+  (inside.is_complete and are_better)
+    or min(@better_or_later_inside(path, own), @families(inside.figures)) > @families([own])
+}
+
 pub fn Model.best(self, path: Str) -> Sum {
   inside = @from_inside(path)
-  own = @best_own(path) else return inside
-  are_better = inside.figures.all(id => @rank(id) > @rank(own) and not @is_ruled_out(path, id))
-  if inside.is_complete and are_better { return inside }
-  if min(@better_or_later_inside(path, own), @families(inside.figures)) > @families([own]) {
-    return inside
+  first = @best_own(path) else return inside
+  for own in reverse @own(path).sorted_by(id => @rank(id)) {
+    may_stand_in = not @sets_aside(path, own)
+      and @rows[own].hour > @rows[first].hour
+      and @families([own]) > @families(inside.figures)
+    if (own == first or may_stand_in) and not @gives_way(own, inside) {
+      return Sum { figures: [own], is_complete: true }
+    }
   }
 
-  Sum { figures: [own], is_complete: true }
+  inside
 }
 
 // Returns the claims that disagree with the area's best total.

@@ -35,6 +35,16 @@ pub type Place {
     families_after(figure.observed_at, rivals) <= figure.families
   }
 
+  // Its places never displace a higher recount, unless they cover it with better figures.
+  claim if @chosen is none {
+    every figure in @figures {
+      if is_recount(figure, heeded(@ruling, @from_inside, @figures))
+          and figure.families > families_in(@from_inside.figures) {
+        @from_inside.missing.is_empty() and @from_inside.figures.all(it => it.outranks(figure))
+      }
+    }
+  }
+
   // An area that has a figure is never shown as unknown.
   claim @figures.is_empty() or @chosen is not none or not @from_inside.figures.is_empty()
 
@@ -67,6 +77,17 @@ spec fn heeded(
   figures: [Frozen<Figure>],
 ) -> List<Frozen<Figure>> {
   figures.filter(figure => not is_set_aside(ruling, from_inside, figure))
+}
+
+spec fn is_best(figure: Frozen<Figure>, among: [Frozen<Figure>]) -> Bool {
+  among.has(figure) and every other in among { not other.outranks(figure) }
+}
+
+// Whether it's one of these figures, and was observed later than the best of them.
+spec fn is_recount(figure: Frozen<Figure>, among: [Frozen<Figure>]) -> Bool {
+  among.has(figure) and every best in among {
+    if is_best(best, among) { figure.observed_at > best.observed_at }
+  }
 }
 
 // The figures in its best total, but for those that a ruling on it or inside it sets aside.

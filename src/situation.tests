@@ -300,6 +300,18 @@ fn expect_no_undercount(shown: Situation, plain: Model) {
   }
 }
 
+// A few places never stand for an area that has been counted again, and found to have more.
+fn expect_no_recount_displaced(shown: Situation, plain: Model) {
+  path = "{shown.area}"
+  best = plain.best_own(path) else return
+  families = shown.total.families else panic("an area that has reported has a total")
+  for id in plain.own(path) {
+    if plain.rows[id].hour > plain.rows[best].hour and not plain.sets_aside(path, id) {
+      expect shown.total.missing.is_empty() or families >= plain.families([id])
+    }
+  }
+}
+
 // The areas come in any order, and may repeat or overlap.
 fn expect_combined_as_in_model(state: State, plain: Model, edit rng: random.Rng) {
   listed = List.filled_by(1 + rng.below(4), _ => paths[rng.below(paths.size)])
@@ -334,6 +346,7 @@ fn expect_all_is_well(state: State, floods: [Model], edit rng: random.Rng) {
       expect_as_in_model(shown, plain, path)
       expect_no_harm(shown, plain)
       expect_no_undercount(shown, plain)
+      expect_no_recount_displaced(shown, plain)
       expect combined.describe(state, plain.flood, [shown.area], shown.as_of).total
         == TotalView { ..shown.total, basis: none }
     }
