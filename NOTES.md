@@ -25,13 +25,18 @@ None.
 13. Asking for the total of one area gives the `total` of its situation, apart from `basis`.
 14. The order in which areas are listed never changes the answer.
 15. A total for several areas, with its `places`, is worked out from the data at one moment.
+16. An area's total never comes from its places while it has an own figure that isn't set aside, is
+    higher than their total, doesn't give way to it, and was observed later than its best own figure.
 
 ## Other rules
 - An area's own figure gives way to its places' whole best total in two cases. One is when figures
   that all outrank it cover the whole area, and only that can lower it. The other is when the
   figures inside that outrank it, or were observed strictly later, add up to more, and so does the
-  places' best total. That sum looks beneath a division's figure that's neither. Only the best of the
-  area's own figures that aren't set aside is compared in this way.
+  places' best total. That sum looks beneath a division's figure that's neither.
+- An area uses the best of its own figures that aren't set aside. If that gives way, it uses the best
+  of the others that were observed strictly later, are higher than the places' total and don't give
+  way themselves, or else the places' total. Only then is a fresh figure that isn't set aside passed
+  over for a less trusted one of the same area.
 - A figure is stale once its last report was observed more than the flood's `stale_after_hours` ago.
   Changing that, or a source's priority, applies at once to the reports that are already filed.
 - A stale figure still counts, and is flagged, since silence doesn't mean that the families went

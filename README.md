@@ -212,10 +212,14 @@ Finding the other agencies' figures there is only tested.
   the chosen agency's figure is the area's total, unless another figure there or inside it has been
   reported since.
 - Among an area's own figures that aren't set aside, a fresh one is never passed over for a stale
-  one, or for one from a less trusted source, by the priorities that are stored now.
+  one. It's only passed over for one from a less trusted source, by the priorities that are stored
+  now, if that was observed later than the best of them, and the places' total is higher than the
+  best and lower than the one that's used.
 - An area's own figure gives way if its places' best totals have figures that were observed later
   and add up to more. That leaves out any that a ruling on the area or inside it sets aside.
-- Each figure that differs from its area's best total is in `conflicts`, set aside or not. So is the
+- An area's total doesn't come from its places while it has a higher own figure that isn't set aside,
+  and was observed later than its best one, unless the places have none missing and all outrank it.
+ best total is in `conflicts`, set aside or not. So is the
   sum of the area's places, if that's higher, or is lower with none of them missing.
 - Each conflict's `is_set_aside` and `gap` are as described above, and the largest `gap` is first.
 - No area with a fresh figure of its own is in `quiet`, and none that has a figure, or has one

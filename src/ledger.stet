@@ -360,6 +360,7 @@ fn current_figures(
   }
 
   claim if has_reported(state, flood, area) { not result.is_empty() }
+  claim every figure in result { figure.is_stale == freshness.is_stale(figure.observed_at) }
 
   var figures = List<Frozen<Figure>>(), next = first_source(state, flood, area)
   while next is some(source) {

@@ -19,12 +19,15 @@ pub type Place {
 
   claim if @ruling is some(verdict) { verdict.area == @area }
 
-  // Its own figure is never one that's set aside, or a stale or a less trusted one while there's a
-  // fresh one to use.
+  // Its own figure is never one that's set aside, or a stale one while there's a fresh one to use.
+  // It's only a less trusted one if it's a recount that's higher than its places' total, which is
+  // itself higher than its best figure.
   claim if @chosen is some(figure) {
     not is_set_aside(@ruling, @from_inside, figure) and every other in @figures {
       if not other.is_stale and not is_set_aside(@ruling, @from_inside, other) {
-        not figure.is_stale and figure.priority <= other.priority
+        not figure.is_stale
+          and (figure.priority <= other.priority
+            or may_stand_in(figure, heeded(@ruling, @from_inside, @figures), @from_inside))
       }
     }
   }
@@ -87,6 +90,14 @@ spec fn is_best(figure: Frozen<Figure>, among: [Frozen<Figure>]) -> Bool {
 spec fn is_recount(figure: Frozen<Figure>, among: [Frozen<Figure>]) -> Bool {
   among.has(figure) and every best in among {
     if is_best(best, among) { figure.observed_at > best.observed_at }
+  }
+}
+
+spec fn may_stand_in(figure: Frozen<Figure>, among: [Frozen<Figure>], from_inside: Total) -> Bool {
+  any best in among {
+    is_best(best, among)
+      and best.observed_at < figure.observed_at
+      and best.families < families_in(from_inside.figures) < figure.families
   }
 }
 
@@ -176,6 +187,12 @@ pub fn Place.new(
     any figure in figures { figure.source == source }
   }
 
+  proved require every earlier in figures {
+    every later in figures {
+      if later.observed_at > earlier.observed_at and later.is_stale { earlier.is_stale }
+    }
+  }
+
   claim result.area == area
     and identical(result.figures, old figures)
     and identical(result.inside, old inside)
@@ -192,13 +209,11 @@ pub fn Place.new(
   from_inside = total.of_parts(area, inside.map(place => place.best()))
   prove from_inside.figures == inside.flat_map(place => place.used())
   has_figure_inside = not from_inside.figures.is_empty()
-  var chosen = best_of(figures.filter(figure => not sets_aside(ruling, figure, has_figure_inside)))
+  usable = figures.filter(figure => not sets_aside(ruling, figure, has_figure_inside))
+  prove usable == heeded(ruling, from_inside, figures)
+  chosen = choose(usable, inside, from_inside, cutoff_inside(ruling))
   proof if chosen is some(own) {
     later_are_counted(own.observed_at, ruling, from_inside, inside)
-  }
-
-  if chosen is some(own) and is_overruled(own, inside, from_inside, cutoff_inside(ruling)) {
-    chosen = none
   }
 
   Place { area, name, figures, inside, ruling, from_inside, chosen }
@@ -210,6 +225,24 @@ pub fn Place.best(self) -> Total {
   claim every home: Area { result.accounts_for(home) == @accounts_for(home) }
 
   if @chosen is some(figure) { total.of_figure(figure) } else { @from_inside }
+}
+
+// Returns the one of an area's own figures to use, or none to use its places' total.
+fn choose(
+  own: [Frozen<Figure>],
+  inside: [Place],
+  from_inside: Total,
+  cutoff: Str,
+) -> Frozen<Figure>? {
+  best = try best_of(own)
+  families = from_inside.families() else return best
+  if not is_overruled(best, inside, from_inside, cutoff) { return best }
+
+  best_of(own.filter(other => {
+    other.observed_at > best.observed_at
+      and other.families > families
+      and not is_overruled(other, inside, from_inside, cutoff)
+  }))
 }
 
 // A sum that leaves places out is only a lower bound, so it can show that a figure is too low but

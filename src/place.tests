@@ -54,3 +54,16 @@ test "a division's stale figure doesn't hide its villages from the district" {
   villages = [reported("lk.a.x.p", 150), place_of("lk.a.x.q")]
   expect district_total([reported("lk.a.x", 200, age: 30h, inside: villages)]) == 200
 }
+
+// The district's best figure is 100, and a source of priority 3 has since counted 5,000.
+fn recounted_total(take inside: List<Place>) -> Int? {
+  place_of("lk.a", [figure_of("lk.a", 100, 1, 5h), figure_of("lk.a", 5_000, 3, 1h)], inside)
+    .best()
+    .families()
+}
+
+test "a recount gives way too, if better figures cover all of the district" {
+  expect recounted_total([reported("lk.a.x", 60, 2), reported("lk.a.y", 50, 2)]) == 110
+  expect recounted_total([reported("lk.a.x", 60, 2), reported("lk.a.y", 50, 4)]) == 5_000
+  expect recounted_total([reported("lk.a.x", 110, 2), place_of("lk.a.y")]) == 5_000
+}
