@@ -3,17 +3,20 @@ import json
 import tasks
 import server/access_test { Customer }
 import server/request_search
-import server/scenarios { Reply, TestClient, anonymous, as_user, kill, move_clock, start, wait }
+import server/scenarios {
+  Reply, TestClient, anonymous, as_user, kill, move_clock, run_command, start, wait,
+}
 import ./report { Kind }
 
 fn with_server(scene: fn()) {
   scenarios.run(main, settings: ["ADMIN_NAME=admin", "ADMIN_PASSWORD=admin password"], scene)
 }
 
-fn log_in(name: Str) -> TestClient {
-  as_user(name)
-    .with_login(anonymous().post("/login", "name={name}&password={name}+password", :form))
+fn try_login(name: Str) -> Reply {
+  anonymous().post("/login", "name={name}&password={name}+password", :form)
 }
+
+fn log_in(name: Str) -> TestClient { as_user(name).with_login(try_login(name)) }
 
 test "a flood is saved, and survives a crash" with scenarios {
   with_server(() => {
@@ -1490,5 +1493,72 @@ test "the best ranked of the later, higher counts stands in for one that's displ
 
     _ = count(gn.client, "lk.r", 3_000, 30m)
     expect headline(admin) == "3000 fresh own_figure" and rejected(admin) == [[100, 4_000]]
+  })
+}
+
+fn start_with_admin(name: Str) {
+  start(["ADMIN_NAME={name}", "ADMIN_PASSWORD={name} password"])
+}
+
+fn new_admin(name: Str) -> TestClient {
+  start_with_admin(name)
+  log_in(name)
+}
+
+fn set_access(client: TestClient, name: Str, is_disabled: Bool) -> Reply {
+  client.put("/accounts/{name}/access", json.object().put("is_disabled", is_disabled).finish())
+}
+
+fn disable(client: TestClient, name: Str) -> Reply { set_access(client, name, is_disabled: true) }
+
+test "a new admin shuts out an earlier one, who can't shut it out" with scenarios {
+  with_server(() => {
+    admin = log_in("admin")
+    kamala = add_account(admin, "kamala", "coordinator")
+    second = new_admin("admin2")
+    for earlier in [admin, kamala] {
+      expect refusal(disable(earlier, "admin2")) == "403 outranked"
+    }
+
+    expect disable(second, "admin").status() == 204
+    expect admin.get("/me").status() == 401 and refusal(try_login("admin")) == "403 shut_out"
+
+    start_with_admin("admin")
+    expect admin.get("/me").status() == 401 and refusal(try_login("admin")) == "403 shut_out"
+
+    third = new_admin("admin3")
+    expect refusal(disable(second, "admin3")) == "403 outranked"
+    expect disable(third, "admin2").status() == 204
+  })
+}
+
+// Earlier versions gave every admin the same role.
+fn add_old_admin() {
+  with saved_state.Store = database.open() {
+    members.add_admin_from_env("ADMIN_NAME", "ADMIN_PASSWORD", database, role: 2)
+  }
+}
+
+// With any argument, this adds such an admin and exits.
+fn main_or_old_admin() -> u8 {
+  if Env.args().is_empty() { return main() }
+  add_old_admin() catch _ { return 1 }
+  0
+}
+
+test "a new admin shuts out those in older data" with scenarios {
+  scenarios.run(main_or_old_admin, autostart: false, settings: ["DATA=data"], () => {
+    earlier = ["admin", "admin2"]
+    for name in earlier {
+      expect run_command("ADMIN_NAME={name} ADMIN_PASSWORD='{name} password' old").exit_code == 0
+    }
+
+    newest = new_admin("admin3")
+    for name in earlier {
+      thief = log_in(name)
+      expect refusal(disable(thief, "admin3")) == "403 outranked"
+      expect disable(newest, name).status() == 204
+      expect thief.get("/me").status() == 401
+    }
   })
 }
