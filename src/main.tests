@@ -1,5 +1,6 @@
 // These tests run the real server on a simulated network, disk and clock.
 import json
+import random
 import tasks
 import server/access_test { Customer }
 import server/request_search
@@ -1559,6 +1560,75 @@ test "a new admin shuts out those in older data" with scenarios {
       expect refusal(disable(thief, "admin3")) == "403 outranked"
       expect disable(newest, name).status() == 204
       expect thief.get("/me").status() == 401
+    }
+  })
+}
+
+// What a test expects of an account. It keeps them in the order that they were made.
+data Account { name: Text, is_admin: Bool, client: TestClient, is_disabled: Bool = false }
+
+fn is_above(known: [Account], actor: Int, target: Int) -> Bool {
+  known[actor].is_admin and (not known[target].is_admin or target < actor)
+}
+
+// There are few names, so many starts have one that's in use.
+fn take_account_step(edit known: List<Account>, edit rng: random.Rng) {
+  (name, choice) = ("user{rng.below(5)}", rng.below(4))
+  (actor, target) = (rng.below(known.size), rng.below(known.size))
+  is_new = not known.any(account => account.name == name)
+  if choice == 0 and is_new {
+    known.push(Account { name, is_admin: true, client: new_admin(name) })
+  } else if choice == 0 {
+    start(["ADMIN_NAME={name}", "ADMIN_PASSWORD=another password"])
+  } else if known[actor].is_disabled {
+    expect disable(known[actor].client, known[target].name).status() == 401
+  } else if choice == 1 and is_new {
+    client = add_account(known[actor].client, name, "coordinator")
+    known.push(Account { name, is_admin: false, client })
+  } else {
+    is_disabled = not known[target].is_disabled
+    status = set_access(known[actor].client, known[target].name, is_disabled).status()
+    expect status == if is_above(known, actor, target) { 204 } else { 403 }
+    if status == 204 {
+      known[target].is_disabled = is_disabled
+      if not is_disabled { known[target].client = log_in(known[target].name) }
+    }
+  }
+}
+
+test "whatever has gone before, a new admin can shut out everyone else" (seed: u64) with scenarios {
+  set_time_limit(120s)
+  with_server(() => {
+    var known: List<Account> = [Account { name: "admin", is_admin: true, client: log_in("admin") }]
+    var rng = random.new(seed)
+    for _ in 0..24 { take_account_step(edit known, edit rng) }
+
+    newest = new_admin("newest")
+    for account in known {
+      expect try_login(account.name).status() == if account.is_disabled { 403 } else { 200 }
+      expect disable(account.client, "newest").status()
+        == if account.is_disabled { 401 } else { 403 }
+      expect disable(newest, account.name).status() == 204
+      expect account.client.get("/me").status() == 401
+    }
+  })
+}
+
+test "a thief who's still at work doesn't outlast the new admin's request" with scenarios {
+  with_server(() => {
+    (thief, owner) = (log_in("admin"), new_admin("admin2"))
+    stolen = `{"old_password":"admin password","password":"only I know it"}`
+    replies = simulate(only: [], () => tasks.map_index(4, at => match at {
+      0 => thief.put("/me/password", stolen)
+      1 => try_login("admin")
+      2 => disable(thief, "admin2")
+      else => disable(owner, "admin")
+    }))
+
+    expect replies[3].status() == 204 and owner.get("/me").status() == 200
+    expect thief.get("/me").status() == 401
+    for reply in replies[..2] {
+      if reply.status() == 200 { expect thief.with_login(reply).get("/me").status() == 401 }
     }
   })
 }
