@@ -27,6 +27,7 @@ None.
 15. A total for several areas, with its `places`, is worked out from the data at one moment.
 16. An area's total never comes from its places while it has an own figure that isn't set aside, is
     higher than their total, doesn't give way to it, and was observed later than its best own figure.
+17. Whoever starts the server can always shut out an earlier admin, who can't shut the new one out.
 
 ## Other rules
 - An area's own figure gives way to its places' whole best total in two cases. One is when figures
@@ -78,8 +79,10 @@ None.
   listed.
 - A situation only looks inside the area that's asked for. So a division that's covered by its
   district's figure is unknown in its own situation, with no `covered_by`.
-- Accounts are disabled, never removed. Only the account made from `ADMIN_NAME` can disable a
-  coordinator. There's no password reset, so someone who forgets theirs gets a new account.
+- Accounts are disabled, never removed. There's no password reset, so someone who forgets theirs
+  gets a new account.
+- Only an admin can disable or enable a coordinator, and only a later admin can do that to an admin.
+  Admins that an older version made rank equally, so it takes a new one to disable any of them.
 - One full count takes at most 1,000 changes, and an officer files at most 100,000 reports in a flood.
 
 ### Totals for several areas

@@ -14,7 +14,8 @@ such as a province or a river basin.
     ADMIN_NAME=admin ADMIN_PASSWORD='a long password' tmp/main
 
 It listens on `HOST` and `PORT` (127.0.0.1:8080), and keeps its data in the folder `DATA` (data/).
-The other two settings make the first coordinator. In another shell, set up a flood and an officer:
+The other two settings make an admin, who's a coordinator that can also disable coordinators and
+earlier admins. In another shell, set up a flood and an officer:
 
 ```sh
 api() { curl -sS -X "$2" "127.0.0.1:8080$3" -H "Authorization: Bearer $1" ${4:+--json "$4"}; echo; }
@@ -174,6 +175,27 @@ A refused report stores nothing. This is what to do next:
 | 400 `future_time`, `ancient_time` | `observed_at` is over five minutes ahead, or before 1970 | Check your device's clock, or leave the time out |
 | 400 `unknown_area`, 403 `not_your_area` | The area isn't loaded, or isn't in your posting | Check its code, or ask a coordinator |
 
+## If an admin's account is stolen
+1. Restart the server on the same data, with a new `ADMIN_NAME` and `ADMIN_PASSWORD`. Until you've
+   finished, use a `HOST` and `PORT` that only you can reach, so that the thief can't make more
+   accounts.
+2. Log in as the new admin. **A name that's already in use changes no account,** not even its
+   password, and the thief may have taken the obvious ones. If you can't log in, read the server's
+   log, and restart with another name.
+3. Disable the stolen account, which ends its sessions. No earlier admin can disable the new one.
+
+   ```sh
+   admin2=$(log_in admin2)
+   api $admin2 PUT /accounts/admin/access '{"is_disabled": true}'
+   api $admin2 GET /accounts
+   ```
+4. **Check every account in that list, since any that the thief made still work.** It has them in the
+   order that they were made, and doesn't say by whom. Disable each one that you can't vouch for,
+   and any that the thief let back in. A name may only look like a colleague's, so copy it from the
+   list, and percent-encode it in the path. Then read the list again.
+5. Check what else a coordinator can change: postings, floods, sources' priorities, areas, rulings
+   and withdrawals. Withdraw any reports that the thief filed, since they still count.
+
 ## Limits
 - A report that the server dated while its clock was fast stays until it's withdrawn or replaced,
   and is fresh for that much longer. Until its time has passed, a count with a true `observed_at`
@@ -267,7 +289,8 @@ is only tested.
 - **"Observed" means the time that was stored.** A report with no `observed_at`, or one up to five
   minutes ahead, is dated when it arrives. So such a count can replace changes that were really newer.
 - **They take the caller's account and role as given.** Logging in, making and disabling accounts,
-  and who may read what are only tested.
+  and who may read what are only tested. A new admin's role is proved to be above those of the
+  accounts that were listed at the start, but that this lets it shut them out is only tested.
 - They end at the values that `describe` returns in src/situation.stet and src/combined.stet, and
   those about filing, withdrawing and ruling begin at what's given to `ledger.file`,
   `ledger.withdraw` or `rulings.record`. Reading requests and the clock, and writing JSON, are only

@@ -6,7 +6,7 @@ import system
 import server/auth
 import server/config
 import server/http
-import server/members
+import server/members { Member }
 import server/saved_state
 import ./accounts
 import ./combined
@@ -18,8 +18,15 @@ import ./situation
 import ./sources
 import ./state { coordinator_role, database }
 
-// The first account outranks the coordinators, so that it can shut one of them out.
-const admin_role = coordinator_role + 1
+// An account can only be shut out by one with a higher role. So a new admin outranks the
+// coordinators and every earlier admin, even one who's disabled and might be let back in.
+fn new_admin_role(everyone: [Member]) -> Int {
+  claim result > coordinator_role and every member in everyone { result > member.role }
+
+  var highest = coordinator_role
+  for member in everyone { highest = max(highest, member.role) }
+  highest + 1
+}
 
 fn add_routes(edit router: http.Router<Text>) {
   accounts.add_routes(edit router)
@@ -46,7 +53,8 @@ fn main() {
   // Check the settings first, since opening the data may upgrade it, and that can't be undone.
   http_config.validate(host)
   with saved_state.Store = database.open() {
-    members.add_admin_from_env("ADMIN_NAME", "ADMIN_PASSWORD", database, role: admin_role)
+    role = new_admin_role(database.members().list().items)
+    members.add_admin_from_env("ADMIN_NAME", "ADMIN_PASSWORD", database, role)
     cores.each(config.core_count(port), _ => {
       http.serve(
         host,
