@@ -1632,3 +1632,46 @@ test "a thief who's still at work doesn't outlast the new admin's request" with 
     }
   })
 }
+
+// Returns a line such as "30, disputed by [lk.r 5000]".
+fn dispute_line(coordinator: TestClient, areas: Str) -> Text {
+  reply = total_for(coordinator, areas)
+  larger = List.filled_by(reply.int_at("disputed_by.size"), at => {
+    "{reply.text_at("disputed_by.{at}.area")} {reply.int_at("disputed_by.{at}.families")}"
+  })
+
+  "{reply.json_at("total.families")}, disputed by [{larger.join(", ")}]"
+}
+
+test "a basin's total says that its district disagrees" with scenarios {
+  with_server(() => {
+    District { admin, dmc, gn } = set_up_ratnapura()
+    _ = dmc.counts("lk.r", 5_000, hours: 1)
+    _ = gn.counts("lk.r.e", 10, hours: 20)
+    expect dispute_line(admin, "lk.r.e") == "10, disputed by []"
+
+    _ = gn.counts("lk.r.k", 20, hours: 20)
+    expect dispute_line(admin, "lk.r.e,lk.r.k") == "30, disputed by [lk.r 5000]"
+    expect dispute_line(admin, "lk.r.e.v1") == "null, disputed by [lk.r 5000]"
+    expect dispute_line(admin, "lk.r,lk.r.e") == "5000, disputed by []"
+    expect dispute_line(admin, "lk,lk.r.e") == "5000, disputed by []"
+    expect total_for(admin, "lk.r.e,lk.r.k").json_at("disputed_by")
+      == total_for(admin, "lk.r").json_at("places")
+
+    _ = gn.counts("lk.r.e.v1", 11, hours: 21)
+    expect dispute_line(admin, "lk.r.k,lk.r.e.v1") == "31, disputed by [lk.r 5000, lk.r.e 10]"
+  })
+}
+
+test "a basin's total says that a ruling on its district has set it aside" with scenarios {
+  with_server(() => {
+    district = set_up_ratnapura()
+    (admin, dmc, red) = (district.admin, district.dmc, add_red(district))
+    chosen = dmc.counts("lk.r", 1_000, hours: 5)
+    _ = red.counts("lk.r.e", 90_000, hours: 4)
+    expect dispute_line(admin, "lk.r.e") == "90000, disputed by []"
+
+    _ = rule_for(admin, chosen)
+    expect dispute_line(admin, "lk.r.e") == "90000, disputed by [lk.r 1000]"
+  })
+}
