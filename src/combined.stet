@@ -4,6 +4,7 @@ import json { Json }
 import server/http { Request, Staff }
 import server/verbs { Verbs }
 import ./area { Area }
+import ./conflicts { disagrees }
 import ./current { has_reported }
 import ./figure { Freshness }
 import ./ledger
@@ -25,7 +26,14 @@ pub fn add_routes(edit router: http.Router<Text>) {
 data Wanted is http.Query { areas: Text }
 
 // All of it is worked out from the data as it was at one moment.
-pub data Combined { flood: Text, as_of: Moment, total: TotalView, places: List<Subtotal> }
+pub data Combined {
+  flood: Text,
+  as_of: Moment,
+  total: TotalView,
+  places: List<Subtotal>,
+  disputed_by: List<Subtotal>,
+}
+
 Combined is Json
 
 fn show(_: Staff<Text>, request: Request, flood: Str, wanted: Wanted) -> Combined {
@@ -104,6 +112,18 @@ pub fn describe(state: State, flood: Str, listed: [Area], now: Moment) -> Combin
       and every at, shown in result.places { shown.shows(best[at]) }
   }
 
+  // It never hides that a larger area rejects its places' total.
+  claim if succeeds and state.is_valid() and state.floods.row(flood) is some(row) {
+    judged = Freshness { now, lasts: 1h * row.stale_after_hours }
+    every larger: Area {
+      if is_around(larger, listed) and state.area_name(larger) is some(name) {
+        place = ledger.survey(state, flood, larger, name, judged)
+        not disagrees(place, place.from_inside)
+          or any shown in result.disputed_by { shown.shows(place.best()) }
+      }
+    }
+  }
+
   areas = in_order(listed)
   prove every area in listed { areas.has(area) }
   parts = best_totals(state, flood, areas, now)
@@ -114,7 +134,13 @@ pub fn describe(state: State, flood: Str, listed: [Area], now: Moment) -> Combin
     as_of: now,
     total: TotalView { ..views.in_full(sum), basis: none },
     places: parts.map(part => views.in_brief(part)),
+    disputed_by: [],
   }
+}
+
+// Whether it contains a listed area, and is neither listed nor inside one that is.
+spec fn is_around(larger: Area, listed: [Area]) -> Bool {
+  listed.any(area => area.is_inside(larger)) and not listed.any(area => area.covers(larger))
 }
 
 // Returns each area once.

@@ -251,3 +251,12 @@ pub fn Model.covered_by(self, top: Str, path: Str) -> Text? {
 pub fn outermost(listed: [Text], top: Str = "lk") -> List<Text> {
   if listed.has(top) { [top] } else { children(top).flat_map(child => outermost(listed, child)) }
 }
+
+// Returns the larger areas that dispute a total for those listed, in order.
+pub fn Model.disputed_by(self, listed: [Text]) -> List<Text> {
+  paths.filter(path => {
+    listed.any(inner => within(path).has(inner))
+      and not listed.any(outer => within(outer).has(path))
+      and @rejected(path).has(@from_inside(path))
+  })
+}

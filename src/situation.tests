@@ -321,6 +321,8 @@ fn expect_combined_as_in_model(state: State, plain: Model, edit rng: random.Rng)
   expect shown.places == paths
     .filter(path => listed.has(path))
     .map(path => expected_subtotal(plain, path, plain.best(path)))
+  expect shown.disputed_by
+    == plain.disputed_by(listed).map(path => expected_subtotal(plain, path, plain.best(path)))
 
   added = model.outermost(listed)
   parts = added.map(path => expected_total(plain, path))
