@@ -24,10 +24,12 @@ None.
     stores nothing.
 13. Asking for the total of one area gives the `total` of its situation, apart from `basis`.
 14. The order in which areas are listed never changes the answer.
-15. A total for several areas, with its `places`, is worked out from the data at one moment.
+15. A total for several areas, with its `places` and `disputed_by`, is from the data at one moment.
 16. An area's total never comes from its places while it has an own figure that isn't set aside, is
     higher than their total, doesn't give way to it, and was observed later than its best own figure.
 17. Whoever starts the server can always shut out an earlier admin, who can't shut the new one out.
+18. A total for several areas never hides that a larger area, around one that was added, rejects its
+    places' total.
 
 ## Other rules
 - An area's own figure gives way to its places' whole best total in two cases. One is when figures
@@ -88,8 +90,8 @@ None.
 ### Totals for several areas
 - An overlapping list gets 200, and only its outermost areas are added. One that's inside another
   changes nothing in `total`, not even `missing`.
-- A larger area that isn't listed plays no part, even if all of its places are listed. Its figure
-  isn't used, and it never stands in for them in `missing`.
+- A larger area that isn't listed plays no part in `total` or `places`, even if all of its places
+  are listed. Its figure isn't used, and it never stands in for them in `missing`.
 - Codes are ordered part by part, as in a situation, so `lk.a.x` comes before `lk.a-b`.
 - The limit of 50 counts entries, including repeats. An entry that isn't a well-formed code, such as
   `LK.R` or one with a space, is an unknown area. Refusals come in the order 403, 400, 404.

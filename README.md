@@ -143,9 +143,16 @@ api $admin GET '/floods/may/total?areas=lk.ratnapura,lk.galle'
 ```
 
 The total is 900, with Galle `missing`. The answer is all from one moment, and has `flood`, `as_of`
-and two parts:
+and three parts:
 - `places`: each listed area's best total, as its own situation gives it, in order of their codes.
 - `total`: those added up. It has the fields of a situation's `total`, but no `basis`.
+- `disputed_by`: the best total of each larger area whose conflict rejects its places' total, set
+  aside or not, in the form and order of `places`. It only has areas that contain a listed one, and
+  are neither listed nor inside a listed one.
+
+**If `disputed_by` isn't empty, read those areas' situations before you publish the total.** A
+district may say 5,000 where its divisions add up to 30. Its dispute is with all of its places
+together, so it may be about some that you didn't list.
 
 **An area that's listed twice, or is inside another listed one, isn't added again.** So
 `lk.ratnapura,lk.ratnapura.elapatha` gives 900, and Elapatha's 120 is in `places` only for comparison.
@@ -256,8 +263,11 @@ Finding the other agencies' figures there is only tested.
   and an area there that has reported is never wholly missing.
 - `places` has each listed area's best total, once and in order. `total` has just the figures and
   missing areas of those that aren't inside another.
-- The reports under `total` and `places` are stored, current ones of that flood, and add up to the
-  numbers shown. A total with a stale figure is stale, and one with no figures is unknown.
+- `disputed_by` has the best totals of just the areas described above, by the figures that were
+  found. That each comes once and in order is only tested.
+- The reports under `total`, `places` and `disputed_by` are stored, current ones of that flood, and
+  add up to the numbers shown. A total with a stale figure is stale, and one with no figures is
+  unknown.
 - On the same data at the same moment, the order of the list never changes the answer.
 - Once `areas` has been read, it's refused just when the flood or one of the areas is unknown.
   Reading it, with its limit of 50, is only tested.

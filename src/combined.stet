@@ -96,6 +96,10 @@ pub fn describe(state: State, flood: Str, listed: [Area], now: Moment) -> Combin
     every subtotal in result.places { is_reproduced(state, flood, subtotal) }
   }
 
+  claim if succeeds and state.is_valid() {
+    every subtotal in result.disputed_by { is_reproduced(state, flood, subtotal) }
+  }
+
   claim if succeeds {
     TotalView { families, status, figures, .. } = result.total
     (families else 0) == figures.sum(figure => figure.reports.sum(line => line.families))
@@ -112,15 +116,18 @@ pub fn describe(state: State, flood: Str, listed: [Area], now: Moment) -> Combin
       and every at, shown in result.places { shown.shows(best[at]) }
   }
 
-  // It never hides that a larger area rejects its places' total.
-  claim if succeeds and state.is_valid() and state.floods.row(flood) is some(row) {
-    judged = Freshness { now, lasts: 1h * row.stale_after_hours }
+  // It never hides that a larger area rejects its places' total, and names no other.
+  claim if succeeds and state.is_valid() {
     every larger: Area {
-      if is_around(larger, listed) and state.area_name(larger) is some(name) {
-        place = ledger.survey(state, flood, larger, name, judged)
-        not disagrees(place, place.from_inside)
-          or any shown in result.disputed_by { shown.shows(place.best()) }
+      if is_around(larger, listed) and dispute(state, flood, larger, now) is some(shown) {
+        result.disputed_by.has(shown)
       }
+    }
+  }
+
+  claim if succeeds {
+    every shown in result.disputed_by {
+      is_around(shown.area, listed) and dispute(state, flood, shown.area, now) == shown
     }
   }
 
@@ -134,7 +141,7 @@ pub fn describe(state: State, flood: Str, listed: [Area], now: Moment) -> Combin
     as_of: now,
     total: TotalView { ..views.in_full(sum), basis: none },
     places: parts.map(part => views.in_brief(part)),
-    disputed_by: [],
+    disputed_by: around(areas).filter_map(larger => dispute(state, flood, larger, now)),
   }
 }
 
@@ -151,6 +158,18 @@ fn in_order(listed: [Area]) -> List<Area> {
   var areas = listed.sorted()
   areas.dedup()
   areas
+}
+
+// Returns the districts and divisions around the listed areas, in order. The nation can't dispute
+// anything, since it has no figure of its own, and reading it would mean reading every village.
+fn around(listed: [Area]) -> List<Area> {
+  claim every larger: Area {
+    result.has(larger) == (is_around(larger, listed) and larger.level() is not :nation)
+  }
+
+  districts = listed.map(area => Area { district: area.district })
+  divisions = listed.map(area => Area { ..area, village: "" })
+  in_order(districts + divisions).filter(larger => not listed.any(area => area.covers(larger)))
 }
 
 fn best_totals(state: State, flood: Str, areas: [Area], now: Moment) -> List<Total> {
@@ -185,6 +204,31 @@ fn best_total(state: State, flood: Str, area: Area, now: Moment) -> Total {
   proof if state.is_valid() { promises.are_kept(state, flood, freshness, place) }
 
   place.best()
+}
+
+// Returns the area's best total if that rejects its places' total, and otherwise none.
+fn dispute(state: State, flood: Str, area: Area, now: Moment) -> Subtotal? {
+  claim if state.floods.row(flood) is some(row) and state.area_name(area) is some(known) {
+    judged = Freshness { now, lasts: 1h * row.stale_after_hours }
+    surveyed = ledger.survey(state, flood, area, known, judged)
+    match result {
+      some(shown) => disagrees(surveyed, surveyed.from_inside) and shown.shows(surveyed.best())
+      none => not disagrees(surveyed, surveyed.from_inside)
+    }
+  }
+
+  claim if result is some(shown) { shown.area == area }
+  claim if state.is_valid() and result is some(shown) {
+    area.level() is not :nation and is_reproduced(state, flood, shown)
+  }
+
+  hours = state.floods.get(flood)?.stale_after_hours else panic("the listed areas had totals")
+  freshness = Freshness { now, lasts: 1h * hours }
+  name = state.area_name(area) else panic("every area is inside a loaded one")
+  place = ledger.survey(state, flood, area, name, freshness)
+  proof if state.is_valid() { promises.are_kept(state, flood, freshness, place) }
+
+  if conflicts.rejects_its_places(place) { views.in_brief(place.best()) } else { none }
 }
 
 // Neither the order of the list nor a repeat in it changes the answer.

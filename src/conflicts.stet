@@ -136,7 +136,7 @@ fn rejected_claims(place: Place) -> List<Total> {
   chosen = place.best().families() else return []
   var rejected =
     place.figures.filter(figure => figure.families != chosen).map(figure => total.of_figure(figure))
-  if contradicts(place.from_inside, chosen) { rejected.push(place.from_inside) }
+  if rejects_its_places(place) { rejected.push(place.from_inside) }
   rejected
 }
 
@@ -155,7 +155,10 @@ fn gap(chosen: Total, rejected: [Rejected]) -> Int {
 fn number(total: Total) -> Int { total.families() else panic("a conflict is between numbers") }
 
 // A sum that leaves places out is expected to be lower.
-fn contradicts(from_inside: Total, families: Int) -> Bool {
-  sum = from_inside.families() else return false
-  sum > families or (sum < families and from_inside.is_complete())
+pub fn rejects_its_places(place: Place) -> Bool {
+  claim result == disagrees(place, place.from_inside)
+
+  families = place.chosen?.families else return false
+  sum = place.from_inside.families() else return false
+  sum > families or (sum < families and place.from_inside.is_complete())
 }

@@ -1675,3 +1675,20 @@ test "a basin's total says that a ruling on its district has set it aside" with 
     expect dispute_line(admin, "lk.r.e") == "90000, disputed by [lk.r 1000]"
   })
 }
+
+test "a basin's total and its disputes are of one moment, while reports arrive" with scenarios {
+  with_server(() => {
+    District { admin, dmc, gn } = set_up_ratnapura()
+    _ = dmc.counts("lk.r", 100, hours: 1)
+    _ = simulate(only: [], () => tasks.map_index(3, at => {
+      for families in [200, 50] {
+        if at == 0 {
+          expect gn.counts("lk.r.e", families, hours: 2).status() == 201
+        } else {
+          expect dispute_line(admin, "lk.r.e") is "null, disputed by []"
+            | "200, disputed by [lk.r 100]" | "50, disputed by []"
+        }
+      }
+    }))
+  })
+}
