@@ -1050,7 +1050,7 @@ test "a ruling makes another agency's figure the total, until there's newer word
 
     _ = red.changes(chosen, 20, hours: 3)
     expect headline(admin) == "920 fresh own_figure"
-    expect conflict_lines(admin) == ["lk.r rejects 100 (set aside), gap 0"]
+    expect conflict_lines(admin) == ["lk.r rejects 100 (set aside), gap 20"]
 
     newer = dmc.counts("lk.r", 950, hours: 2)
     expect headline(admin) == "950 fresh own_figure"
@@ -1058,12 +1058,12 @@ test "a ruling makes another agency's figure the total, until there's newer word
 
     _ = withdraw(dmc.client, newer)
     expect headline(admin) == "920 fresh own_figure"
-    expect conflict_lines(admin) == ["lk.r rejects 100 (set aside), gap 0"]
+    expect conflict_lines(admin) == ["lk.r rejects 100 (set aside), gap 20"]
 
     kill()
     start([])
     expect headline(admin) == "920 fresh own_figure"
-    expect conflict_lines(admin) == ["lk.r rejects 100 (set aside), gap 0"]
+    expect conflict_lines(admin) == ["lk.r rejects 100 (set aside), gap 20"]
 
     _ = rule(admin, "rules")
     expect headline(admin) == "100 fresh own_figure"
@@ -1690,5 +1690,50 @@ test "a basin's total and its disputes are of one moment, while reports arrive" 
         }
       }
     }))
+  })
+}
+
+test "a conflict's gap shows how far a figure has moved since it was checked" with scenarios {
+  with_server(() => {
+    district = set_up_ratnapura()
+    (admin, dmc, red) = (district.admin, district.dmc, add_red(district))
+    _ = dmc.counts("lk.r", 100, hours: 5)
+    checked = change(red.client, red.counts("lk.r", 880, hours: 4), 20, 3h + 30m)
+    _ = rule_for(admin, checked)
+    expect conflict_lines(admin) == ["lk.r rejects 100 (set aside), gap 0"]
+
+    _ = red.changes(checked, -10, hours: 3)
+    expect headline(admin) == "890 fresh own_figure"
+    expect conflict_lines(admin) == ["lk.r rejects 100 (set aside), gap 10"]
+
+    unchecked = red.counts("lk.r", 90_000, hours: 1)
+    expect headline(admin) == "90000 fresh own_figure"
+    expect conflict_lines(admin) == ["lk.r rejects 100 (set aside), gap 89100"]
+
+    _ = rule_for(admin, unchecked)
+    expect conflict_lines(admin) == ["lk.r rejects 100 (set aside), gap 0"]
+  })
+}
+
+test "a checked figure that moves makes no conflict, and only widens a gap while it's the total"
+    with scenarios {
+  with_server(() => {
+    district = set_up_ratnapura()
+    (District { admin, dmc, gn }, red) = (district, add_red(district))
+    _ = rule_for(admin, gn.counts("lk.r.k", 900, hours: 5))
+    _ = gn.counts("lk.r.k", 5_000, hours: 4)
+    expect conflict_lines(admin).is_empty()
+
+    _ = dmc.counts("lk.r.e", 100, hours: 3)
+    _ = red.counts("lk.r.e", 600, hours: 3)
+    _ = red.counts("lk.r.k", 5_001, hours: 3)
+    expect conflict_lines(admin) == ["lk.r.k rejects 5001, gap 4100", "lk.r.e rejects 600, gap 500"]
+
+    wild = red.counts("lk.r.k", 10_000, hours: 2)
+    expect conflict_lines(admin)[0] == "lk.r.k rejects 10000, gap 5000"
+
+    _ = withdraw(admin, wild)
+    _ = dmc.counts("lk.r.k", 5_002, hours: 1)
+    expect conflict_lines(admin)[1] == "lk.r.k rejects 5000 and 5001, gap 2"
   })
 }
