@@ -25,7 +25,7 @@ pub spec fn disagrees(place: Place, other: Total) -> Bool {
 pub spec fn Conflict.is_about(self, place: Place) -> Bool {
   @chosen.area == place.area
     and @chosen.figures == place.used()
-    and @has_true_gap()
+    and @has_true_gap(place)
     and (every other: Total {
       @rejected.any(it => it.total == other) == disagrees(place, other)
     })
@@ -36,11 +36,18 @@ pub spec fn Conflict.is_about(self, place: Place) -> Bool {
     }
 }
 
-// Whether `gap` is the furthest that a claim that isn't set aside is from the chosen one, or
-// else 0.
-spec fn Conflict.has_true_gap(self) -> Bool {
-  (every other in @rejected { other.is_set_aside or distance(@chosen, other.total) <= @gap })
-    and (@gap == 0 or any other in @rejected {
+// Whether `gap` is the furthest that the chosen claim is from one that isn't set aside, or from
+// what it was when a coordinator checked it, or else 0.
+spec fn Conflict.has_true_gap(self, place: Place) -> Bool {
+  moved = match (place.ruling?.favors, @chosen.figures) {
+    (some(:source(source, checked)), [own]) if own.area == place.area and own.source == source =>
+      (own.families - checked).abs()
+    else => 0
+  }
+
+  moved <= @gap
+    and (every other in @rejected { other.is_set_aside or distance(@chosen, other.total) <= @gap })
+    and (@gap == moved or any other in @rejected {
       not other.is_set_aside and distance(@chosen, other.total) == @gap
     })
 }

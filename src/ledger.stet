@@ -8,6 +8,7 @@ import ./current {
 import ./figure { Figure, Freshness }
 import ./place { Place }
 import ./report { Entry, max_families, Report }
+import ./ruling { Verdict }
 import ./state { Filed, State, Withdrawal }
 import ./surveys { is_survey }
 
@@ -250,6 +251,7 @@ fn current_count(state: State, flood: Str, area: Area, source: Str) -> Text? {
 // since the same report, and they're never both among them.
 fn reports_through(state: State, last_id: Str) -> List<Entry> {
   claim result.size > 0 and result[result.size - 1].id == last_id
+  claim state.leads_to(result, last_id)
   claim if state.has_linked_reports() and state.standing(last_id) is some(last) {
     result[0].id == last.count_id and result[0].report.since is none and every entry in result {
       rests_on(state, entry, last.flood, last.count_id)
@@ -265,6 +267,8 @@ fn reports_through(state: State, last_id: Str) -> List<Entry> {
       entries[0].id == last_id and next == entries[entries.size - 1].report.since
     }
 
+    invariant every at in 1..entries.size { entries[at - 1].report.since == entries[at].id }
+    invariant every entry in entries { state.reports.row(entry.id)?.report == entry.report }
     invariant if state.has_linked_reports() and state.standing(last_id) is some(last) {
       every entry in entries {
         rests_on(state, entry, last.flood, last.count_id)
@@ -374,6 +378,18 @@ fn current_figures(
   figures
 }
 
+// Returns what the ruling that stands on the area decided, or none if none stands.
+fn verdict_on(state: State, flood: Str, area: Area) -> Verdict? {
+  claim state.is_ruled_by(flood, area, result)
+
+  id = try state.standing_ruling(flood, area)
+  ruling = state.rulings.get(id) else panic("rulings are never removed")
+  report_id = ruling.report else return Verdict { id, area, favors: :places }
+  entries = reports_through(state, report_id)
+  checked = entries.sum(entry => entry.report.families)
+  Verdict { id, area, favors: :source(entries[entries.size - 1].report.source, checked) }
+}
+
 // Returns all that's known about the area and the places inside it.
 pub fn survey(state: State, flood: Str, area: Area, name: Str, freshness: Freshness) -> Place {
   claim result.area == area
@@ -395,5 +411,5 @@ pub fn survey(state: State, flood: Str, area: Area, name: Str, freshness: Freshn
   }
 
   figures = current_figures(state, flood, area, freshness)
-  Place(area, name, figures, inside, state.standing_ruling(flood, area))
+  Place(area, name, figures, inside, verdict_on(state, flood, area))
 }

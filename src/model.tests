@@ -197,6 +197,11 @@ pub fn Model.gap(self, path: Str) -> Int {
     if not @is_set_aside(path, other) { gap = max(gap, max(families - best, best - families)) }
   }
 
+  if @standing(path) is some(at) and @rulings[at].report is some(report) {
+    is_total = @best(path).figures is [only] and only == @current(path, @rows[report].source)
+    if is_total { gap = max(gap, (best - @families([report])).abs()) }
+  }
+
   gap
 }
 

@@ -66,9 +66,9 @@ pub spec fn is_set_aside(ruling: Verdict?, from_inside: Total, figure: Frozen<Fi
 
   verdict = ruling else return false
   if figure.latest_id >= verdict.id { return false }
-  if figure.area != from_inside.area { return verdict.favors is :source(_) }
+  if figure.area != from_inside.area { return verdict.favors is :source(_, _) }
   match verdict.favors {
-    :source(source) => figure.source != source
+    :source(source, _) => figure.source != source
     :places => not from_inside.figures.is_empty()
   }
 }
@@ -183,7 +183,7 @@ pub fn Place.new(
   require every place in inside { place.area.parent() == area }
   require every at in 1..inside.size { inside[at - 1].area < inside[at].area }
   require if ruling is some(verdict) { verdict.area == area }
-  require if ruling?.favors is some(:source(source)) {
+  require if ruling?.favors is some(:source(source, _)) {
     any figure in figures { figure.source == source }
   }
 
@@ -199,7 +199,7 @@ pub fn Place.new(
     and result.ruling == ruling
 
   // A ruling for one source makes its figure the total, until there's newer word from elsewhere.
-  claim if ruling is some(verdict) and verdict.favors is :source(source) {
+  claim if ruling is some(verdict) and verdict.favors is :source(source, _) {
     if (every figure in result.figures { figure.source == source or figure.latest_id < verdict.id })
         and are_all_before(verdict.id, result.inside) {
       result.chosen?.source == source

@@ -31,7 +31,7 @@ pub RulingView is Json
 
 fn view(state: State, id: Str, ruling: Ruling) -> RulingView {
   Ruling { flood, area, use, report, reason, by, at } = ruling
-  is_standing = state.standing_ruling(flood, area)?.id == id
+  is_standing = state.standing_ruling(flood, area) == id
   RulingView { id, area, use, report, reason, by, at, is_standing }
 }
 

@@ -142,18 +142,17 @@ pub fn State.speaks_for(self, member_id: Str, report: Report) -> Bool {
   @source_for(member_id, report.area) == report.source
 }
 
-// Only the area's newest ruling can stand, so an earlier one never comes back.
-pub fn State.standing_ruling(self, flood: Str, area: Area) -> Verdict? {
-  claim @is_ruled_by(flood, area, result)
+// Returns its id. Only the area's newest ruling can stand, so an earlier one never comes back.
+pub fn State.standing_ruling(self, flood: Str, area: Area) -> Text? {
+  claim every id: Text { @ruling_stands(flood, area, id) == (result == id) }
 
   history = @rulings.all_with_key(it => it.history, (area, flood))
   id = try history.reversed().limit(1).keys().first()
   ruling = @rulings.get(id) else panic("an index only has rows that are stored")
-  if ruling.use is :places { return Verdict { id, area, favors: :places } }
+  if ruling.use is :places { return id }
 
   filed = @reports.get(try ruling.report) else panic("reports are never removed")
-  if filed.withdrawal is not none { return none }
-  Verdict { id, area, favors: :source(filed.report.source) }
+  if filed.withdrawal is none { id } else { none }
 }
 
 pub const database = saved_state.Database<State>.new()
@@ -321,9 +320,25 @@ pub spec fn State.is_ruled_by(self, flood: Str, area: Area, ruling: Verdict?) ->
   verdict = ruling else return every id: Text { not @ruling_stands(flood, area, id) }
   report = @rulings.row(verdict.id)?.report
   verdict.area == area and @ruling_stands(flood, area, verdict.id) and match verdict.favors {
-    :source(source) => report is some(id) and @reports.row(id)?.report.source == source
+    :source(source, checked) => report is some(id)
+      and @reports.row(id)?.report.source == source
+      and @is_figure_as_of(id, checked)
     :places => report is none
   }
+}
+
+// Whether this is the sum of a stored full count and the changes that lead from it to the report.
+spec fn State.is_figure_as_of(self, id: Str, families: Int) -> Bool {
+  any entries: List<Entry> {
+    @leads_to(entries, id) and families == entries.sum(entry => entry.report.families)
+  }
+}
+
+pub spec fn State.leads_to(self, entries: [Entry], id: Str) -> Bool {
+  entries.last()?.id == id
+    and entries[0].report.since is none
+    and (every at in 1..entries.size { entries[at].report.since == entries[at - 1].id })
+    and every entry in entries { @reports.row(entry.id)?.report == entry.report }
 }
 
 // The only edit that a stored report may get is one withdrawal.
