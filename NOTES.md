@@ -115,6 +115,9 @@ None.
 - A rejected claim `is_set_aside` if the ruling on that conflict's own area sets aside all of its
   figures. A conflict's `gap` is the largest difference, up or down, between the chosen figure and a
   rejected claim that isn't set aside, or else 0.
+- While a `figure` ruling stands and its source's own figure is the area's total, the `gap` is at
+  least that figure's distance from what it was as of the ruling's `report`. Such a move changes no
+  total and no `is_set_aside`, and isn't a conflict by itself.
 - Conflicts come largest `gap` first. Ties, and a situation's `rulings`, have each area before its
   places, in order of their codes.
 - A ruling's refusals come in the order 403, 400 for a malformed body, 404, `bad_report`, and then

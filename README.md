@@ -81,7 +81,9 @@ The situation has five parts:
   `basis` is `own_figure`, these are for comparison, and weren't added.
 - `conflicts`: for each area with claims that disagree, the `chosen` one and those `rejected`. A
   rejected claim `is_set_aside` if that area's ruling sets aside all of its figures. The `gap` is the
-  furthest that any other is from the chosen one, or else 0, and the largest `gap` comes first.
+  furthest that any other is from the chosen one, or else 0. If that's an own figure that the area's
+  ruling chose, and it has moved further since the ruling's `report`, the `gap` is that move. The
+  largest `gap` comes first.
 - `quiet`: the `stale` and `unknown` areas, when each was `last_heard`, and the larger area that
   it's `covered_by`, if any.
 - `rulings`: those that stand on the area or anywhere inside it, each area before its places.
@@ -110,7 +112,9 @@ rule '{"use": "figure", "report": "'$id'", "reason": "Checked against the camp r
 api $admin GET /floods/may/areas/lk
 ```
 
-The total is now 900. The 460 is still in `conflicts`, set aside, with a `gap` of 0.
+The total is now 900. The 460 is still in `conflicts`, set aside, with a `gap` of 0. If the Red
+Cross goes on to count 90,000, that's the total, but nobody has checked it, so the `gap` is 89,100
+until you rule again. There's only a conflict to show it while some other claim disagrees.
 
 | `use` | What it does |
 |-|-|

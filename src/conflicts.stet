@@ -125,7 +125,9 @@ fn about(place: Place) -> Conflict? {
   rejected = rejected_claims(place).map(other => marked(place, other))
   if rejected.is_empty() { return none }
   chosen = place.best()
-  Conflict { name: place.name, chosen, rejected, gap: gap(chosen, rejected) }
+  prove every figure in place.from_inside.figures { figure.area != place.area }
+  gap = max(gap_to_rejected(chosen, rejected), gap_to_checked(place))
+  Conflict { name: place.name, chosen, rejected, gap }
 }
 
 fn rejected_claims(place: Place) -> List<Total> {
@@ -153,10 +155,25 @@ fn marked(place: Place, total: Total) -> Rejected {
   Rejected { total, is_set_aside }
 }
 
-fn gap(chosen: Total, rejected: [Rejected]) -> Int {
+fn gap_to_rejected(chosen: Total, rejected: [Rejected]) -> Int {
+  claim every other in rejected {
+    other.is_set_aside or distance(chosen, other.total) <= result
+  }
+
+  claim result == 0 or any other in rejected {
+    not other.is_set_aside and distance(chosen, other.total) == result
+  }
+
   families = number(chosen)
   open = rejected.filter(other => not other.is_set_aside)
   open.map(other => (number(other.total) - families).abs()).max() else 0
+}
+
+// A ruling keeps its source's figure chosen as that changes, but only vouches for one number.
+fn gap_to_checked(place: Place) -> Int {
+  own = place.chosen else return 0
+  some(:source(source, checked)) = place.ruling?.favors else return 0
+  if own.source == source { (own.families - checked).abs() } else { 0 }
 }
 
 fn number(total: Total) -> Int { total.families() else panic("a conflict is between numbers") }
