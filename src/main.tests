@@ -1737,3 +1737,22 @@ test "a checked figure that moves makes no conflict, and only widens a gap while
     expect conflict_lines(admin)[1] == "lk.r.k rejects 5000 and 5001, gap 2"
   })
 }
+
+test "renaming a flood doesn't change its total" with scenarios {
+  with_server(() => {
+    District { admin, dmc, gn } = set_up_ratnapura()
+    _ = admin.put("/floods/may", `{"name":"May","stale_after_hours":6}`)
+    _ = dmc.counts("lk.r", 100, hours: 10)
+    _ = gn.counts("lk.r", 900, hours: 1)
+    expect headline(admin) == "900 fresh own_figure"
+
+    expect admin.put("/floods/may", `{"name":"Monsoon"}`).body
+      == `{"code":"may","name":"Monsoon","stale_after_hours":6}`
+    expect admin.put("/floods/may", `{"name":"Monsoon","stale_after_hours":null}`).status() == 400
+    expect headline(admin) == "900 fresh own_figure"
+
+    _ = admin.put("/floods/may", `{"name":"Monsoon","stale_after_hours":24}`)
+    expect headline(admin) == "100 fresh own_figure"
+    expect admin.put("/floods/june", `{"name":"June"}`).int_at("stale_after_hours") == 24
+  })
+}
