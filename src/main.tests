@@ -8,6 +8,7 @@ import server/scenarios {
   Reply, TestClient, anonymous, as_user, kill, move_clock, run_command, start, wait,
 }
 import ./report { Kind }
+import ./state { Hours }
 
 fn with_server(scene: fn()) {
   scenarios.run(main, settings: ["ADMIN_NAME=admin", "ADMIN_PASSWORD=admin password"], scene)
@@ -1754,5 +1755,39 @@ test "renaming a flood doesn't change its total" with scenarios {
     _ = admin.put("/floods/may", `{"name":"Monsoon","stale_after_hours":24}`)
     expect headline(admin) == "100 fresh own_figure"
     expect admin.put("/floods/june", `{"name":"June"}`).int_at("stale_after_hours") == 24
+  })
+}
+
+// A request about one of two floods, which may leave the hours out.
+data FloodEdit { is_june: Bool, hours: Hours? }
+type FloodEdits = List<FloodEdit> where it.size <= 12
+
+test "a flood keeps the hours that were last given for it" (edits: FloodEdits) with scenarios {
+  with_server(() => {
+    admin = log_in("admin")
+    var given = Map<Text, Int>()
+    for at, request in edits {
+      code = if request.is_june { "june" } else { "may" }
+      var body = json.object().put("name", "Name {at}")
+      if request.hours is some(hours) {
+        body = body.put("stale_after_hours", hours)
+        given[code] = hours
+      }
+
+      reply = admin.put("/floods/{code}", body.finish())
+      expect reply.text_at("name") == "Name {at}"
+      expect reply.int_at("stale_after_hours") == (given.get(code) else 24)
+      expect admin.get("/floods").body.contains(reply.body)
+    }
+  })
+}
+
+test "a flood keeps the hours that are given while it's being renamed" with scenarios {
+  with_server(() => {
+    admin = log_in("admin")
+    _ = admin.put("/floods/may", `{"name":"May"}`)
+    bodies = [`{"name":"Monsoon"}`, `{"name":"May","stale_after_hours":6}`, `{"name":"Rains"}`]
+    _ = simulate(only: [], () => tasks.map_index(3, at => admin.put("/floods/may", bodies[at])))
+    expect admin.get("/floods").int_at("floods.0.stale_after_hours") == 6
   })
 }
