@@ -61,7 +61,7 @@ Bodies are JSON. Send the token from `/login` as a bearer token. A failure is
 | `POST /reports/:id/withdrawal` | that agency's officers there, and coordinators | `reason` |
 | `POST /floods/:flood/areas/:area/rulings` | coordinators | `use` (`figure`, `places` or `rules`), `report` (for `figure`), and a `reason` of 1 to 500 characters |
 | `GET /floods/:flood/areas/:area/rulings` | the area's officers, and coordinators | The area's `rulings`, last made first, in pages like its reports. Each says whether it `is_standing` |
-| `PUT /floods/:code` | coordinators | `name`, and `stale_after_hours` (24 if left out) |
+| `PUT /floods/:code` | coordinators | `name`, and `stale_after_hours`. If that's left out, a flood keeps its own, and a new one gets 24 |
 | `PUT /sources/:code` | coordinators | `name`, and `priority`, from 1 (the most trusted) to 1,000 |
 | `POST /areas` | coordinators | Adds or renames `areas`, each with `area` and `name` |
 | `DELETE /areas/:area` | coordinators | Removes one that has no places, officers or reports |

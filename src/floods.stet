@@ -6,12 +6,16 @@ import server/verbs { Verbs }
 import ./names { Code, Name }
 import ./state { database, Flood, Hours }
 
+const default_hours = 24
+
 pub fn add_routes(edit router: http.Router<Text>) {
   router.read("GET /floods", list)
   router.write("PUT /floods/:code", put)
 }
 
-data FloodInput is Json { name: Name, stale_after_hours: Hours = 24 }
+data FloodInput { name: Name, stale_after_hours: Hours? }
+FloodInput is Json { null_is_none = false }
+
 data FloodView is Json { code: Text, name: Text, stale_after_hours: Int }
 data FloodList is Json { floods: List<FloodView> }
 
@@ -27,7 +31,8 @@ fn list(_: SignedIn<Text>, request: Request) -> FloodList {
 
 fn put(caller: Staff<Text>, request: Request, code: Code, input: FloodInput) -> Response {
   database.write(request, caller, (state, _) => {
-    flood = Flood { name: input.name, stale_after_hours: input.stale_after_hours }
+    hours = input.stale_after_hours else state.floods.get(code)?.stale_after_hours
+    flood = Flood { name: input.name, stale_after_hours: hours else default_hours }
     state.floods.put(code, flood)
     http.json_of(200, view(code, flood))
   })
