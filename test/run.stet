@@ -123,7 +123,7 @@ fn check_nation(admin: web.Client, per_village: Int, village_gap: Int, rulings: 
   }
 }
 
-fn check_total(admin: web.Client, areas: [Text], families: Int?) {
+fn check_total(admin: web.Client, areas: [Text], families: Int?, disputes: Int = 0) {
   started = Clock.monotonic()
   request = web.Request { max_body: 64 << 20 }
   shown = json.parse(admin.request("/floods/may/total?areas={areas.join(",")}", request).body)
@@ -131,6 +131,7 @@ fn check_total(admin: web.Client, areas: [Text], families: Int?) {
 
   if shown.at("total").at("families").opt_int() != families { panic("the total is wrong") }
   if shown.at("places").items().count() != areas.size { panic("the places are wrong") }
+  if shown.at("disputed_by").items().count() != disputes { panic("the disputes are wrong") }
 }
 
 // The most work comes from listing the nation, with as much inside it as will fit.
@@ -139,6 +140,14 @@ fn check_largest_totals(admin: web.Client, families: Int) {
   check_total(admin, all_districts, families)
   some_divisions = List.filled_by(49 - districts, at => division(at))
   check_total(admin, all_districts + some_divisions + ["lk"], families)
+}
+
+// These villages are in 50 divisions and in every district, and those all have to be read.
+fn check_most_larger_areas(admin: web.Client, dmc: web.Client, per_village: Int) {
+  for number in 0..50 { _ = report(dmc, division(number), 5_000) }
+  for number in 0..districts { _ = report(dmc, district(number), 90_000) }
+  listed = List.filled_by(50, at => village(at))
+  check_total(admin, listed, families: 50 * per_village, disputes: 50 + districts)
 }
 
 // This query is longer than the server lets a path be.
@@ -182,6 +191,7 @@ fn main() {
   server = start()
   check_nation(admin, per_village: 30, village_gap: 0, rulings: villages)
   check_largest_totals(admin, families: 30 * villages)
+  check_most_larger_areas(admin, dmc, per_village: 30)
   check_longest_list(admin)
   if exec.stop(server, :term, 10s) is not :exited(0) { panic("the server didn't stop cleanly") }
 }
