@@ -1498,6 +1498,25 @@ test "the best ranked of the later, higher counts stands in for one that's displ
   })
 }
 
+test "a figure that's set aside neither stands in for another, nor lowers one that does"
+    with scenarios {
+  with_server(() => {
+    district = set_up_ratnapura()
+    (District { admin, dmc, gn }, red) = (district, add_red(district))
+    _ = red.counts("lk.r", 5_000, hours: 3)
+    _ = gn.counts("lk.r.k", 10, hours: 3)
+    _ = rule_for(admin, dmc.counts("lk.r", 100, hours: 5))
+    _ = gn.counts("lk.r.e", 101, hours: 2)
+    expect headline(admin) == "111 fresh places_inside"
+
+    _ = red.counts("lk.r", 5_001, hours: 1)
+    expect headline(admin) == "5001 fresh own_figure"
+
+    _ = gn.counts("lk.r.k", 11, hours: 1)
+    expect headline(admin) == "112 fresh places_inside"
+  })
+}
+
 fn start_with_admin(name: Str) {
   start(["ADMIN_NAME={name}", "ADMIN_PASSWORD={name} password"])
 }
