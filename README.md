@@ -299,7 +299,8 @@ is only tested.
 **Where the proofs stop:**
 - **They don't show that a total is the best one.** Beyond the rules above, the choice between an
   area's own figure and its places' is only tested. That includes that a district's figure isn't lost
-  to a few old village counts, and that set-aside figures add nothing to newer ones against it.
+  to a few old village counts, that set-aside figures neither lower it nor add to newer ones against
+  it, and which of several later, higher figures is used when its best one gives way.
 - **"Observed" means the time that was stored.** A report with no `observed_at`, or one up to five
   minutes ahead, is dated when it arrives. So such a count can replace changes that were really newer.
 - **They take the caller's account and role as given.** Logging in, making and disabling accounts,
@@ -347,3 +348,7 @@ reports, it took about 1 s and 385 MB both without rulings and with one on every
 With 393,000 reports, a total for two districts and 48 smaller areas took 0.1 s, and one for all 25
 districts took 0.8 s. Each listed area is worked out by itself, so listing the nation as well as its
 districts and 24 divisions took 1.7 s and 360 MB.
+
+For `disputed_by`, the districts and divisions around the listed areas are read too. In a later run,
+with as many reports and a ruling on every village, the nation's situation took 1.2 s. One village's
+total took 70 ms, and one for 50 villages that touch every district took 1.5 s.

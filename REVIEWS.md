@@ -107,3 +107,7 @@ has the villages `lk.r.e.v1` and `lk.r.e.v2`.
     each report, the nation's situation failed from about 112,000 reports in a day (507, and then
     503), and reports began to get 507 at about 177,000. Districts could still be read, and
     `/healthz` said `ok`.
+
+## What the owner decided
+A later ticket mended 1, 11, the 90,000 in 4, the admin in 16 and the renaming in 17. It settled 9 as
+built, and the rest stays as it is.
