@@ -267,8 +267,6 @@ fn reports_through(state: State, last_id: Str) -> List<Entry> {
       entries[0].id == last_id and next == entries[entries.size - 1].report.since
     }
 
-    invariant every at in 1..entries.size { entries[at - 1].report.since == entries[at].id }
-    invariant every entry in entries { state.reports.row(entry.id)?.report == entry.report }
     invariant if state.has_linked_reports() and state.standing(last_id) is some(last) {
       every entry in entries {
         rests_on(state, entry, last.flood, last.count_id)

@@ -93,6 +93,7 @@ spec fn is_recount(figure: Frozen<Figure>, among: [Frozen<Figure>]) -> Bool {
   }
 }
 
+// Whether the places' total has passed the best of these figures, but not this later one.
 spec fn may_stand_in(figure: Frozen<Figure>, among: [Frozen<Figure>], from_inside: Total) -> Bool {
   any best in among {
     is_best(best, among)
@@ -187,6 +188,7 @@ pub fn Place.new(
     any figure in figures { figure.source == source }
   }
 
+  // They were all judged at one moment, so a recount of a fresh figure is fresh too.
   proved require every earlier in figures {
     every later in figures {
       if later.observed_at > earlier.observed_at and later.is_stale { earlier.is_stale }
