@@ -608,23 +608,28 @@ test "ancient times and huge ids are refused" with scenarios {
   })
 }
 
-// An officer whose reports are dated in hours before one fixed moment, so that times can tie.
+// A report's age is counted back from `start`, and not from when it's sent, so that times can tie.
+// One with no age is sent with no time.
 data Officer { client: TestClient, start: Moment }
 
-fn Officer.time(self, hours: Int) -> Moment { @start - 1h * hours }
+fn Officer.time(self, age: Duration) -> Moment { @start - age }
 
-fn Officer.files(self, take body: json.Writer, families: Int, hours: Int) -> Reply {
-  dated = body.put("families", families).put("observed_at", "{@time(hours)}")
-  @client.post("/floods/may/reports", dated.finish())
+fn Officer.counts(self, area: Str, families: Int, age: Duration? = none) -> Reply {
+  @files(json.object().put("area", area).put("kind", "full").put("families", families), age)
 }
 
-fn Officer.counts(self, area: Str, families: Int, hours: Int) -> Reply {
-  @files(json.object().put("area", area).put("kind", "full"), families, hours)
-}
-
-fn Officer.changes(self, since: Reply, families: Int, hours: Int) -> Reply {
+fn Officer.changes(self, since: Reply, families: Int, age: Duration? = none) -> Reply {
   body = json.object().put("area", since.text_at("area")).put("kind", "change")
-  @files(body.put("since", since.text_at("id")), families, hours)
+  @files(body.put("since", since.text_at("id")).put("families", families), age)
+}
+
+fn Officer.files(self, take body: json.Writer, age: Duration?) -> Reply {
+  if age is some(known) { body = body.put("observed_at", "{@time(known)}") }
+  @client.post("/floods/may/reports", body.finish())
+}
+
+fn Officer.with_key(self, key: Str) -> Officer {
+  Officer { ..self, client: @client.with_header("idempotency-key", key) }
 }
 
 // The nation has one district, lk.r, where the DMC is more trusted than the GN.
@@ -664,16 +669,16 @@ fn rejected(coordinator: TestClient) -> List<List<Int>> {
 test "yesterday's district figure doesn't hide today's flood" with scenarios {
   with_server(() => {
     District { admin, dmc, gn } = set_up_ratnapura()
-    _ = dmc.counts("lk.r", 100, hours: 23)
-    _ = gn.counts("lk.r.e", 900, hours: 1)
+    _ = dmc.counts("lk.r", 100, 23h)
+    _ = gn.counts("lk.r.e", 900, 1h)
     expect headline(admin) == "900 fresh places_inside" and rejected(admin) == [[100]]
     expect situation(admin, "lk.r").json_at("total.missing") == `["lk.r.k"]`
 
-    _ = gn.counts("lk.r.k", 700, hours: 1)
+    _ = gn.counts("lk.r.k", 700, 1h)
     expect headline(admin) == "1600 fresh places_inside"
     expect situation(admin, "lk.r").json_at("total.missing") == "[]"
 
-    _ = dmc.counts("lk.r", 1_200, hours: 1)
+    _ = dmc.counts("lk.r", 1_200, 1h)
     expect headline(admin) == "1200 fresh own_figure" and rejected(admin) == [[1_600]]
   })
 }
@@ -682,15 +687,15 @@ test "later figures from a less trusted source can raise a district's, but not l
     with scenarios {
   with_server(() => {
     District { admin, dmc, gn } = set_up_ratnapura()
-    _ = dmc.counts("lk.r", 100, hours: 5)
-    _ = gn.counts("lk.r.e", 60, hours: 1)
-    _ = gn.counts("lk.r.k", 30, hours: 1)
+    _ = dmc.counts("lk.r", 100, 5h)
+    _ = gn.counts("lk.r.e", 60, 1h)
+    _ = gn.counts("lk.r.k", 30, 1h)
     expect headline(admin) == "100 fresh own_figure" and rejected(admin) == [[90]]
 
-    _ = gn.counts("lk.r.k", 40, hours: 1)
+    _ = gn.counts("lk.r.k", 40, 1h)
     expect headline(admin) == "100 fresh own_figure" and rejected(admin).is_empty()
 
-    _ = gn.counts("lk.r.k", 41, hours: 1)
+    _ = gn.counts("lk.r.k", 41, 1h)
     expect headline(admin) == "101 fresh places_inside" and rejected(admin) == [[100]]
   })
 }
@@ -699,11 +704,11 @@ test "a division's older figure doesn't hide a village's later one from the dist
     with scenarios {
   with_server(() => {
     District { admin, dmc, gn } = set_up_ratnapura()
-    _ = dmc.counts("lk.r", 100, hours: 5)
-    _ = gn.counts("lk.r.e", 300, hours: 8)
+    _ = dmc.counts("lk.r", 100, 5h)
+    _ = gn.counts("lk.r.e", 300, 8h)
     expect headline(admin) == "100 fresh own_figure" and rejected(admin) == [[300]]
 
-    _ = gn.counts("lk.r.e.v1", 150, hours: 1)
+    _ = gn.counts("lk.r.e.v1", 150, 1h)
     expect headline(admin) == "300 fresh places_inside" and rejected(admin) == [[100]]
     shown = situation(admin, "lk.r")
     expect shown.int_at("total.figures.size") == 1
@@ -717,11 +722,11 @@ fn refusal(reply: Reply) -> Text { "{reply.status()} {reply.text_at("error")}" }
 test "a second change on one report doesn't wipe out the others" with scenarios {
   with_server(() => {
     District { admin, gn, .. } = set_up_ratnapura()
-    first = gn.counts("lk.r.e", 100, hours: 5)
-    second = gn.changes(first, 20, hours: 4)
-    last = gn.changes(second, 300, hours: 3)
+    first = gn.counts("lk.r.e", 100, 5h)
+    second = gn.changes(first, 20, 4h)
+    last = gn.changes(second, 300, 3h)
     for since in [first, second] {
-      reply = gn.changes(since, 20, hours: 2)
+      reply = gn.changes(since, 20, 2h)
       expect headline(admin) == "420 fresh places_inside"
       expect refusal(reply) == "409 not_latest"
       expect reply.text_at("message").contains(last.text_at("id"))
@@ -730,10 +735,10 @@ test "a second change on one report doesn't wipe out the others" with scenarios 
 
     expect admin.get("/floods/may/areas/lk.r.e/reports").int_at("reports.size") == 3
 
-    careful = Officer { ..gn, client: gn.client.with_header("idempotency-key", "rise") }
-    rise = careful.changes(last, 20, hours: 2)
+    careful = gn.with_key("rise")
+    rise = careful.changes(last, 20, 2h)
     expect rise.status() == 201 and headline(admin) == "440 fresh places_inside"
-    retry = careful.changes(last, 20, hours: 2)
+    retry = careful.changes(last, 20, 2h)
     expect retry.status() == 201 and retry.body == rise.body
     expect headline(admin) == "440 fresh places_inside"
   })
@@ -742,11 +747,11 @@ test "a second change on one report doesn't wipe out the others" with scenarios 
 test "once a change is withdrawn, the next one names the report before it" with scenarios {
   with_server(() => {
     District { admin, gn, .. } = set_up_ratnapura()
-    first = gn.counts("lk.r.e", 100, hours: 5)
-    mistake = gn.changes(first, 20, hours: 4)
+    first = gn.counts("lk.r.e", 100, 5h)
+    mistake = gn.changes(first, 20, 4h)
     _ = withdraw(gn.client, mistake)
-    expect refusal(gn.changes(mistake, 30, hours: 2)) == "409 withdrawn"
-    expect gn.changes(first, 30, hours: 2).status() == 201
+    expect refusal(gn.changes(mistake, 30, 2h)) == "409 withdrawn"
+    expect gn.changes(first, 30, 2h).status() == 201
     expect headline(admin) == "130 fresh places_inside"
   })
 }
@@ -767,9 +772,9 @@ test "of simultaneous changes on one report, exactly one is accepted" with scena
 test "a delayed full count doesn't wipe out newer changes" with scenarios {
   with_server(() => {
     District { admin, gn, .. } = set_up_ratnapura()
-    rise = gn.changes(gn.counts("lk.r.e", 100, hours: 30), 400, hours: 1)
-    for hours in [29, 30] {
-      reply = gn.counts("lk.r.e", 110, hours)
+    rise = gn.changes(gn.counts("lk.r.e", 100, 30h), 400, 1h)
+    for age in [29h, 30h] {
+      reply = gn.counts("lk.r.e", 110, age)
       expect headline(admin) == "500 fresh places_inside"
       expect refusal(reply) == "409 overtaken"
       expect reply.text_at("message").contains(rise.text_at("observed_at"))
@@ -778,11 +783,11 @@ test "a delayed full count doesn't wipe out newer changes" with scenarios {
 
     expect admin.get("/floods/may/areas/lk.r.e/reports").int_at("reports.size") == 2
 
-    older = gn.counts("lk.r.e", 90, hours: 31)
+    older = gn.counts("lk.r.e", 90, 31h)
     expect older.status() == 201 and older.json_at("is_current") == "false"
     expect headline(admin) == "500 fresh places_inside"
 
-    expect gn.counts("lk.r.e", 480, hours: 1).status() == 201
+    expect gn.counts("lk.r.e", 480, 1h).status() == 201
     expect headline(admin) == "480 fresh places_inside"
   })
 }
@@ -811,27 +816,27 @@ fn quiet_lines(coordinator: TestClient) -> List<Text> {
 test "a district isn't listed as quiet while its villages report" with scenarios {
   with_server(() => {
     District { admin, gn, .. } = set_up_ratnapura()
-    _ = gn.counts("lk.r.e", 50, hours: 48)
-    _ = gn.counts("lk.r.e.v1", 60, hours: 2)
-    _ = gn.counts("lk.r.e.v2", 70, hours: 1)
+    _ = gn.counts("lk.r.e", 50, 48h)
+    _ = gn.counts("lk.r.e.v1", 60, 2h)
+    _ = gn.counts("lk.r.e.v2", 70, 1h)
     expect headline(admin) == "130 fresh places_inside"
-    expect quiet_lines(admin) == ["lk.r.e stale {gn.time(48)}", "lk.r.k unknown never"]
+    expect quiet_lines(admin) == ["lk.r.e stale {gn.time(48h)}", "lk.r.k unknown never"]
   })
 }
 
 test "an area with no figure was last heard at the newest one anywhere inside it" with scenarios {
   with_server(() => {
     District { admin, gn, .. } = set_up_ratnapura()
-    _ = gn.counts("lk.r.e", 50, hours: 48)
-    _ = gn.counts("lk.r.e.v1", 60, hours: 40)
-    _ = gn.counts("lk.r.e.v2", 70, hours: 30)
+    _ = gn.counts("lk.r.e", 50, 48h)
+    _ = gn.counts("lk.r.e.v1", 60, 40h)
+    _ = gn.counts("lk.r.e.v2", 70, 30h)
     expect headline(admin) == "130 stale places_inside"
     expect quiet_lines(admin) == [
-      "lk stale {gn.time(30)}",
-      "lk.r stale {gn.time(30)}",
-      "lk.r.e stale {gn.time(48)}",
-      "lk.r.e.v1 stale {gn.time(40)}",
-      "lk.r.e.v2 stale {gn.time(30)}",
+      "lk stale {gn.time(30h)}",
+      "lk.r stale {gn.time(30h)}",
+      "lk.r.e stale {gn.time(48h)}",
+      "lk.r.e.v1 stale {gn.time(40h)}",
+      "lk.r.e.v2 stale {gn.time(30h)}",
       "lk.r.k unknown never",
     ]
   })
@@ -851,8 +856,8 @@ fn rule_for(client: TestClient, report: Reply) -> Reply {
 test "a ruling is answered with who made it, when and why" with scenarios {
   with_server(() => {
     District { admin, dmc, gn } = set_up_ratnapura()
-    chosen = gn.counts("lk.r", 900, hours: 4)
-    _ = dmc.counts("lk.r.e.v1", 5, hours: 4)
+    chosen = gn.counts("lk.r", 900, 4h)
+    _ = dmc.counts("lk.r.e.v1", 5, 4h)
     before = Clock.now()
     made = rule_for(add_account(admin, "kamala", "coordinator"), chosen)
     expect made.status() == 201
@@ -881,8 +886,8 @@ test "a ruling is refused unless it names a current figure, or has something to 
   with_server(() => {
     District { admin, gn, .. } = set_up_ratnapura()
     _ = admin.put("/floods/june", `{"name":"June"}`)
-    first = gn.counts("lk.r", 100, hours: 5)
-    last = gn.changes(first, 20, hours: 4)
+    first = gn.counts("lk.r", 100, 5h)
+    last = gn.changes(first, 20, 4h)
     id = last.text_at("id")
     expect refusal(rule_for(admin, first)) == "409 not_latest"
     expect rule_for(gn.client, last).status() == 403
@@ -918,8 +923,8 @@ test "a ruling is refused unless it names a current figure, or has something to 
 test "a ruling can't choose a report that was withdrawn or replaced" with scenarios {
   with_server(() => {
     District { admin, gn, .. } = set_up_ratnapura()
-    first = gn.counts("lk.r", 100, hours: 5)
-    second = gn.counts("lk.r", 200, hours: 4)
+    first = gn.counts("lk.r", 100, 5h)
+    second = gn.counts("lk.r", 200, 4h)
     expect refusal(rule_for(admin, first)) == "409 not_latest"
     _ = withdraw(admin, second)
     expect refusal(rule_for(admin, second)) == "409 not_latest"
@@ -946,8 +951,8 @@ test "an area's rulings are listed in pages, for those who may read its reports"
   with_server(() => {
     District { admin, dmc, gn } = set_up_ratnapura()
     _ = admin.put("/floods/june", `{"name":"June"}`)
-    first = rule_for(admin, gn.counts("lk.r", 100, hours: 5))
-    _ = rule_for(admin, gn.counts("lk.r.e", 50, hours: 5))
+    first = rule_for(admin, gn.counts("lk.r", 100, 5h))
+    _ = rule_for(admin, gn.counts("lk.r.e", 50, 5h))
     _ = rule(admin, "rules")
     last = rule(admin, "places")
     expect history(dmc.client) == ["lk.r places standing", "lk.r rules over", "lk.r figure over"]
@@ -969,10 +974,10 @@ test "an area's rulings are listed in pages, for those who may read its reports"
 test "a ruling ends with its report, and an earlier one doesn't come back" with scenarios {
   with_server(() => {
     District { admin, dmc, gn } = set_up_ratnapura()
-    _ = rule_for(admin, dmc.counts("lk.r", 100, hours: 5))
-    first = gn.counts("lk.r", 200, hours: 5)
-    _ = rule_for(admin, gn.changes(first, 20, hours: 4))
-    _ = gn.counts("lk.r", 300, hours: 3)
+    _ = rule_for(admin, dmc.counts("lk.r", 100, 5h))
+    first = gn.counts("lk.r", 200, 5h)
+    _ = rule_for(admin, gn.changes(first, 20, 4h))
+    _ = gn.counts("lk.r", 300, 3h)
     expect history(admin) == ["lk.r figure standing", "lk.r figure over"]
 
     _ = withdraw(gn.client, first)
@@ -984,7 +989,7 @@ test "a ruling ends with its report, and an earlier one doesn't come back" with 
 test "of simultaneous rulings to go back to the rules, exactly one is accepted" with scenarios {
   with_server(() => {
     District { admin, gn, .. } = set_up_ratnapura()
-    _ = rule_for(admin, gn.counts("lk.r", 100, hours: 5))
+    _ = rule_for(admin, gn.counts("lk.r", 100, 5h))
     replies = simulate(only: [], () => tasks.map_index(3, _ => rule(admin, "rules")))
     expect replies.all(reply => reply.status() == 201 or refusal(reply) == "409 nothing_to_rule")
     expect replies.count(reply => reply.status() == 201) == 1
@@ -997,7 +1002,7 @@ test "whatever fails, an accepted ruling is kept and a retry doesn't make it twi
   with_server(() => {
     District { admin, gn, .. } = set_up_ratnapura()
     areas = ["lk.r.e", "lk.r.k"]
-    chosen = areas.map(area => gn.counts(area, 10, hours: 1))
+    chosen = areas.map(area => gn.counts(area, 10, 1h))
     callers = areas.map(area => admin.with_header("idempotency-key", area))
     replies = simulate(() => tasks.map_index(2, at => rule_for(callers[at], chosen[at])))
 
@@ -1038,8 +1043,8 @@ test "a ruling makes another agency's figure the total, until there's newer word
   with_server(() => {
     district = set_up_ratnapura()
     (admin, dmc, red) = (district.admin, district.dmc, add_red(district))
-    _ = dmc.counts("lk.r", 100, hours: 5)
-    chosen = red.counts("lk.r", 900, hours: 4)
+    _ = dmc.counts("lk.r", 100, 5h)
+    chosen = red.counts("lk.r", 900, 4h)
     expect headline(admin) == "100 fresh own_figure"
     expect conflict_lines(admin) == ["lk.r rejects 900, gap 800"]
 
@@ -1049,11 +1054,11 @@ test "a ruling makes another agency's figure the total, until there's newer word
     expect current_numbers(admin, "lk.r") == [900, 100]
     expect conflict_lines(admin) == ["lk.r rejects 100 (set aside), gap 0"]
 
-    _ = red.changes(chosen, 20, hours: 3)
+    _ = red.changes(chosen, 20, 3h)
     expect headline(admin) == "920 fresh own_figure"
     expect conflict_lines(admin) == ["lk.r rejects 100 (set aside), gap 20"]
 
-    newer = dmc.counts("lk.r", 950, hours: 2)
+    newer = dmc.counts("lk.r", 950, 2h)
     expect headline(admin) == "950 fresh own_figure"
     expect conflict_lines(admin) == ["lk.r rejects 920, gap 30"]
 
@@ -1077,8 +1082,8 @@ test "a ruling makes another agency's figure the total, until there's newer word
 test "a ruling for the places holds whenever there's a figure inside" with scenarios {
   with_server(() => {
     District { admin, dmc, gn } = set_up_ratnapura()
-    _ = dmc.counts("lk.r", 5_000, hours: 2)
-    inside = gn.counts("lk.r.e", 300, hours: 3)
+    _ = dmc.counts("lk.r", 5_000, 2h)
+    inside = gn.counts("lk.r.e", 300, 3h)
     _ = rule(admin, "places")
     expect headline(admin) == "300 fresh places_inside"
     expect situation(admin, "lk.r").json_at("total.missing") == `["lk.r.k"]`
@@ -1087,7 +1092,7 @@ test "a ruling for the places holds whenever there's a figure inside" with scena
     _ = withdraw(gn.client, inside)
     expect headline(admin) == "5000 fresh own_figure" and rejected(admin).is_empty()
 
-    _ = gn.counts("lk.r.k", 40, hours: 1)
+    _ = gn.counts("lk.r.k", 40, 1h)
     expect headline(admin) == "40 fresh places_inside"
     expect situation(admin, "lk.r").json_at("total.missing") == `["lk.r.e"]`
   })
@@ -1097,9 +1102,9 @@ test "a ruling can choose a stale figure, and doesn't make the area quiet" with 
   with_server(() => {
     district = set_up_ratnapura()
     (admin, dmc, red) = (district.admin, district.dmc, add_red(district))
-    _ = red.counts("lk.r", 5, hours: 40)
-    chosen = red.counts("lk.r", 900, hours: 30)
-    _ = dmc.counts("lk.r", 100, hours: 1)
+    _ = red.counts("lk.r", 5, 40h)
+    chosen = red.counts("lk.r", 900, 30h)
+    _ = dmc.counts("lk.r", 100, 1h)
     _ = rule_for(admin, chosen)
     expect headline(admin) == "900 stale own_figure"
     expect quiet_lines(admin) == ["lk.r.e unknown never", "lk.r.k unknown never"]
@@ -1116,8 +1121,8 @@ test "whatever the clock does, a ruling sets aside just what was received before
   with_server(() => {
     District { admin, dmc, gn } = set_up_ratnapura()
     (step, restarts) = (each(-5h, 0s, 5h), each(false, true))
-    first = dmc.counts("lk.r", 100, hours: 13)
-    chosen = gn.counts("lk.r", 900, hours: 11)
+    first = dmc.counts("lk.r", 100, 13h)
+    chosen = gn.counts("lk.r", 900, 11h)
     for is_ruling in [true, false] {
       move_clock(step)
       if restarts {
@@ -1125,7 +1130,7 @@ test "whatever the clock does, a ruling sets aside just what was received before
         start([])
       }
 
-      reply = if is_ruling { rule_for(admin, chosen) } else { dmc.changes(first, 1, hours: 12) }
+      reply = if is_ruling { rule_for(admin, chosen) } else { dmc.changes(first, 1, 12h) }
       expect reply.status() == 201
       expect situation(admin).int_at("total.families") == if is_ruling { 900 } else { 101 }
     }
@@ -1135,9 +1140,9 @@ test "whatever the clock does, a ruling sets aside just what was received before
 test "figures that are set aside don't raise a ruled figure, but later ones do" with scenarios {
   with_server(() => {
     District { admin, dmc, gn } = set_up_ratnapura()
-    chosen = dmc.counts("lk.r", 1_000, hours: 5)
-    _ = gn.counts("lk.r.e", 900, hours: 4)
-    _ = gn.counts("lk.r.k", 700, hours: 4)
+    chosen = dmc.counts("lk.r", 1_000, 5h)
+    _ = gn.counts("lk.r.e", 900, 4h)
+    _ = gn.counts("lk.r.k", 700, 4h)
     expect headline(admin) == "1600 fresh places_inside"
 
     _ = rule_for(admin, chosen)
@@ -1145,11 +1150,11 @@ test "figures that are set aside don't raise a ruled figure, but later ones do" 
     expect conflict_lines(admin) == ["lk.r rejects 1600 (set aside), gap 0"]
     expect situation(admin, "lk.r.e").int_at("total.families") == 900
 
-    _ = gn.counts("lk.r.e", 1_000, hours: 2)
+    _ = gn.counts("lk.r.e", 1_000, 2h)
     expect headline(admin) == "1000 fresh own_figure"
     expect conflict_lines(admin) == ["lk.r rejects 1700, gap 700"]
 
-    _ = gn.counts("lk.r.e", 1_001, hours: 1)
+    _ = gn.counts("lk.r.e", 1_001, 1h)
     expect headline(admin) == "1701 fresh places_inside"
     expect conflict_lines(admin) == ["lk.r rejects 1000, gap 701"]
     expect history(admin) == ["lk.r figure standing"]
@@ -1160,10 +1165,10 @@ test "a figure that's set aside inside a division doesn't overrule its district'
   with_server(() => {
     district = set_up_ratnapura()
     (District { admin, dmc, gn }, red) = (district, add_red(district))
-    _ = dmc.counts("lk.r", 1_000, hours: 5)
-    chosen = gn.counts("lk.r.e", 100, hours: 8)
-    _ = gn.counts("lk.r.k", 2_000, hours: 8)
-    _ = red.counts("lk.r.e.v1", 9_000, hours: 1)
+    _ = dmc.counts("lk.r", 1_000, 5h)
+    chosen = gn.counts("lk.r.e", 100, 8h)
+    _ = gn.counts("lk.r.k", 2_000, 8h)
+    _ = red.counts("lk.r.e.v1", 9_000, 1h)
     expect headline(admin) == "11000 fresh places_inside"
 
     _ = rule_for(admin, chosen)
@@ -1177,13 +1182,13 @@ test "a ruled figure is only raised to a places' total that's more than it" with
   with_server(() => {
     district = set_up_ratnapura()
     (District { admin, dmc, gn }, red) = (district, add_red(district))
-    chosen = gn.counts("lk.r", 100, hours: 10)
-    _ = dmc.counts("lk.r.e", 50, hours: 1)
+    chosen = gn.counts("lk.r", 100, 10h)
+    _ = dmc.counts("lk.r.e", 50, 1h)
     _ = rule_for(admin, chosen)
-    _ = red.counts("lk.r.e.v1", 500, hours: 5)
+    _ = red.counts("lk.r.e.v1", 500, 5h)
     expect headline(admin) == "100 fresh own_figure"
 
-    _ = gn.counts("lk.r.k", 60, hours: 12)
+    _ = gn.counts("lk.r.k", 60, 12h)
     expect headline(admin) == "110 fresh places_inside"
   })
 }
@@ -1191,16 +1196,16 @@ test "a ruled figure is only raised to a places' total that's more than it" with
 test "a ruled figure is only lowered once no better figure inside is set aside" with scenarios {
   with_server(() => {
     District { admin, dmc, gn } = set_up_ratnapura()
-    chosen = gn.counts("lk.r", 1_000, hours: 5)
-    _ = dmc.counts("lk.r.e", 30, hours: 4)
-    _ = dmc.counts("lk.r.k", 40, hours: 4)
+    chosen = gn.counts("lk.r", 1_000, 5h)
+    _ = dmc.counts("lk.r.e", 30, 4h)
+    _ = dmc.counts("lk.r.k", 40, 4h)
     expect headline(admin) == "70 fresh places_inside"
 
     _ = rule_for(admin, chosen)
-    _ = dmc.counts("lk.r.e", 31, hours: 3)
+    _ = dmc.counts("lk.r.e", 31, 3h)
     expect headline(admin) == "1000 fresh own_figure"
 
-    _ = dmc.counts("lk.r.k", 41, hours: 3)
+    _ = dmc.counts("lk.r.k", 41, 3h)
     expect headline(admin) == "72 fresh places_inside"
   })
 }
@@ -1209,8 +1214,8 @@ test "a rejected claim says whether it's set aside, beside all that a subtotal s
     with scenarios {
   with_server(() => {
     District { admin, dmc, gn } = set_up_ratnapura()
-    other = dmc.counts("lk.r", 100, hours: 5)
-    _ = rule_for(admin, gn.counts("lk.r", 900, hours: 4))
+    other = dmc.counts("lk.r", 100, 5h)
+    _ = rule_for(admin, gn.counts("lk.r", 900, 4h))
     shown = situation(admin, "lk.r")
     expect shown.json_at("conflicts.0.rejected.0")
       == `{"area":"lk.r","families":100,"basis":"own_figure","status":"fresh","is_complete":true,`
@@ -1227,10 +1232,10 @@ test "a rejected claim says whether it's set aside, beside all that a subtotal s
 test "conflicts come largest gap first, so one that's been checked goes last" with scenarios {
   with_server(() => {
     District { admin, dmc, gn } = set_up_ratnapura()
-    _ = dmc.counts("lk.r.e", 100, hours: 2)
-    _ = gn.counts("lk.r.e", 110, hours: 2)
-    chosen = dmc.counts("lk.r.k", 200, hours: 2)
-    _ = gn.counts("lk.r.k", 700, hours: 2)
+    _ = dmc.counts("lk.r.e", 100, 2h)
+    _ = gn.counts("lk.r.e", 110, 2h)
+    chosen = dmc.counts("lk.r.k", 200, 2h)
+    _ = gn.counts("lk.r.k", 700, 2h)
     expect conflict_lines(admin) == ["lk.r.k rejects 700, gap 500", "lk.r.e rejects 110, gap 10"]
 
     caller = admin.with_header("idempotency-key", "checked")
@@ -1250,12 +1255,10 @@ test "conflicts come largest gap first, so one that's been checked goes last" wi
 test "a situation shows the rulings that stand on its area, or anywhere inside it" with scenarios {
   with_server(() => {
     District { admin, gn, .. } = set_up_ratnapura()
-    for area in ["lk.r.k", "lk.r.e.v2", "lk.r.e"] {
-      _ = rule_for(admin, gn.counts(area, 10, hours: 1))
-    }
+    for area in ["lk.r.k", "lk.r.e.v2", "lk.r.e"] { _ = rule_for(admin, gn.counts(area, 10, 1h)) }
 
     _ = rule(admin, "rules", "lk.r.e")
-    _ = gn.counts("lk.r", 5, hours: 1)
+    _ = gn.counts("lk.r", 5, 1h)
     made = rule(admin, "places")
     expect ruling_lines(situation(admin))
       == ["lk.r places standing", "lk.r.e.v2 figure standing", "lk.r.k figure standing"]
@@ -1267,9 +1270,9 @@ test "a situation shows the rulings that stand on its area, or anywhere inside i
 test "withdrawing a count can bring back a delayed, older one" with scenarios {
   with_server(() => {
     District { admin, dmc, .. } = set_up_ratnapura()
-    _ = dmc.changes(dmc.counts("lk.r", 100, hours: 30), 400, hours: 2)
-    newest = dmc.counts("lk.r", 480, hours: 1)
-    _ = dmc.counts("lk.r", 110, hours: 27)
+    _ = dmc.changes(dmc.counts("lk.r", 100, 30h), 400, 2h)
+    newest = dmc.counts("lk.r", 480, 1h)
+    _ = dmc.counts("lk.r", 110, 27h)
     expect headline(admin) == "480 fresh own_figure"
 
     _ = withdraw(admin, newest)
@@ -1310,9 +1313,9 @@ fn without_time(reply: Reply) -> Text {
 test "a basin's total adds up its areas', in whatever order they're listed" with scenarios {
   with_server(() => {
     District { admin, dmc, gn } = set_up_basin()
-    _ = dmc.changes(dmc.counts("lk.r", 500, hours: 5), -40, hours: 4)
-    _ = gn.counts("lk.g.a", 120, hours: 2)
-    _ = gn.counts("lk.g.b", 70, hours: 2)
+    _ = dmc.changes(dmc.counts("lk.r", 500, 5h), -40, 4h)
+    _ = gn.counts("lk.g.a", 120, 2h)
+    _ = gn.counts("lk.g.b", 70, 2h)
 
     before = Clock.now()
     basin = total_for(admin, "lk.r,lk.g.a")
@@ -1351,8 +1354,8 @@ test "a basin's total adds up its areas', in whatever order they're listed" with
 test "a basin's total shows what's stale and what's missing" with scenarios {
   with_server(() => {
     District { admin, gn, .. } = set_up_basin()
-    _ = gn.counts("lk.r.e.v1", 30, hours: 30)
-    _ = gn.counts("lk.g.a", 120, hours: 2)
+    _ = gn.counts("lk.r.e.v1", 30, 30h)
+    _ = gn.counts("lk.g.a", 120, 2h)
     basin = total_for(admin, "lk.r.e,lk.g.a,lk.m")
     expect total_line(basin) == `150 stale, missing ["lk.m","lk.r.e.v2"]`
     expect basin.int_at("total.stale_families") == 30
@@ -1365,7 +1368,7 @@ test "a silent basin is unknown, which isn't a count of zero" with scenarios {
   with_server(() => {
     District { admin, gn, .. } = set_up_basin()
     expect total_line(total_for(admin, "lk.r,lk.g.a")) == `null unknown, missing ["lk.g.a","lk.r"]`
-    _ = gn.counts("lk.g.a", 0, hours: 1)
+    _ = gn.counts("lk.g.a", 0, 1h)
     expect total_line(total_for(admin, "lk.r,lk.g.a")) == `0 fresh, missing ["lk.r"]`
   })
 }
@@ -1374,9 +1377,9 @@ test "a basin's total follows a ruling for as long as that stands" with scenario
   with_server(() => {
     district = set_up_basin()
     (District { admin, dmc, gn }, red) = (district, add_red(district))
-    _ = dmc.counts("lk.r", 100, hours: 5)
-    chosen = red.counts("lk.r", 900, hours: 4)
-    _ = gn.counts("lk.g.a", 120, hours: 2)
+    _ = dmc.counts("lk.r", 100, 5h)
+    chosen = red.counts("lk.r", 900, 4h)
+    _ = gn.counts("lk.g.a", 120, 2h)
     expect total_for(admin, "lk.r,lk.g.a").int_at("total.families") == 220
     _ = rule_for(admin, chosen)
     expect total_for(admin, "lk.r,lk.g.a").int_at("total.families") == 1_020
@@ -1388,9 +1391,9 @@ test "a basin's total follows a ruling for as long as that stands" with scenario
 test "a listed area that's inside another is shown, but isn't added to it" with scenarios {
   with_server(() => {
     District { admin, dmc, gn } = set_up_basin()
-    _ = dmc.counts("lk.r", 500, hours: 1)
-    _ = gn.counts("lk.r.e.v1", 30, hours: 30)
-    _ = gn.counts("lk.g.a", 120, hours: 2)
+    _ = dmc.counts("lk.r", 500, 1h)
+    _ = gn.counts("lk.r.e.v1", 30, 30h)
+    _ = gn.counts("lk.g.a", 120, 2h)
     basin = total_for(admin, "lk.r.e.v1,lk.g.a,lk.r,lk.r.k,lk.g")
     expect total_line(basin) == `620 fresh, missing ["lk.g.b"]`
     expect basin.json_at("total") == total_for(admin, "lk.g,lk.r").json_at("total")
@@ -1437,11 +1440,11 @@ test "only a coordinator gets a basin's total, for 1 to 50 known areas" with sce
 test "a basin's total is of one moment, while reports keep arriving" with scenarios {
   with_server(() => {
     District { admin, gn, .. } = set_up_basin()
-    for area in ["lk.g.a", "lk.r"] { _ = gn.counts(area, 1, hours: 2) }
+    for area in ["lk.g.a", "lk.r"] { _ = gn.counts(area, 1, 2h) }
     _ = simulate(only: [], () => tasks.map_index(3, at => {
       for area in ["lk.g.a", "lk.r"] {
         if at == 0 {
-          expect gn.counts(area, 10, hours: 1).status() == 201
+          expect gn.counts(area, 10, 1h).status() == 201
           continue
         }
 
@@ -1462,18 +1465,18 @@ test "one village doesn't displace a later count of its whole district" with sce
   with_server(() => {
     district = set_up_ratnapura()
     (District { admin, dmc, gn }, red) = (district, add_red(district))
-    _ = dmc.counts("lk.r", 100, hours: 5)
-    _ = gn.counts("lk.r", 5_000, hours: 1)
+    _ = dmc.counts("lk.r", 100, 5h)
+    _ = gn.counts("lk.r", 5_000, 1h)
     expect headline(admin) == "100 fresh own_figure"
 
-    _ = red.counts("lk.r.e.v1", 101, hours: 2)
+    _ = red.counts("lk.r.e.v1", 101, 2h)
     expect headline(admin) == "5000 fresh own_figure" and missing_areas(admin) == "[]"
     expect conflict_lines(admin) == ["lk.r rejects 100, gap 4900"]
 
-    _ = count(gn.client, "lk.r.e.v1", 102, 30m)
+    _ = gn.counts("lk.r.e.v1", 102, 30m)
     expect headline(admin) == "5000 fresh own_figure"
 
-    _ = count(red.client, "lk.r.k", 6_000, 30m)
+    _ = red.counts("lk.r.k", 6_000, 30m)
     expect headline(admin) == "6102 fresh places_inside" and missing_areas(admin) == `["lk.r.e.v2"]`
   })
 }
@@ -1483,17 +1486,17 @@ test "the best ranked of the later, higher counts stands in for one that's displ
   with_server(() => {
     district = set_up_ratnapura()
     (District { admin, dmc, gn }, red) = (district, add_red(district))
-    _ = dmc.counts("lk.r", 100, hours: 5)
-    _ = red.counts("lk.r.e.v1", 101, hours: 2)
-    for (families, hours) in [(5_000, 6), (5_000, 5), (50, 1), (101, 1)] {
-      _ = gn.counts("lk.r", families, hours)
+    _ = dmc.counts("lk.r", 100, 5h)
+    _ = red.counts("lk.r.e.v1", 101, 2h)
+    for (families, age) in [(5_000, 6h), (5_000, 5h), (50, 1h), (101, 1h)] {
+      _ = gn.counts("lk.r", families, age)
       expect headline(admin) == "101 fresh places_inside"
     }
 
-    _ = red.counts("lk.r", 4_000, hours: 1)
+    _ = red.counts("lk.r", 4_000, 1h)
     expect headline(admin) == "4000 fresh own_figure"
 
-    _ = count(gn.client, "lk.r", 3_000, 30m)
+    _ = gn.counts("lk.r", 3_000, 30m)
     expect headline(admin) == "3000 fresh own_figure" and rejected(admin) == [[100, 4_000]]
   })
 }
@@ -1503,16 +1506,16 @@ test "a figure that's set aside neither stands in for another, nor lowers one th
   with_server(() => {
     district = set_up_ratnapura()
     (District { admin, dmc, gn }, red) = (district, add_red(district))
-    _ = red.counts("lk.r", 5_000, hours: 3)
-    _ = gn.counts("lk.r.k", 10, hours: 3)
-    _ = rule_for(admin, dmc.counts("lk.r", 100, hours: 5))
-    _ = gn.counts("lk.r.e", 101, hours: 2)
+    _ = red.counts("lk.r", 5_000, 3h)
+    _ = gn.counts("lk.r.k", 10, 3h)
+    _ = rule_for(admin, dmc.counts("lk.r", 100, 5h))
+    _ = gn.counts("lk.r.e", 101, 2h)
     expect headline(admin) == "111 fresh places_inside"
 
-    _ = red.counts("lk.r", 5_001, hours: 1)
+    _ = red.counts("lk.r", 5_001, 1h)
     expect headline(admin) == "5001 fresh own_figure"
 
-    _ = gn.counts("lk.r.k", 11, hours: 1)
+    _ = gn.counts("lk.r.k", 11, 1h)
     expect headline(admin) == "112 fresh places_inside"
   })
 }
@@ -1666,11 +1669,11 @@ fn dispute_line(coordinator: TestClient, areas: Str) -> Text {
 test "a basin's total says that its district disagrees" with scenarios {
   with_server(() => {
     District { admin, dmc, gn } = set_up_ratnapura()
-    _ = dmc.counts("lk.r", 5_000, hours: 1)
-    _ = gn.counts("lk.r.e", 10, hours: 20)
+    _ = dmc.counts("lk.r", 5_000, 1h)
+    _ = gn.counts("lk.r.e", 10, 20h)
     expect dispute_line(admin, "lk.r.e") == "10, disputed by []"
 
-    _ = gn.counts("lk.r.k", 20, hours: 20)
+    _ = gn.counts("lk.r.k", 20, 20h)
     expect dispute_line(admin, "lk.r.e,lk.r.k") == "30, disputed by [lk.r 5000]"
     expect dispute_line(admin, "lk.r.e.v1") == "null, disputed by [lk.r 5000]"
     expect dispute_line(admin, "lk.r,lk.r.e") == "5000, disputed by []"
@@ -1678,7 +1681,7 @@ test "a basin's total says that its district disagrees" with scenarios {
     expect total_for(admin, "lk.r.e,lk.r.k").json_at("disputed_by")
       == total_for(admin, "lk.r").json_at("places")
 
-    _ = gn.counts("lk.r.e.v1", 11, hours: 21)
+    _ = gn.counts("lk.r.e.v1", 11, 21h)
     expect dispute_line(admin, "lk.r.k,lk.r.e.v1") == "31, disputed by [lk.r 5000, lk.r.e 10]"
   })
 }
@@ -1687,8 +1690,8 @@ test "a basin's total says that a ruling on its district has set it aside" with 
   with_server(() => {
     district = set_up_ratnapura()
     (admin, dmc, red) = (district.admin, district.dmc, add_red(district))
-    chosen = dmc.counts("lk.r", 1_000, hours: 5)
-    _ = red.counts("lk.r.e", 90_000, hours: 4)
+    chosen = dmc.counts("lk.r", 1_000, 5h)
+    _ = red.counts("lk.r.e", 90_000, 4h)
     expect dispute_line(admin, "lk.r.e") == "90000, disputed by []"
 
     _ = rule_for(admin, chosen)
@@ -1699,11 +1702,11 @@ test "a basin's total says that a ruling on its district has set it aside" with 
 test "a basin's total and its disputes are of one moment, while reports arrive" with scenarios {
   with_server(() => {
     District { admin, dmc, gn } = set_up_ratnapura()
-    _ = dmc.counts("lk.r", 100, hours: 1)
+    _ = dmc.counts("lk.r", 100, 1h)
     _ = simulate(only: [], () => tasks.map_index(3, at => {
       for families in [200, 50] {
         if at == 0 {
-          expect gn.counts("lk.r.e", families, hours: 2).status() == 201
+          expect gn.counts("lk.r.e", families, 2h).status() == 201
         } else {
           expect dispute_line(admin, "lk.r.e") is "null, disputed by []"
             | "200, disputed by [lk.r 100]" | "50, disputed by []"
@@ -1717,16 +1720,16 @@ test "a conflict's gap shows how far a figure has moved since it was checked" wi
   with_server(() => {
     district = set_up_ratnapura()
     (admin, dmc, red) = (district.admin, district.dmc, add_red(district))
-    _ = dmc.counts("lk.r", 100, hours: 5)
-    checked = change(red.client, red.counts("lk.r", 880, hours: 4), 20, 3h + 30m)
+    _ = dmc.counts("lk.r", 100, 5h)
+    checked = red.changes(red.counts("lk.r", 880, 4h), 20, 3h + 30m)
     _ = rule_for(admin, checked)
     expect conflict_lines(admin) == ["lk.r rejects 100 (set aside), gap 0"]
 
-    _ = red.changes(checked, -10, hours: 3)
+    _ = red.changes(checked, -10, 3h)
     expect headline(admin) == "890 fresh own_figure"
     expect conflict_lines(admin) == ["lk.r rejects 100 (set aside), gap 10"]
 
-    unchecked = red.counts("lk.r", 90_000, hours: 1)
+    unchecked = red.counts("lk.r", 90_000, 1h)
     expect headline(admin) == "90000 fresh own_figure"
     expect conflict_lines(admin) == ["lk.r rejects 100 (set aside), gap 89100"]
 
@@ -1740,20 +1743,20 @@ test "a checked figure that moves makes no conflict, and only widens a gap while
   with_server(() => {
     district = set_up_ratnapura()
     (District { admin, dmc, gn }, red) = (district, add_red(district))
-    _ = rule_for(admin, gn.counts("lk.r.k", 900, hours: 5))
-    _ = gn.counts("lk.r.k", 5_000, hours: 4)
+    _ = rule_for(admin, gn.counts("lk.r.k", 900, 5h))
+    _ = gn.counts("lk.r.k", 5_000, 4h)
     expect conflict_lines(admin).is_empty()
 
-    _ = dmc.counts("lk.r.e", 100, hours: 3)
-    _ = red.counts("lk.r.e", 600, hours: 3)
-    _ = red.counts("lk.r.k", 5_001, hours: 3)
+    _ = dmc.counts("lk.r.e", 100, 3h)
+    _ = red.counts("lk.r.e", 600, 3h)
+    _ = red.counts("lk.r.k", 5_001, 3h)
     expect conflict_lines(admin) == ["lk.r.k rejects 5001, gap 4100", "lk.r.e rejects 600, gap 500"]
 
-    wild = red.counts("lk.r.k", 10_000, hours: 2)
+    wild = red.counts("lk.r.k", 10_000, 2h)
     expect conflict_lines(admin)[0] == "lk.r.k rejects 10000, gap 5000"
 
     _ = withdraw(admin, wild)
-    _ = dmc.counts("lk.r.k", 5_002, hours: 1)
+    _ = dmc.counts("lk.r.k", 5_002, 1h)
     expect conflict_lines(admin)[1] == "lk.r.k rejects 5000 and 5001, gap 2"
   })
 }
@@ -1762,8 +1765,8 @@ test "renaming a flood doesn't change its total" with scenarios {
   with_server(() => {
     District { admin, dmc, gn } = set_up_ratnapura()
     _ = admin.put("/floods/may", `{"name":"May","stale_after_hours":6}`)
-    _ = dmc.counts("lk.r", 100, hours: 10)
-    _ = gn.counts("lk.r", 900, hours: 1)
+    _ = dmc.counts("lk.r", 100, 10h)
+    _ = gn.counts("lk.r", 900, 1h)
     expect headline(admin) == "900 fresh own_figure"
 
     expect admin.put("/floods/may", `{"name":"Monsoon"}`).body
