@@ -632,24 +632,32 @@ fn Officer.with_key(self, key: Str) -> Officer {
   Officer { ..self, client: @client.with_header("idempotency-key", key) }
 }
 
-// The nation has one district, lk.r, where the DMC is more trusted than the GN.
-data District { admin: TestClient, dmc: Officer, gn: Officer }
+// The nation has one district, lk.r. Nimal reports there for the DMC, Ravi for the GN and Sunil for
+// the Red Cross, which are trusted in that order.
+data District { admin: TestClient, dmc: Officer, gn: Officer, red: Officer }
 
 fn set_up_ratnapura() -> District {
   admin = log_in("admin")
   _ = admin.put("/floods/may", `{"name":"May"}`)
-  _ = admin.put("/sources/dmc", `{"name":"DMC","priority":1}`)
-  _ = admin.put("/sources/gn", `{"name":"GN","priority":2}`)
   _ = add_areas(admin, ["lk.r", "lk.r.e", "lk.r.e.v1", "lk.r.e.v2", "lk.r.k"])
-  (dmc, gn) = (add_account(admin, "nimal", "officer"), add_account(admin, "ravi", "officer"))
-  _ = set_posting(admin, "nimal", "dmc", "lk.r")
-  _ = set_posting(admin, "ravi", "gn", "lk.r")
+  dmc = add_agency(admin, "dmc", priority: 1, officer: "nimal")
+  gn = add_agency(admin, "gn", priority: 2, officer: "ravi")
+  red = add_agency(admin, "red", priority: 3, officer: "sunil")
   now = Clock.now()
   District {
     admin,
     dmc: Officer { client: dmc, start: now },
     gn: Officer { client: gn, start: now },
+    red: Officer { client: red, start: now },
   }
+}
+
+fn add_agency(admin: TestClient, code: Str, priority: Int, officer: Str) -> TestClient {
+  body = json.object().put("name", "Name of {code}").put("priority", priority)
+  _ = admin.put("/sources/{code}", body.finish())
+  client = add_account(admin, officer, "officer")
+  _ = set_posting(admin, officer, code, "lk.r")
+  client
 }
 
 // Returns the total for lk.r, such as "900 fresh places_inside".
@@ -668,7 +676,7 @@ fn rejected(coordinator: TestClient) -> List<List<Int>> {
 
 test "yesterday's district figure doesn't hide today's flood" with scenarios {
   with_server(() => {
-    District { admin, dmc, gn } = set_up_ratnapura()
+    District { admin, dmc, gn, .. } = set_up_ratnapura()
     _ = dmc.counts("lk.r", 100, 23h)
     _ = gn.counts("lk.r.e", 900, 1h)
     expect headline(admin) == "900 fresh places_inside" and rejected(admin) == [[100]]
@@ -686,7 +694,7 @@ test "yesterday's district figure doesn't hide today's flood" with scenarios {
 test "later figures from a less trusted source can raise a district's, but not lower it"
     with scenarios {
   with_server(() => {
-    District { admin, dmc, gn } = set_up_ratnapura()
+    District { admin, dmc, gn, .. } = set_up_ratnapura()
     _ = dmc.counts("lk.r", 100, 5h)
     _ = gn.counts("lk.r.e", 60, 1h)
     _ = gn.counts("lk.r.k", 30, 1h)
@@ -703,7 +711,7 @@ test "later figures from a less trusted source can raise a district's, but not l
 test "a division's older figure doesn't hide a village's later one from the district"
     with scenarios {
   with_server(() => {
-    District { admin, dmc, gn } = set_up_ratnapura()
+    District { admin, dmc, gn, .. } = set_up_ratnapura()
     _ = dmc.counts("lk.r", 100, 5h)
     _ = gn.counts("lk.r.e", 300, 8h)
     expect headline(admin) == "100 fresh own_figure" and rejected(admin) == [[300]]
@@ -855,7 +863,7 @@ fn rule_for(client: TestClient, report: Reply) -> Reply {
 
 test "a ruling is answered with who made it, when and why" with scenarios {
   with_server(() => {
-    District { admin, dmc, gn } = set_up_ratnapura()
+    District { admin, dmc, gn, .. } = set_up_ratnapura()
     chosen = gn.counts("lk.r", 900, 4h)
     _ = dmc.counts("lk.r.e.v1", 5, 4h)
     before = Clock.now()
@@ -949,7 +957,7 @@ fn history(client: TestClient, area: Str = "lk.r") -> List<Text> {
 
 test "an area's rulings are listed in pages, for those who may read its reports" with scenarios {
   with_server(() => {
-    District { admin, dmc, gn } = set_up_ratnapura()
+    District { admin, dmc, gn, .. } = set_up_ratnapura()
     _ = admin.put("/floods/june", `{"name":"June"}`)
     first = rule_for(admin, gn.counts("lk.r", 100, 5h))
     _ = rule_for(admin, gn.counts("lk.r.e", 50, 5h))
@@ -973,7 +981,7 @@ test "an area's rulings are listed in pages, for those who may read its reports"
 
 test "a ruling ends with its report, and an earlier one doesn't come back" with scenarios {
   with_server(() => {
-    District { admin, dmc, gn } = set_up_ratnapura()
+    District { admin, dmc, gn, .. } = set_up_ratnapura()
     _ = rule_for(admin, dmc.counts("lk.r", 100, 5h))
     first = gn.counts("lk.r", 200, 5h)
     _ = rule_for(admin, gn.changes(first, 20, 4h))
@@ -1031,18 +1039,9 @@ fn conflict_lines(coordinator: TestClient) -> List<Text> {
   })
 }
 
-// Adds a third agency, which is the least trusted.
-fn add_red(district: District) -> Officer {
-  _ = district.admin.put("/sources/red", `{"name":"Red Cross","priority":3}`)
-  client = add_account(district.admin, "sunil", "officer")
-  _ = set_posting(district.admin, "sunil", "red", "lk.r")
-  Officer { client, start: district.dmc.start }
-}
-
 test "a ruling makes another agency's figure the total, until there's newer word" with scenarios {
   with_server(() => {
-    district = set_up_ratnapura()
-    (admin, dmc, red) = (district.admin, district.dmc, add_red(district))
+    District { admin, dmc, red, .. } = set_up_ratnapura()
     _ = dmc.counts("lk.r", 100, 5h)
     chosen = red.counts("lk.r", 900, 4h)
     expect headline(admin) == "100 fresh own_figure"
@@ -1081,7 +1080,7 @@ test "a ruling makes another agency's figure the total, until there's newer word
 
 test "a ruling for the places holds whenever there's a figure inside" with scenarios {
   with_server(() => {
-    District { admin, dmc, gn } = set_up_ratnapura()
+    District { admin, dmc, gn, .. } = set_up_ratnapura()
     _ = dmc.counts("lk.r", 5_000, 2h)
     inside = gn.counts("lk.r.e", 300, 3h)
     _ = rule(admin, "places")
@@ -1100,8 +1099,7 @@ test "a ruling for the places holds whenever there's a figure inside" with scena
 
 test "a ruling can choose a stale figure, and doesn't make the area quiet" with scenarios {
   with_server(() => {
-    district = set_up_ratnapura()
-    (admin, dmc, red) = (district.admin, district.dmc, add_red(district))
+    District { admin, dmc, red, .. } = set_up_ratnapura()
     _ = red.counts("lk.r", 5, 40h)
     chosen = red.counts("lk.r", 900, 30h)
     _ = dmc.counts("lk.r", 100, 1h)
@@ -1119,7 +1117,7 @@ test "a ruling can choose a stale figure, and doesn't make the area quiet" with 
 test "whatever the clock does, a ruling sets aside just what was received before it"
     with scenarios {
   with_server(() => {
-    District { admin, dmc, gn } = set_up_ratnapura()
+    District { admin, dmc, gn, .. } = set_up_ratnapura()
     (step, restarts) = (each(-5h, 0s, 5h), each(false, true))
     first = dmc.counts("lk.r", 100, 13h)
     chosen = gn.counts("lk.r", 900, 11h)
@@ -1139,7 +1137,7 @@ test "whatever the clock does, a ruling sets aside just what was received before
 
 test "figures that are set aside don't raise a ruled figure, but later ones do" with scenarios {
   with_server(() => {
-    District { admin, dmc, gn } = set_up_ratnapura()
+    District { admin, dmc, gn, .. } = set_up_ratnapura()
     chosen = dmc.counts("lk.r", 1_000, 5h)
     _ = gn.counts("lk.r.e", 900, 4h)
     _ = gn.counts("lk.r.k", 700, 4h)
@@ -1163,8 +1161,7 @@ test "figures that are set aside don't raise a ruled figure, but later ones do" 
 
 test "a figure that's set aside inside a division doesn't overrule its district's" with scenarios {
   with_server(() => {
-    district = set_up_ratnapura()
-    (District { admin, dmc, gn }, red) = (district, add_red(district))
+    District { admin, dmc, gn, red } = set_up_ratnapura()
     _ = dmc.counts("lk.r", 1_000, 5h)
     chosen = gn.counts("lk.r.e", 100, 8h)
     _ = gn.counts("lk.r.k", 2_000, 8h)
@@ -1180,8 +1177,7 @@ test "a figure that's set aside inside a division doesn't overrule its district'
 
 test "a ruled figure is only raised to a places' total that's more than it" with scenarios {
   with_server(() => {
-    district = set_up_ratnapura()
-    (District { admin, dmc, gn }, red) = (district, add_red(district))
+    District { admin, dmc, gn, red } = set_up_ratnapura()
     chosen = gn.counts("lk.r", 100, 10h)
     _ = dmc.counts("lk.r.e", 50, 1h)
     _ = rule_for(admin, chosen)
@@ -1195,7 +1191,7 @@ test "a ruled figure is only raised to a places' total that's more than it" with
 
 test "a ruled figure is only lowered once no better figure inside is set aside" with scenarios {
   with_server(() => {
-    District { admin, dmc, gn } = set_up_ratnapura()
+    District { admin, dmc, gn, .. } = set_up_ratnapura()
     chosen = gn.counts("lk.r", 1_000, 5h)
     _ = dmc.counts("lk.r.e", 30, 4h)
     _ = dmc.counts("lk.r.k", 40, 4h)
@@ -1213,7 +1209,7 @@ test "a ruled figure is only lowered once no better figure inside is set aside" 
 test "a rejected claim says whether it's set aside, beside all that a subtotal says"
     with scenarios {
   with_server(() => {
-    District { admin, dmc, gn } = set_up_ratnapura()
+    District { admin, dmc, gn, .. } = set_up_ratnapura()
     other = dmc.counts("lk.r", 100, 5h)
     _ = rule_for(admin, gn.counts("lk.r", 900, 4h))
     shown = situation(admin, "lk.r")
@@ -1231,7 +1227,7 @@ test "a rejected claim says whether it's set aside, beside all that a subtotal s
 
 test "conflicts come largest gap first, so one that's been checked goes last" with scenarios {
   with_server(() => {
-    District { admin, dmc, gn } = set_up_ratnapura()
+    District { admin, dmc, gn, .. } = set_up_ratnapura()
     _ = dmc.counts("lk.r.e", 100, 2h)
     _ = gn.counts("lk.r.e", 110, 2h)
     chosen = dmc.counts("lk.r.k", 200, 2h)
@@ -1312,7 +1308,7 @@ fn without_time(reply: Reply) -> Text {
 
 test "a basin's total adds up its areas', in whatever order they're listed" with scenarios {
   with_server(() => {
-    District { admin, dmc, gn } = set_up_basin()
+    District { admin, dmc, gn, .. } = set_up_basin()
     _ = dmc.changes(dmc.counts("lk.r", 500, 5h), -40, 4h)
     _ = gn.counts("lk.g.a", 120, 2h)
     _ = gn.counts("lk.g.b", 70, 2h)
@@ -1375,8 +1371,7 @@ test "a silent basin is unknown, which isn't a count of zero" with scenarios {
 
 test "a basin's total follows a ruling for as long as that stands" with scenarios {
   with_server(() => {
-    district = set_up_basin()
-    (District { admin, dmc, gn }, red) = (district, add_red(district))
+    District { admin, dmc, gn, red } = set_up_basin()
     _ = dmc.counts("lk.r", 100, 5h)
     chosen = red.counts("lk.r", 900, 4h)
     _ = gn.counts("lk.g.a", 120, 2h)
@@ -1390,7 +1385,7 @@ test "a basin's total follows a ruling for as long as that stands" with scenario
 
 test "a listed area that's inside another is shown, but isn't added to it" with scenarios {
   with_server(() => {
-    District { admin, dmc, gn } = set_up_basin()
+    District { admin, dmc, gn, .. } = set_up_basin()
     _ = dmc.counts("lk.r", 500, 1h)
     _ = gn.counts("lk.r.e.v1", 30, 30h)
     _ = gn.counts("lk.g.a", 120, 2h)
@@ -1414,9 +1409,8 @@ test "a basin's areas are ordered part by part, as a situation's are" with scena
 
 test "only a coordinator gets a basin's total, for 1 to 50 known areas" with scenarios {
   with_server(() => {
-    district = set_up_basin()
-    (admin, officer) = (district.admin, add_red(district).client)
-    for areas in ["lk.r", ""] { expect total_for(officer, areas).status() == 403 }
+    District { admin, red, .. } = set_up_basin()
+    for areas in ["lk.r", ""] { expect total_for(red.client, areas).status() == 403 }
     expect admin.get("/floods/may/total").status() == 400
     expect total_for(admin, "lk.r&areas=lk.g").status() == 400
     for areas in ["", "lk.r,", ",lk.r", "lk.r,,lk.g", "nowhere,"] {
@@ -1463,8 +1457,7 @@ fn missing_areas(coordinator: TestClient) -> Text {
 
 test "one village doesn't displace a later count of its whole district" with scenarios {
   with_server(() => {
-    district = set_up_ratnapura()
-    (District { admin, dmc, gn }, red) = (district, add_red(district))
+    District { admin, dmc, gn, red } = set_up_ratnapura()
     _ = dmc.counts("lk.r", 100, 5h)
     _ = gn.counts("lk.r", 5_000, 1h)
     expect headline(admin) == "100 fresh own_figure"
@@ -1484,8 +1477,7 @@ test "one village doesn't displace a later count of its whole district" with sce
 test "the best ranked of the later, higher counts stands in for one that's displaced"
     with scenarios {
   with_server(() => {
-    district = set_up_ratnapura()
-    (District { admin, dmc, gn }, red) = (district, add_red(district))
+    District { admin, dmc, gn, red } = set_up_ratnapura()
     _ = dmc.counts("lk.r", 100, 5h)
     _ = red.counts("lk.r.e.v1", 101, 2h)
     for (families, age) in [(5_000, 6h), (5_000, 5h), (50, 1h), (101, 1h)] {
@@ -1504,8 +1496,7 @@ test "the best ranked of the later, higher counts stands in for one that's displ
 test "a figure that's set aside neither stands in for another, nor lowers one that does"
     with scenarios {
   with_server(() => {
-    district = set_up_ratnapura()
-    (District { admin, dmc, gn }, red) = (district, add_red(district))
+    District { admin, dmc, gn, red } = set_up_ratnapura()
     _ = red.counts("lk.r", 5_000, 3h)
     _ = gn.counts("lk.r.k", 10, 3h)
     _ = rule_for(admin, dmc.counts("lk.r", 100, 5h))
@@ -1668,7 +1659,7 @@ fn dispute_line(coordinator: TestClient, areas: Str) -> Text {
 
 test "a basin's total says that its district disagrees" with scenarios {
   with_server(() => {
-    District { admin, dmc, gn } = set_up_ratnapura()
+    District { admin, dmc, gn, .. } = set_up_ratnapura()
     _ = dmc.counts("lk.r", 5_000, 1h)
     _ = gn.counts("lk.r.e", 10, 20h)
     expect dispute_line(admin, "lk.r.e") == "10, disputed by []"
@@ -1688,8 +1679,7 @@ test "a basin's total says that its district disagrees" with scenarios {
 
 test "a basin's total says that a ruling on its district has set it aside" with scenarios {
   with_server(() => {
-    district = set_up_ratnapura()
-    (admin, dmc, red) = (district.admin, district.dmc, add_red(district))
+    District { admin, dmc, red, .. } = set_up_ratnapura()
     chosen = dmc.counts("lk.r", 1_000, 5h)
     _ = red.counts("lk.r.e", 90_000, 4h)
     expect dispute_line(admin, "lk.r.e") == "90000, disputed by []"
@@ -1701,7 +1691,7 @@ test "a basin's total says that a ruling on its district has set it aside" with 
 
 test "a basin's total and its disputes are of one moment, while reports arrive" with scenarios {
   with_server(() => {
-    District { admin, dmc, gn } = set_up_ratnapura()
+    District { admin, dmc, gn, .. } = set_up_ratnapura()
     _ = dmc.counts("lk.r", 100, 1h)
     _ = simulate(only: [], () => tasks.map_index(3, at => {
       for families in [200, 50] {
@@ -1718,8 +1708,7 @@ test "a basin's total and its disputes are of one moment, while reports arrive" 
 
 test "a conflict's gap shows how far a figure has moved since it was checked" with scenarios {
   with_server(() => {
-    district = set_up_ratnapura()
-    (admin, dmc, red) = (district.admin, district.dmc, add_red(district))
+    District { admin, dmc, red, .. } = set_up_ratnapura()
     _ = dmc.counts("lk.r", 100, 5h)
     checked = red.changes(red.counts("lk.r", 880, 4h), 20, 3h + 30m)
     _ = rule_for(admin, checked)
@@ -1741,8 +1730,7 @@ test "a conflict's gap shows how far a figure has moved since it was checked" wi
 test "a checked figure that moves makes no conflict, and only widens a gap while it's the total"
     with scenarios {
   with_server(() => {
-    district = set_up_ratnapura()
-    (District { admin, dmc, gn }, red) = (district, add_red(district))
+    District { admin, dmc, gn, red } = set_up_ratnapura()
     _ = rule_for(admin, gn.counts("lk.r.k", 900, 5h))
     _ = gn.counts("lk.r.k", 5_000, 4h)
     expect conflict_lines(admin).is_empty()
@@ -1763,7 +1751,7 @@ test "a checked figure that moves makes no conflict, and only widens a gap while
 
 test "renaming a flood doesn't change its total" with scenarios {
   with_server(() => {
-    District { admin, dmc, gn } = set_up_ratnapura()
+    District { admin, dmc, gn, .. } = set_up_ratnapura()
     _ = admin.put("/floods/may", `{"name":"May","stale_after_hours":6}`)
     _ = dmc.counts("lk.r", 100, 10h)
     _ = gn.counts("lk.r", 900, 1h)
