@@ -151,42 +151,6 @@ test "a new password ends the old sessions" with scenarios {
   })
 }
 
-// Nimal reports for the DMC in district a, and Ravi for a less trusted NGO anywhere.
-data Team { admin: TestClient, nimal: TestClient, ravi: TestClient }
-
-fn set_up_team() -> Team {
-  admin = log_in("admin")
-  _ = admin.put("/floods/may", `{"name":"May"}`)
-  _ = admin.put("/sources/dmc", `{"name":"DMC","priority":1}`)
-  _ = admin.put("/sources/ngo", `{"name":"NGO","priority":2}`)
-  _ = add_areas(admin, ["lk.a", "lk.a.x", "lk.a.x.p", "lk.a.x.q", "lk.a.y", "lk.b", "lk.b.x"])
-  (nimal, ravi) = (add_account(admin, "nimal", "officer"), add_account(admin, "ravi", "officer"))
-  _ = set_posting(admin, "nimal", "dmc", "lk.a")
-  _ = set_posting(admin, "ravi", "ngo", "lk")
-  Team { admin, nimal, ravi }
-}
-
-fn count(officer: TestClient, area: Str, families: Int, age: Duration? = none) -> Reply {
-  body = json.object().put("area", area).put("kind", "full").put("families", families)
-  officer.post("/floods/may/reports", with_age(body, age))
-}
-
-fn change(officer: TestClient, since: Reply, families: Int, age: Duration? = none) -> Reply {
-  body = json.object().put("area", since.text_at("area")).put("kind", "change")
-  officer.post(
-    "/floods/may/reports",
-    with_age(body.put("since", since.text_at("id")).put("families", families), age),
-  )
-}
-
-fn with_age(take body: json.Writer, age: Duration?) -> Text {
-  if age is some(time) {
-    body.put("observed_at", "{Clock.now() - time}").finish()
-  } else {
-    body.finish()
-  }
-}
-
 // Returns the numbers in the area's current reports, from the last that was received.
 fn current_numbers(client: TestClient, area: Str) -> List<Int> {
   page = json.parse(client.get("/floods/may/areas/{area}/reports").body)
@@ -196,55 +160,57 @@ fn current_numbers(client: TestClient, area: Str) -> List<Int> {
 
 test "officers report and read only in their own areas, for their own agency" with scenarios {
   with_server(() => {
-    Team { admin, nimal, ravi } = set_up_team()
-    reply = count(nimal, "lk.a.x.p", 10)
+    Team { admin, dmc, gn, .. } = set_up_team()
+    _ = add_areas(admin, ["lk.s", "lk.s.x"])
+    _ = set_posting(admin, "ravi", "gn", "lk")
+    reply = dmc.counts("lk.r.e.v1", 10)
     expect reply.status() == 201
     expect reply.text_at("source") == "dmc" and reply.text_at("officer") == "nimal"
 
-    expect count(nimal, "lk.b.x", 10).status() == 403
-    expect count(admin, "lk.a", 10).status() == 403
-    expect nimal.get("/floods/may/areas/lk.b/reports").status() == 403
-    expect count(ravi, "lk", 10).text_at("error") == "unknown_area"
-    expect count(ravi, "lk.c", 10).text_at("error") == "unknown_area"
+    expect dmc.counts("lk.s.x", 10).status() == 403
+    expect Officer { ..dmc, client: admin }.counts("lk.r", 10).status() == 403
+    expect dmc.client.get("/floods/may/areas/lk.s/reports").status() == 403
+    expect gn.counts("lk", 10).text_at("error") == "unknown_area"
+    expect gn.counts("lk.c", 10).text_at("error") == "unknown_area"
 
-    _ = set_posting(admin, "nimal", "dmc", "lk.a.x")
-    expect count(nimal, "lk.a", 10).status() == 403
-    expect admin.delete("/areas/lk.a.x.p").status() == 409
+    _ = set_posting(admin, "nimal", "dmc", "lk.r.e")
+    expect dmc.counts("lk.r", 10).status() == 403
+    expect admin.delete("/areas/lk.r.e.v1").status() == 409
   })
 }
 
 test "the full count that was observed last is current, whenever it arrives" with scenarios {
   with_server(() => {
-    Team { nimal, .. } = set_up_team()
-    _ = count(nimal, "lk.a", 100, 3h)
-    expect count(nimal, "lk.a", 80, 1h).json_at("is_current") == "true"
-    expect count(nimal, "lk.a", 90, 2h).json_at("is_current") == "false"
-    expect current_numbers(nimal, "lk.a") == [80]
+    Team { dmc, .. } = set_up_team()
+    _ = dmc.counts("lk.r", 100, 3h)
+    expect dmc.counts("lk.r", 80, 1h).json_at("is_current") == "true"
+    expect dmc.counts("lk.r", 90, 2h).json_at("is_current") == "false"
+    expect current_numbers(dmc.client, "lk.r") == [80]
   })
 }
 
 test "impossible counts and times are refused" with scenarios {
   with_server(() => {
-    Team { nimal, .. } = set_up_team()
-    expect count(nimal, "lk.a", -1).status() == 400
-    expect count(nimal, "lk.a", 10_000_001).status() == 400
-    expect count(nimal, "lk.a", 1, -6m).text_at("error") == "future_time"
+    Team { dmc, .. } = set_up_team()
+    expect dmc.counts("lk.r", -1).status() == 400
+    expect dmc.counts("lk.r", 10_000_001).status() == 400
+    expect dmc.counts("lk.r", 1, -6m).text_at("error") == "future_time"
 
     // A clock that's a little fast doesn't keep the next count from replacing this one.
-    expect count(nimal, "lk.a", 10_000_000, -4m).status() == 201
-    _ = count(nimal, "lk.a", 2)
-    expect current_numbers(nimal, "lk.a") == [2]
+    expect dmc.counts("lk.r", 10_000_000, -4m).status() == 201
+    _ = dmc.counts("lk.r", 2)
+    expect current_numbers(dmc.client, "lk.r") == [2]
   })
 }
 
 test "a new full count replaces the previous one after the server's clock is put right"
     with scenarios {
   with_server(() => {
-    Team { admin, nimal, .. } = set_up_team()
+    Team { admin, dmc, .. } = set_up_team()
     move_clock(5h)
-    _ = count(nimal, "lk.a", 100)
+    _ = dmc.counts("lk.r", 100)
     move_clock(-5h)
-    _ = count(nimal, "lk.a", 900)
+    _ = dmc.counts("lk.r", 900)
     expect situation(admin).int_at("total.families") == 900
   })
 }
@@ -261,8 +227,8 @@ test "whatever the server's clock does, the total is the one that was last repor
 ) with scenarios {
   set_time_limit(120s)
   with_server(() => {
-    Team { admin, nimal, .. } = set_up_team()
-    var last = count(nimal, "lk.a", 0), families = 0
+    Team { admin, dmc, .. } = set_up_team()
+    var last = dmc.counts("lk.r", 0), families = 0
     for update in updates {
       move_clock(1s * update.clock_step)
       if update.restarts {
@@ -271,8 +237,8 @@ test "whatever the server's clock does, the total is the one that was last repor
       }
 
       last = match update.kind {
-        :full => count(nimal, "lk.a", update.families)
-        :change => change(nimal, last, update.families - families)
+        :full => dmc.counts("lk.r", update.families)
+        :change => dmc.changes(last, update.families - families)
       }
 
       families = update.families
@@ -285,61 +251,62 @@ test "whatever the server's clock does, the total is the one that was last repor
 test "a change applies to the report that it names, so sending it twice adds it once"
     with scenarios {
   with_server(() => {
-    Team { nimal, .. } = set_up_team()
-    morning = count(nimal, "lk.a", 100)
-    noon = change(nimal, morning, 20)
-    expect refusal(change(nimal, morning, 20)) == "409 not_latest"
-    expect current_numbers(nimal, "lk.a") == [20, 100]
-    _ = change(nimal, noon, -5)
-    expect current_numbers(nimal, "lk.a") == [-5, 20, 100]
-    expect refusal(change(nimal, morning, 40)) == "409 not_latest"
-    expect current_numbers(nimal, "lk.a") == [-5, 20, 100]
+    Team { dmc, .. } = set_up_team()
+    morning = dmc.counts("lk.r", 100)
+    noon = dmc.changes(morning, 20)
+    expect refusal(dmc.changes(morning, 20)) == "409 not_latest"
+    expect current_numbers(dmc.client, "lk.r") == [20, 100]
+    _ = dmc.changes(noon, -5)
+    expect current_numbers(dmc.client, "lk.r") == [-5, 20, 100]
+    expect refusal(dmc.changes(morning, 40)) == "409 not_latest"
+    expect current_numbers(dmc.client, "lk.r") == [-5, 20, 100]
   })
 }
 
 test "a new full count replaces the previous one and its changes" with scenarios {
   with_server(() => {
-    Team { nimal, .. } = set_up_team()
-    first = count(nimal, "lk.a", 100, 3h)
-    rise = change(nimal, first, 20, 2h)
-    _ = count(nimal, "lk.a", 70, 1h)
-    expect current_numbers(nimal, "lk.a") == [70]
-    expect change(nimal, first, 1).text_at("error") == "replaced"
-    expect change(nimal, rise, 1).text_at("error") == "replaced"
+    Team { dmc, .. } = set_up_team()
+    first = dmc.counts("lk.r", 100, 3h)
+    rise = dmc.changes(first, 20, 2h)
+    _ = dmc.counts("lk.r", 70, 1h)
+    expect current_numbers(dmc.client, "lk.r") == [70]
+    expect dmc.changes(first, 1).text_at("error") == "replaced"
+    expect dmc.changes(rise, 1).text_at("error") == "replaced"
   })
 }
 
 test "a change has to follow its agency's report for the same flood and area" with scenarios {
   with_server(() => {
-    Team { admin, nimal, ravi } = set_up_team()
+    Team { admin, dmc, gn, .. } = set_up_team()
     _ = admin.put("/floods/june", `{"name":"June"}`)
-    first = count(nimal, "lk.a", 100, 1h)
-    expect change(ravi, first, 1).text_at("error") == "bad_since"
-    expect change(nimal, first, 1, 2h).text_at("error") == "bad_since"
+    first = dmc.counts("lk.r", 100, 1h)
+    expect gn.changes(first, 1).text_at("error") == "bad_since"
+    expect dmc.changes(first, 1, 2h).text_at("error") == "bad_since"
 
     since = `"since":` + first.json_at("id")
     for (flood, fields) in [
-      ("may", `"area":"lk.a.x","kind":"change",` + since),
-      ("june", `"area":"lk.a","kind":"change",` + since),
-      ("may", `"area":"lk.a","kind":"full",` + since),
-      ("may", `"area":"lk.a","kind":"change","since":"nothing"`),
+      ("may", `"area":"lk.r.e","kind":"change",` + since),
+      ("june", `"area":"lk.r","kind":"change",` + since),
+      ("may", `"area":"lk.r","kind":"full",` + since),
+      ("may", `"area":"lk.r","kind":"change","since":"nothing"`),
     ] {
-      reply = nimal.post("/floods/{flood}/reports", `{"families":1,` + fields + `}`)
+      reply = dmc.client.post("/floods/{flood}/reports", `{"families":1,` + fields + `}`)
       expect reply.text_at("error") == "bad_since"
     }
 
-    no_since = nimal.post("/floods/may/reports", `{"area":"lk.a","kind":"change","families":1}`)
+    no_since =
+      dmc.client.post("/floods/may/reports", `{"area":"lk.r","kind":"change","families":1}`)
     expect no_since.text_at("error") == "bad_since"
   })
 }
 
 test "a change can't take a figure below zero or over the limit" with scenarios {
   with_server(() => {
-    Team { nimal, .. } = set_up_team()
-    fall = change(nimal, count(nimal, "lk.a", 100), -60)
-    expect change(nimal, fall, -41).text_at("error") == "out_of_range"
-    expect change(nimal, fall, 9_999_961).text_at("error") == "out_of_range"
-    expect change(nimal, fall, -40).status() == 201
+    Team { dmc, .. } = set_up_team()
+    fall = dmc.changes(dmc.counts("lk.r", 100), -60)
+    expect dmc.changes(fall, -41).text_at("error") == "out_of_range"
+    expect dmc.changes(fall, 9_999_961).text_at("error") == "out_of_range"
+    expect dmc.changes(fall, -40).status() == 201
   })
 }
 
@@ -349,35 +316,37 @@ fn situation(coordinator: TestClient, area: Str = "lk") -> Reply {
 
 test "overlapping reports give one national total, which lists its reports" with scenarios {
   with_server(() => {
-    Team { admin, nimal, ravi } = set_up_team()
+    Team { admin, dmc, gn, .. } = set_up_team()
+    _ = add_areas(admin, ["lk.s", "lk.s.x"])
+    _ = set_posting(admin, "ravi", "gn", "lk")
     expect situation(admin).json_at("total.families") == "null"
     expect situation(admin).text_at("total.status") == "unknown"
 
-    _ = count(nimal, "lk.a.x.p", 40)
-    _ = count(ravi, "lk.a", 300)
-    district = count(nimal, "lk.a", 100)
-    rise = change(nimal, district, 20)
-    expect situation(admin).json_at("total.missing") == `["lk.b"]`
-    division = count(ravi, "lk.b.x", 7)
+    _ = dmc.counts("lk.r.e.v1", 40)
+    _ = gn.counts("lk.r", 300)
+    district = dmc.counts("lk.r", 100)
+    rise = dmc.changes(district, 20)
+    expect situation(admin).json_at("total.missing") == `["lk.s"]`
+    division = gn.counts("lk.s.x", 7)
 
     nation = situation(admin)
     expect nation.int_at("total.families") == 127 and nation.json_at("total.missing") == "[]"
     expect nation.json_at("total.sources")
-      == `[{"source":"dmc","families":120},{"source":"ngo","families":7}]`
+      == `[{"source":"dmc","families":120},{"source":"gn","families":7}]`
     expect nation.text_at("total.figures.0.reports.0.id") == district.text_at("id")
     expect nation.text_at("total.figures.0.reports.1.id") == rise.text_at("id")
     expect nation.text_at("places.1.reports.0") == division.text_at("id")
-    expect situation(admin, "lk.a.x").int_at("total.families") == 40
+    expect situation(admin, "lk.r.e").int_at("total.families") == 40
 
-    expect situation(nimal).status() == 403
+    expect situation(dmc.client).status() == 403
     expect situation(admin, "lk.c").status() == 404
   })
 }
 
 test "one flood's reports stay out of another's total" with scenarios {
   with_server(() => {
-    Team { admin, nimal, .. } = set_up_team()
-    _ = count(nimal, "lk.a", 100)
+    Team { admin, dmc, .. } = set_up_team()
+    _ = dmc.counts("lk.r", 100)
     expect admin.get("/floods/may-2/areas/lk").status() == 404
     _ = admin.put("/floods/may-2", `{"name":"Later in May"}`)
     expect admin.get("/floods/may-2/areas/lk").text_at("total.status") == "unknown"
@@ -386,10 +355,10 @@ test "one flood's reports stay out of another's total" with scenarios {
 
 test "as time passes, a figure gives way to a fresher one, which then goes stale" with scenarios {
   with_server(() => {
-    Team { admin, nimal, ravi } = set_up_team()
-    _ = count(nimal, "lk.a", 100)
+    Team { admin, dmc, gn, .. } = set_up_team()
+    _ = dmc.counts("lk.r", 100)
     wait(12h)
-    _ = count(ravi, "lk.a", 150)
+    _ = gn.counts("lk.r", 150)
     expect situation(admin).int_at("total.families") == 100
 
     wait(13h)
@@ -407,25 +376,25 @@ test "as time passes, a figure gives way to a fresher one, which then goes stale
 
 test "a new priority applies at once to the reports that are already filed" with scenarios {
   with_server(() => {
-    Team { admin, nimal, ravi } = set_up_team()
-    _ = count(nimal, "lk.a", 100)
-    _ = count(ravi, "lk.a", 150)
+    Team { admin, dmc, gn, .. } = set_up_team()
+    _ = dmc.counts("lk.r", 100)
+    _ = gn.counts("lk.r", 150)
     expect situation(admin).json_at("total.sources") == `[{"source":"dmc","families":100}]`
 
     _ = admin.put("/sources/dmc", `{"name":"DMC","priority":3}`)
-    expect situation(admin).json_at("total.sources") == `[{"source":"ngo","families":150}]`
+    expect situation(admin).json_at("total.sources") == `[{"source":"gn","families":150}]`
   })
 }
 
 test "coordinators see the claims that disagree, and their reports" with scenarios {
   with_server(() => {
-    Team { admin, nimal, ravi } = set_up_team()
-    _ = count(nimal, "lk.a", 100)
-    rival = count(ravi, "lk.a", 300)
-    village = count(ravi, "lk.a.x.p", 140, 1h)
+    Team { admin, dmc, gn, .. } = set_up_team()
+    _ = dmc.counts("lk.r", 100)
+    rival = gn.counts("lk.r", 300)
+    village = gn.counts("lk.r.e.v1", 140, 1h)
 
     nation = situation(admin)
-    expect nation.int_at("conflicts.size") == 1 and nation.text_at("conflicts.0.area") == "lk.a"
+    expect nation.int_at("conflicts.size") == 1 and nation.text_at("conflicts.0.area") == "lk.r"
     expect nation.int_at("conflicts.0.chosen.families") == 100
     expect nation.text_at("conflicts.0.rejected.0.basis") == "own_figure"
     expect nation.text_at("conflicts.0.rejected.0.reports.0") == rival.text_at("id")
@@ -436,18 +405,19 @@ test "coordinators see the claims that disagree, and their reports" with scenari
 
 test "silent areas are shown as stale or unknown" with scenarios {
   with_server(() => {
-    Team { admin, nimal, .. } = set_up_team()
-    _ = count(nimal, "lk.a.x.p", 5)
-    last = count(nimal, "lk.a.y", 9, 25h)
+    Team { admin, dmc, .. } = set_up_team()
+    _ = add_areas(admin, ["lk.s", "lk.s.x"])
+    _ = dmc.counts("lk.r.e.v1", 5)
+    last = dmc.counts("lk.r.k", 9, 25h)
 
     nation = situation(admin)
     expect nation.int_at("quiet.size") == 3
     expect nation.json_at("quiet.0")
-      == `{"area":"lk.a.x.q","name":"Name of lk.a.x.q","status":"unknown","last_heard":null,"covered_by":null}`
-    expect nation.text_at("quiet.1.area") == "lk.a.y"
+      == `{"area":"lk.r.e.v2","name":"Name of lk.r.e.v2","status":"unknown","last_heard":null,"covered_by":null}`
+    expect nation.text_at("quiet.1.area") == "lk.r.k"
       and nation.text_at("quiet.1.status") == "stale"
     expect nation.text_at("quiet.1.last_heard") == last.text_at("observed_at")
-    expect nation.text_at("quiet.2.area") == "lk.b"
+    expect nation.text_at("quiet.2.area") == "lk.s"
   })
 }
 
@@ -457,18 +427,18 @@ fn withdraw(client: TestClient, report: Reply) -> Reply {
 
 test "a withdrawn report and its changes stop counting, but stay on record" with scenarios {
   with_server(() => {
-    Team { admin, nimal, ravi } = set_up_team()
-    first = count(nimal, "lk.a", 100)
-    mistake = count(nimal, "lk.a", 9_000)
-    rise = change(nimal, change(nimal, mistake, 5), 5)
-    expect withdraw(ravi, mistake).status() == 403
-    expect withdraw(nimal, mistake).int_at("withdrawn.size") == 3
+    Team { admin, dmc, gn, .. } = set_up_team()
+    first = dmc.counts("lk.r", 100)
+    mistake = dmc.counts("lk.r", 9_000)
+    rise = dmc.changes(dmc.changes(mistake, 5), 5)
+    expect withdraw(gn.client, mistake).status() == 403
+    expect withdraw(dmc.client, mistake).int_at("withdrawn.size") == 3
     expect situation(admin).int_at("total.families") == 100
-    expect withdraw(nimal, rise).text_at("error") == "withdrawn"
-    expect change(nimal, rise, 1).text_at("error") == "withdrawn"
+    expect withdraw(dmc.client, rise).text_at("error") == "withdrawn"
+    expect dmc.changes(rise, 1).text_at("error") == "withdrawn"
     expect admin.get("/reports/{rise.text_at("id")}").text_at("withdrawal.by") == "nimal"
 
-    expect withdraw(admin, change(nimal, first, 30)).status() == 200
+    expect withdraw(admin, dmc.changes(first, 30)).status() == 200
     expect situation(admin).int_at("total.families") == 100
     expect withdraw(admin, first).status() == 200
     expect situation(admin).text_at("total.status") == "unknown"
@@ -477,23 +447,25 @@ test "a withdrawn report and its changes stop counting, but stay on record" with
 
 test "an officer can't look up or withdraw a report from another area" with scenarios {
   with_server(() => {
-    Team { nimal, ravi, .. } = set_up_team()
-    report = count(ravi, "lk.b", 1)
-    expect nimal.get("/reports/{report.text_at("id")}").status() == 403
-    expect withdraw(nimal, report).status() == 403
+    Team { admin, dmc, gn, .. } = set_up_team()
+    _ = add_areas(admin, ["lk.s", "lk.s.x"])
+    _ = set_posting(admin, "ravi", "gn", "lk")
+    report = gn.counts("lk.s", 1)
+    expect dmc.client.get("/reports/{report.text_at("id")}").status() == 403
+    expect withdraw(dmc.client, report).status() == 403
   })
 }
 
 test "changes and a full count that arrive together are never added to one another" with scenarios {
   with_server(() => {
-    Team { admin, nimal, .. } = set_up_team()
-    first = count(nimal, "lk.a", 100)
-    rises = simulate(only: [], () => tasks.map_index(3, _ => change(nimal, first, 20)))
+    Team { admin, dmc, .. } = set_up_team()
+    first = dmc.counts("lk.r", 100)
+    rises = simulate(only: [], () => tasks.map_index(3, _ => dmc.changes(first, 20)))
     expect situation(admin).int_at("total.families") == 120
 
     rise = rises.first_where(reply => reply.status() == 201) else panic("none was accepted")
     _ = simulate(only: [], () => tasks.map_index(3, at => {
-      if at == 1 { count(nimal, "lk.a", 70) } else { change(nimal, rise, 5) }
+      if at == 1 { dmc.counts("lk.r", 70) } else { dmc.changes(rise, 5) }
     }))
 
     expect situation(admin).int_at("total.families") == 70
@@ -502,28 +474,25 @@ test "changes and a full count that arrive together are never added to one anoth
 
 test "a change that races with its report's withdrawal doesn't count" with scenarios {
   with_server(() => {
-    Team { admin, nimal, .. } = set_up_team()
-    _ = count(nimal, "lk.a", 100)
-    mistake = count(nimal, "lk.a", 9_000)
+    Team { admin, dmc, .. } = set_up_team()
+    _ = dmc.counts("lk.r", 100)
+    mistake = dmc.counts("lk.r", 9_000)
     _ = simulate(only: [], () => tasks.map_index(2, at => {
-      if at == 0 { withdraw(admin, mistake) } else { change(nimal, mistake, 5) }
+      if at == 0 { withdraw(admin, mistake) } else { dmc.changes(mistake, 5) }
     }))
 
     expect situation(admin).int_at("total.families") == 100
   })
 }
 
-fn count_once(officer: TestClient, area: Str) -> Reply {
-  count(officer.with_header("idempotency-key", area), area, 10)
-}
-
 // This runs many times, with a crash, a power loss, a full disk or a failed sync at each write.
 test "whatever fails, an accepted report is kept and a retry doesn't file it twice" with scenarios {
   set_time_limit(120s)
   with_server(() => {
-    Team { admin, nimal, .. } = set_up_team()
-    areas = ["lk.a.x.p", "lk.a.x.q", "lk.a.y"]
-    replies = simulate(() => tasks.map_index(3, at => count_once(nimal, areas[at])))
+    Team { admin, dmc, .. } = set_up_team()
+    areas = ["lk.r.e.v1", "lk.r.e.v2", "lk.r.k"]
+    replies =
+      simulate(() => tasks.map_index(3, at => dmc.with_key(areas[at]).counts(areas[at], 10)))
 
     saved = situation(admin)
     for reply in replies {
@@ -531,7 +500,7 @@ test "whatever fails, an accepted report is kept and a retry doesn't file it twi
     }
 
     for area in areas {
-      expect count_once(nimal, area).status() == 201
+      expect dmc.with_key(area).counts(area, 10).status() == 201
       expect admin.get("/floods/may/areas/{area}/reports").int_at("reports.size") == 1
     }
 
@@ -540,25 +509,28 @@ test "whatever fails, an accepted report is kept and a retry doesn't file it twi
 }
 
 // To the next two tests, a customer is an officer with a district of their own.
-fn set_up_district(name: Str) -> Customer {
+fn set_up_customer(name: Str) -> Customer {
   admin = log_in("admin")
   _ = admin.put("/floods/may", `{"name":"May"}`)
   _ = admin.put("/sources/dmc", `{"name":"DMC","priority":1}`)
   _ = add_areas(admin, ["lk.{name}", "lk.{name}.x", "lk.{name}.spare"])
   _ = admin.delete("/areas/lk.{name}.spare")
-  (officer, leaver) =
-    (add_account(admin, name, "officer"), add_account(admin, "{name}2", "officer"))
+  officer = Officer { client: add_account(admin, name, "officer"), start: Clock.now() }
+  leaver = add_account(admin, "{name}2", "officer")
   for account in [name, "{name}2"] { _ = set_posting(admin, account, "dmc", "lk.{name}") }
-  _ = rule_for(admin, change(officer, count(officer, "lk.{name}", 10), -2))
-  mistake = count(officer, "lk.{name}.x", 3)
+  _ = rule_for(admin, officer.changes(officer.counts("lk.{name}", 10), -2))
+  mistake = officer.counts("lk.{name}.x", 3)
   for use in ["rules", "places"] { _ = rule(admin, use, "lk.{name}") }
-  _ = withdraw(officer, mistake)
-  for list in ["reports", "rulings"] { _ = officer.get("/floods/may/areas/lk.{name}/{list}") }
+  _ = withdraw(officer.client, mistake)
+  for list in ["reports", "rulings"] {
+    _ = officer.client.get("/floods/may/areas/lk.{name}/{list}")
+  }
+
   _ = situation(admin)
   _ = total_for(admin, "lk.{name}")
 
   Customer {
-    people: [officer],
+    people: [officer.client],
     staff: [admin],
     staff_only: [
       "/accounts/*",
@@ -578,26 +550,26 @@ fn set_up_district(name: Str) -> Customer {
 
 test "each route keeps officers to their own districts" with scenarios {
   set_time_limit(5m)
-  access_test.run(with_server, set_up_district, [:shared("/areas/*")])
+  access_test.run(with_server, set_up_customer, [:shared("/areas/*")])
 }
 
 test "no sequence of requests breaks a rule" (seed: request_search.Seed) with scenarios {
   set_time_limit(120s)
-  request_search.run(with_server, seed, set_up_district)
+  request_search.run(with_server, seed, set_up_customer)
 }
 
 test "ancient times and huge ids are refused" with scenarios {
   with_server(() => {
-    Team { admin, nimal, .. } = set_up_team()
-    body = json.object().put("area", "lk.a").put("kind", "full").put("families", 5)
+    Team { admin, dmc, .. } = set_up_team()
+    body = json.object().put("area", "lk.r").put("kind", "full").put("families", 5)
     ancient = body.put("observed_at", "0000-01-01T00:00:00+23:59").finish()
-    expect nimal.post("/floods/may/reports", ancient).text_at("error") == "ancient_time"
+    expect dmc.client.post("/floods/may/reports", ancient).text_at("error") == "ancient_time"
 
     huge = "x".repeat(20_000)
-    rise = json.object().put("area", "lk.a").put("kind", "change").put("families", 5)
-    expect nimal.post("/floods/may/reports", rise.put("since", huge).finish()).status() == 400
+    rise = json.object().put("area", "lk.r").put("kind", "change").put("families", 5)
+    expect dmc.client.post("/floods/may/reports", rise.put("since", huge).finish()).status() == 400
 
-    expect refusal(rule(admin, "figure", "lk.a", huge)) == "400 bad_report"
+    expect refusal(rule(admin, "figure", "lk.r", huge)) == "400 bad_report"
 
     // The server refuses a path of over 4,096 bytes.
     long = "x".repeat(4_000)
@@ -634,9 +606,9 @@ fn Officer.with_key(self, key: Str) -> Officer {
 
 // The nation has one district, lk.r. Nimal reports there for the DMC, Ravi for the GN and Sunil for
 // the Red Cross, which are trusted in that order.
-data District { admin: TestClient, dmc: Officer, gn: Officer, red: Officer }
+data Team { admin: TestClient, dmc: Officer, gn: Officer, red: Officer }
 
-fn set_up_ratnapura() -> District {
+fn set_up_team() -> Team {
   admin = log_in("admin")
   _ = admin.put("/floods/may", `{"name":"May"}`)
   _ = add_areas(admin, ["lk.r", "lk.r.e", "lk.r.e.v1", "lk.r.e.v2", "lk.r.k"])
@@ -644,7 +616,7 @@ fn set_up_ratnapura() -> District {
   gn = add_agency(admin, "gn", priority: 2, officer: "ravi")
   red = add_agency(admin, "red", priority: 3, officer: "sunil")
   now = Clock.now()
-  District {
+  Team {
     admin,
     dmc: Officer { client: dmc, start: now },
     gn: Officer { client: gn, start: now },
@@ -676,7 +648,7 @@ fn rejected(coordinator: TestClient) -> List<List<Int>> {
 
 test "yesterday's district figure doesn't hide today's flood" with scenarios {
   with_server(() => {
-    District { admin, dmc, gn, .. } = set_up_ratnapura()
+    Team { admin, dmc, gn, .. } = set_up_team()
     _ = dmc.counts("lk.r", 100, 23h)
     _ = gn.counts("lk.r.e", 900, 1h)
     expect headline(admin) == "900 fresh places_inside" and rejected(admin) == [[100]]
@@ -694,7 +666,7 @@ test "yesterday's district figure doesn't hide today's flood" with scenarios {
 test "later figures from a less trusted source can raise a district's, but not lower it"
     with scenarios {
   with_server(() => {
-    District { admin, dmc, gn, .. } = set_up_ratnapura()
+    Team { admin, dmc, gn, .. } = set_up_team()
     _ = dmc.counts("lk.r", 100, 5h)
     _ = gn.counts("lk.r.e", 60, 1h)
     _ = gn.counts("lk.r.k", 30, 1h)
@@ -711,7 +683,7 @@ test "later figures from a less trusted source can raise a district's, but not l
 test "a division's older figure doesn't hide a village's later one from the district"
     with scenarios {
   with_server(() => {
-    District { admin, dmc, gn, .. } = set_up_ratnapura()
+    Team { admin, dmc, gn, .. } = set_up_team()
     _ = dmc.counts("lk.r", 100, 5h)
     _ = gn.counts("lk.r.e", 300, 8h)
     expect headline(admin) == "100 fresh own_figure" and rejected(admin) == [[300]]
@@ -729,7 +701,7 @@ fn refusal(reply: Reply) -> Text { "{reply.status()} {reply.text_at("error")}" }
 
 test "a second change on one report doesn't wipe out the others" with scenarios {
   with_server(() => {
-    District { admin, gn, .. } = set_up_ratnapura()
+    Team { admin, gn, .. } = set_up_team()
     first = gn.counts("lk.r.e", 100, 5h)
     second = gn.changes(first, 20, 4h)
     last = gn.changes(second, 300, 3h)
@@ -754,7 +726,7 @@ test "a second change on one report doesn't wipe out the others" with scenarios 
 
 test "once a change is withdrawn, the next one names the report before it" with scenarios {
   with_server(() => {
-    District { admin, gn, .. } = set_up_ratnapura()
+    Team { admin, gn, .. } = set_up_team()
     first = gn.counts("lk.r.e", 100, 5h)
     mistake = gn.changes(first, 20, 4h)
     _ = withdraw(gn.client, mistake)
@@ -766,20 +738,20 @@ test "once a change is withdrawn, the next one names the report before it" with 
 
 test "of simultaneous changes on one report, exactly one is accepted" with scenarios {
   with_server(() => {
-    Team { admin, nimal, .. } = set_up_team()
-    first = count(nimal, "lk.a", 100)
-    replies = simulate(only: [], () => tasks.map_index(3, at => change(nimal, first, at + 1)))
+    Team { admin, dmc, .. } = set_up_team()
+    first = dmc.counts("lk.r", 100)
+    replies = simulate(only: [], () => tasks.map_index(3, at => dmc.changes(first, at + 1)))
     accepted = replies.filter(reply => reply.status() == 201)
     expect accepted.size == 1
     expect replies.all(reply => reply.status() == 201 or refusal(reply) == "409 not_latest")
     expect situation(admin).int_at("total.families") == 100 + accepted[0].int_at("families")
-    expect admin.get("/floods/may/areas/lk.a/reports").int_at("reports.size") == 2
+    expect admin.get("/floods/may/areas/lk.r/reports").int_at("reports.size") == 2
   })
 }
 
 test "a delayed full count doesn't wipe out newer changes" with scenarios {
   with_server(() => {
-    District { admin, gn, .. } = set_up_ratnapura()
+    Team { admin, gn, .. } = set_up_team()
     rise = gn.changes(gn.counts("lk.r.e", 100, 30h), 400, 1h)
     for age in [29h, 30h] {
       reply = gn.counts("lk.r.e", 110, age)
@@ -802,12 +774,12 @@ test "a delayed full count doesn't wipe out newer changes" with scenarios {
 
 test "a full count with no time is never overtaken, even by a fast clock's change" with scenarios {
   with_server(() => {
-    Team { admin, nimal, .. } = set_up_team()
-    first = count(nimal, "lk.a", 100)
+    Team { admin, dmc, .. } = set_up_team()
+    first = dmc.counts("lk.r", 100)
     move_clock(5h)
-    _ = change(nimal, first, 400)
+    _ = dmc.changes(first, 400)
     move_clock(-4h)
-    expect count(nimal, "lk.a", 480).status() == 201
+    expect dmc.counts("lk.r", 480).status() == 201
     expect situation(admin).int_at("total.families") == 480
   })
 }
@@ -823,7 +795,7 @@ fn quiet_lines(coordinator: TestClient) -> List<Text> {
 
 test "a district isn't listed as quiet while its villages report" with scenarios {
   with_server(() => {
-    District { admin, gn, .. } = set_up_ratnapura()
+    Team { admin, gn, .. } = set_up_team()
     _ = gn.counts("lk.r.e", 50, 48h)
     _ = gn.counts("lk.r.e.v1", 60, 2h)
     _ = gn.counts("lk.r.e.v2", 70, 1h)
@@ -834,7 +806,7 @@ test "a district isn't listed as quiet while its villages report" with scenarios
 
 test "an area with no figure was last heard at the newest one anywhere inside it" with scenarios {
   with_server(() => {
-    District { admin, gn, .. } = set_up_ratnapura()
+    Team { admin, gn, .. } = set_up_team()
     _ = gn.counts("lk.r.e", 50, 48h)
     _ = gn.counts("lk.r.e.v1", 60, 40h)
     _ = gn.counts("lk.r.e.v2", 70, 30h)
@@ -863,7 +835,7 @@ fn rule_for(client: TestClient, report: Reply) -> Reply {
 
 test "a ruling is answered with who made it, when and why" with scenarios {
   with_server(() => {
-    District { admin, dmc, gn, .. } = set_up_ratnapura()
+    Team { admin, dmc, gn, .. } = set_up_team()
     chosen = gn.counts("lk.r", 900, 4h)
     _ = dmc.counts("lk.r.e.v1", 5, 4h)
     before = Clock.now()
@@ -892,7 +864,7 @@ test "a ruling is answered with who made it, when and why" with scenarios {
 test "a ruling is refused unless it names a current figure, or has something to change"
     with scenarios {
   with_server(() => {
-    District { admin, gn, .. } = set_up_ratnapura()
+    Team { admin, gn, .. } = set_up_team()
     _ = admin.put("/floods/june", `{"name":"June"}`)
     first = gn.counts("lk.r", 100, 5h)
     last = gn.changes(first, 20, 4h)
@@ -930,7 +902,7 @@ test "a ruling is refused unless it names a current figure, or has something to 
 
 test "a ruling can't choose a report that was withdrawn or replaced" with scenarios {
   with_server(() => {
-    District { admin, gn, .. } = set_up_ratnapura()
+    Team { admin, gn, .. } = set_up_team()
     first = gn.counts("lk.r", 100, 5h)
     second = gn.counts("lk.r", 200, 4h)
     expect refusal(rule_for(admin, first)) == "409 not_latest"
@@ -957,7 +929,7 @@ fn history(client: TestClient, area: Str = "lk.r") -> List<Text> {
 
 test "an area's rulings are listed in pages, for those who may read its reports" with scenarios {
   with_server(() => {
-    District { admin, dmc, gn, .. } = set_up_ratnapura()
+    Team { admin, dmc, gn, .. } = set_up_team()
     _ = admin.put("/floods/june", `{"name":"June"}`)
     first = rule_for(admin, gn.counts("lk.r", 100, 5h))
     _ = rule_for(admin, gn.counts("lk.r.e", 50, 5h))
@@ -981,7 +953,7 @@ test "an area's rulings are listed in pages, for those who may read its reports"
 
 test "a ruling ends with its report, and an earlier one doesn't come back" with scenarios {
   with_server(() => {
-    District { admin, dmc, gn, .. } = set_up_ratnapura()
+    Team { admin, dmc, gn, .. } = set_up_team()
     _ = rule_for(admin, dmc.counts("lk.r", 100, 5h))
     first = gn.counts("lk.r", 200, 5h)
     _ = rule_for(admin, gn.changes(first, 20, 4h))
@@ -996,7 +968,7 @@ test "a ruling ends with its report, and an earlier one doesn't come back" with 
 
 test "of simultaneous rulings to go back to the rules, exactly one is accepted" with scenarios {
   with_server(() => {
-    District { admin, gn, .. } = set_up_ratnapura()
+    Team { admin, gn, .. } = set_up_team()
     _ = rule_for(admin, gn.counts("lk.r", 100, 5h))
     replies = simulate(only: [], () => tasks.map_index(3, _ => rule(admin, "rules")))
     expect replies.all(reply => reply.status() == 201 or refusal(reply) == "409 nothing_to_rule")
@@ -1008,7 +980,7 @@ test "of simultaneous rulings to go back to the rules, exactly one is accepted" 
 test "whatever fails, an accepted ruling is kept and a retry doesn't make it twice" with scenarios {
   set_time_limit(120s)
   with_server(() => {
-    District { admin, gn, .. } = set_up_ratnapura()
+    Team { admin, gn, .. } = set_up_team()
     areas = ["lk.r.e", "lk.r.k"]
     chosen = areas.map(area => gn.counts(area, 10, 1h))
     callers = areas.map(area => admin.with_header("idempotency-key", area))
@@ -1041,7 +1013,7 @@ fn conflict_lines(coordinator: TestClient) -> List<Text> {
 
 test "a ruling makes another agency's figure the total, until there's newer word" with scenarios {
   with_server(() => {
-    District { admin, dmc, red, .. } = set_up_ratnapura()
+    Team { admin, dmc, red, .. } = set_up_team()
     _ = dmc.counts("lk.r", 100, 5h)
     chosen = red.counts("lk.r", 900, 4h)
     expect headline(admin) == "100 fresh own_figure"
@@ -1080,7 +1052,7 @@ test "a ruling makes another agency's figure the total, until there's newer word
 
 test "a ruling for the places holds whenever there's a figure inside" with scenarios {
   with_server(() => {
-    District { admin, dmc, gn, .. } = set_up_ratnapura()
+    Team { admin, dmc, gn, .. } = set_up_team()
     _ = dmc.counts("lk.r", 5_000, 2h)
     inside = gn.counts("lk.r.e", 300, 3h)
     _ = rule(admin, "places")
@@ -1099,7 +1071,7 @@ test "a ruling for the places holds whenever there's a figure inside" with scena
 
 test "a ruling can choose a stale figure, and doesn't make the area quiet" with scenarios {
   with_server(() => {
-    District { admin, dmc, red, .. } = set_up_ratnapura()
+    Team { admin, dmc, red, .. } = set_up_team()
     _ = red.counts("lk.r", 5, 40h)
     chosen = red.counts("lk.r", 900, 30h)
     _ = dmc.counts("lk.r", 100, 1h)
@@ -1117,7 +1089,7 @@ test "a ruling can choose a stale figure, and doesn't make the area quiet" with 
 test "whatever the clock does, a ruling sets aside just what was received before it"
     with scenarios {
   with_server(() => {
-    District { admin, dmc, gn, .. } = set_up_ratnapura()
+    Team { admin, dmc, gn, .. } = set_up_team()
     (step, restarts) = (each(-5h, 0s, 5h), each(false, true))
     first = dmc.counts("lk.r", 100, 13h)
     chosen = gn.counts("lk.r", 900, 11h)
@@ -1137,7 +1109,7 @@ test "whatever the clock does, a ruling sets aside just what was received before
 
 test "figures that are set aside don't raise a ruled figure, but later ones do" with scenarios {
   with_server(() => {
-    District { admin, dmc, gn, .. } = set_up_ratnapura()
+    Team { admin, dmc, gn, .. } = set_up_team()
     chosen = dmc.counts("lk.r", 1_000, 5h)
     _ = gn.counts("lk.r.e", 900, 4h)
     _ = gn.counts("lk.r.k", 700, 4h)
@@ -1161,7 +1133,7 @@ test "figures that are set aside don't raise a ruled figure, but later ones do" 
 
 test "a figure that's set aside inside a division doesn't overrule its district's" with scenarios {
   with_server(() => {
-    District { admin, dmc, gn, red } = set_up_ratnapura()
+    Team { admin, dmc, gn, red } = set_up_team()
     _ = dmc.counts("lk.r", 1_000, 5h)
     chosen = gn.counts("lk.r.e", 100, 8h)
     _ = gn.counts("lk.r.k", 2_000, 8h)
@@ -1177,7 +1149,7 @@ test "a figure that's set aside inside a division doesn't overrule its district'
 
 test "a ruled figure is only raised to a places' total that's more than it" with scenarios {
   with_server(() => {
-    District { admin, dmc, gn, red } = set_up_ratnapura()
+    Team { admin, dmc, gn, red } = set_up_team()
     chosen = gn.counts("lk.r", 100, 10h)
     _ = dmc.counts("lk.r.e", 50, 1h)
     _ = rule_for(admin, chosen)
@@ -1191,7 +1163,7 @@ test "a ruled figure is only raised to a places' total that's more than it" with
 
 test "a ruled figure is only lowered once no better figure inside is set aside" with scenarios {
   with_server(() => {
-    District { admin, dmc, gn, .. } = set_up_ratnapura()
+    Team { admin, dmc, gn, .. } = set_up_team()
     chosen = gn.counts("lk.r", 1_000, 5h)
     _ = dmc.counts("lk.r.e", 30, 4h)
     _ = dmc.counts("lk.r.k", 40, 4h)
@@ -1209,7 +1181,7 @@ test "a ruled figure is only lowered once no better figure inside is set aside" 
 test "a rejected claim says whether it's set aside, beside all that a subtotal says"
     with scenarios {
   with_server(() => {
-    District { admin, dmc, gn, .. } = set_up_ratnapura()
+    Team { admin, dmc, gn, .. } = set_up_team()
     other = dmc.counts("lk.r", 100, 5h)
     _ = rule_for(admin, gn.counts("lk.r", 900, 4h))
     shown = situation(admin, "lk.r")
@@ -1227,7 +1199,7 @@ test "a rejected claim says whether it's set aside, beside all that a subtotal s
 
 test "conflicts come largest gap first, so one that's been checked goes last" with scenarios {
   with_server(() => {
-    District { admin, dmc, gn, .. } = set_up_ratnapura()
+    Team { admin, dmc, gn, .. } = set_up_team()
     _ = dmc.counts("lk.r.e", 100, 2h)
     _ = gn.counts("lk.r.e", 110, 2h)
     chosen = dmc.counts("lk.r.k", 200, 2h)
@@ -1250,7 +1222,7 @@ test "conflicts come largest gap first, so one that's been checked goes last" wi
 
 test "a situation shows the rulings that stand on its area, or anywhere inside it" with scenarios {
   with_server(() => {
-    District { admin, gn, .. } = set_up_ratnapura()
+    Team { admin, gn, .. } = set_up_team()
     for area in ["lk.r.k", "lk.r.e.v2", "lk.r.e"] { _ = rule_for(admin, gn.counts(area, 10, 1h)) }
 
     _ = rule(admin, "rules", "lk.r.e")
@@ -1265,7 +1237,7 @@ test "a situation shows the rulings that stand on its area, or anywhere inside i
 
 test "withdrawing a count can bring back a delayed, older one" with scenarios {
   with_server(() => {
-    District { admin, dmc, .. } = set_up_ratnapura()
+    Team { admin, dmc, .. } = set_up_team()
     _ = dmc.changes(dmc.counts("lk.r", 100, 30h), 400, 2h)
     newest = dmc.counts("lk.r", 480, 1h)
     _ = dmc.counts("lk.r", 110, 27h)
@@ -1277,12 +1249,12 @@ test "withdrawing a count can bring back a delayed, older one" with scenarios {
 }
 
 // Adds two more districts, and lets the DMC and the GN report anywhere.
-fn set_up_basin() -> District {
-  district = set_up_ratnapura()
-  _ = add_areas(district.admin, ["lk.g", "lk.g.a", "lk.g.b", "lk.m"])
-  _ = set_posting(district.admin, "nimal", "dmc", "lk")
-  _ = set_posting(district.admin, "ravi", "gn", "lk")
-  district
+fn set_up_basin() -> Team {
+  team = set_up_team()
+  _ = add_areas(team.admin, ["lk.g", "lk.g.a", "lk.g.b", "lk.m"])
+  _ = set_posting(team.admin, "nimal", "dmc", "lk")
+  _ = set_posting(team.admin, "ravi", "gn", "lk")
+  team
 }
 
 fn total_for(client: TestClient, areas: Str) -> Reply {
@@ -1308,7 +1280,7 @@ fn without_time(reply: Reply) -> Text {
 
 test "a basin's total adds up its areas', in whatever order they're listed" with scenarios {
   with_server(() => {
-    District { admin, dmc, gn, .. } = set_up_basin()
+    Team { admin, dmc, gn, .. } = set_up_basin()
     _ = dmc.changes(dmc.counts("lk.r", 500, 5h), -40, 4h)
     _ = gn.counts("lk.g.a", 120, 2h)
     _ = gn.counts("lk.g.b", 70, 2h)
@@ -1349,7 +1321,7 @@ test "a basin's total adds up its areas', in whatever order they're listed" with
 
 test "a basin's total shows what's stale and what's missing" with scenarios {
   with_server(() => {
-    District { admin, gn, .. } = set_up_basin()
+    Team { admin, gn, .. } = set_up_basin()
     _ = gn.counts("lk.r.e.v1", 30, 30h)
     _ = gn.counts("lk.g.a", 120, 2h)
     basin = total_for(admin, "lk.r.e,lk.g.a,lk.m")
@@ -1362,7 +1334,7 @@ test "a basin's total shows what's stale and what's missing" with scenarios {
 
 test "a silent basin is unknown, which isn't a count of zero" with scenarios {
   with_server(() => {
-    District { admin, gn, .. } = set_up_basin()
+    Team { admin, gn, .. } = set_up_basin()
     expect total_line(total_for(admin, "lk.r,lk.g.a")) == `null unknown, missing ["lk.g.a","lk.r"]`
     _ = gn.counts("lk.g.a", 0, 1h)
     expect total_line(total_for(admin, "lk.r,lk.g.a")) == `0 fresh, missing ["lk.r"]`
@@ -1371,7 +1343,7 @@ test "a silent basin is unknown, which isn't a count of zero" with scenarios {
 
 test "a basin's total follows a ruling for as long as that stands" with scenarios {
   with_server(() => {
-    District { admin, dmc, gn, red } = set_up_basin()
+    Team { admin, dmc, gn, red } = set_up_basin()
     _ = dmc.counts("lk.r", 100, 5h)
     chosen = red.counts("lk.r", 900, 4h)
     _ = gn.counts("lk.g.a", 120, 2h)
@@ -1385,7 +1357,7 @@ test "a basin's total follows a ruling for as long as that stands" with scenario
 
 test "a listed area that's inside another is shown, but isn't added to it" with scenarios {
   with_server(() => {
-    District { admin, dmc, gn, .. } = set_up_basin()
+    Team { admin, dmc, gn, .. } = set_up_basin()
     _ = dmc.counts("lk.r", 500, 1h)
     _ = gn.counts("lk.r.e.v1", 30, 30h)
     _ = gn.counts("lk.g.a", 120, 2h)
@@ -1399,7 +1371,7 @@ test "a listed area that's inside another is shown, but isn't added to it" with 
 
 test "a basin's areas are ordered part by part, as a situation's are" with scenarios {
   with_server(() => {
-    District { admin, .. } = set_up_basin()
+    Team { admin, .. } = set_up_basin()
     _ = add_areas(admin, ["lk.g-2"])
     basin = total_for(admin, "lk.g-2,lk.g.a")
     expect total_line(basin) == `null unknown, missing ["lk.g.a","lk.g-2"]`
@@ -1409,7 +1381,7 @@ test "a basin's areas are ordered part by part, as a situation's are" with scena
 
 test "only a coordinator gets a basin's total, for 1 to 50 known areas" with scenarios {
   with_server(() => {
-    District { admin, red, .. } = set_up_basin()
+    Team { admin, red, .. } = set_up_basin()
     for areas in ["lk.r", ""] { expect total_for(red.client, areas).status() == 403 }
     expect admin.get("/floods/may/total").status() == 400
     expect total_for(admin, "lk.r&areas=lk.g").status() == 400
@@ -1433,7 +1405,7 @@ test "only a coordinator gets a basin's total, for 1 to 50 known areas" with sce
 
 test "a basin's total is of one moment, while reports keep arriving" with scenarios {
   with_server(() => {
-    District { admin, gn, .. } = set_up_basin()
+    Team { admin, gn, .. } = set_up_basin()
     for area in ["lk.g.a", "lk.r"] { _ = gn.counts(area, 1, 2h) }
     _ = simulate(only: [], () => tasks.map_index(3, at => {
       for area in ["lk.g.a", "lk.r"] {
@@ -1457,7 +1429,7 @@ fn missing_areas(coordinator: TestClient) -> Text {
 
 test "one village doesn't displace a later count of its whole district" with scenarios {
   with_server(() => {
-    District { admin, dmc, gn, red } = set_up_ratnapura()
+    Team { admin, dmc, gn, red } = set_up_team()
     _ = dmc.counts("lk.r", 100, 5h)
     _ = gn.counts("lk.r", 5_000, 1h)
     expect headline(admin) == "100 fresh own_figure"
@@ -1477,7 +1449,7 @@ test "one village doesn't displace a later count of its whole district" with sce
 test "the best ranked of the later, higher counts stands in for one that's displaced"
     with scenarios {
   with_server(() => {
-    District { admin, dmc, gn, red } = set_up_ratnapura()
+    Team { admin, dmc, gn, red } = set_up_team()
     _ = dmc.counts("lk.r", 100, 5h)
     _ = red.counts("lk.r.e.v1", 101, 2h)
     for (families, age) in [(5_000, 6h), (5_000, 5h), (50, 1h), (101, 1h)] {
@@ -1496,7 +1468,7 @@ test "the best ranked of the later, higher counts stands in for one that's displ
 test "a figure that's set aside neither stands in for another, nor lowers one that does"
     with scenarios {
   with_server(() => {
-    District { admin, dmc, gn, red } = set_up_ratnapura()
+    Team { admin, dmc, gn, red } = set_up_team()
     _ = red.counts("lk.r", 5_000, 3h)
     _ = gn.counts("lk.r.k", 10, 3h)
     _ = rule_for(admin, dmc.counts("lk.r", 100, 5h))
@@ -1659,7 +1631,7 @@ fn dispute_line(coordinator: TestClient, areas: Str) -> Text {
 
 test "a basin's total says that its district disagrees" with scenarios {
   with_server(() => {
-    District { admin, dmc, gn, .. } = set_up_ratnapura()
+    Team { admin, dmc, gn, .. } = set_up_team()
     _ = dmc.counts("lk.r", 5_000, 1h)
     _ = gn.counts("lk.r.e", 10, 20h)
     expect dispute_line(admin, "lk.r.e") == "10, disputed by []"
@@ -1679,7 +1651,7 @@ test "a basin's total says that its district disagrees" with scenarios {
 
 test "a basin's total says that a ruling on its district has set it aside" with scenarios {
   with_server(() => {
-    District { admin, dmc, red, .. } = set_up_ratnapura()
+    Team { admin, dmc, red, .. } = set_up_team()
     chosen = dmc.counts("lk.r", 1_000, 5h)
     _ = red.counts("lk.r.e", 90_000, 4h)
     expect dispute_line(admin, "lk.r.e") == "90000, disputed by []"
@@ -1691,7 +1663,7 @@ test "a basin's total says that a ruling on its district has set it aside" with 
 
 test "a basin's total and its disputes are of one moment, while reports arrive" with scenarios {
   with_server(() => {
-    District { admin, dmc, gn, .. } = set_up_ratnapura()
+    Team { admin, dmc, gn, .. } = set_up_team()
     _ = dmc.counts("lk.r", 100, 1h)
     _ = simulate(only: [], () => tasks.map_index(3, at => {
       for families in [200, 50] {
@@ -1708,7 +1680,7 @@ test "a basin's total and its disputes are of one moment, while reports arrive" 
 
 test "a conflict's gap shows how far a figure has moved since it was checked" with scenarios {
   with_server(() => {
-    District { admin, dmc, red, .. } = set_up_ratnapura()
+    Team { admin, dmc, red, .. } = set_up_team()
     _ = dmc.counts("lk.r", 100, 5h)
     checked = red.changes(red.counts("lk.r", 880, 4h), 20, 3h + 30m)
     _ = rule_for(admin, checked)
@@ -1730,7 +1702,7 @@ test "a conflict's gap shows how far a figure has moved since it was checked" wi
 test "a checked figure that moves makes no conflict, and only widens a gap while it's the total"
     with scenarios {
   with_server(() => {
-    District { admin, dmc, gn, red } = set_up_ratnapura()
+    Team { admin, dmc, gn, red } = set_up_team()
     _ = rule_for(admin, gn.counts("lk.r.k", 900, 5h))
     _ = gn.counts("lk.r.k", 5_000, 4h)
     expect conflict_lines(admin).is_empty()
@@ -1751,7 +1723,7 @@ test "a checked figure that moves makes no conflict, and only widens a gap while
 
 test "renaming a flood doesn't change its total" with scenarios {
   with_server(() => {
-    District { admin, dmc, gn, .. } = set_up_ratnapura()
+    Team { admin, dmc, gn, .. } = set_up_team()
     _ = admin.put("/floods/may", `{"name":"May","stale_after_hours":6}`)
     _ = dmc.counts("lk.r", 100, 10h)
     _ = gn.counts("lk.r", 900, 1h)
