@@ -211,7 +211,7 @@ test "a new full count replaces the previous one after the server's clock is put
     _ = dmc.counts("lk.r", 100)
     move_clock(-5h)
     _ = dmc.counts("lk.r", 900)
-    expect situation(admin).int_at("total.families") == 900
+    expect situation(admin, "lk").int_at("total.families") == 900
   })
 }
 
@@ -243,7 +243,7 @@ test "whatever the server's clock does, the total is the one that was last repor
 
       families = update.families
       expect last.status() == 201
-      expect situation(admin).int_at("total.families") == families
+      expect situation(admin, "lk").int_at("total.families") == families
     }
   })
 }
@@ -310,7 +310,7 @@ test "a change can't take a figure below zero or over the limit" with scenarios 
   })
 }
 
-fn situation(coordinator: TestClient, area: Str = "lk") -> Reply {
+fn situation(coordinator: TestClient, area: Str = "lk.r") -> Reply {
   coordinator.get("/floods/may/areas/{area}")
 }
 
@@ -319,17 +319,17 @@ test "overlapping reports give one national total, which lists its reports" with
     Team { admin, dmc, gn, .. } = set_up_team()
     _ = add_areas(admin, ["lk.s", "lk.s.x"])
     _ = set_posting(admin, "ravi", "gn", "lk")
-    expect situation(admin).json_at("total.families") == "null"
-    expect situation(admin).text_at("total.status") == "unknown"
+    expect situation(admin, "lk").json_at("total.families") == "null"
+    expect situation(admin, "lk").text_at("total.status") == "unknown"
 
     _ = dmc.counts("lk.r.e.v1", 40)
     _ = gn.counts("lk.r", 300)
     district = dmc.counts("lk.r", 100)
     rise = dmc.changes(district, 20)
-    expect situation(admin).json_at("total.missing") == `["lk.s"]`
+    expect situation(admin, "lk").json_at("total.missing") == `["lk.s"]`
     division = gn.counts("lk.s.x", 7)
 
-    nation = situation(admin)
+    nation = situation(admin, "lk")
     expect nation.int_at("total.families") == 127 and nation.json_at("total.missing") == "[]"
     expect nation.json_at("total.sources")
       == `[{"source":"dmc","families":120},{"source":"gn","families":7}]`
@@ -338,7 +338,7 @@ test "overlapping reports give one national total, which lists its reports" with
     expect nation.text_at("places.1.reports.0") == division.text_at("id")
     expect situation(admin, "lk.r.e").int_at("total.families") == 40
 
-    expect situation(dmc.client).status() == 403
+    expect situation(dmc.client, "lk").status() == 403
     expect situation(admin, "lk.c").status() == 404
   })
 }
@@ -359,18 +359,18 @@ test "as time passes, a figure gives way to a fresher one, which then goes stale
     _ = dmc.counts("lk.r", 100)
     wait(12h)
     _ = gn.counts("lk.r", 150)
-    expect situation(admin).int_at("total.families") == 100
+    expect situation(admin, "lk").int_at("total.families") == 100
 
     wait(13h)
-    expect situation(admin).int_at("total.families") == 150
-    expect situation(admin).text_at("total.status") == "fresh"
+    expect situation(admin, "lk").int_at("total.families") == 150
+    expect situation(admin, "lk").text_at("total.status") == "fresh"
 
     wait(12h)
-    expect situation(admin).int_at("total.stale_families") == 150
-    expect situation(admin).text_at("total.status") == "stale"
+    expect situation(admin, "lk").int_at("total.stale_families") == 150
+    expect situation(admin, "lk").text_at("total.status") == "stale"
 
     _ = admin.put("/floods/may", `{"name":"May","stale_after_hours":48}`)
-    expect situation(admin).int_at("total.families") == 100
+    expect situation(admin, "lk").int_at("total.families") == 100
   })
 }
 
@@ -379,10 +379,10 @@ test "a new priority applies at once to the reports that are already filed" with
     Team { admin, dmc, gn, .. } = set_up_team()
     _ = dmc.counts("lk.r", 100)
     _ = gn.counts("lk.r", 150)
-    expect situation(admin).json_at("total.sources") == `[{"source":"dmc","families":100}]`
+    expect situation(admin, "lk").json_at("total.sources") == `[{"source":"dmc","families":100}]`
 
     _ = admin.put("/sources/dmc", `{"name":"DMC","priority":3}`)
-    expect situation(admin).json_at("total.sources") == `[{"source":"gn","families":150}]`
+    expect situation(admin, "lk").json_at("total.sources") == `[{"source":"gn","families":150}]`
   })
 }
 
@@ -393,7 +393,7 @@ test "coordinators see the claims that disagree, and their reports" with scenari
     rival = gn.counts("lk.r", 300)
     village = gn.counts("lk.r.e.v1", 140, 1h)
 
-    nation = situation(admin)
+    nation = situation(admin, "lk")
     expect nation.int_at("conflicts.size") == 1 and nation.text_at("conflicts.0.area") == "lk.r"
     expect nation.int_at("conflicts.0.chosen.families") == 100
     expect nation.text_at("conflicts.0.rejected.0.basis") == "own_figure"
@@ -410,7 +410,7 @@ test "silent areas are shown as stale or unknown" with scenarios {
     _ = dmc.counts("lk.r.e.v1", 5)
     last = dmc.counts("lk.r.k", 9, 25h)
 
-    nation = situation(admin)
+    nation = situation(admin, "lk")
     expect nation.int_at("quiet.size") == 3
     expect nation.json_at("quiet.0")
       == `{"area":"lk.r.e.v2","name":"Name of lk.r.e.v2","status":"unknown","last_heard":null,"covered_by":null}`
@@ -433,15 +433,15 @@ test "a withdrawn report and its changes stop counting, but stay on record" with
     rise = dmc.changes(dmc.changes(mistake, 5), 5)
     expect withdraw(gn.client, mistake).status() == 403
     expect withdraw(dmc.client, mistake).int_at("withdrawn.size") == 3
-    expect situation(admin).int_at("total.families") == 100
+    expect situation(admin, "lk").int_at("total.families") == 100
     expect withdraw(dmc.client, rise).text_at("error") == "withdrawn"
     expect dmc.changes(rise, 1).text_at("error") == "withdrawn"
     expect admin.get("/reports/{rise.text_at("id")}").text_at("withdrawal.by") == "nimal"
 
     expect withdraw(admin, dmc.changes(first, 30)).status() == 200
-    expect situation(admin).int_at("total.families") == 100
+    expect situation(admin, "lk").int_at("total.families") == 100
     expect withdraw(admin, first).status() == 200
-    expect situation(admin).text_at("total.status") == "unknown"
+    expect situation(admin, "lk").text_at("total.status") == "unknown"
   })
 }
 
@@ -461,14 +461,14 @@ test "changes and a full count that arrive together are never added to one anoth
     Team { admin, dmc, .. } = set_up_team()
     first = dmc.counts("lk.r", 100)
     rises = simulate(only: [], () => tasks.map_index(3, _ => dmc.changes(first, 20)))
-    expect situation(admin).int_at("total.families") == 120
+    expect situation(admin, "lk").int_at("total.families") == 120
 
     rise = rises.first_where(reply => reply.status() == 201) else panic("none was accepted")
     _ = simulate(only: [], () => tasks.map_index(3, at => {
       if at == 1 { dmc.counts("lk.r", 70) } else { dmc.changes(rise, 5) }
     }))
 
-    expect situation(admin).int_at("total.families") == 70
+    expect situation(admin, "lk").int_at("total.families") == 70
   })
 }
 
@@ -481,7 +481,7 @@ test "a change that races with its report's withdrawal doesn't count" with scena
       if at == 0 { withdraw(admin, mistake) } else { dmc.changes(mistake, 5) }
     }))
 
-    expect situation(admin).int_at("total.families") == 100
+    expect situation(admin, "lk").int_at("total.families") == 100
   })
 }
 
@@ -494,7 +494,7 @@ test "whatever fails, an accepted report is kept and a retry doesn't file it twi
     replies =
       simulate(() => tasks.map_index(3, at => dmc.with_key(areas[at]).counts(areas[at], 10)))
 
-    saved = situation(admin)
+    saved = situation(admin, "lk")
     for reply in replies {
       if reply.end is :status(201) { expect saved.contains(reply.text_at("id")) }
     }
@@ -504,7 +504,7 @@ test "whatever fails, an accepted report is kept and a retry doesn't file it twi
       expect admin.get("/floods/may/areas/{area}/reports").int_at("reports.size") == 1
     }
 
-    expect situation(admin).int_at("total.families") == 30
+    expect situation(admin, "lk").int_at("total.families") == 30
   })
 }
 
@@ -526,7 +526,7 @@ fn set_up_customer(name: Str) -> Customer {
     _ = officer.client.get("/floods/may/areas/lk.{name}/{list}")
   }
 
-  _ = situation(admin)
+  _ = situation(admin, "lk")
   _ = total_for(admin, "lk.{name}")
 
   Customer {
@@ -632,15 +632,21 @@ fn add_agency(admin: TestClient, code: Str, priority: Int, officer: Str) -> Test
   client
 }
 
-// Returns the total for lk.r, such as "900 fresh places_inside".
-fn headline(coordinator: TestClient) -> Text {
-  shown = situation(coordinator, "lk.r")
-  "{shown.int_at("total.families")} {shown.text_at("total.status")} {shown.text_at("total.basis")}"
+// Returns a line such as "900 fresh places_inside, missing lk.r.k". It leaves out the basis if the
+// total has none, and the last part if nothing is missing.
+fn total_line(reply: Reply) -> Text {
+  shown = json.parse(reply.body)
+  var line = "{reply.json_at("total.families")} {reply.text_at("total.status")}"
+  if shown.at("total").at("basis").opt_text() is some(basis) { line.add(" {basis}") }
+
+  missing = shown.at("total").at("missing").items().map(area => area.text())
+  if not missing.is_empty() { line.add(", missing {missing.join(" and ")}") }
+  line
 }
 
 // Returns the numbers that each conflict in lk.r rejects.
 fn rejected(coordinator: TestClient) -> List<List<Int>> {
-  shown = json.parse(situation(coordinator, "lk.r").body)
+  shown = json.parse(situation(coordinator).body)
   shown.at("conflicts")
     .items()
     .map(conflict => conflict.at("rejected").items().map(other => other.at("families").int()))
@@ -651,15 +657,15 @@ test "yesterday's district figure doesn't hide today's flood" with scenarios {
     Team { admin, dmc, gn, .. } = set_up_team()
     _ = dmc.counts("lk.r", 100, 23h)
     _ = gn.counts("lk.r.e", 900, 1h)
-    expect headline(admin) == "900 fresh places_inside" and rejected(admin) == [[100]]
-    expect situation(admin, "lk.r").json_at("total.missing") == `["lk.r.k"]`
+    expect total_line(situation(admin)) == "900 fresh places_inside, missing lk.r.k"
+    expect rejected(admin) == [[100]]
 
     _ = gn.counts("lk.r.k", 700, 1h)
-    expect headline(admin) == "1600 fresh places_inside"
-    expect situation(admin, "lk.r").json_at("total.missing") == "[]"
+    expect total_line(situation(admin)) == "1600 fresh places_inside"
 
     _ = dmc.counts("lk.r", 1_200, 1h)
-    expect headline(admin) == "1200 fresh own_figure" and rejected(admin) == [[1_600]]
+    expect total_line(situation(admin)) == "1200 fresh own_figure"
+    expect rejected(admin) == [[1_600]]
   })
 }
 
@@ -670,13 +676,16 @@ test "later figures from a less trusted source can raise a district's, but not l
     _ = dmc.counts("lk.r", 100, 5h)
     _ = gn.counts("lk.r.e", 60, 1h)
     _ = gn.counts("lk.r.k", 30, 1h)
-    expect headline(admin) == "100 fresh own_figure" and rejected(admin) == [[90]]
+    expect total_line(situation(admin)) == "100 fresh own_figure"
+    expect rejected(admin) == [[90]]
 
     _ = gn.counts("lk.r.k", 40, 1h)
-    expect headline(admin) == "100 fresh own_figure" and rejected(admin).is_empty()
+    expect total_line(situation(admin)) == "100 fresh own_figure"
+    expect rejected(admin).is_empty()
 
     _ = gn.counts("lk.r.k", 41, 1h)
-    expect headline(admin) == "101 fresh places_inside" and rejected(admin) == [[100]]
+    expect total_line(situation(admin)) == "101 fresh places_inside"
+    expect rejected(admin) == [[100]]
   })
 }
 
@@ -686,14 +695,15 @@ test "a division's older figure doesn't hide a village's later one from the dist
     Team { admin, dmc, gn, .. } = set_up_team()
     _ = dmc.counts("lk.r", 100, 5h)
     _ = gn.counts("lk.r.e", 300, 8h)
-    expect headline(admin) == "100 fresh own_figure" and rejected(admin) == [[300]]
+    expect total_line(situation(admin)) == "100 fresh own_figure"
+    expect rejected(admin) == [[300]]
 
     _ = gn.counts("lk.r.e.v1", 150, 1h)
-    expect headline(admin) == "300 fresh places_inside" and rejected(admin) == [[100]]
-    shown = situation(admin, "lk.r")
+    expect total_line(situation(admin)) == "300 fresh places_inside, missing lk.r.k"
+    expect rejected(admin) == [[100]]
+    shown = situation(admin)
     expect shown.int_at("total.figures.size") == 1
     expect shown.text_at("total.figures.0.area") == "lk.r.e"
-    expect shown.json_at("total.missing") == `["lk.r.k"]`
   })
 }
 
@@ -707,7 +717,7 @@ test "a second change on one report doesn't wipe out the others" with scenarios 
     last = gn.changes(second, 300, 3h)
     for since in [first, second] {
       reply = gn.changes(since, 20, 2h)
-      expect headline(admin) == "420 fresh places_inside"
+      expect total_line(situation(admin)) == "420 fresh places_inside, missing lk.r.k"
       expect refusal(reply) == "409 not_latest"
       expect reply.text_at("message").contains(last.text_at("id"))
       expect reply.text_at("message").contains(" 420 ")
@@ -717,10 +727,11 @@ test "a second change on one report doesn't wipe out the others" with scenarios 
 
     careful = gn.with_key("rise")
     rise = careful.changes(last, 20, 2h)
-    expect rise.status() == 201 and headline(admin) == "440 fresh places_inside"
+    expect rise.status() == 201
+    expect total_line(situation(admin)) == "440 fresh places_inside, missing lk.r.k"
     retry = careful.changes(last, 20, 2h)
     expect retry.status() == 201 and retry.body == rise.body
-    expect headline(admin) == "440 fresh places_inside"
+    expect total_line(situation(admin)) == "440 fresh places_inside, missing lk.r.k"
   })
 }
 
@@ -732,7 +743,7 @@ test "once a change is withdrawn, the next one names the report before it" with 
     _ = withdraw(gn.client, mistake)
     expect refusal(gn.changes(mistake, 30, 2h)) == "409 withdrawn"
     expect gn.changes(first, 30, 2h).status() == 201
-    expect headline(admin) == "130 fresh places_inside"
+    expect total_line(situation(admin)) == "130 fresh places_inside, missing lk.r.k"
   })
 }
 
@@ -744,7 +755,7 @@ test "of simultaneous changes on one report, exactly one is accepted" with scena
     accepted = replies.filter(reply => reply.status() == 201)
     expect accepted.size == 1
     expect replies.all(reply => reply.status() == 201 or refusal(reply) == "409 not_latest")
-    expect situation(admin).int_at("total.families") == 100 + accepted[0].int_at("families")
+    expect situation(admin, "lk").int_at("total.families") == 100 + accepted[0].int_at("families")
     expect admin.get("/floods/may/areas/lk.r/reports").int_at("reports.size") == 2
   })
 }
@@ -755,7 +766,7 @@ test "a delayed full count doesn't wipe out newer changes" with scenarios {
     rise = gn.changes(gn.counts("lk.r.e", 100, 30h), 400, 1h)
     for age in [29h, 30h] {
       reply = gn.counts("lk.r.e", 110, age)
-      expect headline(admin) == "500 fresh places_inside"
+      expect total_line(situation(admin)) == "500 fresh places_inside, missing lk.r.k"
       expect refusal(reply) == "409 overtaken"
       expect reply.text_at("message").contains(rise.text_at("observed_at"))
       expect reply.text_at("message").contains("up-to-date count")
@@ -765,10 +776,10 @@ test "a delayed full count doesn't wipe out newer changes" with scenarios {
 
     older = gn.counts("lk.r.e", 90, 31h)
     expect older.status() == 201 and older.json_at("is_current") == "false"
-    expect headline(admin) == "500 fresh places_inside"
+    expect total_line(situation(admin)) == "500 fresh places_inside, missing lk.r.k"
 
     expect gn.counts("lk.r.e", 480, 1h).status() == 201
-    expect headline(admin) == "480 fresh places_inside"
+    expect total_line(situation(admin)) == "480 fresh places_inside, missing lk.r.k"
   })
 }
 
@@ -780,13 +791,13 @@ test "a full count with no time is never overtaken, even by a fast clock's chang
     _ = dmc.changes(first, 400)
     move_clock(-4h)
     expect dmc.counts("lk.r", 480).status() == 201
-    expect situation(admin).int_at("total.families") == 480
+    expect situation(admin, "lk").int_at("total.families") == 480
   })
 }
 
 // Returns a line for each of the nation's quiet areas, with its status and when it was last heard.
 fn quiet_lines(coordinator: TestClient) -> List<Text> {
-  shown = json.parse(situation(coordinator).body)
+  shown = json.parse(situation(coordinator, "lk").body)
   shown.at("quiet").items().map(quiet => {
     heard = quiet.at("last_heard").opt_text() else "never"
     "{quiet.at("area").text()} {quiet.at("status").text()} {heard}"
@@ -799,7 +810,7 @@ test "a district isn't listed as quiet while its villages report" with scenarios
     _ = gn.counts("lk.r.e", 50, 48h)
     _ = gn.counts("lk.r.e.v1", 60, 2h)
     _ = gn.counts("lk.r.e.v2", 70, 1h)
-    expect headline(admin) == "130 fresh places_inside"
+    expect total_line(situation(admin)) == "130 fresh places_inside, missing lk.r.k"
     expect quiet_lines(admin) == ["lk.r.e stale {gn.time(48h)}", "lk.r.k unknown never"]
   })
 }
@@ -810,7 +821,7 @@ test "an area with no figure was last heard at the newest one anywhere inside it
     _ = gn.counts("lk.r.e", 50, 48h)
     _ = gn.counts("lk.r.e.v1", 60, 40h)
     _ = gn.counts("lk.r.e.v2", 70, 30h)
-    expect headline(admin) == "130 stale places_inside"
+    expect total_line(situation(admin)) == "130 stale places_inside, missing lk.r.k"
     expect quiet_lines(admin) == [
       "lk stale {gn.time(30h)}",
       "lk.r stale {gn.time(30h)}",
@@ -1000,7 +1011,7 @@ test "whatever fails, an accepted ruling is kept and a retry doesn't make it twi
 
 // Returns a line for each conflict in lk.r, such as "lk.r rejects 100 (set aside), gap 0".
 fn conflict_lines(coordinator: TestClient) -> List<Text> {
-  shown = json.parse(situation(coordinator, "lk.r").body)
+  shown = json.parse(situation(coordinator).body)
   shown.at("conflicts").items().map(conflict => {
     claims = conflict.at("rejected").items().map(other => {
       mark = if other.at("is_set_aside").bool() { " (set aside)" } else { "" }
@@ -1016,36 +1027,36 @@ test "a ruling makes another agency's figure the total, until there's newer word
     Team { admin, dmc, red, .. } = set_up_team()
     _ = dmc.counts("lk.r", 100, 5h)
     chosen = red.counts("lk.r", 900, 4h)
-    expect headline(admin) == "100 fresh own_figure"
+    expect total_line(situation(admin)) == "100 fresh own_figure"
     expect conflict_lines(admin) == ["lk.r rejects 900, gap 800"]
 
     expect rule_for(admin, chosen).status() == 201
-    expect headline(admin) == "900 fresh own_figure"
-    expect situation(admin).int_at("total.families") == 900
+    expect total_line(situation(admin)) == "900 fresh own_figure"
+    expect situation(admin, "lk").int_at("total.families") == 900
     expect current_numbers(admin, "lk.r") == [900, 100]
     expect conflict_lines(admin) == ["lk.r rejects 100 (set aside), gap 0"]
 
     _ = red.changes(chosen, 20, 3h)
-    expect headline(admin) == "920 fresh own_figure"
+    expect total_line(situation(admin)) == "920 fresh own_figure"
     expect conflict_lines(admin) == ["lk.r rejects 100 (set aside), gap 20"]
 
     newer = dmc.counts("lk.r", 950, 2h)
-    expect headline(admin) == "950 fresh own_figure"
+    expect total_line(situation(admin)) == "950 fresh own_figure"
     expect conflict_lines(admin) == ["lk.r rejects 920, gap 30"]
 
     _ = withdraw(dmc.client, newer)
-    expect headline(admin) == "920 fresh own_figure"
+    expect total_line(situation(admin)) == "920 fresh own_figure"
     expect conflict_lines(admin) == ["lk.r rejects 100 (set aside), gap 20"]
 
     kill()
     start([])
-    expect headline(admin) == "920 fresh own_figure"
+    expect total_line(situation(admin)) == "920 fresh own_figure"
     expect conflict_lines(admin) == ["lk.r rejects 100 (set aside), gap 20"]
 
     _ = rule(admin, "rules")
-    expect headline(admin) == "100 fresh own_figure"
+    expect total_line(situation(admin)) == "100 fresh own_figure"
     expect conflict_lines(admin) == ["lk.r rejects 920, gap 820"]
-    expect situation(admin, "lk.r").json_at("rulings") == "[]"
+    expect situation(admin).json_at("rulings") == "[]"
     expect history(admin) == ["lk.r rules over", "lk.r figure over"]
   })
 }
@@ -1056,16 +1067,15 @@ test "a ruling for the places holds whenever there's a figure inside" with scena
     _ = dmc.counts("lk.r", 5_000, 2h)
     inside = gn.counts("lk.r.e", 300, 3h)
     _ = rule(admin, "places")
-    expect headline(admin) == "300 fresh places_inside"
-    expect situation(admin, "lk.r").json_at("total.missing") == `["lk.r.k"]`
+    expect total_line(situation(admin)) == "300 fresh places_inside, missing lk.r.k"
     expect conflict_lines(admin) == ["lk.r rejects 5000 (set aside), gap 0"]
 
     _ = withdraw(gn.client, inside)
-    expect headline(admin) == "5000 fresh own_figure" and rejected(admin).is_empty()
+    expect total_line(situation(admin)) == "5000 fresh own_figure"
+    expect rejected(admin).is_empty()
 
     _ = gn.counts("lk.r.k", 40, 1h)
-    expect headline(admin) == "40 fresh places_inside"
-    expect situation(admin, "lk.r").json_at("total.missing") == `["lk.r.e"]`
+    expect total_line(situation(admin)) == "40 fresh places_inside, missing lk.r.e"
   })
 }
 
@@ -1076,11 +1086,11 @@ test "a ruling can choose a stale figure, and doesn't make the area quiet" with 
     chosen = red.counts("lk.r", 900, 30h)
     _ = dmc.counts("lk.r", 100, 1h)
     _ = rule_for(admin, chosen)
-    expect headline(admin) == "900 stale own_figure"
+    expect total_line(situation(admin)) == "900 stale own_figure"
     expect quiet_lines(admin) == ["lk.r.e unknown never", "lk.r.k unknown never"]
 
     _ = withdraw(red.client, chosen)
-    expect headline(admin) == "100 fresh own_figure"
+    expect total_line(situation(admin)) == "100 fresh own_figure"
     expect conflict_lines(admin) == ["lk.r rejects 5, gap 95"]
     expect history(admin) == ["lk.r figure over"]
   })
@@ -1102,7 +1112,7 @@ test "whatever the clock does, a ruling sets aside just what was received before
 
       reply = if is_ruling { rule_for(admin, chosen) } else { dmc.changes(first, 1, 12h) }
       expect reply.status() == 201
-      expect situation(admin).int_at("total.families") == if is_ruling { 900 } else { 101 }
+      expect situation(admin, "lk").int_at("total.families") == if is_ruling { 900 } else { 101 }
     }
   })
 }
@@ -1113,19 +1123,19 @@ test "figures that are set aside don't raise a ruled figure, but later ones do" 
     chosen = dmc.counts("lk.r", 1_000, 5h)
     _ = gn.counts("lk.r.e", 900, 4h)
     _ = gn.counts("lk.r.k", 700, 4h)
-    expect headline(admin) == "1600 fresh places_inside"
+    expect total_line(situation(admin)) == "1600 fresh places_inside"
 
     _ = rule_for(admin, chosen)
-    expect headline(admin) == "1000 fresh own_figure"
+    expect total_line(situation(admin)) == "1000 fresh own_figure"
     expect conflict_lines(admin) == ["lk.r rejects 1600 (set aside), gap 0"]
     expect situation(admin, "lk.r.e").int_at("total.families") == 900
 
     _ = gn.counts("lk.r.e", 1_000, 2h)
-    expect headline(admin) == "1000 fresh own_figure"
+    expect total_line(situation(admin)) == "1000 fresh own_figure"
     expect conflict_lines(admin) == ["lk.r rejects 1700, gap 700"]
 
     _ = gn.counts("lk.r.e", 1_001, 1h)
-    expect headline(admin) == "1701 fresh places_inside"
+    expect total_line(situation(admin)) == "1701 fresh places_inside"
     expect conflict_lines(admin) == ["lk.r rejects 1000, gap 701"]
     expect history(admin) == ["lk.r figure standing"]
   })
@@ -1138,10 +1148,10 @@ test "a figure that's set aside inside a division doesn't overrule its district'
     chosen = gn.counts("lk.r.e", 100, 8h)
     _ = gn.counts("lk.r.k", 2_000, 8h)
     _ = red.counts("lk.r.e.v1", 9_000, 1h)
-    expect headline(admin) == "11000 fresh places_inside"
+    expect total_line(situation(admin)) == "11000 fresh places_inside, missing lk.r.e.v2"
 
     _ = rule_for(admin, chosen)
-    expect headline(admin) == "1000 fresh own_figure"
+    expect total_line(situation(admin)) == "1000 fresh own_figure"
     expect conflict_lines(admin)
       == ["lk.r rejects 2100, gap 1100", "lk.r.e rejects 9000 (set aside), gap 0"]
   })
@@ -1154,10 +1164,10 @@ test "a ruled figure is only raised to a places' total that's more than it" with
     _ = dmc.counts("lk.r.e", 50, 1h)
     _ = rule_for(admin, chosen)
     _ = red.counts("lk.r.e.v1", 500, 5h)
-    expect headline(admin) == "100 fresh own_figure"
+    expect total_line(situation(admin)) == "100 fresh own_figure"
 
     _ = gn.counts("lk.r.k", 60, 12h)
-    expect headline(admin) == "110 fresh places_inside"
+    expect total_line(situation(admin)) == "110 fresh places_inside"
   })
 }
 
@@ -1167,14 +1177,14 @@ test "a ruled figure is only lowered once no better figure inside is set aside" 
     chosen = gn.counts("lk.r", 1_000, 5h)
     _ = dmc.counts("lk.r.e", 30, 4h)
     _ = dmc.counts("lk.r.k", 40, 4h)
-    expect headline(admin) == "70 fresh places_inside"
+    expect total_line(situation(admin)) == "70 fresh places_inside"
 
     _ = rule_for(admin, chosen)
     _ = dmc.counts("lk.r.e", 31, 3h)
-    expect headline(admin) == "1000 fresh own_figure"
+    expect total_line(situation(admin)) == "1000 fresh own_figure"
 
     _ = dmc.counts("lk.r.k", 41, 3h)
-    expect headline(admin) == "72 fresh places_inside"
+    expect total_line(situation(admin)) == "72 fresh places_inside"
   })
 }
 
@@ -1184,7 +1194,7 @@ test "a rejected claim says whether it's set aside, beside all that a subtotal s
     Team { admin, dmc, gn, .. } = set_up_team()
     other = dmc.counts("lk.r", 100, 5h)
     _ = rule_for(admin, gn.counts("lk.r", 900, 4h))
-    shown = situation(admin, "lk.r")
+    shown = situation(admin)
     expect shown.json_at("conflicts.0.rejected.0")
       == `{"area":"lk.r","families":100,"basis":"own_figure","status":"fresh","is_complete":true,`
         + `"sources":[{"source":"dmc","families":100}],"reports":[`
@@ -1193,7 +1203,7 @@ test "a rejected claim says whether it's set aside, beside all that a subtotal s
     expect shown.body.count("is_set_aside") == 1
 
     _ = rule(admin, "rules")
-    expect situation(admin, "lk.r").json_at("conflicts.0.rejected.0.is_set_aside") == "false"
+    expect situation(admin).json_at("conflicts.0.rejected.0.is_set_aside") == "false"
   })
 }
 
@@ -1208,7 +1218,7 @@ test "conflicts come largest gap first, so one that's been checked goes last" wi
 
     caller = admin.with_header("idempotency-key", "checked")
     made = rule_for(caller, chosen)
-    expect headline(admin) == "300 fresh places_inside"
+    expect total_line(situation(admin)) == "300 fresh places_inside"
     expect conflict_lines(admin)
       == ["lk.r.e rejects 110, gap 10", "lk.r.k rejects 700 (set aside), gap 0"]
     expect rule_for(caller, chosen).body == made.body
@@ -1228,9 +1238,9 @@ test "a situation shows the rulings that stand on its area, or anywhere inside i
     _ = rule(admin, "rules", "lk.r.e")
     _ = gn.counts("lk.r", 5, 1h)
     made = rule(admin, "places")
-    expect ruling_lines(situation(admin))
+    expect ruling_lines(situation(admin, "lk"))
       == ["lk.r places standing", "lk.r.e.v2 figure standing", "lk.r.k figure standing"]
-    expect situation(admin).json_at("rulings.0") == made.body
+    expect situation(admin, "lk").json_at("rulings.0") == made.body
     expect ruling_lines(situation(admin, "lk.r.e")) == ["lk.r.e.v2 figure standing"]
   })
 }
@@ -1241,10 +1251,10 @@ test "withdrawing a count can bring back a delayed, older one" with scenarios {
     _ = dmc.changes(dmc.counts("lk.r", 100, 30h), 400, 2h)
     newest = dmc.counts("lk.r", 480, 1h)
     _ = dmc.counts("lk.r", 110, 27h)
-    expect headline(admin) == "480 fresh own_figure"
+    expect total_line(situation(admin)) == "480 fresh own_figure"
 
     _ = withdraw(admin, newest)
-    expect headline(admin) == "110 stale own_figure"
+    expect total_line(situation(admin)) == "110 stale own_figure"
   })
 }
 
@@ -1259,12 +1269,6 @@ fn set_up_basin() -> Team {
 
 fn total_for(client: TestClient, areas: Str) -> Reply {
   client.get("/floods/may/total?areas={areas}")
-}
-
-// Returns a line such as `150 stale, missing ["lk.m"]`.
-fn total_line(reply: Reply) -> Text {
-  (families, missing) = (reply.json_at("total.families"), reply.json_at("total.missing"))
-  "{families} {reply.text_at("total.status")}, missing {missing}"
 }
 
 // Returns a line for each of the reply's places, such as "lk.r 460".
@@ -1289,7 +1293,7 @@ test "a basin's total adds up its areas', in whatever order they're listed" with
     basin = total_for(admin, "lk.r,lk.g.a")
     expect basin.text_at("flood") == "may"
     expect before <= json.decode<Moment>(basin.json_at("as_of")) <= Clock.now()
-    expect total_line(basin) == "580 fresh, missing []"
+    expect total_line(basin) == "580 fresh"
     expect basin.json_at("total.sources")
       == `[{"source":"dmc","families":460},{"source":"gn","families":120}]`
     shown = json.parse(basin.body)
@@ -1303,8 +1307,8 @@ test "a basin's total adds up its areas', in whatever order they're listed" with
       expect without_time(total_for(admin, same)) == without_time(basin)
     }
 
-    expect total_line(total_for(admin, "lk.g")) == "190 fresh, missing []"
-    expect total_line(total_for(admin, "lk")) == `650 fresh, missing ["lk.m"]`
+    expect total_line(total_for(admin, "lk.g")) == "190 fresh"
+    expect total_line(total_for(admin, "lk")) == "650 fresh, missing lk.m"
     for (area, basis) in [
       ("lk.g", `"places_inside"`),
       ("lk", `"places_inside"`),
@@ -1325,7 +1329,7 @@ test "a basin's total shows what's stale and what's missing" with scenarios {
     _ = gn.counts("lk.r.e.v1", 30, 30h)
     _ = gn.counts("lk.g.a", 120, 2h)
     basin = total_for(admin, "lk.r.e,lk.g.a,lk.m")
-    expect total_line(basin) == `150 stale, missing ["lk.m","lk.r.e.v2"]`
+    expect total_line(basin) == "150 stale, missing lk.m and lk.r.e.v2"
     expect basin.int_at("total.stale_families") == 30
     expect basin.json_at("total.sources") == `[{"source":"gn","families":150}]`
     expect place_lines(basin) == ["lk.g.a 120", "lk.m null", "lk.r.e 30"]
@@ -1335,9 +1339,9 @@ test "a basin's total shows what's stale and what's missing" with scenarios {
 test "a silent basin is unknown, which isn't a count of zero" with scenarios {
   with_server(() => {
     Team { admin, gn, .. } = set_up_basin()
-    expect total_line(total_for(admin, "lk.r,lk.g.a")) == `null unknown, missing ["lk.g.a","lk.r"]`
+    expect total_line(total_for(admin, "lk.r,lk.g.a")) == "null unknown, missing lk.g.a and lk.r"
     _ = gn.counts("lk.g.a", 0, 1h)
-    expect total_line(total_for(admin, "lk.r,lk.g.a")) == `0 fresh, missing ["lk.r"]`
+    expect total_line(total_for(admin, "lk.r,lk.g.a")) == "0 fresh, missing lk.r"
   })
 }
 
@@ -1362,7 +1366,7 @@ test "a listed area that's inside another is shown, but isn't added to it" with 
     _ = gn.counts("lk.r.e.v1", 30, 30h)
     _ = gn.counts("lk.g.a", 120, 2h)
     basin = total_for(admin, "lk.r.e.v1,lk.g.a,lk.r,lk.r.k,lk.g")
-    expect total_line(basin) == `620 fresh, missing ["lk.g.b"]`
+    expect total_line(basin) == "620 fresh, missing lk.g.b"
     expect basin.json_at("total") == total_for(admin, "lk.g,lk.r").json_at("total")
     expect place_lines(basin)
       == ["lk.g 120", "lk.g.a 120", "lk.r 500", "lk.r.e.v1 30", "lk.r.k null"]
@@ -1374,7 +1378,7 @@ test "a basin's areas are ordered part by part, as a situation's are" with scena
     Team { admin, .. } = set_up_basin()
     _ = add_areas(admin, ["lk.g-2"])
     basin = total_for(admin, "lk.g-2,lk.g.a")
-    expect total_line(basin) == `null unknown, missing ["lk.g.a","lk.g-2"]`
+    expect total_line(basin) == "null unknown, missing lk.g.a and lk.g-2"
     expect place_lines(basin) == ["lk.g.a null", "lk.g-2 null"]
   })
 }
@@ -1423,26 +1427,22 @@ test "a basin's total is of one moment, while reports keep arriving" with scenar
   })
 }
 
-fn missing_areas(coordinator: TestClient) -> Text {
-  situation(coordinator, "lk.r").json_at("total.missing")
-}
-
 test "one village doesn't displace a later count of its whole district" with scenarios {
   with_server(() => {
     Team { admin, dmc, gn, red } = set_up_team()
     _ = dmc.counts("lk.r", 100, 5h)
     _ = gn.counts("lk.r", 5_000, 1h)
-    expect headline(admin) == "100 fresh own_figure"
+    expect total_line(situation(admin)) == "100 fresh own_figure"
 
     _ = red.counts("lk.r.e.v1", 101, 2h)
-    expect headline(admin) == "5000 fresh own_figure" and missing_areas(admin) == "[]"
+    expect total_line(situation(admin)) == "5000 fresh own_figure"
     expect conflict_lines(admin) == ["lk.r rejects 100, gap 4900"]
 
     _ = gn.counts("lk.r.e.v1", 102, 30m)
-    expect headline(admin) == "5000 fresh own_figure"
+    expect total_line(situation(admin)) == "5000 fresh own_figure"
 
     _ = red.counts("lk.r.k", 6_000, 30m)
-    expect headline(admin) == "6102 fresh places_inside" and missing_areas(admin) == `["lk.r.e.v2"]`
+    expect total_line(situation(admin)) == "6102 fresh places_inside, missing lk.r.e.v2"
   })
 }
 
@@ -1454,14 +1454,15 @@ test "the best ranked of the later, higher counts stands in for one that's displ
     _ = red.counts("lk.r.e.v1", 101, 2h)
     for (families, age) in [(5_000, 6h), (5_000, 5h), (50, 1h), (101, 1h)] {
       _ = gn.counts("lk.r", families, age)
-      expect headline(admin) == "101 fresh places_inside"
+      expect total_line(situation(admin)) == "101 fresh places_inside, missing lk.r.e.v2 and lk.r.k"
     }
 
     _ = red.counts("lk.r", 4_000, 1h)
-    expect headline(admin) == "4000 fresh own_figure"
+    expect total_line(situation(admin)) == "4000 fresh own_figure"
 
     _ = gn.counts("lk.r", 3_000, 30m)
-    expect headline(admin) == "3000 fresh own_figure" and rejected(admin) == [[100, 4_000]]
+    expect total_line(situation(admin)) == "3000 fresh own_figure"
+    expect rejected(admin) == [[100, 4_000]]
   })
 }
 
@@ -1473,13 +1474,13 @@ test "a figure that's set aside neither stands in for another, nor lowers one th
     _ = gn.counts("lk.r.k", 10, 3h)
     _ = rule_for(admin, dmc.counts("lk.r", 100, 5h))
     _ = gn.counts("lk.r.e", 101, 2h)
-    expect headline(admin) == "111 fresh places_inside"
+    expect total_line(situation(admin)) == "111 fresh places_inside"
 
     _ = red.counts("lk.r", 5_001, 1h)
-    expect headline(admin) == "5001 fresh own_figure"
+    expect total_line(situation(admin)) == "5001 fresh own_figure"
 
     _ = gn.counts("lk.r.k", 11, 1h)
-    expect headline(admin) == "112 fresh places_inside"
+    expect total_line(situation(admin)) == "112 fresh places_inside"
   })
 }
 
@@ -1687,11 +1688,11 @@ test "a conflict's gap shows how far a figure has moved since it was checked" wi
     expect conflict_lines(admin) == ["lk.r rejects 100 (set aside), gap 0"]
 
     _ = red.changes(checked, -10, 3h)
-    expect headline(admin) == "890 fresh own_figure"
+    expect total_line(situation(admin)) == "890 fresh own_figure"
     expect conflict_lines(admin) == ["lk.r rejects 100 (set aside), gap 10"]
 
     unchecked = red.counts("lk.r", 90_000, 1h)
-    expect headline(admin) == "90000 fresh own_figure"
+    expect total_line(situation(admin)) == "90000 fresh own_figure"
     expect conflict_lines(admin) == ["lk.r rejects 100 (set aside), gap 89100"]
 
     _ = rule_for(admin, unchecked)
@@ -1727,15 +1728,15 @@ test "renaming a flood doesn't change its total" with scenarios {
     _ = admin.put("/floods/may", `{"name":"May","stale_after_hours":6}`)
     _ = dmc.counts("lk.r", 100, 10h)
     _ = gn.counts("lk.r", 900, 1h)
-    expect headline(admin) == "900 fresh own_figure"
+    expect total_line(situation(admin)) == "900 fresh own_figure"
 
     expect admin.put("/floods/may", `{"name":"Monsoon"}`).body
       == `{"code":"may","name":"Monsoon","stale_after_hours":6}`
     expect admin.put("/floods/may", `{"name":"Monsoon","stale_after_hours":null}`).status() == 400
-    expect headline(admin) == "900 fresh own_figure"
+    expect total_line(situation(admin)) == "900 fresh own_figure"
 
     _ = admin.put("/floods/may", `{"name":"Monsoon","stale_after_hours":24}`)
-    expect headline(admin) == "100 fresh own_figure"
+    expect total_line(situation(admin)) == "100 fresh own_figure"
     expect admin.put("/floods/june", `{"name":"June"}`).int_at("stale_after_hours") == 24
   })
 }
