@@ -644,28 +644,20 @@ fn total_line(reply: Reply) -> Text {
   line
 }
 
-// Returns the numbers that each conflict in lk.r rejects.
-fn rejected(coordinator: TestClient) -> List<List<Int>> {
-  shown = json.parse(situation(coordinator).body)
-  shown.at("conflicts")
-    .items()
-    .map(conflict => conflict.at("rejected").items().map(other => other.at("families").int()))
-}
-
 test "yesterday's district figure doesn't hide today's flood" with scenarios {
   with_server(() => {
     Team { admin, dmc, gn, .. } = set_up_team()
     _ = dmc.counts("lk.r", 100, 23h)
     _ = gn.counts("lk.r.e", 900, 1h)
     expect total_line(situation(admin)) == "900 fresh places_inside, missing lk.r.k"
-    expect rejected(admin) == [[100]]
+    expect conflict_lines(situation(admin)) == ["lk.r rejects 100, gap 800"]
 
     _ = gn.counts("lk.r.k", 700, 1h)
     expect total_line(situation(admin)) == "1600 fresh places_inside"
 
     _ = dmc.counts("lk.r", 1_200, 1h)
     expect total_line(situation(admin)) == "1200 fresh own_figure"
-    expect rejected(admin) == [[1_600]]
+    expect conflict_lines(situation(admin)) == ["lk.r rejects 1600, gap 400"]
   })
 }
 
@@ -677,15 +669,15 @@ test "later figures from a less trusted source can raise a district's, but not l
     _ = gn.counts("lk.r.e", 60, 1h)
     _ = gn.counts("lk.r.k", 30, 1h)
     expect total_line(situation(admin)) == "100 fresh own_figure"
-    expect rejected(admin) == [[90]]
+    expect conflict_lines(situation(admin)) == ["lk.r rejects 90, gap 10"]
 
     _ = gn.counts("lk.r.k", 40, 1h)
     expect total_line(situation(admin)) == "100 fresh own_figure"
-    expect rejected(admin).is_empty()
+    expect conflict_lines(situation(admin)).is_empty()
 
     _ = gn.counts("lk.r.k", 41, 1h)
     expect total_line(situation(admin)) == "101 fresh places_inside"
-    expect rejected(admin) == [[100]]
+    expect conflict_lines(situation(admin)) == ["lk.r rejects 100, gap 1"]
   })
 }
 
@@ -696,11 +688,11 @@ test "a division's older figure doesn't hide a village's later one from the dist
     _ = dmc.counts("lk.r", 100, 5h)
     _ = gn.counts("lk.r.e", 300, 8h)
     expect total_line(situation(admin)) == "100 fresh own_figure"
-    expect rejected(admin) == [[300]]
+    expect conflict_lines(situation(admin)) == ["lk.r rejects 300, gap 200"]
 
     _ = gn.counts("lk.r.e.v1", 150, 1h)
     expect total_line(situation(admin)) == "300 fresh places_inside, missing lk.r.k"
-    expect rejected(admin) == [[100]]
+    expect conflict_lines(situation(admin)) == ["lk.r rejects 100, gap 200"]
     shown = situation(admin)
     expect shown.int_at("total.figures.size") == 1
     expect shown.text_at("total.figures.0.area") == "lk.r.e"
@@ -795,9 +787,9 @@ test "a full count with no time is never overtaken, even by a fast clock's chang
   })
 }
 
-// Returns a line for each of the nation's quiet areas, with its status and when it was last heard.
-fn quiet_lines(coordinator: TestClient) -> List<Text> {
-  shown = json.parse(situation(coordinator, "lk").body)
+// Returns a line for each quiet area, with its status and when it was last heard.
+fn quiet_lines(reply: Reply) -> List<Text> {
+  shown = json.parse(reply.body)
   shown.at("quiet").items().map(quiet => {
     heard = quiet.at("last_heard").opt_text() else "never"
     "{quiet.at("area").text()} {quiet.at("status").text()} {heard}"
@@ -811,7 +803,8 @@ test "a district isn't listed as quiet while its villages report" with scenarios
     _ = gn.counts("lk.r.e.v1", 60, 2h)
     _ = gn.counts("lk.r.e.v2", 70, 1h)
     expect total_line(situation(admin)) == "130 fresh places_inside, missing lk.r.k"
-    expect quiet_lines(admin) == ["lk.r.e stale {gn.time(48h)}", "lk.r.k unknown never"]
+    expect quiet_lines(situation(admin, "lk"))
+      == ["lk.r.e stale {gn.time(48h)}", "lk.r.k unknown never"]
   })
 }
 
@@ -822,7 +815,7 @@ test "an area with no figure was last heard at the newest one anywhere inside it
     _ = gn.counts("lk.r.e.v1", 60, 40h)
     _ = gn.counts("lk.r.e.v2", 70, 30h)
     expect total_line(situation(admin)) == "130 stale places_inside, missing lk.r.k"
-    expect quiet_lines(admin) == [
+    expect quiet_lines(situation(admin, "lk")) == [
       "lk stale {gn.time(30h)}",
       "lk.r stale {gn.time(30h)}",
       "lk.r.e stale {gn.time(48h)}",
@@ -1009,9 +1002,9 @@ test "whatever fails, an accepted ruling is kept and a retry doesn't make it twi
   })
 }
 
-// Returns a line for each conflict in lk.r, such as "lk.r rejects 100 (set aside), gap 0".
-fn conflict_lines(coordinator: TestClient) -> List<Text> {
-  shown = json.parse(situation(coordinator).body)
+// Returns a line for each conflict, such as "lk.r rejects 100 (set aside), gap 0".
+fn conflict_lines(reply: Reply) -> List<Text> {
+  shown = json.parse(reply.body)
   shown.at("conflicts").items().map(conflict => {
     claims = conflict.at("rejected").items().map(other => {
       mark = if other.at("is_set_aside").bool() { " (set aside)" } else { "" }
@@ -1028,34 +1021,34 @@ test "a ruling makes another agency's figure the total, until there's newer word
     _ = dmc.counts("lk.r", 100, 5h)
     chosen = red.counts("lk.r", 900, 4h)
     expect total_line(situation(admin)) == "100 fresh own_figure"
-    expect conflict_lines(admin) == ["lk.r rejects 900, gap 800"]
+    expect conflict_lines(situation(admin)) == ["lk.r rejects 900, gap 800"]
 
     expect rule_for(admin, chosen).status() == 201
     expect total_line(situation(admin)) == "900 fresh own_figure"
     expect situation(admin, "lk").int_at("total.families") == 900
     expect current_numbers(admin, "lk.r") == [900, 100]
-    expect conflict_lines(admin) == ["lk.r rejects 100 (set aside), gap 0"]
+    expect conflict_lines(situation(admin)) == ["lk.r rejects 100 (set aside), gap 0"]
 
     _ = red.changes(chosen, 20, 3h)
     expect total_line(situation(admin)) == "920 fresh own_figure"
-    expect conflict_lines(admin) == ["lk.r rejects 100 (set aside), gap 20"]
+    expect conflict_lines(situation(admin)) == ["lk.r rejects 100 (set aside), gap 20"]
 
     newer = dmc.counts("lk.r", 950, 2h)
     expect total_line(situation(admin)) == "950 fresh own_figure"
-    expect conflict_lines(admin) == ["lk.r rejects 920, gap 30"]
+    expect conflict_lines(situation(admin)) == ["lk.r rejects 920, gap 30"]
 
     _ = withdraw(dmc.client, newer)
     expect total_line(situation(admin)) == "920 fresh own_figure"
-    expect conflict_lines(admin) == ["lk.r rejects 100 (set aside), gap 20"]
+    expect conflict_lines(situation(admin)) == ["lk.r rejects 100 (set aside), gap 20"]
 
     kill()
     start([])
     expect total_line(situation(admin)) == "920 fresh own_figure"
-    expect conflict_lines(admin) == ["lk.r rejects 100 (set aside), gap 20"]
+    expect conflict_lines(situation(admin)) == ["lk.r rejects 100 (set aside), gap 20"]
 
     _ = rule(admin, "rules")
     expect total_line(situation(admin)) == "100 fresh own_figure"
-    expect conflict_lines(admin) == ["lk.r rejects 920, gap 820"]
+    expect conflict_lines(situation(admin)) == ["lk.r rejects 920, gap 820"]
     expect situation(admin).json_at("rulings") == "[]"
     expect history(admin) == ["lk.r rules over", "lk.r figure over"]
   })
@@ -1068,11 +1061,11 @@ test "a ruling for the places holds whenever there's a figure inside" with scena
     inside = gn.counts("lk.r.e", 300, 3h)
     _ = rule(admin, "places")
     expect total_line(situation(admin)) == "300 fresh places_inside, missing lk.r.k"
-    expect conflict_lines(admin) == ["lk.r rejects 5000 (set aside), gap 0"]
+    expect conflict_lines(situation(admin)) == ["lk.r rejects 5000 (set aside), gap 0"]
 
     _ = withdraw(gn.client, inside)
     expect total_line(situation(admin)) == "5000 fresh own_figure"
-    expect rejected(admin).is_empty()
+    expect conflict_lines(situation(admin)).is_empty()
 
     _ = gn.counts("lk.r.k", 40, 1h)
     expect total_line(situation(admin)) == "40 fresh places_inside, missing lk.r.e"
@@ -1087,11 +1080,11 @@ test "a ruling can choose a stale figure, and doesn't make the area quiet" with 
     _ = dmc.counts("lk.r", 100, 1h)
     _ = rule_for(admin, chosen)
     expect total_line(situation(admin)) == "900 stale own_figure"
-    expect quiet_lines(admin) == ["lk.r.e unknown never", "lk.r.k unknown never"]
+    expect quiet_lines(situation(admin, "lk")) == ["lk.r.e unknown never", "lk.r.k unknown never"]
 
     _ = withdraw(red.client, chosen)
     expect total_line(situation(admin)) == "100 fresh own_figure"
-    expect conflict_lines(admin) == ["lk.r rejects 5, gap 95"]
+    expect conflict_lines(situation(admin)) == ["lk.r rejects 5, gap 95"]
     expect history(admin) == ["lk.r figure over"]
   })
 }
@@ -1127,16 +1120,16 @@ test "figures that are set aside don't raise a ruled figure, but later ones do" 
 
     _ = rule_for(admin, chosen)
     expect total_line(situation(admin)) == "1000 fresh own_figure"
-    expect conflict_lines(admin) == ["lk.r rejects 1600 (set aside), gap 0"]
+    expect conflict_lines(situation(admin)) == ["lk.r rejects 1600 (set aside), gap 0"]
     expect situation(admin, "lk.r.e").int_at("total.families") == 900
 
     _ = gn.counts("lk.r.e", 1_000, 2h)
     expect total_line(situation(admin)) == "1000 fresh own_figure"
-    expect conflict_lines(admin) == ["lk.r rejects 1700, gap 700"]
+    expect conflict_lines(situation(admin)) == ["lk.r rejects 1700, gap 700"]
 
     _ = gn.counts("lk.r.e", 1_001, 1h)
     expect total_line(situation(admin)) == "1701 fresh places_inside"
-    expect conflict_lines(admin) == ["lk.r rejects 1000, gap 701"]
+    expect conflict_lines(situation(admin)) == ["lk.r rejects 1000, gap 701"]
     expect history(admin) == ["lk.r figure standing"]
   })
 }
@@ -1152,7 +1145,7 @@ test "a figure that's set aside inside a division doesn't overrule its district'
 
     _ = rule_for(admin, chosen)
     expect total_line(situation(admin)) == "1000 fresh own_figure"
-    expect conflict_lines(admin)
+    expect conflict_lines(situation(admin))
       == ["lk.r rejects 2100, gap 1100", "lk.r.e rejects 9000 (set aside), gap 0"]
   })
 }
@@ -1214,12 +1207,13 @@ test "conflicts come largest gap first, so one that's been checked goes last" wi
     _ = gn.counts("lk.r.e", 110, 2h)
     chosen = dmc.counts("lk.r.k", 200, 2h)
     _ = gn.counts("lk.r.k", 700, 2h)
-    expect conflict_lines(admin) == ["lk.r.k rejects 700, gap 500", "lk.r.e rejects 110, gap 10"]
+    expect conflict_lines(situation(admin))
+      == ["lk.r.k rejects 700, gap 500", "lk.r.e rejects 110, gap 10"]
 
     caller = admin.with_header("idempotency-key", "checked")
     made = rule_for(caller, chosen)
     expect total_line(situation(admin)) == "300 fresh places_inside"
-    expect conflict_lines(admin)
+    expect conflict_lines(situation(admin))
       == ["lk.r.e rejects 110, gap 10", "lk.r.k rejects 700 (set aside), gap 0"]
     expect rule_for(caller, chosen).body == made.body
 
@@ -1436,7 +1430,7 @@ test "one village doesn't displace a later count of its whole district" with sce
 
     _ = red.counts("lk.r.e.v1", 101, 2h)
     expect total_line(situation(admin)) == "5000 fresh own_figure"
-    expect conflict_lines(admin) == ["lk.r rejects 100, gap 4900"]
+    expect conflict_lines(situation(admin)) == ["lk.r rejects 100, gap 4900"]
 
     _ = gn.counts("lk.r.e.v1", 102, 30m)
     expect total_line(situation(admin)) == "5000 fresh own_figure"
@@ -1462,7 +1456,7 @@ test "the best ranked of the later, higher counts stands in for one that's displ
 
     _ = gn.counts("lk.r", 3_000, 30m)
     expect total_line(situation(admin)) == "3000 fresh own_figure"
-    expect rejected(admin) == [[100, 4_000]]
+    expect conflict_lines(situation(admin)) == ["lk.r rejects 100 and 4000, gap 2900"]
   })
 }
 
@@ -1685,18 +1679,18 @@ test "a conflict's gap shows how far a figure has moved since it was checked" wi
     _ = dmc.counts("lk.r", 100, 5h)
     checked = red.changes(red.counts("lk.r", 880, 4h), 20, 3h + 30m)
     _ = rule_for(admin, checked)
-    expect conflict_lines(admin) == ["lk.r rejects 100 (set aside), gap 0"]
+    expect conflict_lines(situation(admin)) == ["lk.r rejects 100 (set aside), gap 0"]
 
     _ = red.changes(checked, -10, 3h)
     expect total_line(situation(admin)) == "890 fresh own_figure"
-    expect conflict_lines(admin) == ["lk.r rejects 100 (set aside), gap 10"]
+    expect conflict_lines(situation(admin)) == ["lk.r rejects 100 (set aside), gap 10"]
 
     unchecked = red.counts("lk.r", 90_000, 1h)
     expect total_line(situation(admin)) == "90000 fresh own_figure"
-    expect conflict_lines(admin) == ["lk.r rejects 100 (set aside), gap 89100"]
+    expect conflict_lines(situation(admin)) == ["lk.r rejects 100 (set aside), gap 89100"]
 
     _ = rule_for(admin, unchecked)
-    expect conflict_lines(admin) == ["lk.r rejects 100 (set aside), gap 0"]
+    expect conflict_lines(situation(admin)) == ["lk.r rejects 100 (set aside), gap 0"]
   })
 }
 
@@ -1706,19 +1700,20 @@ test "a checked figure that moves makes no conflict, and only widens a gap while
     Team { admin, dmc, gn, red } = set_up_team()
     _ = rule_for(admin, gn.counts("lk.r.k", 900, 5h))
     _ = gn.counts("lk.r.k", 5_000, 4h)
-    expect conflict_lines(admin).is_empty()
+    expect conflict_lines(situation(admin)).is_empty()
 
     _ = dmc.counts("lk.r.e", 100, 3h)
     _ = red.counts("lk.r.e", 600, 3h)
     _ = red.counts("lk.r.k", 5_001, 3h)
-    expect conflict_lines(admin) == ["lk.r.k rejects 5001, gap 4100", "lk.r.e rejects 600, gap 500"]
+    expect conflict_lines(situation(admin))
+      == ["lk.r.k rejects 5001, gap 4100", "lk.r.e rejects 600, gap 500"]
 
     wild = red.counts("lk.r.k", 10_000, 2h)
-    expect conflict_lines(admin)[0] == "lk.r.k rejects 10000, gap 5000"
+    expect conflict_lines(situation(admin))[0] == "lk.r.k rejects 10000, gap 5000"
 
     _ = withdraw(admin, wild)
     _ = dmc.counts("lk.r.k", 5_002, 1h)
-    expect conflict_lines(admin)[1] == "lk.r.k rejects 5000 and 5001, gap 2"
+    expect conflict_lines(situation(admin))[1] == "lk.r.k rejects 5000 and 5001, gap 2"
   })
 }
 
