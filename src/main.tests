@@ -5,20 +5,21 @@ import tasks
 import server/access_test { Customer }
 import server/request_search
 import server/scenarios {
-  Reply, TestClient, anonymous, as_user, kill, move_clock, run_command, start, wait,
+  anonymous, as_user, kill, move_clock, Reply, run_command, start, TestClient, wait,
 }
 import ./report { Kind }
 import ./state { Hours }
+import ./scenes/replies {
+  conflict_lines, current_numbers, history, quiet_lines, refusal, ruling_lines, total_line,
+}
+import ./scenes/team {
+  add_account, add_areas, log_in, Officer, rule, rule_for, set_posting, set_up_team, situation,
+  Team, total_for, try_login, withdraw,
+}
 
 fn with_server(scene: fn()) {
   scenarios.run(main, settings: ["ADMIN_NAME=admin", "ADMIN_PASSWORD=admin password"], scene)
 }
-
-fn try_login(name: Str) -> Reply {
-  anonymous().post("/login", "name={name}&password={name}+password", :form)
-}
-
-fn log_in(name: Str) -> TestClient { as_user(name).with_login(try_login(name)) }
 
 test "a flood is saved, and survives a crash" with scenarios {
   with_server(() => {
@@ -32,11 +33,6 @@ test "a flood is saved, and survives a crash" with scenarios {
     expect admin.get("/floods").json_at("floods")
       == `[{"code":"may","name":"May","stale_after_hours":24}]`
   })
-}
-
-fn add_areas(coordinator: TestClient, paths: [Str]) -> Reply {
-  areas = paths.map(path => json.object().put("area", path).put("name", "Name of {path}").finish())
-  coordinator.post("/areas", "\{\"areas\":[{areas.join(",")}]}")
 }
 
 test "areas are added in any order, but only inside known areas" with scenarios {
@@ -75,18 +71,6 @@ test "a source's priority can be changed" with scenarios {
     expect admin.put("/sources/dmc", `{"name":"DMC","priority":1}`).status() == 200
     expect admin.get("/sources").json_at("sources") == `[{"code":"dmc","name":"DMC","priority":1}]`
   })
-}
-
-fn add_account(coordinator: TestClient, name: Str, role: Str) -> TestClient {
-  body = json.object().put("name", name).put("password", "{name} password").put("role", role)
-  expect coordinator.post("/accounts", body.finish()).status() == 201
-  log_in(name)
-}
-
-fn set_posting(coordinator: TestClient, name: Str, source: Str, area: Str) -> Reply {
-  areas: List<Text> = [area]
-  body = json.object().put("source", source).put("areas", areas).finish()
-  coordinator.put("/accounts/{name}/posting", body)
 }
 
 test "a coordinator posts an officer to known areas, for a known source" with scenarios {
@@ -149,13 +133,6 @@ test "a new password ends the old sessions" with scenarios {
     expect nimal.get("/me").status() == 401
     expect as_user("nimal").with_login(reply).get("/me").status() == 200
   })
-}
-
-// Returns the numbers in the area's current reports, from the last that was received.
-fn current_numbers(client: TestClient, area: Str) -> List<Int> {
-  page = json.parse(client.get("/floods/may/areas/{area}/reports").body)
-  current = page.at("reports").items().filter(report => report.at("is_current").bool())
-  current.map(report => report.at("families").int())
 }
 
 test "officers report and read only in their own areas, for their own agency" with scenarios {
@@ -310,10 +287,6 @@ test "a change can't take a figure below zero or over the limit" with scenarios 
   })
 }
 
-fn situation(coordinator: TestClient, area: Str = "lk.r") -> Reply {
-  coordinator.get("/floods/may/areas/{area}")
-}
-
 test "overlapping reports give one national total, which lists its reports" with scenarios {
   with_server(() => {
     Team { admin, dmc, gn, .. } = set_up_team()
@@ -419,10 +392,6 @@ test "silent areas are shown as stale or unknown" with scenarios {
     expect nation.text_at("quiet.1.last_heard") == last.text_at("observed_at")
     expect nation.text_at("quiet.2.area") == "lk.s"
   })
-}
-
-fn withdraw(client: TestClient, report: Reply) -> Reply {
-  client.post("/reports/{report.text_at("id")}/withdrawal", `{"reason":"wrong area"}`)
 }
 
 test "a withdrawn report and its changes stop counting, but stay on record" with scenarios {
@@ -580,70 +549,6 @@ test "ancient times and huge ids are refused" with scenarios {
   })
 }
 
-// A report's age is counted back from `start`, and not from when it's sent, so that times can tie.
-// One with no age is sent with no time.
-data Officer { client: TestClient, start: Moment }
-
-fn Officer.time(self, age: Duration) -> Moment { @start - age }
-
-fn Officer.counts(self, area: Str, families: Int, age: Duration? = none) -> Reply {
-  @files(json.object().put("area", area).put("kind", "full").put("families", families), age)
-}
-
-fn Officer.changes(self, since: Reply, families: Int, age: Duration? = none) -> Reply {
-  body = json.object().put("area", since.text_at("area")).put("kind", "change")
-  @files(body.put("since", since.text_at("id")).put("families", families), age)
-}
-
-fn Officer.files(self, take body: json.Writer, age: Duration?) -> Reply {
-  if age is some(known) { body = body.put("observed_at", "{@time(known)}") }
-  @client.post("/floods/may/reports", body.finish())
-}
-
-fn Officer.with_key(self, key: Str) -> Officer {
-  Officer { ..self, client: @client.with_header("idempotency-key", key) }
-}
-
-// The nation has one district, lk.r. Nimal reports there for the DMC, Ravi for the GN and Sunil for
-// the Red Cross, which are trusted in that order.
-data Team { admin: TestClient, dmc: Officer, gn: Officer, red: Officer }
-
-fn set_up_team() -> Team {
-  admin = log_in("admin")
-  _ = admin.put("/floods/may", `{"name":"May"}`)
-  _ = add_areas(admin, ["lk.r", "lk.r.e", "lk.r.e.v1", "lk.r.e.v2", "lk.r.k"])
-  dmc = add_agency(admin, "dmc", priority: 1, officer: "nimal")
-  gn = add_agency(admin, "gn", priority: 2, officer: "ravi")
-  red = add_agency(admin, "red", priority: 3, officer: "sunil")
-  now = Clock.now()
-  Team {
-    admin,
-    dmc: Officer { client: dmc, start: now },
-    gn: Officer { client: gn, start: now },
-    red: Officer { client: red, start: now },
-  }
-}
-
-fn add_agency(admin: TestClient, code: Str, priority: Int, officer: Str) -> TestClient {
-  body = json.object().put("name", "Name of {code}").put("priority", priority)
-  _ = admin.put("/sources/{code}", body.finish())
-  client = add_account(admin, officer, "officer")
-  _ = set_posting(admin, officer, code, "lk.r")
-  client
-}
-
-// Returns a line such as "900 fresh places_inside, missing lk.r.k". It leaves out the basis if the
-// total has none, and the last part if nothing is missing.
-fn total_line(reply: Reply) -> Text {
-  shown = json.parse(reply.body)
-  var line = "{reply.json_at("total.families")} {reply.text_at("total.status")}"
-  if shown.at("total").at("basis").opt_text() is some(basis) { line.add(" {basis}") }
-
-  missing = shown.at("total").at("missing").items().map(area => area.text())
-  if not missing.is_empty() { line.add(", missing {missing.join(" and ")}") }
-  line
-}
-
 test "yesterday's district figure doesn't hide today's flood" with scenarios {
   with_server(() => {
     Team { admin, dmc, gn, .. } = set_up_team()
@@ -698,8 +603,6 @@ test "a division's older figure doesn't hide a village's later one from the dist
     expect shown.text_at("total.figures.0.area") == "lk.r.e"
   })
 }
-
-fn refusal(reply: Reply) -> Text { "{reply.status()} {reply.text_at("error")}" }
 
 test "a second change on one report doesn't wipe out the others" with scenarios {
   with_server(() => {
@@ -787,15 +690,6 @@ test "a full count with no time is never overtaken, even by a fast clock's chang
   })
 }
 
-// Returns a line for each quiet area, with its status and when it was last heard.
-fn quiet_lines(reply: Reply) -> List<Text> {
-  shown = json.parse(reply.body)
-  shown.at("quiet").items().map(quiet => {
-    heard = quiet.at("last_heard").opt_text() else "never"
-    "{quiet.at("area").text()} {quiet.at("status").text()} {heard}"
-  })
-}
-
 test "a district isn't listed as quiet while its villages report" with scenarios {
   with_server(() => {
     Team { admin, gn, .. } = set_up_team()
@@ -824,17 +718,6 @@ test "an area with no figure was last heard at the newest one anywhere inside it
       "lk.r.k unknown never",
     ]
   })
-}
-
-fn rule(client: TestClient, use: Str, area: Str = "lk.r", report: Text? = none) -> Reply {
-  var body = json.object().put("use", use).put("reason", "checked by phone")
-  if report is some(id) { body = body.put("report", id) }
-  client.post("/floods/may/areas/{area}/rulings", body.finish())
-}
-
-// Rules for the figure that this report ends, in its own area.
-fn rule_for(client: TestClient, report: Reply) -> Reply {
-  rule(client, "figure", report.text_at("area"), report.text_at("id"))
 }
 
 test "a ruling is answered with who made it, when and why" with scenarios {
@@ -918,19 +801,6 @@ test "a ruling can't choose a report that was withdrawn or replaced" with scenar
   })
 }
 
-// Returns a line for each ruling in the reply, such as "lk.r figure standing".
-fn ruling_lines(reply: Reply) -> List<Text> {
-  shown = json.parse(reply.body)
-  shown.at("rulings").items().map(ruling => {
-    status = if ruling.at("is_standing").bool() { "standing" } else { "over" }
-    "{ruling.at("area").text()} {ruling.at("use").text()} {status}"
-  })
-}
-
-fn history(client: TestClient, area: Str = "lk.r") -> List<Text> {
-  ruling_lines(client.get("/floods/may/areas/{area}/rulings"))
-}
-
 test "an area's rulings are listed in pages, for those who may read its reports" with scenarios {
   with_server(() => {
     Team { admin, dmc, gn, .. } = set_up_team()
@@ -999,19 +869,6 @@ test "whatever fails, an accepted ruling is kept and a retry doesn't make it twi
       expect rule_for(callers[at], chosen[at]).status() == 201
       expect history(admin, area) == ["{area} figure standing"]
     }
-  })
-}
-
-// Returns a line for each conflict, such as "lk.r rejects 100 (set aside), gap 0".
-fn conflict_lines(reply: Reply) -> List<Text> {
-  shown = json.parse(reply.body)
-  shown.at("conflicts").items().map(conflict => {
-    claims = conflict.at("rejected").items().map(other => {
-      mark = if other.at("is_set_aside").bool() { " (set aside)" } else { "" }
-      "{other.at("families").int()}{mark}"
-    })
-
-    "{conflict.at("area").text()} rejects {claims.join(" and ")}, gap {conflict.at("gap").int()}"
   })
 }
 
@@ -1259,10 +1116,6 @@ fn set_up_basin() -> Team {
   _ = set_posting(team.admin, "nimal", "dmc", "lk")
   _ = set_posting(team.admin, "ravi", "gn", "lk")
   team
-}
-
-fn total_for(client: TestClient, areas: Str) -> Reply {
-  client.get("/floods/may/total?areas={areas}")
 }
 
 // Returns a line for each of the reply's places, such as "lk.r 460".
