@@ -4,11 +4,8 @@ import random
 import tasks
 import server/access_test { Customer }
 import server/request_search
-import server/scenarios {
-  anonymous, as_user, kill, move_clock, Reply, run_command, start, TestClient, wait,
-}
+import server/scenarios { kill, move_clock, Reply, run_command, start, TestClient, wait }
 import ./report { Kind }
-import ./state { Hours }
 import ./scenes/replies {
   conflict_lines, current_numbers, history, quiet_lines, refusal, ruling_lines, total_line,
 }
@@ -17,122 +14,8 @@ import ./scenes/team {
   Team, total_for, try_login, withdraw,
 }
 
-fn with_server(scene: fn()) {
+pub fn with_server(scene: fn()) {
   scenarios.run(main, settings: ["ADMIN_NAME=admin", "ADMIN_PASSWORD=admin password"], scene)
-}
-
-test "a flood is saved, and survives a crash" with scenarios {
-  with_server(() => {
-    admin = log_in("admin")
-    expect anonymous().put("/floods/may", `{"name":"May"}`).status() == 401
-    expect admin.put("/floods/may", `{"name":"May","stale_after_hours":0}`).status() == 400
-    expect admin.put("/floods/may", `{"name":"May"}`).status() == 200
-
-    kill()
-    start([])
-    expect admin.get("/floods").json_at("floods")
-      == `[{"code":"may","name":"May","stale_after_hours":24}]`
-  })
-}
-
-test "areas are added in any order, but only inside known areas" with scenarios {
-  with_server(() => {
-    admin = log_in("admin")
-    expect add_areas(admin, ["lk.a.x.p", "lk.a", "lk.a.x"]).status() == 204
-    expect add_areas(admin, ["lk.b", "lk.c.x"]).text_at("error") == "unknown_parent"
-    expect add_areas(admin, ["lk"]).text_at("error") == "unknown_parent"
-    expect add_areas(admin, ["lk.b", "lk.b"]).text_at("error") == "repeated_area"
-    expect admin.get("/areas/lk").json_at("inside") == `[{"area":"lk.a","name":"Name of lk.a"}]`
-    expect admin.get("/areas/lk.b").status() == 404
-
-    expect admin.post("/areas", `{"areas":[{"area":"lk.a","name":"රත්නපුර"}]}`).status() == 204
-    expect admin.get("/areas/lk.a").text_at("name") == "රත්නපුර"
-    expect admin.get("/areas/lk.a").text_at("inside.0.area") == "lk.a.x"
-  })
-}
-
-test "an area can be removed once it has no places inside it" with scenarios {
-  with_server(() => {
-    admin = log_in("admin")
-    _ = add_areas(admin, ["lk.a", "lk.a.x"])
-    expect admin.delete("/areas/lk.a").status() == 409
-    expect admin.delete("/areas/lk.a.x").status() == 204
-    expect admin.delete("/areas/lk.a").status() == 204
-    expect admin.delete("/areas/lk.a").status() == 404
-    expect admin.delete("/areas/lk").status() == 404
-  })
-}
-
-test "a source's priority can be changed" with scenarios {
-  with_server(() => {
-    admin = log_in("admin")
-    expect admin.put("/sources/dmc", `{"name":"DMC","priority":0}`).status() == 400
-    expect admin.put("/sources/dmc", `{"name":"DMC","priority":2}`).status() == 200
-    expect admin.put("/sources/dmc", `{"name":"DMC","priority":1}`).status() == 200
-    expect admin.get("/sources").json_at("sources") == `[{"code":"dmc","name":"DMC","priority":1}]`
-  })
-}
-
-test "a coordinator posts an officer to known areas, for a known source" with scenarios {
-  with_server(() => {
-    admin = log_in("admin")
-    _ = add_areas(admin, ["lk.a"])
-    _ = admin.put("/sources/dmc", `{"name":"DMC","priority":1}`)
-    nimal = add_account(admin, "nimal", "officer")
-    expect set_posting(nimal, "nimal", "dmc", "lk.a").status() == 403
-    expect set_posting(admin, "nobody", "dmc", "lk.a").status() == 404
-    expect set_posting(admin, "nimal", "ngo", "lk.a").text_at("error") == "unknown_source"
-    expect set_posting(admin, "nimal", "dmc", "lk.b").text_at("error") == "unknown_area"
-    expect nimal.get("/me").json_at("posting") == "null"
-
-    expect set_posting(admin, "nimal", "dmc", "lk.a").status() == 200
-    expect nimal.get("/me").json_at("posting") == `{"source":"dmc","areas":["lk.a"]}`
-    expect admin.delete("/areas/lk.a").status() == 409
-    expect admin.get("/accounts").int_at("accounts.size") == 2
-
-    twice = `{"source":"dmc","areas":["lk.a","lk.a"]}`
-    expect admin.put("/accounts/nimal/posting", twice).status() == 200
-  })
-}
-
-test "an account is shut out and let back in, but only by someone above it" with scenarios {
-  with_server(() => {
-    admin = log_in("admin")
-    kamala = add_account(admin, "kamala", "coordinator")
-    nimal = add_account(kamala, "nimal", "officer")
-    expect kamala.put("/accounts/admin/access", `{"is_disabled":true}`).status() == 403
-    expect kamala.put("/accounts/nimal/access", `{"is_disabled":true}`).status() == 204
-    expect nimal.get("/me").status() == 401
-    expect kamala.put("/accounts/nimal/access", `{"is_disabled":false}`).status() == 204
-    expect log_in("nimal").get("/me").text_at("role") == "officer"
-    expect admin.put("/accounts/kamala/access", `{"is_disabled":true}`).status() == 204
-    expect kamala.get("/accounts").status() == 401
-  })
-}
-
-test "an account that's named by an email address can be posted and shut out" with scenarios {
-  with_server(() => {
-    admin = log_in("admin")
-    _ = admin.put("/sources/dmc", `{"name":"DMC","priority":1}`)
-    name = each("kamala@dmc.example", "kamala@dmc")
-    kamala = add_account(admin, name, each("officer", "coordinator"))
-    expect admin.put("/accounts/{name}/access", `{"is_disabled":true}`).status() == 204
-    expect kamala.get("/me").status() == 401
-
-    expect admin.put("/accounts/{name}/access", `{"is_disabled":false}`).status() == 204
-    expect set_posting(admin, name, "dmc", "lk").status() == 200
-    expect log_in(name).get("/me").text_at("posting.source") == "dmc"
-  })
-}
-
-test "a new password ends the old sessions" with scenarios {
-  with_server(() => {
-    nimal = add_account(log_in("admin"), "nimal", "officer")
-    reply =
-      nimal.put("/me/password", `{"old_password":"nimal password","password":"only I know it"}`)
-    expect nimal.get("/me").status() == 401
-    expect as_user("nimal").with_login(reply).get("/me").status() == 200
-  })
 }
 
 test "officers report and read only in their own areas, for their own agency" with scenarios {
@@ -344,18 +227,6 @@ test "as time passes, a figure gives way to a fresher one, which then goes stale
 
     _ = admin.put("/floods/may", `{"name":"May","stale_after_hours":48}`)
     expect situation(admin, "lk").int_at("total.families") == 100
-  })
-}
-
-test "a new priority applies at once to the reports that are already filed" with scenarios {
-  with_server(() => {
-    Team { admin, dmc, gn, .. } = set_up_team()
-    _ = dmc.counts("lk.r", 100)
-    _ = gn.counts("lk.r", 150)
-    expect situation(admin, "lk").json_at("total.sources") == `[{"source":"dmc","families":100}]`
-
-    _ = admin.put("/sources/dmc", `{"name":"DMC","priority":3}`)
-    expect situation(admin, "lk").json_at("total.sources") == `[{"source":"gn","families":150}]`
   })
 }
 
@@ -1567,58 +1438,5 @@ test "a checked figure that moves makes no conflict, and only widens a gap while
     _ = withdraw(admin, wild)
     _ = dmc.counts("lk.r.k", 5_002, 1h)
     expect conflict_lines(situation(admin))[1] == "lk.r.k rejects 5000 and 5001, gap 2"
-  })
-}
-
-test "renaming a flood doesn't change its total" with scenarios {
-  with_server(() => {
-    Team { admin, dmc, gn, .. } = set_up_team()
-    _ = admin.put("/floods/may", `{"name":"May","stale_after_hours":6}`)
-    _ = dmc.counts("lk.r", 100, 10h)
-    _ = gn.counts("lk.r", 900, 1h)
-    expect total_line(situation(admin)) == "900 fresh own_figure"
-
-    expect admin.put("/floods/may", `{"name":"Monsoon"}`).body
-      == `{"code":"may","name":"Monsoon","stale_after_hours":6}`
-    expect admin.put("/floods/may", `{"name":"Monsoon","stale_after_hours":null}`).status() == 400
-    expect total_line(situation(admin)) == "900 fresh own_figure"
-
-    _ = admin.put("/floods/may", `{"name":"Monsoon","stale_after_hours":24}`)
-    expect total_line(situation(admin)) == "100 fresh own_figure"
-    expect admin.put("/floods/june", `{"name":"June"}`).int_at("stale_after_hours") == 24
-  })
-}
-
-// A request about one of two floods, which may leave the hours out.
-data FloodEdit { is_june: Bool, hours: Hours? }
-type FloodEdits = List<FloodEdit> where it.size <= 12
-
-test "a flood keeps the hours that were last given for it" (edits: FloodEdits) with scenarios {
-  with_server(() => {
-    admin = log_in("admin")
-    var given = Map<Text, Int>()
-    for at, request in edits {
-      code = if request.is_june { "june" } else { "may" }
-      var body = json.object().put("name", "Name {at}")
-      if request.hours is some(hours) {
-        body = body.put("stale_after_hours", hours)
-        given[code] = hours
-      }
-
-      reply = admin.put("/floods/{code}", body.finish())
-      expect reply.text_at("name") == "Name {at}"
-      expect reply.int_at("stale_after_hours") == (given.get(code) else 24)
-      expect admin.get("/floods").body.contains(reply.body)
-    }
-  })
-}
-
-test "a flood keeps the hours that are given while it's being renamed" with scenarios {
-  with_server(() => {
-    admin = log_in("admin")
-    _ = admin.put("/floods/may", `{"name":"May"}`)
-    bodies = [`{"name":"Monsoon"}`, `{"name":"May","stale_after_hours":6}`, `{"name":"Rains"}`]
-    _ = simulate(only: [], () => tasks.map_index(3, at => admin.put("/floods/may", bodies[at])))
-    expect admin.get("/floods").int_at("floods.0.stale_after_hours") == 6
   })
 }
