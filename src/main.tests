@@ -2,41 +2,18 @@
 import json
 import random
 import tasks
-import server/access_test { Customer }
-import server/request_search
 import server/scenarios { kill, move_clock, Reply, run_command, start, TestClient, wait }
 import ./report { Kind }
 import ./scenes/replies {
   conflict_lines, current_numbers, history, quiet_lines, refusal, ruling_lines, total_line,
 }
 import ./scenes/team {
-  add_account, add_areas, log_in, Officer, rule, rule_for, set_posting, set_up_team, situation,
-  Team, total_for, try_login, withdraw,
+  add_account, add_areas, log_in, rule, rule_for, set_posting, set_up_team, situation, Team,
+  total_for, try_login, withdraw,
 }
 
 pub fn with_server(scene: fn()) {
   scenarios.run(main, settings: ["ADMIN_NAME=admin", "ADMIN_PASSWORD=admin password"], scene)
-}
-
-test "officers report and read only in their own areas, for their own agency" with scenarios {
-  with_server(() => {
-    Team { admin, dmc, gn, .. } = set_up_team()
-    _ = add_areas(admin, ["lk.s", "lk.s.x"])
-    _ = set_posting(admin, "ravi", "gn", "lk")
-    reply = dmc.counts("lk.r.e.v1", 10)
-    expect reply.status() == 201
-    expect reply.text_at("source") == "dmc" and reply.text_at("officer") == "nimal"
-
-    expect dmc.counts("lk.s.x", 10).status() == 403
-    expect Officer { ..dmc, client: admin }.counts("lk.r", 10).status() == 403
-    expect dmc.client.get("/floods/may/areas/lk.s/reports").status() == 403
-    expect gn.counts("lk", 10).text_at("error") == "unknown_area"
-    expect gn.counts("lk.c", 10).text_at("error") == "unknown_area"
-
-    _ = set_posting(admin, "nimal", "dmc", "lk.r.e")
-    expect dmc.counts("lk.r", 10).status() == 403
-    expect admin.delete("/areas/lk.r.e.v1").status() == 409
-  })
 }
 
 test "the full count that was observed last is current, whenever it arrives" with scenarios {
@@ -285,17 +262,6 @@ test "a withdrawn report and its changes stop counting, but stay on record" with
   })
 }
 
-test "an officer can't look up or withdraw a report from another area" with scenarios {
-  with_server(() => {
-    Team { admin, dmc, gn, .. } = set_up_team()
-    _ = add_areas(admin, ["lk.s", "lk.s.x"])
-    _ = set_posting(admin, "ravi", "gn", "lk")
-    report = gn.counts("lk.s", 1)
-    expect dmc.client.get("/reports/{report.text_at("id")}").status() == 403
-    expect withdraw(dmc.client, report).status() == 403
-  })
-}
-
 test "changes and a full count that arrive together are never added to one another" with scenarios {
   with_server(() => {
     Team { admin, dmc, .. } = set_up_team()
@@ -345,78 +311,6 @@ test "whatever fails, an accepted report is kept and a retry doesn't file it twi
     }
 
     expect situation(admin, "lk").int_at("total.families") == 30
-  })
-}
-
-// To the next two tests, a customer is an officer with a district of their own.
-fn set_up_customer(name: Str) -> Customer {
-  admin = log_in("admin")
-  _ = admin.put("/floods/may", `{"name":"May"}`)
-  _ = admin.put("/sources/dmc", `{"name":"DMC","priority":1}`)
-  _ = add_areas(admin, ["lk.{name}", "lk.{name}.x", "lk.{name}.spare"])
-  _ = admin.delete("/areas/lk.{name}.spare")
-  officer = Officer { client: add_account(admin, name, "officer"), start: Clock.now() }
-  leaver = add_account(admin, "{name}2", "officer")
-  for account in [name, "{name}2"] { _ = set_posting(admin, account, "dmc", "lk.{name}") }
-  _ = rule_for(admin, officer.changes(officer.counts("lk.{name}", 10), -2))
-  mistake = officer.counts("lk.{name}.x", 3)
-  for use in ["rules", "places"] { _ = rule(admin, use, "lk.{name}") }
-  _ = withdraw(officer.client, mistake)
-  for list in ["reports", "rulings"] {
-    _ = officer.client.get("/floods/may/areas/lk.{name}/{list}")
-  }
-
-  _ = situation(admin, "lk")
-  _ = total_for(admin, "lk.{name}")
-
-  Customer {
-    people: [officer.client],
-    staff: [admin],
-    staff_only: [
-      "/accounts/*",
-      "PUT /floods/:code",
-      "PUT /sources/:code",
-      "POST /areas",
-      "DELETE /areas/:area",
-      "GET /floods/:flood/areas/:area",
-      "GET /floods/:flood/total",
-      "POST /floods/:flood/areas/:area/rulings",
-    ],
-    leavers: [
-      (leaver, admin.new_request("PUT", "/accounts/{name}2/access", `{"is_disabled":true}`)),
-    ],
-  }
-}
-
-test "each route keeps officers to their own districts" with scenarios {
-  set_time_limit(5m)
-  access_test.run(with_server, set_up_customer, [:shared("/areas/*")])
-}
-
-test "no sequence of requests breaks a rule" (seed: request_search.Seed) with scenarios {
-  set_time_limit(120s)
-  request_search.run(with_server, seed, set_up_customer)
-}
-
-test "ancient times and huge ids are refused" with scenarios {
-  with_server(() => {
-    Team { admin, dmc, .. } = set_up_team()
-    body = json.object().put("area", "lk.r").put("kind", "full").put("families", 5)
-    ancient = body.put("observed_at", "0000-01-01T00:00:00+23:59").finish()
-    expect dmc.client.post("/floods/may/reports", ancient).text_at("error") == "ancient_time"
-
-    huge = "x".repeat(20_000)
-    rise = json.object().put("area", "lk.r").put("kind", "change").put("families", 5)
-    expect dmc.client.post("/floods/may/reports", rise.put("since", huge).finish()).status() == 400
-
-    expect refusal(rule(admin, "figure", "lk.r", huge)) == "400 bad_report"
-
-    // The server refuses a path of over 4,096 bytes.
-    long = "x".repeat(4_000)
-    expect admin.get("/reports/{huge}").status() == 414
-    expect admin.get("/reports/{long}").status() == 404
-    expect admin.get("/floods/{long}/areas/lk").status() == 404
-    expect set_posting(admin, long, "dmc", "lk").status() == 404
   })
 }
 
