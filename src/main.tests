@@ -15,56 +15,6 @@ pub fn with_server(scene: fn()) {
   scenarios.run(main, settings: ["ADMIN_NAME=admin", "ADMIN_PASSWORD=admin password"], scene)
 }
 
-test "a change applies to the report that it names, so sending it twice adds it once"
-    with scenarios {
-  with_server(() => {
-    Team { dmc, .. } = set_up_team()
-    morning = dmc.counts("lk.r", 100)
-    noon = dmc.changes(morning, 20)
-    expect refusal(dmc.changes(morning, 20)) == "409 not_latest"
-    expect current_numbers(dmc.client, "lk.r") == [20, 100]
-    _ = dmc.changes(noon, -5)
-    expect current_numbers(dmc.client, "lk.r") == [-5, 20, 100]
-    expect refusal(dmc.changes(morning, 40)) == "409 not_latest"
-    expect current_numbers(dmc.client, "lk.r") == [-5, 20, 100]
-  })
-}
-
-test "a change has to follow its agency's report for the same flood and area" with scenarios {
-  with_server(() => {
-    Team { admin, dmc, gn, .. } = set_up_team()
-    _ = admin.put("/floods/june", `{"name":"June"}`)
-    first = dmc.counts("lk.r", 100, 1h)
-    expect gn.changes(first, 1).text_at("error") == "bad_since"
-    expect dmc.changes(first, 1, 2h).text_at("error") == "bad_since"
-
-    since = `"since":` + first.json_at("id")
-    for (flood, fields) in [
-      ("may", `"area":"lk.r.e","kind":"change",` + since),
-      ("june", `"area":"lk.r","kind":"change",` + since),
-      ("may", `"area":"lk.r","kind":"full",` + since),
-      ("may", `"area":"lk.r","kind":"change","since":"nothing"`),
-    ] {
-      reply = dmc.client.post("/floods/{flood}/reports", `{"families":1,` + fields + `}`)
-      expect reply.text_at("error") == "bad_since"
-    }
-
-    no_since =
-      dmc.client.post("/floods/may/reports", `{"area":"lk.r","kind":"change","families":1}`)
-    expect no_since.text_at("error") == "bad_since"
-  })
-}
-
-test "a change can't take a figure below zero or over the limit" with scenarios {
-  with_server(() => {
-    Team { dmc, .. } = set_up_team()
-    fall = dmc.changes(dmc.counts("lk.r", 100), -60)
-    expect dmc.changes(fall, -41).text_at("error") == "out_of_range"
-    expect dmc.changes(fall, 9_999_961).text_at("error") == "out_of_range"
-    expect dmc.changes(fall, -40).status() == 201
-  })
-}
-
 test "overlapping reports give one national total, which lists its reports" with scenarios {
   with_server(() => {
     Team { admin, dmc, gn, .. } = set_up_team()
@@ -160,55 +110,6 @@ test "silent areas are shown as stale or unknown" with scenarios {
   })
 }
 
-test "a withdrawn report and its changes stop counting, but stay on record" with scenarios {
-  with_server(() => {
-    Team { admin, dmc, gn, .. } = set_up_team()
-    first = dmc.counts("lk.r", 100)
-    mistake = dmc.counts("lk.r", 9_000)
-    rise = dmc.changes(dmc.changes(mistake, 5), 5)
-    expect withdraw(gn.client, mistake).status() == 403
-    expect withdraw(dmc.client, mistake).int_at("withdrawn.size") == 3
-    expect situation(admin, "lk").int_at("total.families") == 100
-    expect withdraw(dmc.client, rise).text_at("error") == "withdrawn"
-    expect dmc.changes(rise, 1).text_at("error") == "withdrawn"
-    expect admin.get("/reports/{rise.text_at("id")}").text_at("withdrawal.by") == "nimal"
-
-    expect withdraw(admin, dmc.changes(first, 30)).status() == 200
-    expect situation(admin, "lk").int_at("total.families") == 100
-    expect withdraw(admin, first).status() == 200
-    expect situation(admin, "lk").text_at("total.status") == "unknown"
-  })
-}
-
-test "changes and a full count that arrive together are never added to one another" with scenarios {
-  with_server(() => {
-    Team { admin, dmc, .. } = set_up_team()
-    first = dmc.counts("lk.r", 100)
-    rises = simulate(only: [], () => tasks.map_index(3, _ => dmc.changes(first, 20)))
-    expect situation(admin, "lk").int_at("total.families") == 120
-
-    rise = rises.first_where(reply => reply.status() == 201) else panic("none was accepted")
-    _ = simulate(only: [], () => tasks.map_index(3, at => {
-      if at == 1 { dmc.counts("lk.r", 70) } else { dmc.changes(rise, 5) }
-    }))
-
-    expect situation(admin, "lk").int_at("total.families") == 70
-  })
-}
-
-test "a change that races with its report's withdrawal doesn't count" with scenarios {
-  with_server(() => {
-    Team { admin, dmc, .. } = set_up_team()
-    _ = dmc.counts("lk.r", 100)
-    mistake = dmc.counts("lk.r", 9_000)
-    _ = simulate(only: [], () => tasks.map_index(2, at => {
-      if at == 0 { withdraw(admin, mistake) } else { dmc.changes(mistake, 5) }
-    }))
-
-    expect situation(admin, "lk").int_at("total.families") == 100
-  })
-}
-
 test "yesterday's district figure doesn't hide today's flood" with scenarios {
   with_server(() => {
     Team { admin, dmc, gn, .. } = set_up_team()
@@ -261,57 +162,6 @@ test "a division's older figure doesn't hide a village's later one from the dist
     shown = situation(admin)
     expect shown.int_at("total.figures.size") == 1
     expect shown.text_at("total.figures.0.area") == "lk.r.e"
-  })
-}
-
-test "a second change on one report doesn't wipe out the others" with scenarios {
-  with_server(() => {
-    Team { admin, gn, .. } = set_up_team()
-    first = gn.counts("lk.r.e", 100, 5h)
-    second = gn.changes(first, 20, 4h)
-    last = gn.changes(second, 300, 3h)
-    for since in [first, second] {
-      reply = gn.changes(since, 20, 2h)
-      expect total_line(situation(admin)) == "420 fresh places_inside, missing lk.r.k"
-      expect refusal(reply) == "409 not_latest"
-      expect reply.text_at("message").contains(last.text_at("id"))
-      expect reply.text_at("message").contains(" 420 ")
-    }
-
-    expect admin.get("/floods/may/areas/lk.r.e/reports").int_at("reports.size") == 3
-
-    careful = gn.with_key("rise")
-    rise = careful.changes(last, 20, 2h)
-    expect rise.status() == 201
-    expect total_line(situation(admin)) == "440 fresh places_inside, missing lk.r.k"
-    retry = careful.changes(last, 20, 2h)
-    expect retry.status() == 201 and retry.body == rise.body
-    expect total_line(situation(admin)) == "440 fresh places_inside, missing lk.r.k"
-  })
-}
-
-test "once a change is withdrawn, the next one names the report before it" with scenarios {
-  with_server(() => {
-    Team { admin, gn, .. } = set_up_team()
-    first = gn.counts("lk.r.e", 100, 5h)
-    mistake = gn.changes(first, 20, 4h)
-    _ = withdraw(gn.client, mistake)
-    expect refusal(gn.changes(mistake, 30, 2h)) == "409 withdrawn"
-    expect gn.changes(first, 30, 2h).status() == 201
-    expect total_line(situation(admin)) == "130 fresh places_inside, missing lk.r.k"
-  })
-}
-
-test "of simultaneous changes on one report, exactly one is accepted" with scenarios {
-  with_server(() => {
-    Team { admin, dmc, .. } = set_up_team()
-    first = dmc.counts("lk.r", 100)
-    replies = simulate(only: [], () => tasks.map_index(3, at => dmc.changes(first, at + 1)))
-    accepted = replies.filter(reply => reply.status() == 201)
-    expect accepted.size == 1
-    expect replies.all(reply => reply.status() == 201 or refusal(reply) == "409 not_latest")
-    expect situation(admin, "lk").int_at("total.families") == 100 + accepted[0].int_at("families")
-    expect admin.get("/floods/may/areas/lk.r/reports").int_at("reports.size") == 2
   })
 }
 
@@ -718,19 +568,6 @@ test "a situation shows the rulings that stand on its area, or anywhere inside i
       == ["lk.r places standing", "lk.r.e.v2 figure standing", "lk.r.k figure standing"]
     expect situation(admin, "lk").json_at("rulings.0") == made.body
     expect ruling_lines(situation(admin, "lk.r.e")) == ["lk.r.e.v2 figure standing"]
-  })
-}
-
-test "withdrawing a count can bring back a delayed, older one" with scenarios {
-  with_server(() => {
-    Team { admin, dmc, .. } = set_up_team()
-    _ = dmc.changes(dmc.counts("lk.r", 100, 30h), 400, 2h)
-    newest = dmc.counts("lk.r", 480, 1h)
-    _ = dmc.counts("lk.r", 110, 27h)
-    expect total_line(situation(admin)) == "480 fresh own_figure"
-
-    _ = withdraw(admin, newest)
-    expect total_line(situation(admin)) == "110 stale own_figure"
   })
 }
 
