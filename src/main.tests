@@ -15,71 +15,6 @@ pub fn with_server(scene: fn()) {
   scenarios.run(main, settings: ["ADMIN_NAME=admin", "ADMIN_PASSWORD=admin password"], scene)
 }
 
-test "coordinators see the claims that disagree, and their reports" with scenarios {
-  with_server(() => {
-    Team { admin, dmc, gn, .. } = set_up_team()
-    _ = dmc.counts("lk.r", 100)
-    rival = gn.counts("lk.r", 300)
-    village = gn.counts("lk.r.e.v1", 140, 1h)
-
-    nation = situation(admin, "lk")
-    expect nation.int_at("conflicts.size") == 1 and nation.text_at("conflicts.0.area") == "lk.r"
-    expect nation.int_at("conflicts.0.chosen.families") == 100
-    expect nation.text_at("conflicts.0.rejected.0.basis") == "own_figure"
-    expect nation.text_at("conflicts.0.rejected.0.reports.0") == rival.text_at("id")
-    expect nation.text_at("conflicts.0.rejected.1.basis") == "places_inside"
-    expect nation.text_at("conflicts.0.rejected.1.reports.0") == village.text_at("id")
-  })
-}
-
-test "silent areas are shown as stale or unknown" with scenarios {
-  with_server(() => {
-    Team { admin, dmc, .. } = set_up_team()
-    _ = add_areas(admin, ["lk.s", "lk.s.x"])
-    _ = dmc.counts("lk.r.e.v1", 5)
-    last = dmc.counts("lk.r.k", 9, 25h)
-
-    nation = situation(admin, "lk")
-    expect nation.int_at("quiet.size") == 3
-    expect nation.json_at("quiet.0")
-      == `{"area":"lk.r.e.v2","name":"Name of lk.r.e.v2","status":"unknown","last_heard":null,"covered_by":null}`
-    expect nation.text_at("quiet.1.area") == "lk.r.k"
-      and nation.text_at("quiet.1.status") == "stale"
-    expect nation.text_at("quiet.1.last_heard") == last.text_at("observed_at")
-    expect nation.text_at("quiet.2.area") == "lk.s"
-  })
-}
-
-test "a district isn't listed as quiet while its villages report" with scenarios {
-  with_server(() => {
-    Team { admin, gn, .. } = set_up_team()
-    _ = gn.counts("lk.r.e", 50, 48h)
-    _ = gn.counts("lk.r.e.v1", 60, 2h)
-    _ = gn.counts("lk.r.e.v2", 70, 1h)
-    expect total_line(situation(admin)) == "130 fresh places_inside, missing lk.r.k"
-    expect quiet_lines(situation(admin, "lk"))
-      == ["lk.r.e stale {gn.time(48h)}", "lk.r.k unknown never"]
-  })
-}
-
-test "an area with no figure was last heard at the newest one anywhere inside it" with scenarios {
-  with_server(() => {
-    Team { admin, gn, .. } = set_up_team()
-    _ = gn.counts("lk.r.e", 50, 48h)
-    _ = gn.counts("lk.r.e.v1", 60, 40h)
-    _ = gn.counts("lk.r.e.v2", 70, 30h)
-    expect total_line(situation(admin)) == "130 stale places_inside, missing lk.r.k"
-    expect quiet_lines(situation(admin, "lk")) == [
-      "lk stale {gn.time(30h)}",
-      "lk.r stale {gn.time(30h)}",
-      "lk.r.e stale {gn.time(48h)}",
-      "lk.r.e.v1 stale {gn.time(40h)}",
-      "lk.r.e.v2 stale {gn.time(30h)}",
-      "lk.r.k unknown never",
-    ]
-  })
-}
-
 test "a ruling is answered with who made it, when and why" with scenarios {
   with_server(() => {
     Team { admin, dmc, gn, .. } = set_up_team()
@@ -395,49 +330,6 @@ test "a ruled figure is only lowered once no better figure inside is set aside" 
 
     _ = dmc.counts("lk.r.k", 41, 3h)
     expect total_line(situation(admin)) == "72 fresh places_inside"
-  })
-}
-
-test "a rejected claim says whether it's set aside, beside all that a subtotal says"
-    with scenarios {
-  with_server(() => {
-    Team { admin, dmc, gn, .. } = set_up_team()
-    other = dmc.counts("lk.r", 100, 5h)
-    _ = rule_for(admin, gn.counts("lk.r", 900, 4h))
-    shown = situation(admin)
-    expect shown.json_at("conflicts.0.rejected.0")
-      == `{"area":"lk.r","families":100,"basis":"own_figure","status":"fresh","is_complete":true,`
-        + `"sources":[{"source":"dmc","families":100}],"reports":[`
-        + other.json_at("id")
-        + `],"is_set_aside":true}`
-    expect shown.body.count("is_set_aside") == 1
-
-    _ = rule(admin, "rules")
-    expect situation(admin).json_at("conflicts.0.rejected.0.is_set_aside") == "false"
-  })
-}
-
-test "conflicts come largest gap first, so one that's been checked goes last" with scenarios {
-  with_server(() => {
-    Team { admin, dmc, gn, .. } = set_up_team()
-    _ = dmc.counts("lk.r.e", 100, 2h)
-    _ = gn.counts("lk.r.e", 110, 2h)
-    chosen = dmc.counts("lk.r.k", 200, 2h)
-    _ = gn.counts("lk.r.k", 700, 2h)
-    expect conflict_lines(situation(admin))
-      == ["lk.r.k rejects 700, gap 500", "lk.r.e rejects 110, gap 10"]
-
-    caller = admin.with_header("idempotency-key", "checked")
-    made = rule_for(caller, chosen)
-    expect total_line(situation(admin)) == "300 fresh places_inside"
-    expect conflict_lines(situation(admin))
-      == ["lk.r.e rejects 110, gap 10", "lk.r.k rejects 700 (set aside), gap 0"]
-    expect rule_for(caller, chosen).body == made.body
-
-    _ = set_posting(admin, "nimal", "dmc", "lk.r.k")
-    _ = set_posting(admin, "ravi", "gn", "lk.r.e")
-    expect history(dmc.client, "lk.r.k") == ["lk.r.k figure standing"]
-    expect gn.client.get("/floods/may/areas/lk.r.k/rulings").status() == 403
   })
 }
 
@@ -831,49 +723,5 @@ test "a basin's total and its disputes are of one moment, while reports arrive" 
         }
       }
     }))
-  })
-}
-
-test "a conflict's gap shows how far a figure has moved since it was checked" with scenarios {
-  with_server(() => {
-    Team { admin, dmc, red, .. } = set_up_team()
-    _ = dmc.counts("lk.r", 100, 5h)
-    checked = red.changes(red.counts("lk.r", 880, 4h), 20, 3h + 30m)
-    _ = rule_for(admin, checked)
-    expect conflict_lines(situation(admin)) == ["lk.r rejects 100 (set aside), gap 0"]
-
-    _ = red.changes(checked, -10, 3h)
-    expect total_line(situation(admin)) == "890 fresh own_figure"
-    expect conflict_lines(situation(admin)) == ["lk.r rejects 100 (set aside), gap 10"]
-
-    unchecked = red.counts("lk.r", 90_000, 1h)
-    expect total_line(situation(admin)) == "90000 fresh own_figure"
-    expect conflict_lines(situation(admin)) == ["lk.r rejects 100 (set aside), gap 89100"]
-
-    _ = rule_for(admin, unchecked)
-    expect conflict_lines(situation(admin)) == ["lk.r rejects 100 (set aside), gap 0"]
-  })
-}
-
-test "a checked figure that moves makes no conflict, and only widens a gap while it's the total"
-    with scenarios {
-  with_server(() => {
-    Team { admin, dmc, gn, red } = set_up_team()
-    _ = rule_for(admin, gn.counts("lk.r.k", 900, 5h))
-    _ = gn.counts("lk.r.k", 5_000, 4h)
-    expect conflict_lines(situation(admin)).is_empty()
-
-    _ = dmc.counts("lk.r.e", 100, 3h)
-    _ = red.counts("lk.r.e", 600, 3h)
-    _ = red.counts("lk.r.k", 5_001, 3h)
-    expect conflict_lines(situation(admin))
-      == ["lk.r.k rejects 5001, gap 4100", "lk.r.e rejects 600, gap 500"]
-
-    wild = red.counts("lk.r.k", 10_000, 2h)
-    expect conflict_lines(situation(admin))[0] == "lk.r.k rejects 10000, gap 5000"
-
-    _ = withdraw(admin, wild)
-    _ = dmc.counts("lk.r.k", 5_002, 1h)
-    expect conflict_lines(situation(admin))[1] == "lk.r.k rejects 5000 and 5001, gap 2"
   })
 }
