@@ -2,12 +2,16 @@
 import json
 import server/access_test { Customer }
 import server/request_search
-import server/scenarios
+import server/scenarios { anonymous }
 import ../main { with_server }
-import ./replies { refusal }
+import ./replies { refusal, total_line }
 import ./team {
   add_account, add_areas, log_in, Officer, rule, rule_for, set_posting, set_up_team, situation,
   Team, total_for, withdraw,
+}
+
+test "anyone can ask whether the server is up" with scenarios {
+  with_server(() => { expect anonymous().get("/healthz").status() == 200 })
 }
 
 test "officers report and read only in their own areas, for their own agency" with scenarios {
@@ -39,6 +43,26 @@ test "an officer can't look up or withdraw a report from another area" with scen
     report = gn.counts("lk.s", 1)
     expect dmc.client.get("/reports/{report.text_at("id")}").status() == 403
     expect withdraw(dmc.client, report).status() == 403
+  })
+}
+
+test "a coordinator who's posted reports for that agency, whose officers can withdraw it"
+    with scenarios {
+  with_server(() => {
+    Team { admin, dmc, gn, .. } = set_up_team()
+    kamala = Officer { ..gn, client: add_account(admin, "kamala", "coordinator") }
+    first = gn.counts("lk.r.e", 100, 2h)
+    expect refusal(kamala.changes(first, 20, 1h)) == "403 not_your_area"
+
+    _ = set_posting(admin, "kamala", "gn", "lk.r.e")
+    rise = kamala.changes(first, 20, 1h)
+    expect rise.status() == 201
+    expect rise.text_at("source") == "gn" and rise.text_at("officer") == "kamala"
+    expect total_line(situation(admin)) == "120 fresh places_inside, missing lk.r.k"
+
+    expect withdraw(dmc.client, rise).status() == 403
+    expect withdraw(gn.client, rise).status() == 200
+    expect total_line(situation(admin)) == "100 fresh places_inside, missing lk.r.k"
   })
 }
 

@@ -1,7 +1,8 @@
 // Accounts, their postings and their sessions. The tests of admins are in src/main.tests.
 import server/scenarios { as_user }
 import ../main { with_server }
-import ./team { add_account, add_areas, log_in, set_posting }
+import ./replies { refusal }
+import ./team { add_account, add_areas, log_in, set_posting, try_login }
 
 test "a coordinator posts an officer to known areas, for a known source" with scenarios {
   with_server(() => {
@@ -62,5 +63,18 @@ test "a new password ends the old sessions" with scenarios {
       nimal.put("/me/password", `{"old_password":"nimal password","password":"only I know it"}`)
     expect nimal.get("/me").status() == 401
     expect as_user("nimal").with_login(reply).get("/me").status() == 200
+  })
+}
+
+test "logging out ends just that session, and a wrong old password changes nothing" with scenarios {
+  with_server(() => {
+    first = add_account(log_in("admin"), "nimal", "officer")
+    second = log_in("nimal")
+    expect first.post("/logout", "").status() == 204
+    expect first.get("/me").status() == 401
+
+    guess = `{"old_password":"a wrong guess","password":"only I know it"}`
+    expect refusal(second.put("/me/password", guess)) == "403 bad_password"
+    expect second.get("/me").status() == 200 and try_login("nimal").status() == 200
   })
 }

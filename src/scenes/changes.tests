@@ -3,7 +3,7 @@ import tasks
 import server/scenarios
 import ../main { with_server }
 import ./replies { current_numbers, refusal, total_line }
-import ./team { set_up_team, situation, Team }
+import ./team { set_up_team, situation, Team, withdraw }
 
 test "a change applies to the report that it names, so sending it twice adds it once"
     with scenarios {
@@ -43,6 +43,24 @@ test "a second change on one report doesn't wipe out the others" with scenarios 
     retry = careful.changes(last, 20, 2h)
     expect retry.status() == 201 and retry.body == rise.body
     expect total_line(situation(admin)) == "440 fresh places_inside, missing lk.r.k"
+  })
+}
+
+test "a refused change is judged again when it's retried, and an accepted one isn't"
+    with scenarios {
+  with_server(() => {
+    Team { admin, gn, .. } = set_up_team()
+    first = gn.counts("lk.r", 100, 5h)
+    mistake = gn.changes(first, 20, 4h)
+    careful = gn.with_key("rise")
+    expect refusal(careful.changes(first, 30, 3h)) == "409 not_latest"
+
+    _ = withdraw(gn.client, mistake)
+    rise = careful.changes(first, 30, 3h)
+    expect rise.status() == 201
+    retry = careful.changes(first, 30, 3h)
+    expect retry.status() == 201 and retry.body == rise.body
+    expect total_line(situation(admin)) == "130 fresh own_figure"
   })
 }
 

@@ -1,10 +1,11 @@
-// Filing full counts, and how reports are dated and kept.
+// Filing full counts, and how reports are dated, kept and listed.
+import json
 import tasks
-import server/scenarios { kill, move_clock, start }
+import server/scenarios { kill, move_clock, Reply, start, wait }
 import ../main { with_server }
 import ../report { Kind }
 import ./replies { current_numbers, refusal, total_line }
-import ./team { set_up_team, situation, Team }
+import ./team { set_up_team, situation, Team, withdraw }
 
 test "the full count that was observed last is current, whenever it arrives" with scenarios {
   with_server(() => {
@@ -51,6 +52,20 @@ test "a delayed full count doesn't wipe out newer changes" with scenarios {
   })
 }
 
+test "a count that's sent again with no time replaces newer changes, unless it has its key"
+    with scenarios {
+  with_server(() => {
+    Team { admin, gn, .. } = set_up_team()
+    careful = gn.with_key("count")
+    _ = gn.changes(careful.counts("lk.r", 100), 400)
+    expect careful.counts("lk.r", 100).status() == 201
+    expect total_line(situation(admin)) == "500 fresh own_figure"
+
+    expect gn.counts("lk.r", 100).status() == 201
+    expect total_line(situation(admin)) == "100 fresh own_figure"
+  })
+}
+
 test "impossible counts and times are refused" with scenarios {
   with_server(() => {
     Team { dmc, .. } = set_up_team()
@@ -86,6 +101,28 @@ test "a full count with no time is never overtaken, even by a fast clock's chang
     move_clock(-4h)
     expect dmc.counts("lk.r", 480).status() == 201
     expect situation(admin, "lk").int_at("total.families") == 480
+  })
+}
+
+test "a count takes a fast clock's time, unless the wrongly dated report is withdrawn first"
+    with scenarios {
+  with_server(() => {
+    Team { admin, dmc, .. } = set_up_team()
+    move_clock(5h)
+    misdated = dmc.counts("lk.r", 100)
+    move_clock(-5h)
+
+    if each(true, false) {
+      expect withdraw(dmc.client, misdated).status() == 200
+      _ = dmc.counts("lk.r", 120)
+      wait(25h)
+      expect total_line(situation(admin)) == "120 stale own_figure"
+    } else {
+      expect dmc.counts("lk.r", 120).text_at("observed_at") == misdated.text_at("observed_at")
+      expect withdraw(dmc.client, misdated).status() == 200
+      wait(25h)
+      expect total_line(situation(admin)) == "120 fresh own_figure"
+    }
   })
 }
 
@@ -142,5 +179,32 @@ test "whatever fails, an accepted report is kept and a retry doesn't file it twi
     }
 
     expect situation(admin, "lk").int_at("total.families") == 30
+  })
+}
+
+// Returns a line for each report in the page, such as "90 not current".
+fn report_lines(page: Reply) -> List<Text> {
+  shown = json.parse(page.body)
+  shown.at("reports").items().map(report => {
+    status = if report.at("is_current").bool() { "current" } else { "not current" }
+    "{report.at("families").int()} {status}"
+  })
+}
+
+test "an area's reports are listed in pages, from the last that was received" with scenarios {
+  with_server(() => {
+    Team { dmc, gn, .. } = set_up_team()
+    _ = dmc.counts("lk.r", 100, 3h)
+    _ = gn.counts("lk.r", 200, 1h)
+    _ = dmc.counts("lk.r", 90, 4h)
+
+    path = "/floods/may/areas/lk.r/reports"
+    page = gn.client.get("{path}?limit=2")
+    expect report_lines(page) == ["90 not current", "200 current"]
+    rest = gn.client.get("{path}?limit=2&from={page.text_at("next")}")
+    expect report_lines(rest) == ["100 current"] and rest.json_at("next") == "null"
+
+    expect gn.client.get("{path}?limit=200").status() == 200
+    for limit in [0, 201] { expect gn.client.get("{path}?limit={limit}").status() == 400 }
   })
 }

@@ -4,8 +4,8 @@ import tasks
 import server/scenarios { anonymous, kill, start }
 import ../main { with_server }
 import ../state { Hours }
-import ./replies { total_line }
-import ./team { add_areas, log_in, set_up_team, situation, Team }
+import ./replies { refusal, total_line }
+import ./team { add_areas, log_in, set_up_team, situation, Team, withdraw }
 
 test "a flood is saved, and survives a crash" with scenarios {
   with_server(() => {
@@ -121,5 +121,26 @@ test "an area can be removed once it has no places inside it" with scenarios {
     expect admin.delete("/areas/lk.a").status() == 204
     expect admin.delete("/areas/lk.a").status() == 404
     expect admin.delete("/areas/lk").status() == 404
+  })
+}
+
+test "loading a village can change a total, and it stays once it has had a report" with scenarios {
+  with_server(() => {
+    Team { admin, dmc, gn, .. } = set_up_team()
+    _ = gn.counts("lk.r.e", 500, 5h)
+    for (area, families) in [("lk.r.e.v1", 10), ("lk.r.e.v2", 20), ("lk.r.k", 5)] {
+      _ = dmc.counts(area, families, 1h)
+    }
+
+    expect total_line(situation(admin)) == "35 fresh places_inside"
+    _ = add_areas(admin, ["lk.r.e.v3"])
+    expect total_line(situation(admin)) == "505 fresh places_inside"
+    expect admin.delete("/areas/lk.r.e.v3").status() == 204
+    expect total_line(situation(admin)) == "35 fresh places_inside"
+
+    _ = add_areas(admin, ["lk.r.e.v3"])
+    expect withdraw(dmc.client, dmc.counts("lk.r.e.v3", 7)).status() == 200
+    expect refusal(admin.delete("/areas/lk.r.e.v3")) == "409 in_use"
+    expect total_line(situation(admin)) == "505 fresh places_inside"
   })
 }

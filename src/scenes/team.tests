@@ -1,4 +1,5 @@
-// The people in the server's tests, and the requests that they send.
+// The tests in this folder run the real server on a simulated network, disk and clock. These are
+// the people in them, and the requests that they send.
 import json
 import server/scenarios { anonymous, as_user, Reply, TestClient }
 
