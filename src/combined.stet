@@ -23,7 +23,7 @@ pub fn add_routes(edit router: http.Router<Text>) {
   )
 }
 
-data Wanted is http.Query { areas: Text }
+data AreasQuery is http.Query { areas: Text }
 
 // All of it is worked out from the data as it was at one moment.
 pub data Combined {
@@ -36,8 +36,8 @@ pub data Combined {
 
 Combined is Json
 
-fn show(_: Staff<Text>, request: Request, flood: Str, wanted: Wanted) -> Combined {
-  listed = read_areas(wanted.areas)
+fn show(_: Staff<Text>, request: Request, flood: Str, query: AreasQuery) -> Combined {
+  listed = read_areas(query.areas)
   now = Clock.now()
   database.read(request, state => describe(state, flood, listed, now))
 }
@@ -67,7 +67,7 @@ pub fn describe(state: State, flood: Str, listed: [Area], now: Moment) -> Combin
 
   claim if succeeds {
     (every figure in result.total.figures { listed.any(area => area.covers(figure.area)) })
-      and every gap in result.total.missing { listed.any(area => area.covers(gap)) }
+      and every absent in result.total.missing { listed.any(area => area.covers(absent)) }
   }
 
   // No place in a listed area drops out of the total unseen, and one that has reported is in it.

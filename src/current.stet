@@ -7,7 +7,7 @@ import ./state { State }
 
 // Whether this is a full count by the source for the area, that hasn't been withdrawn.
 pub spec fn is_count(state: State, flood: Str, area: Area, source: Str, id: Str) -> Bool {
-  state.standing(id) is some(filed)
+  state.unwithdrawn(id) is some(filed)
     and filed.report.since is none
     and filed.flood == flood
     and filed.report.area == area
@@ -23,7 +23,7 @@ pub spec fn has_reported(state: State, flood: Str, area: Area) -> Bool {
 }
 
 pub spec fn is_change_on(state: State, count_id: Str, id: Str) -> Bool {
-  state.standing(id) is some(filed)
+  state.unwithdrawn(id) is some(filed)
     and filed.report.since is not none
     and filed.count_id == count_id
 }
@@ -44,7 +44,7 @@ pub spec fn is_newest_count(state: State, flood: Str, area: Area, source: Str, i
 // Whether the entry is a stored report of this flood, that hasn't been withdrawn, and is this full
 // count or a change on it.
 pub spec fn rests_on(state: State, entry: Entry, flood: Str, count_id: Str) -> Bool {
-  state.standing(entry.id) is some(filed)
+  state.unwithdrawn(entry.id) is some(filed)
     and filed.report == entry.report
     and filed.flood == flood
     and filed.count_id == count_id
@@ -80,7 +80,7 @@ pub spec fn is_current(state: State, flood: Str, freshness: Freshness, figure: F
 // Whether it's a stored report of this flood, that hasn't been withdrawn, and that rests on its
 // source's newest full count.
 pub spec fn is_current_report(state: State, flood: Str, id: Str) -> Bool {
-  state.standing(id) is some(filed)
+  state.unwithdrawn(id) is some(filed)
     and filed.flood == flood
     and is_newest_count(state, flood, filed.report.area, filed.report.source, filed.count_id)
 }
@@ -88,7 +88,7 @@ pub spec fn is_current_report(state: State, flood: Str, id: Str) -> Bool {
 // Whether this count was observed no earlier than its source's newest, but before a change on that.
 pub spec fn is_overtaken(state: State, flood: Str, count: Report) -> Bool {
   any id: Text {
-    state.standing(id) is some(change)
+    state.unwithdrawn(id) is some(change)
       and change.report.since is not none
       and is_newest_count(state, flood, count.area, count.source, change.count_id)
       and state.reports.row(change.count_id) is some(newest)

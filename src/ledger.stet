@@ -49,7 +49,7 @@ pub data Filing { id: Text, flood: Text, officer: Text, now: Moment }
 
 pub fn file(edit state: State, filing: Filing, report: Report) -> Filed {
   claim if succeeds {
-    state.standing(filing.id) is some(stored)
+    state.unwithdrawn(filing.id) is some(stored)
       and stored.report == report
       and stored.flood == filing.flood
   }
@@ -190,7 +190,7 @@ pub fn withdraw(edit state: State, id: Str, withdrawal: Withdrawal) -> List<Text
   claim if succeeds {
     every other: Text {
       if result.has(other) {
-        state.standing(other) is none and (other == id or names_one_of(old state, other, result))
+        state.unwithdrawn(other) is none and (other == id or names_one_of(old state, other, result))
       } else {
         state.reports.row(other) == (old state).reports.row(other)
       }
@@ -201,7 +201,7 @@ pub fn withdraw(edit state: State, id: Str, withdrawal: Withdrawal) -> List<Text
   while pending.pop() is some(next) {
     invariant if (old state).has_linked_reports() {
       every other: Text {
-        if state.standing(other) is some(filed) {
+        if state.unwithdrawn(other) is some(filed) {
           pending.has(other) or state.is_linked(other, filed)
         }
       }
@@ -211,7 +211,7 @@ pub fn withdraw(edit state: State, id: Str, withdrawal: Withdrawal) -> List<Text
     invariant every other in pending { other == id or names_one_of(old state, other, ids) }
     invariant every other: Text {
       if ids.has(other) {
-        state.standing(other) is none and (other == id or names_one_of(old state, other, ids))
+        state.unwithdrawn(other) is none and (other == id or names_one_of(old state, other, ids))
       } else {
         state.reports.row(other) == (old state).reports.row(other)
       }
@@ -252,7 +252,7 @@ fn current_count(state: State, flood: Str, area: Area, source: Str) -> Text? {
 fn reports_through(state: State, last_id: Str) -> List<Entry> {
   claim result.size > 0 and result[result.size - 1].id == last_id
   claim state.leads_to(result, last_id)
-  claim if state.has_linked_reports() and state.standing(last_id) is some(last) {
+  claim if state.has_linked_reports() and state.unwithdrawn(last_id) is some(last) {
     result[0].id == last.count_id and result[0].report.since is none and every entry in result {
       rests_on(state, entry, last.flood, last.count_id)
         and (entry.report.area, entry.report.source) == (last.report.area, last.report.source)
@@ -267,7 +267,7 @@ fn reports_through(state: State, last_id: Str) -> List<Entry> {
       entries[0].id == last_id and next == entries[entries.size - 1].report.since
     }
 
-    invariant if state.has_linked_reports() and state.standing(last_id) is some(last) {
+    invariant if state.has_linked_reports() and state.unwithdrawn(last_id) is some(last) {
       every entry in entries {
         rests_on(state, entry, last.flood, last.count_id)
           and (entry.report.area, entry.report.source) == (last.report.area, last.report.source)

@@ -42,14 +42,17 @@ pub fn Model.families(self, figures: [Int]) -> Int {
   figures.sum(figure => @chain(figure).sum(id => @rows[id].families))
 }
 
-pub fn Model.stands(self, id: Int) -> Bool { @chain(id).all(link => not @rows[link].is_withdrawn) }
+pub fn Model.is_unwithdrawn(self, id: Int) -> Bool {
+  @chain(id).all(link => not @rows[link].is_withdrawn)
+}
 
 pub fn Model.ids(self) -> List<Int> { List.filled_by(@rows.size, id => id) }
 
 fn Model.newest(self, ids: [Int]) -> Int? { ids.max_by(id => (@rows[id].hour, id)) }
 
 fn Model.current(self, path: Str, source: Int) -> Int? {
-  ids = @ids().filter(id => @rows[id].path == path and @rows[id].source == source and @stands(id))
+  ids = @ids()
+    .filter(id => @rows[id].path == path and @rows[id].source == source and @is_unwithdrawn(id))
   count = try @newest(ids.filter(id => @rows[id].since is none))
   @newest(ids.filter(id => @chain(id)[0] == count))
 }
@@ -63,8 +66,8 @@ fn Model.is_overtaken(self, count: Row) -> Bool {
 pub fn Model.refusal(self, row: Row) -> Text? {
   since = row.since else return if @is_overtaken(row) { "overtaken" } else { none }
   if row.hour < @rows[since].hour { return "bad_since" }
-  if not @stands(since) { return "withdrawn" }
-  current = @current(row.path, row.source) else panic("a report that stands has a count")
+  if not @is_unwithdrawn(since) { return "withdrawn" }
+  current = @current(row.path, row.source) else panic("a report that isn't withdrawn has a count")
   if @chain(since)[0] != @chain(current)[0] { return "replaced" }
   if since != current { return "not_latest" }
   if @families([current]) + row.families < 0 { "out_of_range" } else { none }
@@ -88,7 +91,7 @@ fn Model.has_figure_inside(self, path: Str) -> Bool {
 pub fn Model.standing(self, path: Str) -> Int? {
   newest = try @rulings.find_last_where(ruled => ruled.path == path)
   Ruled { use, report, .. } = @rulings[newest]
-  if use == "rules" or (report is some(id) and not @stands(id)) { none } else { newest }
+  if use == "rules" or (report is some(id) and not @is_unwithdrawn(id)) { none } else { newest }
 }
 
 // Returns the code that the ruling is refused with, or none if it's accepted.

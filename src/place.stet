@@ -51,7 +51,8 @@ pub type Place {
   // An area that has a figure is never shown as unknown.
   claim @figures.is_empty() or @chosen is not none or not @from_inside.figures.is_empty()
 
-  // The sum is that of its places' best totals, with no figure added or dropped, and no gap lost.
+  // The sum is that of its places' best totals, with no figure added or dropped, and no missing
+  // area lost.
   claim every place in @inside { place.area.parent() == @area }
   claim @from_inside.figures == @inside.flat_map(place => place.used())
   claim if @from_inside.figures.is_empty() { @from_inside.missing == [@area] }

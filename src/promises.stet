@@ -263,7 +263,7 @@ pub proof fn are_kept_by_sum(
   }
 
   claim every figure in sum.figures { listed.any(area => area.covers(figure.area)) }
-  claim every gap in sum.missing { listed.any(area => area.covers(gap)) }
+  claim every absent in sum.missing { listed.any(area => area.covers(absent)) }
   claim if state.is_valid() {
     every figure in sum.figures {
       every shown: FigureView {
@@ -284,7 +284,7 @@ pub proof fn are_kept_by_sum(
 
   prove every part in added { listed.has(part.area) }
   prove every figure in sum.figures { added.any(part => part.figures.has(figure)) }
-  prove every gap in sum.missing { added.any(part => part.missing.has(gap)) }
+  prove every absent in sum.missing { added.any(part => part.missing.has(absent)) }
   prove every part in added {
     every figure in part.figures { sum.figures.has(figure) }
   }

@@ -116,8 +116,8 @@ fn create(caller: SignedIn<Text>, request: Request, flood: Str, new: NewReport) 
 }
 
 pub type PageSize = Int where 1 <= it <= 200
-pub data Wanted { from: Text = "", limit: PageSize = 50 }
-pub Wanted is http.Query
+pub data PageQuery { from: Text = "", limit: PageSize = 50 }
+pub PageQuery is http.Query
 
 data ReportPage { reports: List<ReportView>, next: Text? }
 ReportPage is Json { writes_null = true }
@@ -128,14 +128,14 @@ fn list(
   request: Request,
   flood: Str,
   area: Area,
-  wanted: Wanted,
+  query: PageQuery,
 ) -> ReportPage {
   database.read(request, state => {
     check_may_read(state, caller, area)
     if not (state.floods.has(flood) and state.has_area(area)) { fail error.not_found() }
 
     rows = state.reports.all_with_key(it => it.history, (area, flood)).reversed()
-    page = rows.page(wanted.from, wanted.limit, (id, filed) => view(state, id, filed))
+    page = rows.page(query.from, query.limit, (id, filed) => view(state, id, filed))
     ReportPage { reports: page.items, next: page.next }
   })
 }

@@ -7,7 +7,7 @@ import ./area { Area }
 import ./current { is_change_on, is_current_report, is_no_newer }
 import ./ledger
 import ./place { Place }
-import ./reports { author, check_may_read, Reason, Wanted }
+import ./reports { author, check_may_read, Reason, PageQuery }
 import ./ruling { Ruling, Use }
 import ./state { database, State }
 
@@ -83,7 +83,7 @@ pub fn record(edit state: State, id: Str, ruling: Ruling) {
   // Only a figure that's current can be chosen, and only by its last report.
   claim if succeeds and (old state).has_linked_reports() and ruling.report is some(report) {
     is_current_report(old state, ruling.flood, report)
-      and (old state).standing(report) is some(filed)
+      and (old state).unwithdrawn(report) is some(filed)
       and filed.report.area == ruling.area
       and every other: Text {
         if is_change_on(old state, filed.count_id, other) {
@@ -134,14 +134,14 @@ fn list(
   request: Request,
   flood: Str,
   area: Area,
-  wanted: Wanted,
+  query: PageQuery,
 ) -> RulingPage {
   database.read(request, state => {
     check_may_read(state, caller, area)
     if not (state.floods.has(flood) and state.has_area(area)) { fail error.not_found() }
 
     rows = state.rulings.all_with_key(it => it.history, (area, flood)).reversed()
-    page = rows.page(wanted.from, wanted.limit, (id, ruling) => view(state, id, ruling))
+    page = rows.page(query.from, query.limit, (id, ruling) => view(state, id, ruling))
     RulingPage { rulings: page.items, next: page.next }
   })
 }

@@ -89,7 +89,7 @@ fn file(edit state: State, edit plain: Model, row: Row, edit rng: random.Rng) {
 
 fn withdraw(edit state: State, edit plain: Model, id: Int) {
   withdrawal = Withdrawal { by: "nimal", at: time_of(plain.now), reason: "wrong" }
-  affected = plain.ids().filter(other => plain.stands(other) and plain.chain(other).has(id))
+  affected = plain.ids().filter(other => plain.is_unwithdrawn(other) and plain.chain(other).has(id))
   expect ledger.withdraw(edit state, id_of(plain, id), withdrawal).sorted()
     == affected.map(other => id_of(plain, other))
   plain.rows[id].is_withdrawn = true
@@ -147,7 +147,7 @@ fn take_step(edit state: State, edit plain: Model, edit other: Model, edit rng: 
     }
 
     file(edit state, edit plain, row, edit rng)
-  } else if choice == 8 and plain.stands(id) {
+  } else if choice == 8 and plain.is_unwithdrawn(id) {
     withdraw(edit state, edit plain, id)
   } else if choice == 9 {
     plain.priorities[rng.below(3)] = 1 + rng.below(3)
@@ -209,7 +209,7 @@ fn expected_total(plain: Model, path: Str) -> TotalView {
     basis: some(basis),
     status,
     stale_families: plain.families(best.figures.filter(id => plain.is_stale(id))),
-    missing: plain.missing(path).map(gap => area_at(gap)),
+    missing: plain.missing(path).map(absent => area_at(absent)),
     sources,
     figures: best.figures.map(last => expected_figure(plain, last)),
   }
@@ -300,7 +300,7 @@ fn expect_no_undercount(shown: Situation, plain: Model) {
   }
 }
 
-// A few places never stand for an area that has been counted again, and found to have more.
+// A few places never displace an area that has been counted again, and found to have more.
 fn expect_no_recount_displaced(shown: Situation, plain: Model) {
   path = "{shown.area}"
   best = plain.best_own(path) else return
@@ -333,7 +333,7 @@ fn expect_combined_as_in_model(state: State, plain: Model, edit rng: random.Rng)
     basis: none,
     status,
     stale_families: parts.sum(part => part.stale_families),
-    missing: parts.flat_map(part => part.missing).sorted_by(gap => "{gap}"),
+    missing: parts.flat_map(part => part.missing).sorted_by(area => "{area}"),
     sources,
     figures: parts.flat_map(part => part.figures).sorted_by(figure => "{figure.area}"),
   }
@@ -370,7 +370,7 @@ test "every area's situation agrees with the model" (seed: u64, has_rulings: Boo
   for plain in floods { put_settings(edit state, plain) }
 
   for _ in 0..70 {
-    // Most steps go to the first flood, so that one is crowded and the other has gaps.
+    // Most steps go to the first flood, so that one is crowded and the other is sparse.
     at = if rng.below(3) == 0 { 1 } else { 0 }
     floods.edit_two(
       at,

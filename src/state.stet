@@ -279,22 +279,22 @@ spec fn State.has_known_references(self) -> Bool {
 }
 
 // Returns the stored report, unless it has been withdrawn.
-pub spec fn State.standing(self, id: Str) -> Filed? {
+pub spec fn State.unwithdrawn(self, id: Str) -> Filed? {
   filed = try @reports.row(id)
   if filed.withdrawal is none { filed } else { none }
 }
 
 pub spec fn State.has_linked_reports(self) -> Bool {
   every id: Text {
-    if @standing(id) is some(filed) { @is_linked(id, filed) }
+    if @unwithdrawn(id) is some(filed) { @is_linked(id, filed) }
   }
 }
 
 // A full count rests on itself. A change rests on the same count as the report that it names, which
-// still stands, and is from the same source about the same flood and area.
+// isn't withdrawn, and is from the same source about the same flood and area.
 pub spec fn State.is_linked(self, id: Str, filed: Filed) -> Bool {
   since = filed.report.since else return filed.count_id == id
-  @standing(since) is some(earlier)
+  @unwithdrawn(since) is some(earlier)
     and (earlier.flood, earlier.count_id) == (filed.flood, filed.count_id)
     and (earlier.report.area, earlier.report.source) == (filed.report.area, filed.report.source)
 }
@@ -312,7 +312,7 @@ pub spec fn State.ruling_stands(self, flood: Str, area: Area, id: Str) -> Bool {
       if @is_ruling_on(flood, area, other) { other <= id }
     })
     and ruling.use is not :rules
-    and if ruling.report is some(report) { @standing(report) is not none } else { true }
+    and if ruling.report is some(report) { @unwithdrawn(report) is not none } else { true }
 }
 
 // Whether this says what the ruling that stands on the area does, or is none if none stands.

@@ -16,14 +16,14 @@ pub type Total {
 
   // Nowhere is listed as missing twice, or is both counted and missing.
   claim every home: Area { mentions(@figures, @missing, home) <= 1 }
-  claim every gap in @missing { @area.covers(gap) }
+  claim every absent in @missing { @area.covers(absent) }
 
   // A total with no figures never passes for a complete one.
   claim if @figures.is_empty() { not @missing.is_empty() }
 
-// How many of the figures and the gaps are about the place `home`.
+// How many of the figures and missing areas are about the place `home`.
 spec fn mentions(figures: [Frozen<Figure>], missing: [Area], home: Area) -> Int {
-  figures.count(figure => figure.area.covers(home)) + missing.count(gap => gap.covers(home))
+  figures.count(figure => figure.area.covers(home)) + missing.count(absent => absent.covers(home))
 }
 
 // Whether `home` is under exactly one figure, or else under exactly one area that's missing.
@@ -42,7 +42,7 @@ pub fn of_parts(area: Area, parts: [Total]) -> Total {
   require every at in 1..parts.size { parts[at - 1].area < parts[at].area }
   claim result.area == area
 
-  // No place's figure is dropped, and no gap is forgotten.
+  // No place's figure is dropped, and no missing area is forgotten.
   claim result.figures == parts.flat_map(part => part.figures)
   claim if result.figures.is_empty() { result.missing == [area] }
   claim if not result.figures.is_empty() { result.missing == parts.flat_map(part => part.missing) }
@@ -65,8 +65,10 @@ pub fn of_parts(area: Area, parts: [Total]) -> Total {
         and branch(area, figure.area) <= branch(area, parts[at - 1].area)
     }
 
-    invariant every gap in missing {
-      area.covers(gap) and gap != area and branch(area, gap) <= branch(area, parts[at - 1].area)
+    invariant every absent in missing {
+      area.covers(absent)
+        and absent != area
+        and branch(area, absent) <= branch(area, parts[at - 1].area)
     }
 
     figures.extend(part.figures)
@@ -93,7 +95,7 @@ pub fn of_areas(parts: [Total]) -> Total {
   require not parts.is_empty()
   require every at in 1..parts.size { parts[at - 1].area < parts[at].area }
 
-  // It has all the figures and gaps of the outermost parts, and no others.
+  // It has all the figures and missing areas of the outermost parts, and no others.
   claim result.figures == outermost(parts, parts).flat_map(part => part.figures)
   claim result.missing == outermost(parts, parts).flat_map(part => part.missing)
   claim every home: Area {

@@ -10,7 +10,7 @@ test "the totals of separate areas are added, whatever their levels" {
   expect sum.families() == 75 and sum.missing == [area_at("lk.a.y")]
 }
 
-test "an area that's inside another adds neither a figure nor a gap" {
+test "an area that's inside another adds neither a figure nor a missing area" {
   sum = of_areas([
     of_figure(figure_of("lk.a", 100)),
     unknown(area_at("lk.a.x")),

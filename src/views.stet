@@ -115,7 +115,8 @@ pub spec fn TotalView.shows(self, total: Total) -> Bool {
 
 // Whether `home` is under exactly one figure, or else under exactly one area that's missing.
 pub spec fn TotalView.accounts_for(self, home: Area) -> Bool {
-  @figures.count(figure => figure.area.covers(home)) + @missing.count(gap => gap.covers(home)) == 1
+  @figures.count(figure => figure.area.covers(home)) + @missing.count(absent => absent.covers(home))
+    == 1
 }
 
 // Every field is the total's own, and the reports whose ids are listed add up to it.
