@@ -2,11 +2,11 @@
 import error
 import json { Json }
 import server/http { Created, Reply, Request, Response, SignedIn }
-import server/saved_state { Tx }
 import server/verbs { Verbs }
 import ./area { Area }
 import ./ledger { Filing }
 import ./report { Amount, Kind, Report }
+import ./requests { author, check_may_read, not_your_area, PageQuery, Reason }
 import ./state { coordinator_role, database, Filed, State, Withdrawal }
 
 pub fn add_routes(edit router: http.Router<Text>) {
@@ -52,21 +52,6 @@ fn view(state: State, id: Str, filed: Filed) -> ReportView {
       reason: it.reason,
     }),
   }
-}
-
-fn not_your_area() -> error.Error {
-  error.forbidden("that isn't one of your areas", code: "not_your_area")
-}
-
-pub fn check_may_read(state: State, caller: SignedIn<Text>, area: Area) {
-  if caller.role < coordinator_role and state.source_for(caller.id, area) is none {
-    fail not_your_area()
-  }
-}
-
-// Accounts are never renamed or removed, so a name is enough to say who did something.
-pub fn author(tx: Tx) -> Text {
-  tx.members.get(tx.user_id)?.name else panic("the caller has no account")
 }
 
 data NewReport is Json {
@@ -115,10 +100,6 @@ fn create(caller: SignedIn<Text>, request: Request, flood: Str, new: NewReport) 
   })
 }
 
-pub type PageSize = Int where 1 <= it <= 200
-pub data PageQuery { from: Text = "", limit: PageSize = 50 }
-pub PageQuery is http.Query
-
 data ReportPage { reports: List<ReportView>, next: Text? }
 ReportPage is Json { writes_null = true }
 
@@ -148,7 +129,6 @@ fn show(caller: SignedIn<Text>, request: Request, id: Str) -> ReportView {
   })
 }
 
-pub type Reason = Text where 1 <= it.char_count() <= 500, "must be 1 to 500 characters"
 data NewWithdrawal is Json { reason: Reason }
 data Withdrawn is Json { withdrawn: List<Text> }
 

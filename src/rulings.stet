@@ -7,7 +7,7 @@ import ./area { Area }
 import ./current { is_change_on, is_current_report, is_no_newer }
 import ./ledger
 import ./place { Place }
-import ./reports { author, check_may_read, Reason, PageQuery }
+import ./requests { author, check_may_read, PageQuery, Reason }
 import ./ruling { Ruling, Use }
 import ./state { database, State }
 
