@@ -7,9 +7,9 @@ import ./area { Area }
 import ./conflicts { disagrees }
 import ./current { has_reported }
 import ./figure { Freshness }
-import ./ledger
 import ./promises { is_as_stored, is_faithful, is_reproduced }
 import ./state { database, State }
+import ./surveys
 import ./total { Total }
 import ./views { Subtotal, TotalView }
 
@@ -193,14 +193,14 @@ fn best_total(state: State, flood: Str, area: Area, now: Moment) -> Total {
       and state.floods.row(flood) is some(row)
       and state.area_name(area) is some(name) {
     judged = Freshness { now, lasts: 1h * row.stale_after_hours }
-    identical(result, ledger.survey(state, flood, area, name, judged).best())
+    identical(result, surveys.survey(state, flood, area, name, judged).best())
   }
 
   claim if succeeds and state.is_valid() { is_faithful(state, flood, now, result) }
 
   hours = error.found(state.floods.get(flood)).stale_after_hours
   freshness = Freshness { now, lasts: 1h * hours }
-  place = ledger.survey(state, flood, area, error.found(state.area_name(area)), freshness)
+  place = surveys.survey(state, flood, area, error.found(state.area_name(area)), freshness)
   proof if state.is_valid() { promises.are_kept(state, flood, freshness, place) }
 
   place.best()
@@ -210,7 +210,7 @@ fn best_total(state: State, flood: Str, area: Area, now: Moment) -> Total {
 fn dispute(state: State, flood: Str, area: Area, now: Moment) -> Subtotal? {
   claim if state.floods.row(flood) is some(row) and state.area_name(area) is some(known) {
     judged = Freshness { now, lasts: 1h * row.stale_after_hours }
-    surveyed = ledger.survey(state, flood, area, known, judged)
+    surveyed = surveys.survey(state, flood, area, known, judged)
     match result {
       some(shown) => disagrees(surveyed, surveyed.from_inside) and shown.shows(surveyed.best())
       none => not disagrees(surveyed, surveyed.from_inside)
@@ -225,7 +225,7 @@ fn dispute(state: State, flood: Str, area: Area, now: Moment) -> Subtotal? {
   hours = state.floods.get(flood)?.stale_after_hours else panic("the listed areas had totals")
   freshness = Freshness { now, lasts: 1h * hours }
   name = state.area_name(area) else panic("every area is inside a loaded one")
-  place = ledger.survey(state, flood, area, name, freshness)
+  place = surveys.survey(state, flood, area, name, freshness)
   proof if state.is_valid() { promises.are_kept(state, flood, freshness, place) }
 
   if conflicts.rejects_its_places(place) { views.in_brief(place.best()) } else { none }

@@ -1,4 +1,4 @@
-// Filing reports, and finding the ones that make up each source's current figure.
+// Filing and withdrawing reports, and finding the ones that make up each source's current figure.
 import error
 import ./area { Area }
 import ./current {
@@ -6,11 +6,8 @@ import ./current {
   is_newest_count, is_no_newer, is_overtaken, rests_on,
 }
 import ./figure { Figure, Freshness }
-import ./place { Place }
 import ./report { Entry, max_families, Report }
-import ./ruling { Verdict }
 import ./state { Filed, State, Withdrawal }
-import ./surveys { is_survey }
 
 // How far ahead a device's clock may be.
 const clock_tolerance = 5m
@@ -249,7 +246,7 @@ fn current_count(state: State, flood: Str, area: Area, source: Str) -> Text? {
 
 // Returns the reports that lead from a full count to this one. Older data can have two changes
 // since the same report, and they're never both among them.
-fn reports_through(state: State, last_id: Str) -> List<Entry> {
+pub fn reports_through(state: State, last_id: Str) -> List<Entry> {
   claim result.size > 0 and result[result.size - 1].id == last_id
   claim state.leads_to(result, last_id)
   claim if state.has_linked_reports() and state.unwithdrawn(last_id) is some(last) {
@@ -309,7 +306,7 @@ fn newest_change(state: State, count_id: Str) -> Text? {
 }
 
 // Returns the first source that has a full count for the area, in the order of their codes.
-fn first_source(state: State, flood: Str, area: Area) -> Text? {
+pub fn first_source(state: State, flood: Str, area: Area) -> Text? {
   claim if result is some(first) {
     has_count(state, flood, area, first)
   } else {
@@ -319,22 +316,6 @@ fn first_source(state: State, flood: Str, area: Area) -> Text? {
   Area { district, division, village } = area
   counts = state.reports.all_by(it => it.counts).under((flood, district, division, village))
   counts.limit(1).values().first()?.report.source
-}
-
-// Returns true if the area has a figure of its own, and some place anywhere inside it has one too.
-pub fn has_figure_and_one_inside(state: State, flood: Str, area: Area) -> Bool {
-  if first_source(state, flood, area) is none { return false }
-
-  // An area's counts sort before those of its places, so it's enough to look at the last.
-  counts = state.reports.all_by(it => it.counts)
-  within = match area.level() {
-    :nation => counts.under(flood)
-    :district => counts.under((flood, area.district))
-    :division => counts.under((flood, area.district, area.division))
-    :village => return false
-  }
-
-  within.reversed().limit(1).values().any(last => last.report.area != area)
 }
 
 // This jumps to the next source, so replaced counts cost nothing. A proof can't follow the jump, so
@@ -349,7 +330,7 @@ fn next_source(state: State, flood: Str, area: Area, source: Str) -> Text? {
 }
 
 // Returns the current figure of each source that has reported on the area.
-fn current_figures(
+pub fn current_figures(
   state: State,
   flood: Str,
   area: Area,
@@ -374,40 +355,4 @@ fn current_figures(
   }
 
   figures
-}
-
-// Returns what the ruling that stands on the area decided, or none if none stands.
-fn verdict_on(state: State, flood: Str, area: Area) -> Verdict? {
-  claim state.is_ruled_by(flood, area, result)
-
-  id = try state.standing_ruling(flood, area)
-  ruling = state.rulings.get(id) else panic("rulings are never removed")
-  report_id = ruling.report else return Verdict { id, area, favors: :places }
-  entries = reports_through(state, report_id)
-  checked = entries.sum(entry => entry.report.families)
-  Verdict { id, area, favors: :source(entries[entries.size - 1].report.source, checked) }
-}
-
-// Returns all that's known about the area and the places inside it.
-pub fn survey(state: State, flood: Str, area: Area, name: Str, freshness: Freshness) -> Place {
-  claim result.area == area
-  claim if state.is_valid() { is_survey(state, flood, freshness, result) }
-
-  // allow(may-not-terminate): Each call goes one level down, and a village has nothing inside it.
-  inside =
-    state.areas_inside(area).map(((place, row)) => survey(state, flood, place, row.name, freshness))
-  prove if state.is_valid() {
-    every inner in inside {
-      state.is_loaded(inner.area) and is_survey(state, flood, freshness, inner)
-    }
-  }
-
-  prove every home: Area {
-    if home.parent() == area and state.is_loaded(home) {
-      any inner in inside { inner.area == home }
-    }
-  }
-
-  figures = current_figures(state, flood, area, freshness)
-  Place(area, name, figures, inside, verdict_on(state, flood, area))
 }

@@ -96,7 +96,7 @@ pub fn record(edit state: State, id: Str, ruling: Ruling) {
   if ruling.report is some(report_id) {
     check_report(state, flood, area, report_id)
   } else if ruling.use is :places {
-    if not ledger.has_figure_and_one_inside(state, flood, area) {
+    if not has_figure_and_one_inside(state, flood, area) {
       fail error.conflict(
         "the area needs a figure of its own, and one inside it",
         code: "nothing_to_rule",
@@ -123,6 +123,22 @@ fn check_report(state: State, flood: Str, area: Area, id: Str) {
 
 fn bad_report() -> error.Error {
   error.bad_request("report must be of this flood, and of exactly this area", code: "bad_report")
+}
+
+// Returns true if the area has a figure of its own, and some place anywhere inside it has one too.
+fn has_figure_and_one_inside(state: State, flood: Str, area: Area) -> Bool {
+  if ledger.first_source(state, flood, area) is none { return false }
+
+  // An area's counts sort before those of its places, so it's enough to look at the last.
+  counts = state.reports.all_by(it => it.counts)
+  within = match area.level() {
+    :nation => counts.under(flood)
+    :district => counts.under((flood, area.district))
+    :division => counts.under((flood, area.district, area.division))
+    :village => return false
+  }
+
+  within.reversed().limit(1).values().any(last => last.report.area != area)
 }
 
 data RulingPage { rulings: List<RulingView>, next: Text? }

@@ -8,11 +8,11 @@ import ./area { Area }
 import ./conflicts { Conflict, Rejected }
 import ./current { has_reported }
 import ./figure { Freshness }
-import ./ledger
 import ./promises { is_as_stored, is_listed_if_silent, is_reproduced }
 import ./quiet { QuietArea }
 import ./rulings { RulingView }
 import ./state { database, State }
+import ./surveys
 import ./views { Subtotal, TotalView }
 
 pub fn add_routes(edit router: http.Router<Text>) {
@@ -134,7 +134,7 @@ fn describe(state: State, flood: Str, area: Area, now: Moment) -> Situation {
   // It shows the survey's best totals, and every conflict and quiet area that's found there.
   claim if succeeds and state.floods.row(flood) is some(row) {
     judged = Freshness { now, lasts: 1h * row.stale_after_hours }
-    surveyed = ledger.survey(state, flood, area, result.name, judged)
+    surveyed = surveys.survey(state, flood, area, result.name, judged)
     found = conflicts.find(surveyed)
     result.total.shows(surveyed.best())
       and result.quiet == quiet.find(surveyed, judged)
@@ -146,7 +146,7 @@ fn describe(state: State, flood: Str, area: Area, now: Moment) -> Situation {
   hours = error.found(state.floods.get(flood)).stale_after_hours
   freshness = Freshness { now, lasts: 1h * hours }
   name = error.found(state.area_name(area))
-  place = ledger.survey(state, flood, area, name, freshness)
+  place = surveys.survey(state, flood, area, name, freshness)
   quiet_areas = quiet.find(place, freshness)
   proof if state.is_valid() {
     promises.are_kept(state, flood, freshness, place)

@@ -1,10 +1,51 @@
-// What it means for a Place to be a survey of the stored data, and what follows from that. Nothing
-// here runs.
+// Surveying an area: reading its current figures and its ruling, and those of every place inside
+// it.
 import ./area { Area }
 import ./current { has_reported, is_current }
 import ./figure { Figure, Freshness }
+import ./ledger
 import ./place { Place }
+import ./ruling { Verdict }
 import ./state { State }
+
+// Returns all that's known about the area and the places inside it.
+pub fn survey(state: State, flood: Str, area: Area, name: Str, freshness: Freshness) -> Place {
+  claim result.area == area
+  claim if state.is_valid() { is_survey(state, flood, freshness, result) }
+
+  // allow(may-not-terminate): Each call goes one level down, and a village has nothing inside it.
+  inside =
+    state.areas_inside(area).map(((place, row)) => survey(state, flood, place, row.name, freshness))
+  prove if state.is_valid() {
+    every inner in inside {
+      state.is_loaded(inner.area) and is_survey(state, flood, freshness, inner)
+    }
+  }
+
+  prove every home: Area {
+    if home.parent() == area and state.is_loaded(home) {
+      any inner in inside { inner.area == home }
+    }
+  }
+
+  figures = ledger.current_figures(state, flood, area, freshness)
+  Place(area, name, figures, inside, verdict_on(state, flood, area))
+}
+
+// Returns what the ruling that stands on the area decided, or none if none stands.
+fn verdict_on(state: State, flood: Str, area: Area) -> Verdict? {
+  claim state.is_ruled_by(flood, area, result)
+
+  id = try state.standing_ruling(flood, area)
+  ruling = state.rulings.get(id) else panic("rulings are never removed")
+  report_id = ruling.report else return Verdict { id, area, favors: :places }
+  entries = ledger.reports_through(state, report_id)
+  checked = entries.sum(entry => entry.report.families)
+  Verdict { id, area, favors: :source(entries[entries.size - 1].report.source, checked) }
+}
+
+// The rest of this file says what it means for a Place to be a survey of the stored data, and what
+// follows from that. None of it runs.
 
 // Its figures are current, it has one if the area has reported, its ruling is the one that stands,
 // and it has a survey of each loaded place inside it, and of no other.
