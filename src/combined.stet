@@ -6,21 +6,16 @@ import server/verbs { Verbs }
 import ./area { Area }
 import ./conflicts { disagrees }
 import ./current { has_reported }
-import ./figure { Freshness }
 import ./promises { is_as_stored, is_faithful, is_reproduced }
 import ./state { database, State }
-import ./surveys
+import ./surveys { survey }
 import ./total { Total }
 import ./views { Subtotal, TotalView }
 
 const max_areas = 50
 
 pub fn add_routes(edit router: http.Router<Text>) {
-  // The nation may be listed, so this needs as much as a situation does.
-  router.with(
-    http.Options { cpu: 10s, memory: 1 << 30 },
-    group => group.read("GET /floods/:flood/total", show),
-  )
+  router.with(surveys.limits, group => group.read("GET /floods/:flood/total", show))
 }
 
 data AreasQuery is http.Query { areas: Text }
@@ -189,28 +184,18 @@ fn best_totals(state: State, flood: Str, areas: [Area], now: Moment) -> List<Tot
 fn best_total(state: State, flood: Str, area: Area, now: Moment) -> Total {
   claim fails == (state.floods.row(flood) is none or not state.is_loaded(area))
   claim if succeeds { result.area == area }
-  claim if succeeds
-      and state.floods.row(flood) is some(row)
-      and state.area_name(area) is some(name) {
-    judged = Freshness { now, lasts: 1h * row.stale_after_hours }
-    identical(result, surveys.survey(state, flood, area, name, judged).best())
+  claim if succeeds and survey(state, flood, area, now) is some(made) {
+    identical(result, made.place.best())
   }
 
   claim if succeeds and state.is_valid() { is_faithful(state, flood, now, result) }
 
-  hours = error.found(state.floods.get(flood)).stale_after_hours
-  freshness = Freshness { now, lasts: 1h * hours }
-  place = surveys.survey(state, flood, area, error.found(state.area_name(area)), freshness)
-  proof if state.is_valid() { promises.are_kept(state, flood, freshness, place) }
-
-  place.best()
+  error.found(survey(state, flood, area, now)).place.best()
 }
 
 // Returns the area's best total if that rejects its places' total, and otherwise none.
 fn dispute(state: State, flood: Str, area: Area, now: Moment) -> Subtotal? {
-  claim if state.floods.row(flood) is some(row) and state.area_name(area) is some(known) {
-    judged = Freshness { now, lasts: 1h * row.stale_after_hours }
-    surveyed = surveys.survey(state, flood, area, known, judged)
+  claim if survey(state, flood, area, now)?.place is some(surveyed) {
     match result {
       some(shown) => disagrees(surveyed, surveyed.from_inside) and shown.shows(surveyed.best())
       none => not disagrees(surveyed, surveyed.from_inside)
@@ -222,12 +207,8 @@ fn dispute(state: State, flood: Str, area: Area, now: Moment) -> Subtotal? {
     area.level() is not :nation and is_reproduced(state, flood, shown)
   }
 
-  hours = state.floods.get(flood)?.stale_after_hours else panic("the listed areas had totals")
-  freshness = Freshness { now, lasts: 1h * hours }
-  name = state.area_name(area) else panic("every area is inside a loaded one")
-  place = surveys.survey(state, flood, area, name, freshness)
-  proof if state.is_valid() { promises.are_kept(state, flood, freshness, place) }
-
+  place = survey(state, flood, area, now)?.place
+    else panic("a listed area has had a total, and is inside this one")
   if conflicts.rejects_its_places(place) { views.in_brief(place.best()) } else { none }
 }
 

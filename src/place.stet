@@ -197,6 +197,7 @@ pub fn Place.new(
   }
 
   claim result.area == area
+    and result.name == name
     and identical(result.figures, old figures)
     and identical(result.inside, old inside)
     and result.ruling == ruling

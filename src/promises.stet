@@ -70,12 +70,41 @@ pub spec fn is_listed_if_silent(
   }
 }
 
-// Whatever shows a survey faithfully is true of the store.
+// Whatever shows this place faithfully is true of the store, and its total loses no place in it.
+pub spec fn keeps_promises(state: State, flood: Str, now: Moment, place: Place) -> Bool {
+  (every figure in place.used() {
+    every shown: FigureView {
+      if shown.shows(figure) { is_as_stored(state, flood, now, shown) }
+    }
+  })
+    and (every total: Total {
+      every shown: Subtotal {
+        if place.backs(total) and shown.shows(total) { is_reproduced(state, flood, shown) }
+      }
+    })
+    and every home: Area {
+      if place.area.covers(home) and state.is_loaded(home) {
+        (not state.is_smallest_place(home) or place.accounts_for(home))
+          and (not has_reported(state, flood, home)
+            or any figure in place.used() { figure.area.overlaps(home) })
+      }
+    }
+}
+
+// Every survey keeps them.
 pub proof fn are_kept(state: State, flood: Str, freshness: Freshness, place: Place) {
   require state.floods.row(flood) is some(row) and freshness.lasts == 1h * row.stale_after_hours
   require state.is_valid(), is_survey(state, flood, freshness, place)
+  claim keeps_promises(state, flood, freshness.now, place)
 
-  claim every figure in place.used() {
+  place.backs_its_totals()
+  prove every figure: Frozen<Figure> {
+    if place.has_figure(figure) { is_current(state, flood, freshness, figure) }
+  } by {
+    surveys.figure_is_current(state, flood, freshness, place, figure)
+  }
+
+  prove every figure in place.used() {
     every shown: FigureView {
       if shown.shows(figure) { is_as_stored(state, flood, freshness.now, shown) }
     }
@@ -83,7 +112,7 @@ pub proof fn are_kept(state: State, flood: Str, freshness: Freshness, place: Pla
     figure_is_as_stored(state, flood, freshness, figure, shown)
   }
 
-  claim every total: Total {
+  prove every total: Total {
     every shown: Subtotal {
       if place.backs(total) and shown.shows(total) { is_reproduced(state, flood, shown) }
     }
@@ -91,7 +120,7 @@ pub proof fn are_kept(state: State, flood: Str, freshness: Freshness, place: Pla
     subtotal_is_reproduced(state, flood, freshness, total, shown)
   }
 
-  claim every home: Area {
+  prove every home: Area {
     if place.area.covers(home) and state.is_loaded(home) {
       (not state.is_smallest_place(home) or place.accounts_for(home))
         and (not has_reported(state, flood, home)
@@ -99,13 +128,6 @@ pub proof fn are_kept(state: State, flood: Str, freshness: Freshness, place: Pla
     }
   } by {
     surveys.reaches(state, flood, freshness, place, home)
-  }
-
-  place.backs_its_totals()
-  prove every figure: Frozen<Figure> {
-    if place.has_figure(figure) { is_current(state, flood, freshness, figure) }
-  } by {
-    surveys.figure_is_current(state, flood, freshness, place, figure)
   }
 }
 

@@ -7,20 +7,15 @@ import server/verbs { Verbs }
 import ./area { Area }
 import ./conflicts { Conflict, Rejected }
 import ./current { has_reported }
-import ./figure { Freshness }
 import ./promises { is_as_stored, is_listed_if_silent, is_reproduced }
 import ./quiet { QuietArea }
 import ./rulings { RulingView }
 import ./state { database, State }
-import ./surveys
+import ./surveys { Survey, survey }
 import ./views { Subtotal, TotalView }
 
 pub fn add_routes(edit router: http.Router<Text>) {
-  // The nation's situation takes in every source's figure for every village.
-  router.with(
-    http.Options { cpu: 10s, memory: 1 << 30 },
-    group => group.read("GET /floods/:flood/areas/:area", show),
-  )
+  router.with(surveys.limits, group => group.read("GET /floods/:flood/areas/:area", show))
 }
 
 // All of it is worked out from the data as it was at one moment.
@@ -132,24 +127,19 @@ fn describe(state: State, flood: Str, area: Area, now: Moment) -> Situation {
   }
 
   // It shows the survey's best totals, and every conflict and quiet area that's found there.
-  claim if succeeds and state.floods.row(flood) is some(row) {
-    judged = Freshness { now, lasts: 1h * row.stale_after_hours }
-    surveyed = surveys.survey(state, flood, area, result.name, judged)
-    found = conflicts.find(surveyed)
-    result.total.shows(surveyed.best())
-      and result.quiet == quiet.find(surveyed, judged)
+  claim if succeeds and survey(state, flood, area, now) is some(made) {
+    (surveyed, found) = (made.place, conflicts.find(made.place))
+    result.name == surveyed.name
+      and result.total.shows(surveyed.best())
+      and result.quiet == quiet.find(surveyed, made.freshness)
       and (result.places.size, result.conflicts.size) == (surveyed.inside.size, found.size)
       and (every at, shown in result.places { shown.shows(surveyed.inside[at].best()) })
       and every at, shown in result.conflicts { shown.shows(found[at]) }
   }
 
-  hours = error.found(state.floods.get(flood)).stale_after_hours
-  freshness = Freshness { now, lasts: 1h * hours }
-  name = error.found(state.area_name(area))
-  place = surveys.survey(state, flood, area, name, freshness)
+  Survey { place, freshness } = error.found(survey(state, flood, area, now))
   quiet_areas = quiet.find(place, freshness)
   proof if state.is_valid() {
-    promises.are_kept(state, flood, freshness, place)
     promises.silences_are_listed(state, flood, freshness, place, quiet_areas)
   }
 
@@ -157,7 +147,7 @@ fn describe(state: State, flood: Str, area: Area, now: Moment) -> Situation {
   Situation {
     flood,
     area,
-    name,
+    name: place.name,
     as_of: now,
     total: views.in_full(place.best()),
     places: place.inside.map(inner => views.in_brief(inner.best())),

@@ -1,21 +1,52 @@
-// Surveying an area: reading its current figures and its ruling, and those of every place inside
-// it.
+// Surveying an area: reading the current figures and the ruling of it and of every place inside it.
+import server/http
 import ./area { Area }
 import ./current { has_reported, is_current }
 import ./figure { Figure, Freshness }
 import ./ledger
 import ./place { Place }
+import ./promises { keeps_promises }
 import ./ruling { Verdict }
 import ./state { State }
 
-// Returns all that's known about the area and the places inside it.
-pub fn survey(state: State, flood: Str, area: Area, name: Str, freshness: Freshness) -> Place {
-  claim result.area == area
+// For the routes that survey. The nation's survey takes in every source's figure for every village.
+pub const limits = http.Options { cpu: 10s, memory: 1 << 30 }
+
+pub data Survey { place: Place, freshness: Freshness }
+
+// Returns all that's known about the area and the places inside it, as judged at `now`. It's none
+// if there's no such flood or area.
+pub fn survey(state: State, flood: Str, area: Area, now: Moment) -> Survey? {
+  claim (result is none) == (state.floods.row(flood) is none or not state.is_loaded(area))
+
+  // It's judged by the flood's own hours.
+  claim if result is some(found) {
+    state.floods.row(flood) is some(row)
+      and found.freshness == Freshness { now, lasts: 1h * row.stale_after_hours }
+      and (found.place.area, some(found.place.name)) == (area, state.area_name(area))
+      and identical(found.place, read_place(state, flood, area, found.place.name, found.freshness))
+  }
+
+  claim if result is some(found) and state.is_valid() {
+    is_survey(state, flood, found.freshness, found.place)
+      and keeps_promises(state, flood, now, found.place)
+  }
+
+  hours = try state.floods.get(flood)?.stale_after_hours
+  freshness = Freshness { now, lasts: 1h * hours }
+  place = read_place(state, flood, area, try state.area_name(area), freshness)
+  proof if state.is_valid() { promises.are_kept(state, flood, freshness, place) }
+
+  Survey { place, freshness }
+}
+
+fn read_place(state: State, flood: Str, area: Area, name: Str, freshness: Freshness) -> Place {
+  claim result.area == area and result.name == name
   claim if state.is_valid() { is_survey(state, flood, freshness, result) }
 
   // allow(may-not-terminate): Each call goes one level down, and a village has nothing inside it.
-  inside =
-    state.areas_inside(area).map(((place, row)) => survey(state, flood, place, row.name, freshness))
+  inside = state.areas_inside(area)
+    .map(((place, row)) => read_place(state, flood, place, row.name, freshness))
   prove if state.is_valid() {
     every inner in inside {
       state.is_loaded(inner.area) and is_survey(state, flood, freshness, inner)
