@@ -37,7 +37,7 @@ test "a district conflicts with some of its places only if they add up to more" 
     == ["lk.a: 100 not [101]"]
 }
 
-test "a district's figure that was overruled is a conflict" {
+test "a district's figure that gave way is a conflict" {
   expect described(reported("lk.a", 100, 2, inside: [reported("lk.a.x", 70)]))
     == ["lk.a: 70 not [100]"]
 }

@@ -170,10 +170,10 @@ pub fn Model.best(self, path: Str) -> Sum {
   inside = @from_inside(path)
   first = @best_own(path) else return inside
   for own in reverse @own(path).sorted_by(id => @rank(id)) {
-    may_stand_in = not @sets_aside(path, own)
+    is_higher_recount = not @sets_aside(path, own)
       and @rows[own].hour > @rows[first].hour
       and @families([own]) > @families(inside.figures)
-    if (own == first or may_stand_in) and not @gives_way(own, inside) {
+    if (own == first or is_higher_recount) and not @gives_way(own, inside) {
       return Sum { figures: [own], is_complete: true }
     }
   }

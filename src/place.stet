@@ -27,7 +27,7 @@ pub type Place {
       if not other.is_stale and not is_set_aside(@ruling, @from_inside, other) {
         not figure.is_stale
           and (figure.priority <= other.priority
-            or may_stand_in(figure, heeded(@ruling, @from_inside, @figures), @from_inside))
+            or is_higher_recount(figure, heeded(@ruling, @from_inside, @figures), @from_inside))
       }
     }
   }
@@ -95,7 +95,11 @@ spec fn is_recount(figure: Frozen<Figure>, among: [Frozen<Figure>]) -> Bool {
 }
 
 // Whether the places' total has passed the best of these figures, but not this later one.
-spec fn may_stand_in(figure: Frozen<Figure>, among: [Frozen<Figure>], from_inside: Total) -> Bool {
+spec fn is_higher_recount(
+  figure: Frozen<Figure>,
+  among: [Frozen<Figure>],
+  from_inside: Total,
+) -> Bool {
   any best in among {
     is_best(best, among)
       and best.observed_at < figure.observed_at
@@ -231,7 +235,9 @@ pub fn Place.best(self) -> Total {
   if @chosen is some(figure) { total.of_figure(figure) } else { @from_inside }
 }
 
-// Returns the one of an area's own figures to use, or none to use its places' total.
+// Returns the one of an area's own figures to use, or none to use its places' total. `own` has
+// those that aren't set aside, and the area's ruling sets aside what its places sent before
+// `cutoff`.
 fn choose(
   own: [Frozen<Figure>],
   inside: [Place],
@@ -240,18 +246,21 @@ fn choose(
 ) -> Frozen<Figure>? {
   best = try best_of(own)
   families = from_inside.families() else return best
-  if not is_overruled(best, inside, from_inside, cutoff) { return best }
+  if not gives_way(best, inside, from_inside, cutoff) { return best }
 
+  // The places have shown that the best figure is out of date, but they may be only a few villages.
+  // So a later count of the whole area that found more than they did is still a better answer, even
+  // from a less trusted source, unless it gives way too.
   best_of(own.filter(other => {
     other.observed_at > best.observed_at
       and other.families > families
-      and not is_overruled(other, inside, from_inside, cutoff)
+      and not gives_way(other, inside, from_inside, cutoff)
   }))
 }
 
-// A sum that leaves places out is only a lower bound, so it can show that a figure is too low but
-// never that it's too high. The area's own ruling sets aside what was received before `cutoff`.
-fn is_overruled(own: Figure, inside: [Place], from_inside: Total, cutoff: Str) -> Bool {
+// Returns true if the places' total is to be used rather than this figure. A sum that leaves places
+// out is only a lower bound, so it can show that a figure is too low but never that it's too high.
+fn gives_way(own: Figure, inside: [Place], from_inside: Total, cutoff: Str) -> Bool {
   families = from_inside.families() else return false
   is_all_better = from_inside.is_complete()
     and from_inside.figures.all(figure => figure.outranks(own))

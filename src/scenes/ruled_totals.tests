@@ -123,7 +123,7 @@ test "figures that are set aside don't raise a ruled figure, but later ones do" 
   })
 }
 
-test "a figure that's set aside inside a division doesn't overrule its district's" with scenarios {
+test "a figure that's set aside inside a division doesn't displace its district's" with scenarios {
   with_server(() => {
     Team { admin, dmc, gn, red } = set_up_team()
     _ = dmc.counts("lk.r", 1_000, 5h)
@@ -170,7 +170,7 @@ test "a ruled figure is only lowered once no better figure inside is set aside" 
   })
 }
 
-test "a figure that's set aside neither stands in for another, nor lowers one that does"
+test "a figure that's set aside is never the recount that's used, and doesn't lower that"
     with scenarios {
   with_server(() => {
     Team { admin, dmc, gn, red } = set_up_team()

@@ -138,7 +138,7 @@ test "one village doesn't displace a later count of its whole district" with sce
   })
 }
 
-test "the best ranked of the later, higher counts stands in for one that's displaced"
+test "the best ranked of the later, higher counts is used when the best figure gives way"
     with scenarios {
   with_server(() => {
     Team { admin, dmc, gn, red } = set_up_team()
