@@ -1,4 +1,7 @@
-// An area with all that's known about it, and the choice between its own figure and its places'.
+// An area with all that's known about it, and the rules that its best total follows. The choice
+// between its own figures and its places' is made in choice.stet.
+part choice, cutoff
+
 import ./area { Area }
 import ./figure { best_of, Figure }
 import ./ruling { cutoff_inside, sets_aside, Verdict }
@@ -60,6 +63,67 @@ pub type Place {
     if @inside.any(place => place.accounts_for(home)) { @from_inside.accounts_for(home) }
   }
 
+// `inside` has every place that's directly inside the area, in order.
+pub fn Place.new(
+  area: Area,
+  name: Str,
+  take figures: List<Frozen<Figure>>,
+  take inside: List<Place>,
+  ruling: Verdict?,
+) -> Place {
+  require every figure in figures { figure.area == area }
+  require every place in inside { place.area.parent() == area }
+  require every at in 1..inside.size { inside[at - 1].area < inside[at].area }
+  require if ruling is some(verdict) { verdict.area == area }
+  require if ruling?.favors is some(:source(source, _)) {
+    any figure in figures { figure.source == source }
+  }
+
+  // They were all judged at one moment, so a recount of a fresh figure is fresh too.
+  proved require every earlier in figures {
+    every later in figures {
+      if later.observed_at > earlier.observed_at and later.is_stale { earlier.is_stale }
+    }
+  }
+
+  claim result.area == area
+    and result.name == name
+    and identical(result.figures, old figures)
+    and identical(result.inside, old inside)
+    and result.ruling == ruling
+
+  // A ruling for one source makes its figure the total, until there's newer word from elsewhere.
+  claim if ruling is some(verdict) and verdict.favors is :source(source, _) {
+    if (every figure in result.figures { figure.source == source or figure.latest_id < verdict.id })
+        and are_all_before(verdict.id, result.inside) {
+      result.chosen?.source == source
+    }
+  }
+
+  from_inside = total.of_parts(area, inside.map(place => place.best()))
+  prove from_inside.figures == inside.flat_map(place => place.used())
+  has_figure_inside = not from_inside.figures.is_empty()
+  usable = figures.filter(figure => not sets_aside(ruling, figure, has_figure_inside))
+  prove usable == heeded(ruling, from_inside, figures)
+  chosen = choose(usable, inside, from_inside, cutoff_inside(ruling))
+  proof if chosen is some(own) {
+    later_are_counted(own.observed_at, ruling, from_inside, inside)
+  }
+
+  Place { area, name, figures, inside, ruling, from_inside, chosen }
+}
+
+pub fn Place.best(self) -> Total {
+  claim result.area == @area and result.figures == @used()
+  claim @backs(result) by { @backs_its_totals() }
+  claim every home: Area { result.accounts_for(home) == @accounts_for(home) }
+
+  if @chosen is some(figure) { total.of_figure(figure) } else { @from_inside }
+}
+
+// The rest of this file has the terms that claims about a Place use, and lemmas about them. None of
+// it runs.
+
 // Whether an area's ruling sets aside this figure, which is its own or is from inside it.
 pub spec fn is_set_aside(ruling: Verdict?, from_inside: Total, figure: Frozen<Figure>) -> Bool {
   // No ruling silences what was received after it.
@@ -120,6 +184,8 @@ spec fn are_all_before(id: Str, places: [Place]) -> Bool {
   }
 }
 
+spec fn families_in(figures: [Frozen<Figure>]) -> Int { figures.sum(figure => figure.families) }
+
 spec fn families_after(time: Moment, figures: [Frozen<Figure>]) -> Int {
   figures.sum(figure => if figure.observed_at > time { figure.families } else { 0 })
 }
@@ -175,255 +241,4 @@ pub proof fn Place.backs_its_totals(self) {
 
 pub spec fn Place.accounts_for(self, home: Area) -> Bool {
   if @chosen is some(figure) { figure.area.covers(home) } else { @from_inside.accounts_for(home) }
-}
-
-// `inside` has every place that's directly inside the area, in order.
-pub fn Place.new(
-  area: Area,
-  name: Str,
-  take figures: List<Frozen<Figure>>,
-  take inside: List<Place>,
-  ruling: Verdict?,
-) -> Place {
-  require every figure in figures { figure.area == area }
-  require every place in inside { place.area.parent() == area }
-  require every at in 1..inside.size { inside[at - 1].area < inside[at].area }
-  require if ruling is some(verdict) { verdict.area == area }
-  require if ruling?.favors is some(:source(source, _)) {
-    any figure in figures { figure.source == source }
-  }
-
-  // They were all judged at one moment, so a recount of a fresh figure is fresh too.
-  proved require every earlier in figures {
-    every later in figures {
-      if later.observed_at > earlier.observed_at and later.is_stale { earlier.is_stale }
-    }
-  }
-
-  claim result.area == area
-    and result.name == name
-    and identical(result.figures, old figures)
-    and identical(result.inside, old inside)
-    and result.ruling == ruling
-
-  // A ruling for one source makes its figure the total, until there's newer word from elsewhere.
-  claim if ruling is some(verdict) and verdict.favors is :source(source, _) {
-    if (every figure in result.figures { figure.source == source or figure.latest_id < verdict.id })
-        and are_all_before(verdict.id, result.inside) {
-      result.chosen?.source == source
-    }
-  }
-
-  from_inside = total.of_parts(area, inside.map(place => place.best()))
-  prove from_inside.figures == inside.flat_map(place => place.used())
-  has_figure_inside = not from_inside.figures.is_empty()
-  usable = figures.filter(figure => not sets_aside(ruling, figure, has_figure_inside))
-  prove usable == heeded(ruling, from_inside, figures)
-  chosen = choose(usable, inside, from_inside, cutoff_inside(ruling))
-  proof if chosen is some(own) {
-    later_are_counted(own.observed_at, ruling, from_inside, inside)
-  }
-
-  Place { area, name, figures, inside, ruling, from_inside, chosen }
-}
-
-pub fn Place.best(self) -> Total {
-  claim result.area == @area and result.figures == @used()
-  claim @backs(result) by { @backs_its_totals() }
-  claim every home: Area { result.accounts_for(home) == @accounts_for(home) }
-
-  if @chosen is some(figure) { total.of_figure(figure) } else { @from_inside }
-}
-
-// Returns the one of an area's own figures to use, or none to use its places' total. `own` has
-// those that aren't set aside, and the area's ruling sets aside what its places sent before
-// `cutoff`.
-fn choose(
-  own: [Frozen<Figure>],
-  inside: [Place],
-  from_inside: Total,
-  cutoff: Str,
-) -> Frozen<Figure>? {
-  best = try best_of(own)
-  families = from_inside.families() else return best
-  if not gives_way(best, inside, from_inside, cutoff) { return best }
-
-  // The places have shown that the best figure is out of date, but they may be only a few villages.
-  // So a later count of the whole area that found more than they did is still a better answer, even
-  // from a less trusted source, unless it gives way too.
-  best_of(own.filter(other => {
-    other.observed_at > best.observed_at
-      and other.families > families
-      and not gives_way(other, inside, from_inside, cutoff)
-  }))
-}
-
-// Returns true if the places' total is to be used rather than this figure. A sum that leaves places
-// out is only a lower bound, so it can show that a figure is too low but never that it's too high.
-fn gives_way(own: Figure, inside: [Place], from_inside: Total, cutoff: Str) -> Bool {
-  families = from_inside.families() else return false
-  is_all_better = from_inside.is_complete()
-    and from_inside.figures.all(figure => figure.outranks(own))
-    and not uses_set_aside(inside, cutoff)
-  is_all_better
-    or (families > own.families and families_against(own, inside, cutoff) > own.families)
-}
-
-// Returns true if these places' best totals have a figure that was received before `cutoff`, or
-// that one of their own rulings sets aside.
-fn uses_set_aside(places: [Place], cutoff: Str) -> Bool {
-  claim every id: Text {
-    if id <= cutoff
-        and are_all_before(id, places)
-        and places.any(place => not place.used().is_empty()) {
-      result
-    }
-  }
-
-  for at, place in places {
-    invariant every id: Text {
-      if id <= cutoff and are_all_before(id, places) {
-        places[..at].all(done => done.used().is_empty())
-      }
-    }
-
-    is_found = match place.chosen {
-      some(figure) => figure.latest_id < cutoff
-      none => uses_set_aside(place.inside, cutoff_inside(place.ruling, cutoff))
-    }
-
-    if is_found { return true }
-  }
-
-  false
-}
-
-// Returns how many families in these places are vouched for by figures that aren't set aside, and
-// that outrank `rival` or were observed after it. It looks beneath a division's figure that doesn't
-// count, which would otherwise hide its villages'.
-fn families_against(rival: Figure, places: [Place], cutoff: Str) -> Int {
-  claim result >= families_after(rival.observed_at, passed_up_since(cutoff, places)) >= 0
-  claim every id: Text {
-    if id <= cutoff and are_all_before(id, places) { result == 0 }
-  }
-
-  var families = 0
-  for at, place in places {
-    invariant families
-      >= families_after(rival.observed_at, passed_up_since(cutoff, places[..at]))
-      >= 0
-    invariant every id: Text {
-      if id <= cutoff and are_all_before(id, places) { families == 0 }
-    }
-
-    proof one_cutoff_is_enough(place.ruling, place.from_inside, place.inside, cutoff)
-    families += match place.chosen {
-      some(figure) if figure.latest_id >= cutoff and is_better_or_later(figure, rival) =>
-        figure.families
-      else => families_against(rival, place.inside, cutoff_inside(place.ruling, cutoff))
-    }
-  }
-
-  families
-}
-
-fn is_better_or_later(figure: Figure, rival: Figure) -> Bool {
-  figure.outranks(rival) or figure.observed_at > rival.observed_at
-}
-
-// The rest of this file shows that the code's one cutoff does the work of all the rulings over a
-// place. Nothing here runs.
-
-spec fn families_in(figures: [Frozen<Figure>]) -> Int { figures.sum(figure => figure.families) }
-
-spec fn received_since(cutoff: Str, figures: [Frozen<Figure>]) -> List<Frozen<Figure>> {
-  figures.filter(figure => figure.latest_id >= cutoff)
-}
-
-spec fn passed_up_since(cutoff: Str, places: [Place]) -> List<Frozen<Figure>> {
-  received_since(cutoff, places.flat_map(place => place.passed_up()))
-}
-
-// The later figures that are left are within both of the sums that raising takes.
-proof fn later_are_counted(time: Moment, ruling: Verdict?, from_inside: Total, inside: [Place]) {
-  require every place in inside { place.area.parent() == from_inside.area }
-
-  spec rivals = heeded(ruling, from_inside, inside.flat_map(place => place.passed_up()))
-  claim families_after(time, rivals)
-    == families_after(time, passed_up_since(cutoff_inside(ruling), inside))
-  claim families_after(time, rivals) <= families_in(inside.flat_map(place => place.used()))
-
-  one_cutoff_is_enough(ruling, from_inside, inside, "")
-  prove every place in inside { families_in(place.passed_up()) <= families_in(place.used()) } by {
-    place.passes_up_no_more()
-  }
-
-  pass_up_no_more(inside)
-  heeds_no_more(ruling, from_inside, inside.flat_map(place => place.passed_up()))
-  later_are_no_more(time, rivals)
-}
-
-proof fn later_are_no_more(time: Moment, figures: [Frozen<Figure>]) {
-  claim families_after(time, figures) <= families_in(figures)
-  claim received_since("", figures) == figures
-}
-
-proof fn one_cutoff_is_enough(ruling: Verdict?, from_inside: Total, inside: [Place], outer: Str) {
-  require every place in inside { place.area.parent() == from_inside.area }
-
-  spec passed = inside.flat_map(place => place.passed_up())
-  claim received_since(outer, heeded(ruling, from_inside, passed))
-    == received_since(cutoff_inside(ruling, outer), passed)
-
-  prove every place in inside {
-    every figure in place.passed_up() { place.area.covers(figure.area) }
-  } by {
-    place.passes_up_no_more()
-  }
-
-  cutoff_is_heeded(ruling, from_inside, passed, outer)
-}
-
-proof fn cutoff_is_heeded(
-  ruling: Verdict?,
-  from_inside: Total,
-  figures: [Frozen<Figure>],
-  outer: Str,
-) {
-  require every figure in figures { figure.area != from_inside.area }
-  claim received_since(outer, heeded(ruling, from_inside, figures))
-    == received_since(cutoff_inside(ruling, outer), figures)
-
-  if figures.size > 0 {
-    cutoff_is_heeded(ruling, from_inside, figures[..figures.size - 1], outer)
-  }
-}
-
-proof fn Place.passes_up_no_more(self) {
-  claim every figure in @passed_up() { @area.covers(figure.area) }
-  claim families_in(@passed_up()) <= families_in(@used())
-
-  prove every place in @inside {
-    (every figure in place.passed_up() { place.area.covers(figure.area) })
-      and families_in(place.passed_up()) <= families_in(place.used())
-  } by {
-    place.passes_up_no_more()
-  }
-
-  prove every figure in @inside.flat_map(place => place.passed_up()) { @area.covers(figure.area) }
-
-  pass_up_no_more(@inside)
-  heeds_no_more(@ruling, @from_inside, @inside.flat_map(place => place.passed_up()))
-}
-
-proof fn pass_up_no_more(places: [Place]) {
-  require every place in places { families_in(place.passed_up()) <= families_in(place.used()) }
-  claim families_in(places.flat_map(place => place.passed_up()))
-    <= families_in(places.flat_map(place => place.used()))
-
-  if places.size > 0 { pass_up_no_more(places[..places.size - 1]) }
-}
-
-proof fn heeds_no_more(ruling: Verdict?, from_inside: Total, figures: [Frozen<Figure>]) {
-  claim families_in(heeded(ruling, from_inside, figures)) <= families_in(figures)
 }
