@@ -1,21 +1,27 @@
 # Flood Situation Totals
 
-An HTTP service that combines overlapping flood reports from villages, divisions and districts into
-national figures, without adding the same displaced families twice.
+This is an HTTP service that tells flood coordinators in Sri Lanka how many families are displaced.
+Several agencies count the same families, in villages, divisions and districts, and it combines their
+reports into national figures without adding any family twice.
 
 Field officers post full counts and changes for their own areas. Coordinators get a best total, the
 reports that add up to it, the claims that conflict with it and the areas that have gone quiet. Once
 they've checked a conflict, they can rule on it. They can also ask for one total for several areas,
 such as a province or a river basin.
 
+A *source* is an agency. A *figure* is one source's number for one area, which is a full count plus
+the changes since it. An area's *places* are the areas directly inside it.
+
 ## Run it
+Build the server and start it:
 
     stet build
     ADMIN_NAME=admin ADMIN_PASSWORD='a long password' tmp/main
 
 It listens on `HOST` and `PORT` (127.0.0.1:8080), and keeps its data in the folder `DATA` (data/).
 The other two settings make an admin, who's a coordinator that can also disable coordinators and
-earlier admins. In another shell, set up a flood and an officer:
+earlier admins. In another shell, which needs curl and Python, set up a flood and an officer,
+file three reports and ask for the nation's situation:
 
 ```sh
 api() { curl -sS -X "$2" "127.0.0.1:8080$3" -H "Authorization: Bearer $1" ${4:+--json "$4"}; echo; }
@@ -42,7 +48,8 @@ report '{"area": "lk.ratnapura", "kind": "change", "since": "'$id'", "families":
 api $admin GET /floods/may/areas/lk
 ```
 
-The total is 460, since Elapatha's 120 are among Ratnapura's. Galle is listed as missing.
+In the last reply, `total.families` is 460, since Elapatha's 120 are among Ratnapura's. Galle is in
+`total.missing`, because nobody has reported on it.
 
 An area is a path, `lk.district.division.village`, and `lk` is the nation. **Load every area, even
 those that are dry.** A sum counts as complete once all the places that were loaded have reported.
@@ -208,147 +215,106 @@ A refused report stores nothing. This is what to do next:
    and withdrawals. Withdraw any reports that the thief filed, since they still count.
 
 ## Limits
-- A report that the server dated while its clock was fast stays until it's withdrawn or replaced,
-  and is fresh for that much longer. Until its time has passed, a count with a true `observed_at`
-  doesn't replace it. Send one with no `observed_at`, or withdraw it.
+- A report that the server dated while its clock was fast stays until it's withdrawn or replaced, and
+  is fresh for that much longer. Until its time has passed, a count with a true `observed_at` doesn't
+  replace it. **Withdraw the wrongly dated report first, and only then send a new count,** which would
+  otherwise take its time.
+- A count that's sent again with no time and no retry key (`Idempotency-Key`) is taken for a new one,
+  and replaces newer changes.
+- A count that gets 201 with `is_current` false had no effect, because its agency already has one that
+  was observed later.
 - An account files at most 100,000 reports in a flood, and then gets 409. Use another account.
 - An area with a report can't be removed, even if that's withdrawn. If it was entered by mistake,
-  it's `missing` in each flood until someone reports zero for it.
+  it's `missing` in each flood until someone reports zero for it. That zero goes stale like any other
+  count, and if it completes its division's places, it can replace the division's figure.
+- Areas and priorities are shared by all floods, so changing them can change a finished flood's total.
+
+## Speed and memory
+These times are from four cores, with 393,000 reports from four agencies in all 14,022 villages, and
+a ruling on each village. The server's memory peaked at about 420 MB.
+
+| Request | Time |
+|-|-|
+| A district's situation, or one village's total | 50 ms |
+| The nation's situation, which is 49 MB | 1.4 s |
+| A total for all 25 districts, or for 50 villages spread over them | 1.2 s |
+| A total for the nation, its districts and 24 divisions | 2.3 s |
+
+Each listed area is worked out by itself, and so are the division and the district around it, for
+`disputed_by`.
+
+A request for a situation or a total is stopped after 10 s of CPU time. It may use 1 GiB of memory,
+and then gets 507. Its reply grows with the changes since each full count, so **in a long flood, have
+officers send a full count every day or two.** With 175 reports in each village's figure, the server
+needed about 3 GB, and the nation's situation got 507, though a district's still took 0.3 s.
+
+Retry keys need memory too. With the server limited to 256 MB and a key on each report, the nation's
+situation failed from about 112,000 reports in a day.
 
 ## What's proved, and what's tested
-A *figure* is one agency's number for one area: a full count, plus the changes since it.
-
-**Proved of every situation,** against the stored reports:
-- No total has two figures about the same place, so a district's is never added to one for a place
-  inside it, and two agencies' figures for an area are never added.
-- Of an agency's full counts for an area, only the one observed last is used, whenever it arrived.
-  Each figure is that count and then changes, each straight after the report that it names, ending
-  with the newest. They're all stored reports of that flood, and none is withdrawn.
-- Every total's reports add up to it, under `total`, `places` and `conflicts` alike. The ids,
-  numbers and times under `total` are the stored ones, and each source's share is the sum of its
-  figures.
-- A figure is shown as stale just when its last report is older than the flood's
-  `stale_after_hours`. A total with such a figure is stale. One with no figures is unknown and has
-  no number.
-- Each of the smallest loaded places is under exactly one figure of `total` or one area in
-  `missing`. An area that has reported is never wholly missing: the total has its own figure, a
-  larger area's, or at least one from inside it.
-- An area that has reported, and has no fresh current report, is in `quiet` as stale. One that
-  hasn't reported, and has no fresh current report inside it, is there too, or is inside an unknown
+**Proved of every situation, and of every total for several areas,** against the stored reports:
+- `total` never has two figures about the same place. Each of the smallest loaded places that was
+  asked about is under exactly one figure or one area in `missing`, and an area there that has
+  reported is never wholly missing.
+- Every total's reports add up to it. They're stored reports of that flood, none is withdrawn, and
+  each rests on its agency's full count that was observed last.
+- A figure is stale just when its last report is older than `stale_after_hours`, and a total with such
+  a figure is stale. A total with no figures is unknown, and has no number.
+- A situation lists an area in `quiet` as stale if it has reported, but has no fresh current report.
+  One that hasn't reported, and has no such report inside it, is listed too, or is inside an unknown
   area that is.
+- A total for several areas adds just the outermost ones' best totals, in whatever order they come.
 
 **Proved of the figures that were found.** At least one is found for every area that has reported.
 Finding the other agencies' figures there is only tested.
-- An area's newest ruling in that flood stands, unless it's `rules` or its report is withdrawn, and
-  no earlier one does. A ruling never sets aside a figure whose last report was received after it.
-- An area never chooses an own figure that its ruling sets aside. While a ruling for `figure` stands,
-  the chosen agency's figure is the area's total, unless another figure there or inside it has been
+- Only an area's newest ruling can stand, and it never sets aside a figure whose last report was
+  received after it. An area never chooses an own figure that its ruling sets aside. While a ruling
+  for `figure` stands, that agency's figure is the total, unless another there or inside has been
   reported since.
 - Among an area's own figures that aren't set aside, a fresh one is never passed over for a stale
-  one. It's only passed over for one from a less trusted source, by the priorities that are stored
-  now, if that was observed later than the best of them, and the places' total is higher than the
-  best and lower than the one that's used.
-- An area's own figure gives way if its places' best totals have figures that were observed later
-  and add up to more. That leaves out any that a ruling on the area or inside it sets aside.
-- An area's total doesn't come from its places while it has a higher own figure that isn't set aside,
-  and was observed later than its best one, unless the places have none missing and all outrank it.
- best total is in `conflicts`, set aside or not. So is the
-  sum of the area's places, if that's higher, or is lower with none of them missing.
-- Each conflict's `is_set_aside` and `gap` are as described above, and the largest `gap` is first.
-- No area with a fresh figure of its own is in `quiet`, and none that has a figure, or has one
-  inside it, is listed there as unknown.
-- An area with no figure of its own isn't in `quiet` if there's a fresh one anywhere inside it. A
-  stale area's `last_heard` is the time of its newest figure or, if it has none, the newest inside
-  it.
+  one. It's only passed over for a less trusted one if that's later than the best of them, and the
+  places' total is higher than the best and lower than the one that's used.
+- An own figure is never used while the later figures in its places' best totals add up to more. Nor
+  do the places displace a higher own figure that's later than the area's best, unless they're
+  complete and all outrank it. Both of these leave out what's set aside.
+- Each figure that differs from its area's best total is in `conflicts`, set aside or not. So is the
+  sum of the area's places, if that's higher, or is lower with none of them missing. The largest `gap`
+  is first, and `gap`, `is_set_aside` and the areas in `disputed_by` are as described above.
+- No area with a fresh figure of its own is in `quiet`.
 
-**Proved of a total for several areas,** however they repeat or overlap:
-- It has no two figures about the same place, and none from outside those areas.
-- Each of the smallest loaded places in them is under exactly one figure or one area in `missing`,
-  and an area there that has reported is never wholly missing.
-- `places` has each listed area's best total, once and in order. `total` has just the figures and
-  missing areas of those that aren't inside another.
-- `disputed_by` has the best totals of just the areas described above, by the figures that were
-  found. That each comes once and in order is only tested.
-- The reports under `total`, `places` and `disputed_by` are stored, current ones of that flood, and
-  add up to the numbers shown. A total with a stale figure is stale, and one with no figures is
-  unknown.
-- On the same data at the same moment, the order of the list never changes the answer.
-- Once `areas` has been read, it's refused just when the flood or one of the areas is unknown.
-  Reading it, with its limit of 50, is only tested.
+**Proved of writing:**
+- No route alters or removes a report, other than to withdraw it, or files one outside the officer's
+  areas or under another agency. Only coordinators rule, or change floods, sources, areas or
+  postings, and no ruling is altered or removed.
+- An accepted change moves its figure by exactly its number, and filing never makes a figure older.
+  A withdrawal takes nothing with it but the changes that build on it.
+- A ruling for `figure` is only accepted for the last report of a current figure there. A refused
+  report or ruling stores nothing.
 
-**Proved of every route:**
-- None alters or removes a stored report, other than to withdraw it, or files one outside the
-  officer's areas or under another agency. Only coordinators change floods, sources, areas or
-  postings.
-- Only coordinators rule, and no ruling is altered or removed.
-- Every area stays inside a loaded one, no report's flood, area or source is removed, and a change
-  that isn't withdrawn builds on a report that isn't either.
+**Checked on every call,** which fails if one is false: a figure's reports follow one another and add
+up to at least zero, an area's places each come once, and the source that a ruling chose has a figure
+there. Every write is checked against the rules in src/state.stet, such as that officers withdraw only
+their own agency's reports.
 
-**Proved of filing, withdrawing and ruling.** That a good change, withdrawal or ruling is accepted
-is only tested.
-- A change is accepted only if it names the last of its source's current reports. It goes on the end
-  of those, and they all still count, so it moves the figure by exactly its number.
-- Filing never makes a figure older: a report is only replaced by one from the same source and area
-  that was observed no earlier. A withdrawal can make it older.
-- A full count that passes the other checks (area, time, number and the limit on reports) is refused
-  just when it's overtaken. A refused report stores nothing.
-- Withdrawing a report takes nothing with it but the changes that build on it.
-- Making a ruling changes no report and no other ruling, and a refused one stores nothing. One for
-  `figure` is accepted only if it names the last report of a current figure for that flood and area.
+**Only tested:**
+- **The proofs don't show that a total is the best one.** The rest of the choice between an area's
+  own figures and its places' is only tested, as is the ranking of stale figures and of ties.
+- Logging in, managing accounts, shutting out an admin and who may read what are only tested. The
+  proofs take the caller's account and role as given.
+- Reading requests and the clock, and writing JSON, are only tested. The proofs about filing,
+  withdrawing and ruling begin once a request has been read, and "observed" means the stored time.
+- It's only tested that a good change, withdrawal or ruling is accepted, that an answer is from one
+  moment, and that one area's total equals its situation's. So are the refusals' order and messages,
+  the names, `covered_by`, the lists of `rulings`, and the order of `figures`, `missing` and
+  `disputed_by`.
 
-**Where the proofs stop:**
-- **They don't show that a total is the best one.** Beyond the rules above, the choice between an
-  area's own figure and its places' is only tested. That includes that a district's figure isn't lost
-  to a few old village counts, that set-aside figures neither lower it nor add to newer ones against
-  it, and which of several later, higher figures is used when its best one gives way.
-- **"Observed" means the time that was stored.** A report with no `observed_at`, or one up to five
-  minutes ahead, is dated when it arrives. So such a count can replace changes that were really newer.
-- **They take the caller's account and role as given.** Logging in, making and disabling accounts,
-  and who may read what are only tested. A new admin's role is proved to be above those of the
-  accounts that were listed at the start, but that this lets it shut them out is only tested.
-- They end at the values that `describe` returns in src/situation.stet and src/combined.stet, and
-  those about filing, withdrawing and ruling begin at what's given to `ledger.file`,
-  `ledger.withdraw` or `rulings.record`. Reading requests and the clock, and writing JSON, are only
-  tested.
-- They take the store's word for its tables, its indexes and the order of its ids, which is how they
-  know what was received first. Those about totals, situations, filing and ruling rely on the stored
-  data being as the routes leave it (`State.is_valid`), which isn't checked when the data is opened.
-- None rules out a panic, or running out of time or memory.
+The proofs trust the store's tables, indexes and order of ids, and that the data is as the routes left
+it, which isn't checked when it's opened. None rules out a panic, or running out of time or memory.
+`stet prove --list-claims` prints each claim in full.
 
-**Checked on every call:** the proofs rely on a figure's reports following one another and adding up
-to at least zero, on an area's places each being given once, and on the source that a standing ruling
-chose having a figure there. A request fails if one is false. Every write is also checked against the
-rules in src/state.stet, among them that officers withdraw only their own agency's reports, and the
-limit on how many they file.
+The tests compare every field of situations and totals with a plain model, on generated histories.
+They also run the server with simultaneous requests, a clock that's set back, crashes and disk faults,
+and with reports and a ruling in every village. To run it all:
 
-**Also only tested:**
-- The ranking of stale figures, and of those whose priorities tie.
-- The order of conflicts whose gaps tie, the lists of `rulings`, `is_standing`, the names and
-  `covered_by`.
-- Refusing a change that would go below zero, or a ruling with nothing to rule on, and the refusals'
-  order and messages.
-
-Every field of every area's situation is compared with a plain model, on generated histories of two
-floods in which rulings are made, and priorities and `stale_after_hours` change. Those also hold
-reports that would now be refused, as older data may. Tests also cover the limits on a report,
-simultaneous reports and rulings, a clock that's set back, crashes and disk faults, and a flood with
-reports and a ruling in all 14,022 villages.
-
-Totals for several areas are compared with the same model. That one area's equals its situation's in
-every field, the order of `figures` and `missing`, and that an answer is from one moment while reports
-arrive, are only tested.
-
-With 393,000 reports, from four agencies in every village, the nation's situation was 27 MB and took
-0.7 s on four cores, with a peak of 340 MB of memory. A district's took 30 ms. An earlier run, with as
-many reports but a 45 MB reply, took 1.4 s and 400 MB. The reply grows with the changes since each
-full count: with about 3 million of those, it was 420 MB and took 7 s. A request is stopped after 10 s
-of CPU time, so in a long flood, have officers send a full count every day or two. With 345,000
-reports, it took about 1 s and 385 MB both without rulings and with one on every area.
-
-With 393,000 reports, a total for two districts and 48 smaller areas took 0.1 s, and one for all 25
-districts took 0.8 s. Each listed area is worked out by itself, so listing the nation as well as its
-districts and 24 divisions took 1.7 s and 360 MB.
-
-For `disputed_by`, the districts and divisions around the listed areas are read too. In a later run,
-with as many reports and a ruling on every village, the nation's situation took 1.2 s. One village's
-total took 70 ms, and one for 50 villages that touch every district took 1.5 s.
+    stet prove --thorough
+    stet test --thorough --scripts
