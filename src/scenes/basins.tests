@@ -9,8 +9,8 @@ import ./team {
 }
 
 // Adds two more districts, and lets the DMC and the GN report anywhere.
-fn set_up_basin() -> Team {
-  team = set_up_team()
+fn set_up_basin(has_red: Bool = true) -> Team {
+  team = set_up_team(has_red)
   _ = add_areas(team.admin, ["lk.g", "lk.g.a", "lk.g.b", "lk.m"])
   _ = set_posting(team.admin, "nimal", "dmc", "lk")
   _ = set_posting(team.admin, "ravi", "gn", "lk")
@@ -165,7 +165,7 @@ test "only a coordinator gets a basin's total, for 1 to 50 known areas" with sce
 
 test "a basin's total is of one moment, while reports keep arriving" with scenarios {
   with_server(() => {
-    Team { admin, gn, .. } = set_up_basin()
+    Team { admin, gn, .. } = set_up_basin(has_red: false)
     for area in ["lk.g.a", "lk.r"] { _ = gn.counts(area, 1, 2h) }
     _ = simulate(only: [], () => tasks.map_index(3, at => {
       for area in ["lk.g.a", "lk.r"] {
@@ -217,7 +217,7 @@ test "a basin's total says that a ruling on its district has set it aside" with 
 
 test "a basin's total and its disputes are of one moment, while reports arrive" with scenarios {
   with_server(() => {
-    Team { admin, dmc, gn, .. } = set_up_team()
+    Team { admin, dmc, gn, .. } = set_up_team(has_red: false)
     _ = dmc.counts("lk.r", 100, 1h)
     _ = simulate(only: [], () => tasks.map_index(3, at => {
       for families in [200, 50] {

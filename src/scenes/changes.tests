@@ -101,7 +101,7 @@ test "a change can't take a figure below zero or over the limit" with scenarios 
 
 test "of simultaneous changes on one report, exactly one is accepted" with scenarios {
   with_server(() => {
-    Team { admin, dmc, .. } = set_up_team()
+    Team { admin, dmc, .. } = set_up_team(has_red: false)
     first = dmc.counts("lk.r", 100)
     replies = simulate(only: [], () => tasks.map_index(3, at => dmc.changes(first, at + 1)))
     accepted = replies.filter(reply => reply.status() == 201)
@@ -114,7 +114,7 @@ test "of simultaneous changes on one report, exactly one is accepted" with scena
 
 test "changes and a full count that arrive together are never added to one another" with scenarios {
   with_server(() => {
-    Team { admin, dmc, .. } = set_up_team()
+    Team { admin, dmc, .. } = set_up_team(has_red: false)
     first = dmc.counts("lk.r", 100)
     rises = simulate(only: [], () => tasks.map_index(3, _ => dmc.changes(first, 20)))
     expect situation(admin, "lk").int_at("total.families") == 120

@@ -163,7 +163,7 @@ test "whatever the server's clock does, the total is the one that was last repor
 test "whatever fails, an accepted report is kept and a retry doesn't file it twice" with scenarios {
   set_time_limit(120s)
   with_server(() => {
-    Team { admin, dmc, .. } = set_up_team()
+    Team { admin, dmc, .. } = set_up_team(has_red: false)
     areas = ["lk.r.e.v1", "lk.r.e.v2", "lk.r.k"]
     replies =
       simulate(() => tasks.map_index(3, at => dmc.with_key(areas[at]).counts(areas[at], 10)))

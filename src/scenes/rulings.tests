@@ -143,7 +143,7 @@ test "a situation shows the rulings that stand on its area, or anywhere inside i
 
 test "of simultaneous rulings to go back to the rules, exactly one is accepted" with scenarios {
   with_server(() => {
-    Team { admin, gn, .. } = set_up_team()
+    Team { admin, gn, .. } = set_up_team(has_red: false)
     _ = rule_for(admin, gn.counts("lk.r", 100, 5h))
     replies = simulate(only: [], () => tasks.map_index(3, _ => rule(admin, "rules")))
     expect replies.all(reply => reply.status() == 201 or refusal(reply) == "409 nothing_to_rule")
@@ -155,7 +155,7 @@ test "of simultaneous rulings to go back to the rules, exactly one is accepted" 
 test "whatever fails, an accepted ruling is kept and a retry doesn't make it twice" with scenarios {
   set_time_limit(120s)
   with_server(() => {
-    Team { admin, gn, .. } = set_up_team()
+    Team { admin, gn, .. } = set_up_team(has_red: false)
     areas = ["lk.r.e", "lk.r.k"]
     chosen = areas.map(area => gn.counts(area, 10, 1h))
     callers = areas.map(area => admin.with_header("idempotency-key", area))

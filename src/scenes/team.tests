@@ -54,13 +54,15 @@ pub fn Officer.with_key(self, key: Str) -> Officer {
 // the Red Cross, which are trusted in that order.
 pub data Team { admin: TestClient, dmc: Officer, gn: Officer, red: Officer }
 
-pub fn set_up_team() -> Team {
+// A race is tried in more orders if its test is short, so one that doesn't need the Red Cross can
+// leave it out. That officer's requests then get 401.
+pub fn set_up_team(has_red: Bool = true) -> Team {
   admin = log_in("admin")
   _ = admin.put("/floods/may", `{"name":"May"}`)
   _ = add_areas(admin, ["lk.r", "lk.r.e", "lk.r.e.v1", "lk.r.e.v2", "lk.r.k"])
   dmc = add_agency(admin, "dmc", priority: 1, officer: "nimal")
   gn = add_agency(admin, "gn", priority: 2, officer: "ravi")
-  red = add_agency(admin, "red", priority: 3, officer: "sunil")
+  red = if has_red { add_agency(admin, "red", priority: 3, officer: "sunil") } else { anonymous() }
   now = Clock.now()
   Team {
     admin,

@@ -52,7 +52,7 @@ test "withdrawing a count can bring back a delayed, older one" with scenarios {
 
 test "a change that races with its report's withdrawal doesn't count" with scenarios {
   with_server(() => {
-    Team { admin, dmc, .. } = set_up_team()
+    Team { admin, dmc, .. } = set_up_team(has_red: false)
     _ = dmc.counts("lk.r", 100)
     mistake = dmc.counts("lk.r", 9_000)
     _ = simulate(only: [], () => tasks.map_index(2, at => {
