@@ -131,6 +131,7 @@ pub fn describe(state: State, flood: Str, listed: [Area], now: Moment) -> Combin
   parts = best_totals(state, flood, areas, now)
   sum = total.of_areas(parts)
   proof promises.are_kept_by_sum(state, flood, now, listed, parts, sum)
+  prove every larger: Area { is_around(larger, areas) == is_around(larger, listed) }
   Combined {
     flood,
     as_of: now,
